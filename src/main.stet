@@ -6,22 +6,28 @@ import tasks
 import server/listener
 import server/saved_state
 import ./desk
+import ./hut { Hut }
+import ./hut_clock
 import ./state { database }
+
+type Downtime = Duration where it >= 0s
 
 // Carries trail reports between huts.
 data Options is cli.Cli {
-  desk: net.Port = 4557,  // the port on this machine where wardens post and read
-  data: cli.File?,        // the folder that holds the reports (data by default)
+  desk: net.Port = 4557,            // the port on this machine where wardens post and read
+  data: cli.File?,                  // the folder that holds the reports (data by default)
+  assumed_downtime: Downtime = 1h,  // how long the hut was off, if its calendar can't say
 }
 
-fn serve_desk(port: net.Port) {
+fn serve_desk(hut: Hut, port: net.Port) {
   has_listened = listener.serve(
     "127.0.0.1",
     port,
     desk.options,
     number => Console.line("desk on 127.0.0.1:{number}"),
-    connection => desk.handle_connection(edit connection),
+    connection => desk.handle_connection(edit connection, hut),
     desk.send_goodbye,
+    background: () => hut.keep_house(),
   )
   if not has_listened { tasks.quit(1) }
 }
@@ -33,6 +39,7 @@ fn main() {
   options = cli.read<Options>("hut")
   data: Path = options.data?.path() else "data"
   with saved_state.Store = database.open_in(data, saved_state.Options {}) {
-    database.upkeep().run(() => serve_desk(options.desk))
+    hut = Hut { clock: hut_clock.start(options.assumed_downtime) }
+    database.upkeep().run(() => serve_desk(hut, options.desk))
   }
 }

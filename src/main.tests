@@ -1,5 +1,5 @@
 // These tests run the real main on a simulated network, disk and clock.
-import server/scenarios { power_loss, start, write_bytes }
+import server/scenarios { move_clock, power_loss, start, wait, write_bytes }
 
 with scenarios
 
@@ -16,5 +16,22 @@ test "a posted report survives a power failure" {
     start([])
     scenarios.close("warden")
     expect ask("POST Bridge is mended") == "OK 2"
+  })
+}
+
+fn hut_seconds() -> Int {
+  (ask("TIME").trim_prefix("OK ").to_int() else panic("no time")) / 1000
+}
+
+test "the hut's time ignores the calendar while it runs, and never goes back at a restart" {
+  with_hut(() => {
+    wait(63s)
+    move_clock(24h)
+    expect hut_seconds() == 63
+    power_loss()
+    move_clock(-48h)
+    start([])
+    scenarios.close("warden")
+    expect hut_seconds() == 3660
   })
 }

@@ -1,0 +1,91 @@
+// How a hut tells a report's age without an accurate clock.
+must not panic
+
+// A hut's own time: the milliseconds since it first ran. It never goes back.
+pub type HutTime = Int where 0 <= it <= 1 << 62
+
+// ## A report's life
+
+// When a report was written, in hut time. That may be long before the hut first ran.
+pub type Birth = i128 where -(1 << 64) <= it <= 1 << 62
+
+pub data Life { born: Birth, lifetime_ms: u64 }
+
+pub fn Life.on_arrival(lifetime_ms: u64, age_ms: u64, arrived: HutTime) -> Life {
+  Life { born: i128(arrived) - age_ms, lifetime_ms }
+}
+
+// The last moment at which the report may be forwarded or delivered.
+pub fn Life.deadline(self) -> i128 { @born + @lifetime_ms }
+
+pub fn Life.has_expired(self, now: HutTime) -> Bool { now > @deadline() }
+
+// Returns none once the report has expired.
+pub fn Life.age_at(self, now: HutTime) -> u64? {
+  if @has_expired(now) { return none }
+  u64.of(now - @born)
+}
+
+// A hut can miss some of the time that it was off, so when two copies of a report disagree, the
+// older one is nearer the truth.
+pub fn Life.learn_from(edit self, other: Life) {
+  claim @born == min(old @born, other.born) and @lifetime_ms == old @lifetime_ms
+
+  @born = min(@born, other.born)
+}
+
+// **Age.** It's the age that a report carried plus the time that it's been held, and the report
+// expires exactly when that exceeds its lifetime.
+pub proof fn age_is_carried_plus_held(lifetime: u64, carried: u64, arrived: HutTime, now: HutTime) {
+  require arrived <= now
+
+  spec life = Life.on_arrival(lifetime, carried, arrived)
+  claim life.has_expired(now) == (carried + (now - arrived) > lifetime)
+  claim match life.age_at(now) {
+    some(age) => age == carried + (now - arrived) and not life.has_expired(now)
+    none => life.has_expired(now)
+  }
+}
+
+// ## Restarts
+
+// How far the hut's time may run past the reading that's on disk. A restart skips all of that.
+pub const lead_ms = 10_000
+
+// A calendar that says the hut was off for longer than this has been set, as from 1970.
+const longest_downtime = 24h * 3653
+
+// A reading of the hut's time, and what the machine's calendar said then.
+pub data Mark { time: HutTime, date: Moment }
+
+// The latest time that the hut may act on until it saves another mark.
+pub fn Mark.ceiling(self) -> Int { @time + lead_ms }
+
+// Returns the time at which the hut starts again, or none if that's beyond a HutTime. `assumed` is
+// how long it's taken to have been off when the calendar makes no sense.
+pub fn Mark.resume(self, date: Moment, assumed: Duration) -> HutTime? {
+  claim if result is some(time) { time >= @ceiling() }
+  claim if result is some(time) and 0s <= date - @date <= longest_downtime {
+    time == @time + max((date - @date).ms(), lead_ms)
+  }
+
+  gap = date - @date
+  downtime = if 0s <= gap <= longest_downtime { gap } else { assumed }
+  HutTime.of(@time + max(downtime.ms(), lead_ms))
+}
+
+// **Restarts.** Whatever the calendar says, a report is at least as old after a restart as at any
+// time that the hut could act on before it, and one that had expired stays expired.
+pub proof fn restart_never_makes_younger(
+  life: Life,
+  mark: Mark,
+  before: HutTime,
+  date: Moment,
+  assumed: Duration,
+) {
+  require before <= mark.ceiling()
+  claim if mark.resume(date, assumed) is some(after) {
+    (if life.has_expired(before) { life.has_expired(after) })
+      and if life.age_at(before) is some(was) and life.age_at(after) is some(age) { age >= was }
+  }
+}

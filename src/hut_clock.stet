@@ -1,0 +1,48 @@
+// Keeps the hut's time, and saves it often enough that a restart never turns it back.
+import unix
+import server/rules
+import ./age { HutTime, Mark }
+import ./state { database }
+
+// Saving this often means that `now` seldom has to wait for the disk.
+pub const save_interval = Duration.from_ms(age.lead_ms / 2)
+
+pub type HutClock { offset_ms: Int }
+
+// Unlike Clock.monotonic, this counts the time that the machine spends asleep.
+fn ms_since_boot() -> Int { Process.read_clock(:since_boot) / 1_000_000 }
+
+pub fn start(assumed_downtime: Duration) -> HutClock {
+  time = match database.state().mark {
+    none => 0
+    some(mark) => mark.resume(Clock.now(), assumed_downtime) else panic("hut time has run out")
+  }
+
+  HutClock { offset_ms: time - ms_since_boot() }
+}
+
+// The time, which a restart may yet turn back. It's only for noting when something arrived.
+pub fn HutClock.unsaved_time(self) -> HutTime { @offset_ms + ms_since_boot() }
+
+// The time to judge ages by. It fails if the disk can't keep up with it.
+pub fn HutClock.now(self) -> HutTime {
+  claim if succeeds { is_covered_on_disk(result) returned true }
+
+  loop {
+    time = @unsaved_time()
+    if is_covered_on_disk(time) { return time }
+    @save()
+  }
+}
+
+fn is_covered_on_disk(time: HutTime) -> Bool {
+  database.state().mark is some(mark) and time <= mark.ceiling()
+}
+
+pub fn HutClock.save(self) {
+  mark = Mark { time: @unsaved_time(), date: Clock.now() }
+  database.change(rules.no_caller(), (state, tx) => {
+    tx.allow_when_full()
+    state.advance_to(mark)
+  })
+}
