@@ -15,10 +15,15 @@ pub fn Life.on_arrival(lifetime_ms: u64, age_ms: u64, arrived: HutTime) -> Life 
   Life { born: i128(arrived) - age_ms, lifetime_ms }
 }
 
-// The last moment at which the report may be forwarded or delivered.
-pub fn Life.deadline(self) -> i128 { @born + @lifetime_ms }
+pub fn Life.has_expired(self, now: HutTime) -> Bool { now - @born > @lifetime_ms }
 
-pub fn Life.has_expired(self, now: HutTime) -> Bool { now > @deadline() }
+// The last moment of the report's life, as a key for an index. Every deadline that's before the
+// first HutTime gets one key, and so does every one that's after the last.
+pub fn Life.deadline(self) -> Int {
+  claim every now: HutTime { @has_expired(now) == (result < now) }
+
+  Int(min(max(@born + @lifetime_ms, -1), 1 << 62))
+}
 
 // Returns none once the report has expired.
 pub fn Life.age_at(self, now: HutTime) -> u64? {

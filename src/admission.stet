@@ -1,0 +1,19 @@
+// What the inbox and the cargo have in common when a bundle arrives.
+import ./bundle { Primary }
+
+pub const max_report_size = 4 << 20
+
+// The inbox and the cargo each get this much room, so that neither can crowd out the other.
+pub data Quota { bytes: Size, rows: Size = 100_000 }
+
+// `:kept` also covers a bundle that the hut already has, or has finished with.
+pub type Verdict = kept | expired | unacceptable | no_room
+
+// All of a report's fragments and copies have the same ID.
+pub data ReportId { source: Text, created: u64, sequence: u64 }
+
+pub ReportId is Ordered
+
+pub fn report_id(primary: Primary) -> ReportId {
+  ReportId { source: "{primary.source}", created: primary.created, sequence: primary.sequence }
+}

@@ -1,0 +1,98 @@
+import ./samples { fragment, report }
+
+const roomy = Quota { bytes: 1 << 20 }
+
+// Each report here lives for 100 ms.
+fn Inbox.add(
+  edit self,
+  arrival: Bundle,
+  now: HutTime = 0,
+  age: u64 = 0,
+  quota: Quota = roomy,
+) -> Verdict {
+  @admit(arrival, Life.on_arrival(100, age, now), now, quota)
+}
+
+fn Inbox.texts(self, now: HutTime = 0) -> List<Text> {
+  @list(0, 10, now, 100).map(it => it.bytes.utf8_lossy())
+}
+
+type Position = Int where 0 <= it <= 8
+
+test "a report is delivered once, with its last missing byte" (cuts: List<(Position, Position)>) {
+  whole = report("col", "icy path")
+  var inbox = Inbox(), is_present = [false; 8]
+  for (a, b) in cuts {
+    expect inbox.add(fragment(whole, min(a, b), max(a, b))) == :kept
+    for at in min(a, b)..max(a, b) { is_present[at] = true }
+    expect inbox.texts() == if is_present.all(it => it) { ["icy path"] } else { [] }
+  }
+
+  expect inbox.add(whole) == :kept
+  expect inbox.texts() == ["icy path"] and inbox.pieces.size() == 0
+}
+
+test "an empty report is delivered" {
+  var inbox = Inbox()
+  expect inbox.add(report("col", "")) == :kept
+  expect inbox.texts() == [""]
+}
+
+test "a copy doesn't bring back a report that was deleted or has expired" {
+  var inbox = Inbox()
+  expect inbox.add(report("col", "a")) == :kept
+  expect inbox.delete(1) and not inbox.delete(1)
+  expect inbox.add(report("col", "a"), now: 50) == :kept
+  inbox.close_expired(500)
+  expect inbox.add(report("col", "a"), now: 500) == :expired
+  expect inbox.last_number == 1
+}
+
+test "a report is as old as its oldest piece" {
+  whole = report("col", "abcd")
+  var inbox = Inbox()
+  expect inbox.add(fragment(whole, 0, 2), now: 0, age: 70) == :kept
+  expect inbox.add(fragment(whole, 2, 4), now: 10, age: 5) == :kept
+  expect inbox.report(1, 30, 4)?.age_ms == 100
+  expect inbox.texts(31) == []
+}
+
+test "a last piece that comes too late delivers nothing, and the others are cleared away" {
+  whole = report("col", "abcd")
+  var inbox = Inbox()
+  expect inbox.add(fragment(whole, 0, 2)) == :kept
+  inbox.close_expired(100)
+  expect inbox.pieces.size() == 1
+  expect inbox.add(fragment(whole, 2, 4), now: 101) == :expired
+  inbox.close_expired(101)
+  expect inbox.last_number == 0 and inbox.pieces.size() == 0
+}
+
+test "a piece that disagrees about its report's size is refused" {
+  var inbox = Inbox()
+  expect inbox.add(fragment(report("col", "abcd"), 0, 2)) == :kept
+  expect inbox.add(fragment(report("col", "abc"), 2, 3)) == :unacceptable
+}
+
+test "a report that has begun has room to finish" {
+  quota = Quota { bytes: 5, rows: 2 }
+  whole = report("col", "abcd")
+  var inbox = Inbox()
+  for at in 0..2 {
+    expect inbox.add(fragment(whole, at, at + 1), quota: quota) == :kept
+  }
+
+  expect inbox.add(report("col", "xy", 2), quota: quota) == :no_room
+  expect inbox.add(fragment(whole, 2, 3), quota: quota) == :no_room
+  expect inbox.add(fragment(whole, 2, 4), quota: quota) == :kept
+  expect inbox.texts() == ["abcd"]
+}
+
+test "a receipt gives up its row only after its report has expired" {
+  quota = Quota { bytes: 5, rows: 1 }
+  var inbox = Inbox()
+  expect inbox.add(report("col", "a"), quota: quota) == :kept
+  expect inbox.delete(1)
+  expect inbox.add(report("col", "b", 2), now: 100, quota: quota) == :no_room
+  expect inbox.add(report("col", "b", 2), now: 101, quota: quota) == :kept
+}
