@@ -1,13 +1,70 @@
 // What a hut does. Each action here reads the time and the store, and applies the rules to them.
 import tasks
+import server/rules
+import ./admission { Quota, Verdict }
+import ./age { HutTime, Life }
+import ./bundle { Bundle, Primary }
+import ./endpoint { Endpoint }
 import ./hut_clock { HutClock }
+import ./inbox { Report }
+import ./state { database, State }
 
-pub data Hut { clock: HutClock }
+pub data Hut { id: Endpoint, quota: Quota, clock: HutClock }
+
+fn Hut.admit(self, edit state: State, arrival: Bundle, life: Life, now: HutTime) -> Verdict {
+  if arrival.primary.destination.node() != @id { return :unacceptable }
+  state.inbox.admit(arrival, life, now, @quota)
+}
+
+// ## Wardens
+
+pub fn Hut.post(self, destination: Endpoint, lifetime_ms: u64, text: [u8]) -> Verdict {
+  now = @clock.now()
+  database.change(rules.no_caller(), (state, _) => {
+    primary = Primary { destination, source: @id, sequence: state.next_sequence(), lifetime_ms }
+    report = Bundle { primary, age_ms: 0, payload: text }
+    @admit(edit state, report, Life.on_arrival(lifetime_ms, 0, now), now)
+  })
+}
+
+pub fn Hut.list(self, after: Int, count: Size, max_bytes: Size) -> List<Report> {
+  now = @clock.now()
+  database.state().inbox.list(after, count, now, max_bytes)
+}
+
+pub fn Hut.report(self, number: Int) -> Report? {
+  now = @clock.now()
+  database.state().inbox.report(number, now, admission.max_report_size)
+}
+
+// Returns false if there's no such report.
+pub fn delete(number: Int) -> Bool {
+  database.change(rules.no_caller(), (state, tx) => {
+    tx.allow_when_full()
+    state.inbox.delete(number)
+  })
+}
+
+// ## Upkeep
 
 // Runs until it's canceled.
 pub fn Hut.keep_house(self) {
   loop {
-    @clock.save() catch e { Log.line("can't save the hut's time: {e}") }
+    @tidy() catch e {
+      if not tasks.is_canceled() {
+        Log.line("can't save the time or clear expired reports: {e}")
+      }
+    }
+
     if tasks.sleep(hut_clock.save_interval) is not :woke { return }
   }
+}
+
+fn Hut.tidy(self) {
+  @clock.save()
+  now = @clock.now()
+  database.change(rules.no_caller(), (state, tx) => {
+    tx.allow_when_full()
+    state.inbox.close_expired(now)
+  })
 }

@@ -2,12 +2,12 @@
 import server/saved_state
 import server/store
 import ./age { Mark }
-
-pub data Body { bytes: List<u8> }
+import ./inbox { Inbox }
 
 pub type State {
   pub readonly mark: Mark? = none,  // none until the hut first saves its time
-  bodies: store.Table<Int, Body> = store.Table(),
+  pub inbox: Inbox = Inbox(),
+  last_sequence: u64 = 0,
 }
 
 pub State is store.Tables
@@ -18,6 +18,8 @@ pub State is saved_state.Stored {
   // This runs after every change, and nothing is saved if a rule is broken.
   fn rules(before: State, after: State, edit tx: saved_state.Tx) {
     tx.guard_rule("the hut's time never goes back", after.saved_time() >= before.saved_time())
+    tx.guard_rule("no report is delivered twice", after.inbox.delivers_once_since(before.inbox))
+    tx.guard_rule("no report gets younger", after.inbox.is_no_younger_than(before.inbox))
   }
 }
 
@@ -28,9 +30,9 @@ pub fn State.advance_to(edit self, mark: Mark) {
   if mark.time >= @saved_time() { @mark = mark }
 }
 
-// Saves a report, and returns its number.
-pub fn State.post(edit self, text: [u8]) -> Int {
-  number = @bodies.size() + 1
-  @bodies.insert(number, Body { bytes: text })
-  number
+// Without a clock, only the sequence number tells a hut's reports apart. It rises by a random step,
+// so that a hut whose disk was wiped or restored doesn't send new reports that pass for copies.
+pub fn State.next_sequence(edit self) -> u64 {
+  @last_sequence += 1 + u64(Random.below(1 << 32))
+  @last_sequence
 }

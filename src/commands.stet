@@ -1,0 +1,62 @@
+// Parses the lines that wardens send to the desk. README.md lists them.
+import ./endpoint { Endpoint }
+
+pub data Envelope { to: Endpoint, lifetime_ms: u64 }
+
+pub type Command =
+  | post(Envelope, text: List<u8>)
+  | upload(Envelope, size: u64)  // The report's bytes follow the line.
+  | list(after: Int)
+  | show(number: Int)
+  | delete(number: Int)
+
+// The case's name is what the warden is told.
+pub type Mistake = command | destination | lifetime | number
+
+pub fn parse(line: [u8]) -> Command fails Mistake {
+  (verb, rest) = first_word(line)
+  match verb.utf8_lossy()[..] {
+    "POST" => {
+      (envelope, text) = parse_envelope(rest)
+      :post(envelope, text)
+    }
+    "UPLOAD" => {
+      (envelope, size) = parse_envelope(rest)
+      :upload(envelope, size.to_u64() else fail Mistake.number)
+    }
+    "INBOX" => :list(if rest.is_empty() { 0 } else { parse_number(rest) })
+    "READ" => :show(parse_number(rest))
+    "DELETE" => :delete(parse_number(rest))
+    else => fail Mistake.command
+  }
+}
+
+fn first_word(line: [u8]) -> ([u8], [u8]) {
+  (word, rest) = line.cut(' ')
+  (word, rest else [])
+}
+
+fn parse_number(word: [u8]) -> Int { word.to_int() else fail Mistake.number }
+
+// Also returns the rest of the line.
+fn parse_envelope(line: [u8]) -> (Envelope, [u8]) {
+  (name, after_name) = first_word(line)
+  (lifetime, rest) = first_word(after_name)
+  to = endpoint.parse(name.utf8_lossy()) else fail Mistake.destination
+  if to is :nowhere { fail Mistake.destination }
+  (Envelope { to, lifetime_ms: parse_lifetime(lifetime) else fail Mistake.lifetime }, rest)
+}
+
+table unit_ms(letter: u8) -> u64? {
+  's'  => 1000
+  'm'  => 60_000
+  'h'  => 3_600_000
+  'd'  => 86_400_000
+  else => none
+}
+
+fn parse_lifetime(word: [u8]) -> u64? {
+  unit = try unit_ms(try word.last())
+  count = try word[..word.size - 1].to_u64()
+  if count == 0 { none } else { count.checked_mul(unit) }
+}

@@ -1,0 +1,17 @@
+expect parse("POST col 2d Ice on  the ridge") == :post(
+  Envelope { to: :dtn("col", ""), lifetime_ms: 172_800_000 },
+  copy "Ice on  the ridge".bytes,
+)
+
+expect parse("UPLOAD ipn:3.1 90m 12")
+  == :upload(Envelope { to: :ipn(3, 1), lifetime_ms: 5_400_000 }, 12)
+
+expect parse("INBOX") == :list(0)
+expect parse("POST dtn:none 1h hello") fails :destination
+expect parse("READ first") fails :number
+expect parse("GET / HTTP/1.1") fails :command
+
+test "a lifetime needs a positive count and a unit" {
+  lifetime = each("", "5", "h", "0s", "-1h", "2w", "999999999999999d")
+  expect parse("POST col {lifetime} hello") fails :lifetime
+}

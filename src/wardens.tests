@@ -1,0 +1,18 @@
+// Plays a warden in a scene.
+import server/scenarios { close, power_loss, start, write_bytes }
+
+// Starts the hut called col. Its desk is on the port that a scene calls by default.
+pub const col = ["--node", "col", "--desk", "8090"]
+
+// Sends a command on a connection of its own. The reply is empty if there wasn't one.
+pub fn ask(command: Str, warden: Str = "warden") -> Text {
+  reply = write_bytes(warden, "{command}\n", 10s)
+  close(warden)
+  reply.bytes().utf8_lossy().trim_end()
+}
+
+pub fn cut_power_for(time: Duration) {
+  power_loss()
+  scenarios.wait(time)
+  start([])
+}
