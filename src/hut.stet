@@ -9,7 +9,10 @@ import ./hut_clock { HutClock }
 import ./inbox { Report }
 import ./state { database, State }
 
-pub data Hut { id: Endpoint, quota: Quota, clock: HutClock }
+// The largest report, and room for its other blocks.
+pub const max_bundle_size = admission.max_report_size + (64 << 10)
+
+pub data Hut { id: Endpoint, quota: Quota, transfer_mru: Size, clock: HutClock }
 
 fn Hut.admit(self, edit state: State, arrival: Bundle, life: Life, now: HutTime) -> Verdict {
   if arrival.primary.destination.node() != @id { return :unacceptable }

@@ -10,29 +10,45 @@ import ./desk
 import ./endpoint
 import ./hut { Hut }
 import ./hut_clock
+import ./session
 import ./state { database }
 
+type TransferSize = Int where 1024 <= it <= hut.max_bundle_size
 type Megabytes = Int where 1 <= it <= 1 << 20
 type Downtime = Duration where it >= 0s
 
 // Carries trail reports between huts.
 data Options is cli.Cli {
   node: Text,  // this hut's name, such as col, dtn://col/ or ipn:7.0
+  listen: net.Address,  // where neighbors connect, usually port 4556
   desk: net.Port = 4557,  // the port on this machine where wardens post and read
   data: cli.File?,  // the folder that holds the reports (data by default)
+  transfer_mru: TransferSize = hut.max_bundle_size,  // the most bytes to take in one transfer
   storage_mb: Megabytes = 256,  // the room for the inbox, and as much again for other huts' reports
   assumed_downtime: Downtime = 1h,  // how long the hut was off, if its calendar can't say
 }
 
-fn serve_desk(hut: Hut, port: net.Port) {
+fn serve_neighbors(here: Hut, address: net.Address) {
+  has_listened = listener.serve(
+    address.host,
+    address.port,
+    session.options,
+    port => Console.line("listening on {address.line_with_port(port)}"),
+    connection => session.run(edit connection, here, :passive),
+    session.send_goodbye,
+  )
+  if not has_listened { tasks.quit(1) }
+}
+
+fn serve_desk(here: Hut, port: net.Port) {
   has_listened = listener.serve(
     "127.0.0.1",
     port,
     desk.options,
-    number => Console.line("desk on 127.0.0.1:{number}"),
-    connection => desk.handle_connection(edit connection, hut),
+    number => Console.line("the desk is on 127.0.0.1:{number}"),
+    connection => desk.handle_connection(edit connection, here),
     desk.send_goodbye,
-    background: () => hut.keep_house(),
+    background: () => here.keep_house(),
   )
   if not has_listened { tasks.quit(1) }
 }
@@ -50,12 +66,18 @@ fn main() {
   if not id.is_node() { fail bad_node_name() }
   data: Path = options.data?.path() else "data"
   with saved_state.Store = database.open_in(data, saved_state.Options {}) {
-    hut = Hut {
+    here = Hut {
       id,
       quota: Quota { bytes: options.storage_mb << 20 },
+      transfer_mru: options.transfer_mru,
       clock: hut_clock.start(options.assumed_downtime),
     }
 
-    database.upkeep().run(() => serve_desk(hut, options.desk))
+    database.upkeep().run(() => {
+      _ = tasks.all(
+        () => serve_neighbors(here, options.listen),
+        () => serve_desk(here, options.desk),
+      )
+    })
   }
 }

@@ -1,6 +1,10 @@
 // These tests run the real main on a simulated network, disk and clock.
 import tasks
-import server/scenarios { move_clock, power_loss, set_disk_fault, start, wait }
+import server/scenarios {
+  checkpoint, move_clock, power_loss, send_sigterm, set_disk_fault, start, wait, write_bytes,
+}
+import ./messages { Extension, Init, Message }
+import ./neighbors { dial, hear, init, join, join_with, parse_all, tell }
 import ./wardens { ask, cut_power_for }
 
 with scenarios
@@ -92,5 +96,69 @@ test "no age is given out that a restart could take back" {
     expect ask("READ 1") == "ERR disk"
     set_disk_fault(:ok)
     expect age_of_first_report() == "60s"
+  })
+}
+
+// ## Sessions
+
+test "a session is set up, and ends with a reply to SESS_TERM" {
+  with_hut(() => {
+    dial("peak")
+    expect write_bytes("peak", "dtn", 1s).bytes() == []
+    expect write_bytes("peak", ['!', 4, 1], 1s).bytes() == ['d', 't', 'n', '!', 4, 0]
+    [:init(theirs)] = tell("peak", [:init(init("peak"))]) else panic("no SESS_INIT")
+    expect theirs.node_id == "dtn://col/" and theirs.keepalive_seconds == 30
+    expect tell("peak", [:init(init("peak"))]) == [:reject(:unexpected, 7)]
+    reply = write_bytes("peak", Message.term(:busy, false).encode(), 1s)
+    expect parse_all(reply.bytes()) == [:term(:busy, true)] and reply.is_closed()
+  })
+}
+
+test "another protocol gets no reply, and another version is told so" {
+  with_hut(() => {
+    dial("stranger")
+    silence = write_bytes("stranger", "SSH-2.0\r\n", 1s)
+    expect silence.bytes() == [] and silence.is_closed()
+
+    dial("elder")
+    reply = write_bytes("elder", ['d', 't', 'n', '!', 3, 0], 1s)
+    expect reply.bytes() == ['d', 't', 'n', '!', 4, 0, 5, 0, 2] and reply.is_closed()
+  })
+}
+
+test "terms that can't be met end the session" {
+  critical = Extension { is_critical: true, kind: 99, value: [] }
+  offer =
+    each(init("col"), init("a b"), init("peak", 0), Init { ..init("peak"), extensions: [critical] })
+  with_hut(() => expect join_with("peak", offer) == [:term(:contact_failure, false)])
+}
+
+test "a message of an unknown type is rejected, and closes the connection" {
+  with_hut(() => {
+    _ = join("peak")
+    reply = write_bytes("peak", [99, 4], 1s)
+    expect parse_all(reply.bytes()) == [:reject(:type_unknown, 99)] and reply.is_closed()
+  })
+}
+
+test "keepalives go out at the shorter interval, and silence ends the session" {
+  with_hut(() => {
+    _ = join_with("peak", Init { ..init("peak"), keepalive_seconds: 10 })
+    wait(10s)
+    expect tell("peak", [:keepalive]) == [:keepalive]
+    wait(18s)
+    expect hear("peak") == [:keepalive]
+    wait(2s)
+    expect hear("peak") == [:keepalive, :term(:idle_timeout, false)]
+  })
+}
+
+test "a shutdown ends each session with SESS_TERM" {
+  with_hut(() => {
+    _ = join("peak")
+    since = checkpoint()
+    send_sigterm()
+    expect since.exit_codes() == [0]
+    expect hear("peak") == [:term(:unknown, false)]
   })
 }

@@ -2,7 +2,7 @@
 import server/scenarios { close, power_loss, start, write_bytes }
 
 // Starts the hut called col. Its desk is on the port that a scene calls by default.
-pub const col = ["--node", "col", "--desk", "8090"]
+pub const col = ["--node", "col", "--desk", "8090", "--listen", "127.0.0.1:4556"]
 
 // Sends a command on a connection of its own. The reply is empty if there wasn't one.
 pub fn ask(command: Str, warden: Str = "warden") -> Text {

@@ -1,0 +1,37 @@
+// Plays a neighboring hut in a scene. Its connection has the same name as it does.
+import server/scenarios { connect_to, write_bytes }
+import ./messages { Init, Message }
+
+pub fn init(name: Str, segment_mru: u64 = 1 << 20, transfer_mru: u64 = 1 << 30) -> Init {
+  Init { keepalive_seconds: 0, segment_mru, transfer_mru, node_id: "dtn://{name}/".into_bytes() }
+}
+
+pub fn parse_all(bytes: [u8]) -> List<Message> {
+  var found = List<Message>(), rest = bytes
+  while (messages.parse(rest, 1 << 20) catch _ { panic("unreadable") }) is some((message, size)) {
+    found.push(message)
+    rest = rest[size..]
+  }
+
+  found
+}
+
+// Sends the messages, and returns those that arrive within a second.
+pub fn tell(name: Str, said: [Message]) -> List<Message> {
+  parse_all(write_bytes(name, said.flat_map(message => message.encode()), 1s).bytes())
+}
+
+pub fn hear(name: Str) -> List<Message> { tell(name, []) }
+
+pub fn dial(name: Str) { connect_to(name, 4556) }
+
+// Sets up a session, and returns what the hut says after its SESS_INIT.
+pub fn join_with(name: Str, offer: Init) -> List<Message> {
+  dial(name)
+  expect write_bytes(name, messages.contact_header, 1s).bytes() == messages.contact_header
+  heard = tell(name, [:init(offer)])
+  expect heard.first() is some(:init(_))
+  heard[1..]
+}
+
+pub fn join(name: Str) -> List<Message> { join_with(name, init(name)) }

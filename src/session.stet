@@ -1,0 +1,132 @@
+// Runs a session with a neighbor. One task does all of a session's reading and writing.
+import net
+import tasks
+import server/listener { Connection }
+import ./handshake { Role, Terms }
+import ./hut { Hut }
+import ./messages { Message }
+
+// How long a neighbor may be silent if it has turned keepalives off.
+const idle_limit_without_keepalives = 10m
+
+// Input is still read while a write waits, so that two huts that both send can't block each other.
+const max_unread_input = 2 * handshake.max_segment_size
+
+pub const options: listener.Options = listener.Options {
+  idle_timeout: 2m,
+  write_timeout: 2m,
+  shutdown_timeout: 4s,
+  files_per_connection: 0,
+  memory_per_connection: 8 << 20,
+}
+
+// An ending session lets its transfers finish, but starts no more.
+type Phase = open | ending | over
+
+type Session {
+  terms: Terms,
+  phase: Phase = :open,
+  output: List<u8> = [],
+  last_heard: MonotonicTime,
+  last_sent: MonotonicTime,
+}
+
+const news = tasks.Notify.new()
+
+pub fn run(edit connection: Connection, here: Hut, role: Role) {
+  terms = handshake.open(edit connection, here, role) else return
+  Log.line("session with {terms.neighbor} began")
+  var session = Session { terms, last_heard: Clock.monotonic(), last_sent: Clock.monotonic() }
+  loop {
+    session.handle_input(edit connection)
+    session.check_timers()
+
+    unread = connection.buffered_size()
+    session.flush(edit connection)
+    if session.is_finished() { return }
+    if connection.buffered_size() == unread { session.wait(edit connection) }
+    if connection.buffered_size() > unread { session.last_heard = Clock.monotonic() }
+  }
+}
+
+// A session says its own goodbyes, since only it knows whether the handshake got far enough.
+pub fn send_goodbye(_socket: net.Conn, _reason: listener.EndReason) {}
+
+fn Session.is_finished(self) -> Bool { @phase is not :open }
+
+// ## Output
+
+fn Session.say(edit self, message: Message) { @output.append(message.encode()) }
+
+fn Session.end_with(edit self, message: Message) {
+  // Each side sends only one SESS_TERM.
+  if @phase is :open or message is not :term(_, _) { @say(message) }
+  @phase = :over
+}
+
+fn Session.flush(edit self, edit connection: Connection) {
+  if @output.is_empty() { return }
+  connection.send_while_reading(@output, max_unread_input)
+  @output.clear()
+  @last_sent = Clock.monotonic()
+}
+
+// ## Waiting
+
+fn Session.idle_deadline(self) -> MonotonicTime {
+  @last_heard + (@terms.keepalive.map(interval => interval * 2) else idle_limit_without_keepalives)
+}
+
+fn Session.keepalive_deadline(self) -> MonotonicTime {
+  @terms.keepalive.map(interval => @last_sent + interval) else MonotonicTime.distant_future()
+}
+
+fn Session.check_timers(edit self) {
+  if @phase is :over { return }
+  if listener.is_draining() { return @end_with(handshake.term(:unknown)) }
+  if Clock.monotonic() >= @idle_deadline() { return @end_with(handshake.term(:idle_timeout)) }
+  if Clock.monotonic() >= @keepalive_deadline() { @say(:keepalive) }
+}
+
+fn Session.wait(edit self, edit connection: Connection) {
+  connection.mark_idle()
+  timeout = min(@idle_deadline(), @keepalive_deadline()) - Clock.monotonic()
+  _ = connection.wait_for_more_input_or(news, timeout, () => false) catch reason {
+    // A shutdown cancels this task, so the connection's own methods can't send any more.
+    if @phase is :open and listener.is_draining() {
+      _ = as_cleanup(() => Net.write(connection.socket, handshake.term(:unknown).encode()))
+    }
+
+    fail reason
+  }
+}
+
+// ## Input
+
+// Handles each whole message that has arrived.
+fn Session.handle_input(edit self, edit connection: Connection) {
+  while @phase is not :over {
+    parsed = messages.parse(connection.buffered(), handshake.max_segment_size) catch problem {
+      return @end_with(handshake.last_word(problem))
+    }
+
+    (message, size) = parsed else return
+    connection.skip(size)
+    @handle(message)
+    @last_heard = Clock.monotonic()
+  }
+}
+
+fn Session.handle(edit self, message: Message) {
+  match message {
+    :keepalive => {}
+    :term(reason, is_reply) => {
+      if @phase is :open and not is_reply { @say(:term(reason, true)) }
+      @phase = :ending
+    }
+
+    // The two sides no longer agree on where they are, so it's best to start again.
+    :reject(_, _) => @end_with(handshake.term(:unknown))
+    :init(_) | :segment(_) | :ack(_) | :refuse(_, _) => @say(:reject(:unexpected, message.code()))
+  }
+}
