@@ -1,6 +1,7 @@
 // What a hut does. Each action here reads the time and the store, and applies the rules to them.
 import tasks
 import server/rules
+import server/saved_state
 import ./admission { Quota, Verdict }
 import ./age { HutTime, Life }
 import ./bundle { Bundle, Primary }
@@ -17,6 +18,25 @@ pub data Hut { id: Endpoint, quota: Quota, transfer_mru: Size, clock: HutClock }
 fn Hut.admit(self, edit state: State, arrival: Bundle, life: Life, now: HutTime) -> Verdict {
   if arrival.primary.destination.node() != @id { return :unacceptable }
   state.inbox.admit(arrival, life, now, @quota)
+}
+
+// ## Neighbors
+
+// Takes in a bundle that began to arrive at `arrived`.
+pub fn Hut.receive(self, arrival: Bundle, arrived: HutTime) -> Verdict {
+  // The store's `change` returns only once it has synced.
+  claim if succeeds and result is :kept {
+    saved_state.Database<State>.change<Verdict>(_, _) returned :kept
+  }
+
+  // Anonymous bundles can't be told from their copies, and status reports aren't supported.
+  primary = arrival.primary
+  if primary.source is :nowhere or primary.is_admin_record() { return :unacceptable }
+
+  // A bundle with no age block is taken to be new. NOTES.md has the reason.
+  life = Life.on_arrival(primary.lifetime_ms, arrival.age_ms else 0, arrived)
+  now = @clock.now()
+  database.change(rules.no_caller(), (state, _) => @admit(edit state, arrival, life, now))
 }
 
 // ## Wardens

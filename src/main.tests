@@ -3,8 +3,10 @@ import tasks
 import server/scenarios {
   checkpoint, move_clock, power_loss, send_sigterm, set_disk_fault, start, wait, write_bytes,
 }
-import ./messages { Extension, Init, Message }
-import ./neighbors { dial, hear, init, join, join_with, parse_all, tell }
+import ./bundle { Bundle, Primary }
+import ./messages { Ack, Extension, Init, Message, Segment }
+import ./neighbors { dial, hand_over, hear, init, join, join_with, parse_all, tell, transfer }
+import ./samples { fragment, report }
 import ./wardens { ask, cut_power_for }
 
 with scenarios
@@ -160,5 +162,117 @@ test "a shutdown ends each session with SESS_TERM" {
     send_sigterm()
     expect since.exit_codes() == [0]
     expect hear("peak") == [:term(:unknown, false)]
+  })
+}
+
+// ## Receiving
+
+test "each segment is acknowledged, and a bundle ages while it arrives" {
+  bytes = Bundle { ..report("dtn://col/news", "Rockfall"), age_ms: 100_000 }.encode()
+  first = Segment { is_start: true, is_end: false, transfer: 9, bytes: bytes[..30] }
+  last = Segment { is_start: false, is_end: true, transfer: 9, bytes: bytes[30..] }
+  with_hut(() => {
+    _ = join("peak")
+    wait(1m)
+    wire = Message.segment(first).encode()
+    expect write_bytes("peak", wire[..5], 20s).bytes() == []
+    expect parse_all(write_bytes("peak", wire[5..], 1s).bytes())
+      == [:ack(Ack { is_start: true, is_end: false, transfer: 9, size: 30 })]
+
+    // A transfer that has begun may finish after SESS_TERM.
+    expect tell("peak", [:term(:unknown, false)]) == [:term(:unknown, true)]
+    wait(10s)
+    expect tell("peak", [:segment(last)])
+      == [:ack(Ack { is_start: false, is_end: true, transfer: 9, size: u64(bytes.size) })]
+    expect ask("READ 1") == "OK 1 dtn://peak/ 130s 8\nRockfall"
+  })
+}
+
+test "a bundle that's expired, damaged, anonymous or a status report is refused" {
+  fine = report("col", "x")
+  bad = each(
+    Bundle { ..fine, age_ms: 86_400_001 }.encode(),
+    fine.encode().replace("peak", "peek"),
+    Bundle { ..fine, primary: Primary { ..fine.primary, source: :nowhere } }.encode(),
+    Bundle { ..fine, primary: Primary { ..fine.primary, flags: 2 } }.encode(),
+  )
+  with_hut(() => {
+    _ = join("peak")
+    segment = Segment { is_start: true, is_end: true, transfer: 3, bytes: bad }
+    expect tell("peak", [:segment(segment)]) == [:refuse(:not_acceptable, 3)]
+    expect ask("INBOX") == "OK 0"
+    expect hand_over("peak", fine)
+  })
+}
+
+test "a bundle with a creation time and no age starts at zero" {
+  fine = report("col", "x")
+  with_hut(() => {
+    _ = join("peak")
+    expect hand_over("peak", Bundle {
+      ..fine,
+      age_ms: none,
+      primary: Primary { ..fine.primary, created: 1 },
+    })
+
+    wait(5s)
+    expect age_of_first_report() == "5s"
+  })
+}
+
+test "pieces and receipts outlast a power failure" {
+  whole = report("col", "Avalanche")
+  with_hut(() => {
+    _ = join("peak")
+    for (start, end) in [(5, 9), (0, 3), (5, 9), (1, 4)] {
+      expect hand_over("peak", fragment(whole, start, end))
+    }
+
+    expect ask("INBOX") == "OK 0"
+    cut_power_for(0s)
+    _ = join("lake")
+    expect hand_over("lake", fragment(whole, 2, 7))
+    expect ask("READ 1").ends_with("\nAvalanche")
+    expect ask("DELETE 1") == "OK"
+
+    cut_power_for(0s)
+    _ = join("pass")
+    expect hand_over("pass", whole)
+    expect ask("INBOX") == "OK 0"
+  })
+}
+
+test "neighbors that bring the same report at once deliver it once" {
+  whole = report("col", "Avalanche")
+  pieces = [fragment(whole, 0, 6), fragment(whole, 3, 9), fragment(whole, 0, 9)]
+  with_hut(() => {
+    for i in 0..3 { _ = join("hut{i}") }
+    acks = simulate(only: [], () => tasks.map_index(3, i => hand_over("hut{i}", pieces[i])))
+    expect acks == [true, true, true]
+    expect ask("INBOX").starts_with("OK 1\n") and ask("READ 1").ends_with("\nAvalanche")
+  })
+}
+
+test "a transfer that can't be saved is refused" {
+  with_hut(() => {
+    _ = join("peak")
+    set_disk_fault(:full)
+    expect tell("peak", [transfer(4, report("col", "x"))]) == [:refuse(:no_resources, 4)]
+  })
+}
+
+// This runs many times, with a crash, a power loss or a disk fault at each write and sync in turn.
+test "whatever fails, an acknowledged report is kept, and sending it again delivers it once" {
+  whole = report("col", "Avalanche")
+  with_hut(() => {
+    _ = join("peak")
+    expect hand_over("peak", fragment(whole, 0, 5))
+    was_acknowledged = simulate(() => hand_over("peak", fragment(whole, 4, 9)))
+    cut_power_for(0s)
+    if was_acknowledged { expect ask("READ 1").ends_with("\nAvalanche") }
+
+    _ = join("lake")
+    expect hand_over("lake", fragment(whole, 4, 9))
+    expect ask("INBOX").starts_with("OK 1\n") and ask("READ 1").ends_with("\nAvalanche")
   })
 }

@@ -1,6 +1,7 @@
 // Plays a neighboring hut in a scene. Its connection has the same name as it does.
 import server/scenarios { connect_to, write_bytes }
-import ./messages { Init, Message }
+import ./bundle { Bundle }
+import ./messages { Ack, Init, Message, Segment }
 
 pub fn init(name: Str, segment_mru: u64 = 1 << 20, transfer_mru: u64 = 1 << 30) -> Init {
   Init { keepalive_seconds: 0, segment_mru, transfer_mru, node_id: "dtn://{name}/".into_bytes() }
@@ -35,3 +36,14 @@ pub fn join_with(name: Str, offer: Init) -> List<Message> {
 }
 
 pub fn join(name: Str) -> List<Message> { join_with(name, init(name)) }
+
+// A transfer in one segment.
+pub fn transfer(id: u64, carried: Bundle) -> Message {
+  :segment(Segment { is_start: true, is_end: true, transfer: id, bytes: carried.encode() })
+}
+
+// Returns whether the hut gave the transfer its final acknowledgment.
+pub fn hand_over(name: Str, carried: Bundle) -> Bool {
+  ack = Ack { is_start: true, is_end: true, transfer: 0, size: u64(carried.encode().size) }
+  tell(name, [transfer(0, carried)]).has(:ack(ack))
+}

@@ -2,9 +2,12 @@
 import net
 import tasks
 import server/listener { Connection }
+import ./age { HutTime }
+import ./bundle
 import ./handshake { Role, Terms }
 import ./hut { Hut }
-import ./messages { Message }
+import ./messages { Ack, Message, RefuseReason, Segment }
+import ./receiver { Receiver, Transfer }
 
 // How long a neighbor may be silent if it has turned keepalives off.
 const idle_limit_without_keepalives = 10m
@@ -24,9 +27,12 @@ pub const options: listener.Options = listener.Options {
 type Phase = open | ending | over
 
 type Session {
+  here: Hut,
   terms: Terms,
+  receiver: Receiver,
   phase: Phase = :open,
   output: List<u8> = [],
+  input_began: HutTime? = none,  // when the first byte that's still unread was seen
   last_heard: MonotonicTime,
   last_sent: MonotonicTime,
 }
@@ -36,7 +42,14 @@ const news = tasks.Notify.new()
 pub fn run(edit connection: Connection, here: Hut, role: Role) {
   terms = handshake.open(edit connection, here, role) else return
   Log.line("session with {terms.neighbor} began")
-  var session = Session { terms, last_heard: Clock.monotonic(), last_sent: Clock.monotonic() }
+  var session = Session {
+    here,
+    terms,
+    receiver: Receiver(here.transfer_mru),
+    last_heard: Clock.monotonic(),
+    last_sent: Clock.monotonic(),
+  }
+
   loop {
     session.handle_input(edit connection)
     session.check_timers()
@@ -52,7 +65,13 @@ pub fn run(edit connection: Connection, here: Hut, role: Role) {
 // A session says its own goodbyes, since only it knows whether the handshake got far enough.
 pub fn send_goodbye(_socket: net.Conn, _reason: listener.EndReason) {}
 
-fn Session.is_finished(self) -> Bool { @phase is not :open }
+fn Session.is_finished(self) -> Bool {
+  match @phase {
+    :open => false
+    :ending => not @receiver.is_busy()
+    :over => true
+  }
+}
 
 // ## Output
 
@@ -105,20 +124,27 @@ fn Session.wait(edit self, edit connection: Connection) {
 
 // Handles each whole message that has arrived.
 fn Session.handle_input(edit self, edit connection: Connection) {
-  while @phase is not :over {
+  now = @here.clock.unsaved_time()
+  while @phase is not :over and connection.buffered_size() > 0 {
+    began = @input_began.take() else now
     parsed = messages.parse(connection.buffered(), handshake.max_segment_size) catch problem {
       return @end_with(handshake.last_word(problem))
     }
 
-    (message, size) = parsed else return
+    (message, size) = parsed else {
+      @input_began = began
+      return
+    }
+
     connection.skip(size)
-    @handle(message)
+    @handle(message, began)
     @last_heard = Clock.monotonic()
   }
 }
 
-fn Session.handle(edit self, message: Message) {
+fn Session.handle(edit self, message: Message, arrived: HutTime) {
   match message {
+    :segment(segment) => @say(@answer(segment, arrived))
     :keepalive => {}
     :term(reason, is_reply) => {
       if @phase is :open and not is_reply { @say(:term(reason, true)) }
@@ -127,6 +153,46 @@ fn Session.handle(edit self, message: Message) {
 
     // The two sides no longer agree on where they are, so it's best to start again.
     :reject(_, _) => @end_with(handshake.term(:unknown))
-    :init(_) | :segment(_) | :ack(_) | :refuse(_, _) => @say(:reject(:unexpected, message.code()))
+    :init(_) | :ack(_) | :refuse(_, _) => @say(:reject(:unexpected, message.code()))
   }
+}
+
+// ## Receiving
+
+fn Session.answer(edit self, segment: Segment, arrived: HutTime) -> Message {
+  // **Acknowledgments.** A last segment is acknowledged only if the hut has kept its bundle.
+  claim if result is :ack(ack) and ack.is_end { Hut.receive returned :kept }
+
+  size = match @receiver.add(segment, arrived, @phase is :ending) {
+    :partial(so_far) => so_far
+    :complete(transfer) => {
+      @keep(transfer) catch reason { return :refuse(reason, segment.transfer) }
+      transfer.bytes.size
+    }
+    :refused(reason) => return :refuse(reason, segment.transfer)
+    :unexpected => return :reject(:unexpected, Message.segment(segment).code())
+  }
+
+  :ack(Ack {
+    is_start: segment.is_start,
+    is_end: segment.is_end,
+    transfer: segment.transfer,
+    size: u64(size),
+  })
+}
+
+fn Session.keep(self, transfer: Transfer) fails RefuseReason {
+  arrival = bundle.decode(transfer.bytes) catch e {
+    Log.line("refused a bundle from {@terms.neighbor}: expected {e.expected}")
+    fail RefuseReason.not_acceptable
+  }
+
+  verdict = @here.receive(arrival, transfer.began) catch e {
+    Log.line("can't save a bundle from {@terms.neighbor}: {e}")
+    fail RefuseReason.no_resources
+  }
+
+  if verdict is :kept { return }
+  Log.line("refused a bundle from {@terms.neighbor}: {verdict}")
+  fail if verdict is :no_room { RefuseReason.no_resources } else { RefuseReason.not_acceptable }
 }
