@@ -4,7 +4,7 @@ import ./cbor { Malformed, Reader }
 import ./endpoint { Endpoint }
 
 const version = 7
-const max_blocks = 64
+const max_unknown_blocks = 64
 
 // A bundle's flags.
 const is_fragment_flag: u64 = 0x01
@@ -171,13 +171,14 @@ pub fn decode(input: [u8]) -> Bundle fails Malformed {
   var reader = Reader(input)
   check(reader.skip_if(cbor.array_start), "an array of blocks")
   var bundle = Bundle { primary: decode_primary(edit reader), age_ms: none, payload: [] }
-  var numbers: List<u64> = [0, payload_block]
+  var numbers = Set.of([u64(0), payload_block])
   var block = decode_block(edit reader)
   while block.kind != payload_block {
-    check(numbers.size <= max_blocks, "fewer blocks")
-    check(not numbers.has(block.number), "a new number for each block")
-    numbers.push(block.number)
+    check(numbers.add(block.number), "a new number for each block")
     bundle.add_extension(block)
+
+    // Known blocks don't count, since a hut may add some to a bundle that it has accepted.
+    check(bundle.unknown_blocks.size <= max_unknown_blocks, "fewer blocks")
     block = decode_block(edit reader)
   }
 

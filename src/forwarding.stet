@@ -1,0 +1,69 @@
+// Makes the bundle that leaves a hut from the one that it holds (RFC 9171, sections 5.4 and 5.8).
+import ./age { HutTime, Life }
+import ./bundle { Bundle, Fragment, Hops, Primary }
+import ./cbor
+import ./endpoint { Endpoint }
+
+// `taken` is how much of the payload the neighbor already has, and `mru` its limit on a transfer.
+pub data Departure { from: Endpoint, now: HutTime, taken: Size, mru: u64 }
+
+pub fn has_hops_left(held: Bundle) -> Bool {
+  if held.hops is some(hops) { hops.count < hops.limit } else { true }
+}
+
+// Returns the bundle, or its next fragment. Returns none if it has expired or can't be made to fit.
+pub fn prepare(held: Bundle, life: Life, departure: Departure) -> Bundle? {
+  require departure.taken <= held.payload.size and has_hops_left(held)
+
+  // **Forwarding.** Nothing leaves once it has expired, and what leaves carries its present age.
+  claim if result is some(sent) {
+    not life.has_expired(departure.now)
+      and sent.age_ms is some(age)
+      and age == departure.now - life.born
+  }
+
+  // What leaves is the next part of the same report, and says where it belongs.
+  claim if result is some(sent) {
+    held.payload[departure.taken..].starts_with(sent.payload)
+      and sent.place().offset == held.place().offset + departure.taken
+      and sent.place().total == held.place().total
+      and Primary { ..sent.primary, fragment: none } == Primary { ..held.primary, fragment: none }
+  }
+
+  var sent = Bundle {
+    primary: held.primary,
+    age_ms: try life.age_at(departure.now),
+    previous_node: departure.from,
+    hops: held.hops.map(hops => Hops { ..hops, count: hops.count + 1 }),
+    unknown_blocks: held.unknown_blocks,
+    payload: [],
+  }
+
+  rest = held.payload[departure.taken..]
+  if departure.taken == 0 and room_in(sent, rest.size, departure.mru) == rest.size {
+    sent.payload = rest
+    return sent
+  }
+
+  if not held.primary.may_fragment() { return none }
+  place = held.place()
+  sent.primary.fragment = Fragment { offset: place.offset + departure.taken, total: place.total }
+  if departure.taken > 0 {
+    sent.unknown_blocks.retain(block => block.is_in_every_fragment())
+  }
+
+  size = try room_in(sent, rest.size, departure.mru)
+  if size == 0 { return none }
+  sent.payload = rest[..size]
+  sent
+}
+
+// Returns how many of `wanted` bytes fit in a bundle that has no payload yet, or none if it's too
+// large already.
+fn room_in(empty: Bundle, wanted: Size, mru: u64) -> Size? {
+  claim if result is some(size) { size <= wanted }
+
+  // The payload's length takes more bytes to write than a length of 0 does.
+  overhead = empty.encode().size + cbor.number(u64(wanted)).size - cbor.number(0).size
+  Size.of(min(i128(mru) - overhead, wanted))
+}
