@@ -9,6 +9,7 @@ pub type Command =
   | list(after: Int)
   | show(number: Int)
   | delete(number: Int)
+  | cargo
 
 // The case's name is what the warden is told.
 pub type Mistake = command | destination | lifetime | number
@@ -27,6 +28,7 @@ pub fn parse(line: [u8]) -> Command fails Mistake {
     "INBOX" => :list(if rest.is_empty() { 0 } else { parse_number(rest) })
     "READ" => :show(parse_number(rest))
     "DELETE" => :delete(parse_number(rest))
+    "CARGO" if rest.is_empty() => :cargo
     else => fail Mistake.command
   }
 }

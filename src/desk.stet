@@ -53,6 +53,10 @@ fn run(edit connection: listener.Connection, here: Hut, command: Command) -> Lis
       "ERR missing"
     }
     :delete(number) => if hut.delete(number) { "OK" } else { "ERR missing" }
+    :cargo => {
+      (count, size) = hut.load()
+      "OK {count} {size}"
+    }
   }
 
   reply.into_bytes()

@@ -1,6 +1,7 @@
 // Endpoint IDs, which name where a bundle is from or going (RFC 9171, section 4.2.5).
 must not panic
 
+import server/store
 import ./cbor { Malformed, Reader }
 
 const max_part_size = 255
@@ -15,6 +16,8 @@ pub type Endpoint =
   | nowhere                 // dtn:none
   | dtn(NodeName, Service)  // dtn://node/service
   | ipn(u64, u64)           // ipn:node.service
+
+pub Endpoint is store.Row
 
 pub Endpoint is Shown {
   fn text(self) -> Text {

@@ -15,28 +15,40 @@ pub const max_bundle_size = admission.max_report_size + (64 << 10)
 
 pub data Hut { id: Endpoint, quota: Quota, transfer_mru: Size, clock: HutClock }
 
-fn Hut.admit(self, edit state: State, arrival: Bundle, life: Life, now: HutTime) -> Verdict {
-  if arrival.primary.destination.node() != @id { return :unacceptable }
+fn Hut.admit(
+  self,
+  edit state: State,
+  arrival: Bundle,
+  sender: Endpoint,
+  life: Life,
+  now: HutTime,
+) -> Verdict {
+  if arrival.primary.destination.node() != @id {
+    return state.cargo.admit(arrival, sender, life, now, @quota)
+  }
+
+  // Status reports aren't supported, and mean nothing to a warden.
+  if arrival.primary.is_admin_record() { return :unacceptable }
   state.inbox.admit(arrival, life, now, @quota)
 }
 
 // ## Neighbors
 
 // Takes in a bundle that began to arrive at `arrived`.
-pub fn Hut.receive(self, arrival: Bundle, arrived: HutTime) -> Verdict {
+pub fn Hut.receive(self, arrival: Bundle, sender: Endpoint, arrived: HutTime) -> Verdict {
   // The store's `change` returns only once it has synced.
   claim if succeeds and result is :kept {
     saved_state.Database<State>.change<Verdict>(_, _) returned :kept
   }
 
-  // Anonymous bundles can't be told from their copies, and status reports aren't supported.
+  // Anonymous bundles can't be told from their copies.
   primary = arrival.primary
-  if primary.source is :nowhere or primary.is_admin_record() { return :unacceptable }
+  if primary.source is :nowhere { return :unacceptable }
 
   // A bundle with no age block is taken to be new. NOTES.md has the reason.
   life = Life.on_arrival(primary.lifetime_ms, arrival.age_ms else 0, arrived)
   now = @clock.now()
-  database.change(rules.no_caller(), (state, _) => @admit(edit state, arrival, life, now))
+  database.change(rules.no_caller(), (state, _) => @admit(edit state, arrival, sender, life, now))
 }
 
 // ## Wardens
@@ -46,7 +58,7 @@ pub fn Hut.post(self, destination: Endpoint, lifetime_ms: u64, text: [u8]) -> Ve
   database.change(rules.no_caller(), (state, _) => {
     primary = Primary { destination, source: @id, sequence: state.next_sequence(), lifetime_ms }
     report = Bundle { primary, age_ms: 0, payload: text }
-    @admit(edit state, report, Life.on_arrival(lifetime_ms, 0, now), now)
+    @admit(edit state, report, :nowhere, Life.on_arrival(lifetime_ms, 0, now), now)
   })
 }
 
@@ -58,6 +70,12 @@ pub fn Hut.list(self, after: Int, count: Size, max_bytes: Size) -> List<Report> 
 pub fn Hut.report(self, number: Int) -> Report? {
   now = @clock.now()
   database.state().inbox.report(number, now, admission.max_report_size)
+}
+
+// How many bundles the hut holds for others, and their size in bytes.
+pub fn load() -> (Size, Size) {
+  state = database.state()
+  (state.cargo.bundle_count(), state.cargo.stored_size())
 }
 
 // Returns false if there's no such report.
@@ -89,5 +107,6 @@ fn Hut.tidy(self) {
   database.change(rules.no_caller(), (state, tx) => {
     tx.allow_when_full()
     state.inbox.close_expired(now)
+    state.cargo.remove_expired(now)
   })
 }

@@ -26,6 +26,16 @@ test "a warden posts, lists, reads and deletes reports" {
   })
 }
 
+test "a report for another hut is carried until it expires" {
+  with_hut(() => {
+    expect ask("POST lake 1m Bridge is out\nINBOX") == "OK\nOK 0"
+    cut_power_for(0s)
+    expect ask("CARGO").starts_with("OK 1 ")
+    wait(1m)
+    expect ask("CARGO") == "OK 0 0"
+  })
+}
+
 test "the lines after a bad one aren't run" {
   with_hut(() => {
     expect ask("UPLOAD col soon 14\nPOST col 1h x") == "ERR lifetime"

@@ -187,7 +187,7 @@ fn Session.keep(self, transfer: Transfer) fails RefuseReason {
     fail RefuseReason.not_acceptable
   }
 
-  verdict = @here.receive(arrival, transfer.began) catch e {
+  verdict = @here.receive(arrival, @terms.neighbor, transfer.began) catch e {
     Log.line("can't save a bundle from {@terms.neighbor}: {e}")
     fail RefuseReason.no_resources
   }

@@ -2,11 +2,13 @@
 import server/saved_state
 import server/store
 import ./age { Mark }
+import ./cargo { Cargo }
 import ./inbox { Inbox }
 
 pub type State {
   pub readonly mark: Mark? = none,  // none until the hut first saves its time
   pub inbox: Inbox = Inbox(),
+  pub cargo: Cargo = Cargo(),
   last_sequence: u64 = 0,
 }
 
@@ -19,7 +21,13 @@ pub State is saved_state.Stored {
   fn rules(before: State, after: State, edit tx: saved_state.Tx) {
     tx.guard_rule("the hut's time never goes back", after.saved_time() >= before.saved_time())
     tx.guard_rule("no report is delivered twice", after.inbox.delivers_once_since(before.inbox))
-    tx.guard_rule("no report gets younger", after.inbox.is_no_younger_than(before.inbox))
+
+    is_no_younger =
+      after.inbox.is_no_younger_than(before.inbox) and after.cargo.is_no_younger_than(before.cargo)
+    tx.guard_rule("no report gets younger", is_no_younger)
+
+    is_kept = after.cargo.has_lost_nothing_since(before.cargo, after.saved_time() + age.lead_ms)
+    tx.guard_rule("a bundle is kept until it expires or its destination has it", is_kept)
   }
 }
 

@@ -1,0 +1,78 @@
+import ./bundle { Hops }
+import ./samples { fragment, node, report }
+
+// Each bundle here lives for 100 ms, and comes from the hut called peak.
+fn Cargo.add(edit self, arrival: Bundle, age: u64 = 0, bytes: Size = 1 << 20) -> Verdict {
+  @admit(arrival, node("peak"), Life.on_arrival(100, age, 0), 0, Quota { bytes })
+}
+
+fn Cargo.offer_to(self, name: Str, now: HutTime = 0, mru: u64 = 1 << 20) -> Offer? {
+  @next_offer(Search { neighbor: node(name), mru, after: 0 }, node("col"), now)
+}
+
+// Hands over the next offer, and returns its payload.
+fn Cargo.pass_to(edit self, name: Str, mru: u64 = 1 << 20) -> List<u8>? {
+  offer = try @offer_to(name, mru: mru)
+  @hand_over(offer.parcel, node(name), offer.part)
+  offer.bundle.payload
+}
+
+test "a bundle goes once to each neighbor but its sender, until its destination has it" {
+  text = copy each("", "abc").bytes
+  var cargo = Cargo()
+  expect cargo.add(report("dtn://lake/news", text)) == :kept
+  expect cargo.pass_to("peak") is none
+  expect cargo.pass_to("pass") == text and cargo.pass_to("pass") is none
+  expect cargo.pass_to("lake") == text
+  expect cargo.add(report("dtn://lake/news", text)) == :kept
+  expect cargo.pass_to("glen") is none and cargo.stored_size() == 0
+}
+
+test "a bundle is kept until its destination has the last fragment" {
+  text = List.filled_by(500, i => u8.wrap(i))
+  var cargo = Cargo(), passed = List<u8>()
+  expect cargo.add(report("lake", text)) == :kept
+  while cargo.bundle_count() == 1 {
+    passed.append(cargo.pass_to("lake", 200) else panic("no offer"))
+  }
+
+  expect passed == text
+}
+
+test "an acknowledgment that would leave a gap doesn't release a bundle" {
+  var cargo = Cargo()
+  expect cargo.add(report("lake", "abcd")) == :kept
+  cargo.hand_over(1, node("lake"), Span { start: 2, end: 4 })
+  expect cargo.pass_to("lake") == copy "abcd".bytes
+}
+
+test "a copy can make a bundle older, but not younger" {
+  var cargo = Cargo()
+  for age in [u64(10), 60, 30] { expect cargo.add(report("lake", "x"), age) == :kept }
+  expect cargo.offer_to("lake", 40)?.bundle.age_ms == 100
+  expect cargo.offer_to("lake", 41) is none
+  cargo.remove_expired(40)
+  expect cargo.bundle_count() == 1
+  cargo.remove_expired(41)
+  expect cargo.bundle_count() == 0 and cargo.parcels.size() == 0
+}
+
+test "different fragments of one report are each carried" {
+  whole = report("lake", "abcd")
+  var cargo = Cargo()
+  for end in [2, 3, 2] { expect cargo.add(fragment(whole, 0, end)) == :kept }
+  expect cargo.bundle_count() == 2
+}
+
+test "a bundle that can't be carried is refused" {
+  var cargo = Cargo()
+  expect cargo.add(report("lake", "x"), 101) == :expired
+  expect cargo.add(report("lake", "x"), bytes: 20) == :no_room
+  expect cargo.add(report("dtn:none", "x")) == :unacceptable
+  expect cargo.add(Bundle { ..report("lake", "x"), hops: Hops { limit: 2, count: 2 } })
+    == :unacceptable
+  expect cargo.bundle_count() == 0
+
+  expect cargo.add(report("lake", "x")) == :kept
+  expect cargo.add(report("glen", "x")) == :unacceptable
+}
