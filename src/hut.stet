@@ -5,9 +5,11 @@ import server/saved_state
 import ./admission { Quota, Verdict }
 import ./age { HutTime, Life }
 import ./bundle { Bundle, Primary }
+import ./cargo { Offer, Search }
 import ./endpoint { Endpoint }
 import ./hut_clock { HutClock }
 import ./inbox { Report }
+import ./reassembly { Span }
 import ./state { database, State }
 
 // The largest report, and room for its other blocks.
@@ -49,6 +51,26 @@ pub fn Hut.receive(self, arrival: Bundle, sender: Endpoint, arrived: HutTime) ->
   life = Life.on_arrival(primary.lifetime_ms, arrival.age_ms else 0, arrived)
   now = @clock.now()
   database.change(rules.no_caller(), (state, _) => @admit(edit state, arrival, sender, life, now))
+}
+
+pub fn last_parcel() -> Int { database.state().cargo.last_number }
+
+// Lets a wait end when there's a parcel after this one.
+pub fn watch_for_parcels(after: Int) -> saved_state.Watch {
+  database.watch(state => state.cargo.last_number > after)
+}
+
+// The offer's age is right at this moment, so send it without waiting for anything else.
+pub fn Hut.next_offer(self, search: Search) -> Offer? {
+  now = @clock.now()
+  database.state().cargo.next_offer(search, @id, now)
+}
+
+pub fn hand_over(parcel: Int, neighbor: Endpoint, part: Span) {
+  database.change(rules.no_caller(), (state, tx) => {
+    tx.allow_when_full()
+    state.cargo.hand_over(parcel, neighbor, part)
+  })
 }
 
 // ## Wardens

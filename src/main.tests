@@ -5,8 +5,10 @@ import server/scenarios {
 }
 import ./bundle { Bundle, Primary }
 import ./messages { Ack, Extension, Init, Message, Segment }
-import ./neighbors { dial, hand_over, hear, init, join, join_with, parse_all, tell, transfer }
-import ./samples { fragment, report }
+import ./neighbors {
+  accept, offered, dial, hand_over, hear, init, join, join_with, parse_all, tell, transfer,
+}
+import ./samples { fragment, node, report }
 import ./wardens { ask, cut_power_for }
 
 with scenarios
@@ -284,5 +286,113 @@ test "whatever fails, an acknowledged report is kept, and sending it again deliv
     _ = join("lake")
     expect hand_over("lake", fragment(whole, 4, 9))
     expect ask("INBOX").starts_with("OK 1\n") and ask("READ 1").ends_with("\nAvalanche")
+  })
+}
+
+// ## Forwarding
+
+fn age_in_seconds(carried: Bundle) -> u64? { carried.age_ms.map(ms => ms / 1000) }
+
+test "a bundle is passed on with the time that it was held added to its age" {
+  original = Bundle { ..report("lake", "Rockfall"), age_ms: 100_000 }
+  with_hut(() => {
+    _ = join("peak")
+    expect hand_over("peak", original)
+    wait(1m)
+    cut_power_for(2m)
+    heard = join("lake")
+    passed = offered(heard)
+    expect passed.primary == original.primary and passed.payload == "Rockfall"
+    expect age_in_seconds(passed) == 280 and passed.previous_node == node("col")
+    expect accept("lake", heard) == []
+    expect ask("CARGO") == "OK 0 0"
+  })
+}
+
+test "a new report goes out at once to the neighbors that are connected" {
+  with_hut(() => {
+    for name in ["pass", "glen"] { expect join(name) == [] }
+    expect ask("POST lake 1h Ice") == "OK"
+    for name in ["pass", "glen"] {
+      heard = hear(name)
+      expect offered(heard).payload == "Ice" and offered(heard).primary.created == 0
+      expect accept(name, heard) == []
+    }
+
+    cut_power_for(0s)
+    expect join_with("pass again", init("pass")) == []
+    expect offered(join("lake")).payload == "Ice"
+  })
+}
+
+test "an expired report isn't offered, though it hasn't been cleared away yet" {
+  with_hut(() => {
+    expect ask("POST lake 1s Ice") == "OK"
+    wait(1s)
+    expect join("lake") == []
+    expect ask("CARGO").starts_with("OK 1 ")
+  })
+}
+
+test "a report that expires partway through its transfer isn't finished" {
+  with_hut(() => {
+    expect ask("POST lake 20s Ice") == "OK"
+    expect join_with("lake", init("lake", segment_mru: 4)).size == 8
+    wait(20s)
+    ack = Ack { is_start: true, is_end: false, transfer: 0, size: 4 }
+    expect tell("lake", [:ack(ack)]) == [:term(:unknown, false)]
+  })
+}
+
+test "fragments fit the neighbor's limit, and go on from where a broken link left off" {
+  text = "0123456789".repeat(30)
+  with_hut(() => {
+    expect ask("POST lake 1h {text}") == "OK"
+    heard = join_with("lake", init("lake", transfer_mru: 200))
+    first = offered(heard)
+    expect first.encode().size <= 200 and first.place().offset == 0
+    _ = accept("lake", heard)
+    scenarios.close("lake")
+
+    rest = offered(join_with("lake again", init("lake")))
+    expect rest.place().offset == first.payload.size and first.payload + rest.payload == text
+  })
+}
+
+test "a refused bundle doesn't hold up the next, and is tried again if there was no room" {
+  with_hut(() => {
+    for text in ["a", "b", "c"] { expect ask("POST lake 1h {text}") == "OK" }
+    expect offered(join("lake")).payload == "a"
+    expect offered(tell("lake", [:refuse(:not_acceptable, 0)])).payload == "b"
+    expect offered(tell("lake", [:refuse(:no_resources, 1)])).payload == "c"
+    expect tell("lake", [:refuse(:completed, 2)]) == []
+    wait(5m)
+    heard = hear("lake")
+    expect offered(heard).payload == "b" and accept("lake", heard) == []
+    expect ask("CARGO").starts_with("OK 1 ")
+  })
+}
+
+test "a copy isn't acknowledged while the first is still on its way to the disk" {
+  carried = report(each("col", "lake"), "Ice")
+  with_hut(() => {
+    for name in ["peak", "pass"] { _ = join(name) }
+    set_disk_fault(:slow(4s))
+    expect not hand_over("peak", carried) and not hand_over("pass", carried)
+  })
+}
+
+test "whatever fails, an acknowledged bundle is passed on, and is no younger" {
+  original = Bundle { ..report("lake", "Rockfall"), age_ms: 100_000 }
+  with_hut(() => {
+    _ = join("peak")
+    was_acknowledged = simulate(() => hand_over("peak", original))
+    wait(4s)
+    cut_power_for(0s)
+    heard = join("lake")
+    if was_acknowledged {
+      expect offered(heard).payload == "Rockfall"
+      expect offered(heard).age_ms is some(age) and age >= 104_000
+    }
   })
 }

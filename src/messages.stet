@@ -9,6 +9,9 @@ pub const contact_header: [u8] = ['d', 't', 'n', '!', version, 0]
 
 const max_extensions_size = 64 << 10
 
+// The kind of extension that gives a transfer's total size.
+pub const transfer_length: u16 = 1
+
 const end_flag: u8 = 1
 const start_flag: u8 = 2
 const reply_flag: u8 = 1

@@ -47,3 +47,16 @@ pub fn hand_over(name: Str, carried: Bundle) -> Bool {
   ack = Ack { is_start: true, is_end: true, transfer: 0, size: u64(carried.encode().size) }
   tell(name, [transfer(0, carried)]).has(:ack(ack))
 }
+
+// The bundle in a transfer of one segment, which has to be all that was heard.
+pub fn offered(heard: [Message]) -> Bundle {
+  [:segment(segment)] = heard else panic("not one segment")
+  bundle.decode(segment.bytes) catch _ { panic("not a bundle") }
+}
+
+// Acknowledges such a transfer, and returns what the hut says next.
+pub fn accept(name: Str, heard: [Message]) -> List<Message> {
+  [:segment(segment)] = heard else panic("not one segment")
+  size = u64(segment.bytes.size)
+  tell(name, [:ack(Ack { is_start: true, is_end: true, transfer: segment.transfer, size })])
+}

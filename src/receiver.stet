@@ -2,8 +2,6 @@
 import ./age { HutTime }
 import ./messages { Extension, RefuseReason, Segment }
 
-const transfer_length_extension: u16 = 1
-
 // `began` is when its first byte was seen, since a bundle also ages while it crosses a slow link.
 pub data Transfer { id: u64, began: HutTime, promised_size: u64?, bytes: List<u8> = [] }
 
@@ -61,7 +59,7 @@ fn Receiver.extend(edit self, segment: Segment, arrived: HutTime, is_ending: Boo
 fn read_promised_size(extensions: [Extension]) -> u64? {
   var size: u64? = none
   for extension in extensions {
-    if extension.kind == transfer_length_extension {
+    if extension.kind == messages.transfer_length {
       if size is not none or extension.value.size != 8 { fail RefuseReason.extension_failure }
       size = extension.value.be64(0)
     } else if extension.is_critical {

@@ -6,8 +6,10 @@ import ./age { HutTime }
 import ./bundle
 import ./handshake { Role, Terms }
 import ./hut { Hut }
+import ./itinerary { Itinerary }
 import ./messages { Ack, Message, RefuseReason, Segment }
 import ./receiver { Receiver, Transfer }
+import ./sender { Outcome, Sender }
 
 // How long a neighbor may be silent if it has turned keepalives off.
 const idle_limit_without_keepalives = 10m
@@ -30,45 +32,55 @@ type Session {
   here: Hut,
   terms: Terms,
   receiver: Receiver,
+  sender: Sender,
+  itinerary: Itinerary,
   phase: Phase = :open,
   output: List<u8> = [],
-  input_began: HutTime? = none,  // when the first byte that's still unread was seen
+  input_began: HutTime,  // when the first byte that's still unread arrived
+  input_grew: HutTime,   // when the last one did
   last_heard: MonotonicTime,
   last_sent: MonotonicTime,
 }
 
-const news = tasks.Notify.new()
-
 pub fn run(edit connection: Connection, here: Hut, role: Role) {
   terms = handshake.open(edit connection, here, role) else return
   Log.line("session with {terms.neighbor} began")
-  var session = Session {
-    here,
-    terms,
-    receiver: Receiver(here.transfer_mru),
-    last_heard: Clock.monotonic(),
-    last_sent: Clock.monotonic(),
-  }
-
+  var session = Session(here, terms)
   loop {
-    session.handle_input(edit connection)
+    had_message = session.handle_next_message(edit connection)
     session.check_timers()
+    session.begin_transfer()
+    session.send_segments()
 
     unread = connection.buffered_size()
     session.flush(edit connection)
     if session.is_finished() { return }
-    if connection.buffered_size() == unread { session.wait(edit connection) }
-    if connection.buffered_size() > unread { session.last_heard = Clock.monotonic() }
+    if not had_message and connection.buffered_size() == unread { session.wait(edit connection) }
+    if connection.buffered_size() > unread { session.note_input(unread) }
   }
 }
 
 // A session says its own goodbyes, since only it knows whether the handshake got far enough.
 pub fn send_goodbye(_socket: net.Conn, _reason: listener.EndReason) {}
 
+fn Session.new(here: Hut, terms: Terms) -> Session {
+  Session {
+    here,
+    terms,
+    receiver: Receiver(here.transfer_mru),
+    sender: Sender(terms.segment_mru),
+    itinerary: Itinerary(terms.neighbor, terms.transfer_mru),
+    input_began: here.clock.unsaved_time(),
+    input_grew: here.clock.unsaved_time(),
+    last_heard: Clock.monotonic(),
+    last_sent: Clock.monotonic(),
+  }
+}
+
 fn Session.is_finished(self) -> Bool {
   match @phase {
     :open => false
-    :ending => not @receiver.is_busy()
+    :ending => not @receiver.is_busy() and not @sender.is_busy()
     :over => true
   }
 }
@@ -108,9 +120,14 @@ fn Session.check_timers(edit self) {
 }
 
 fn Session.wait(edit self, edit connection: Connection) {
+  var deadline = min(@idle_deadline(), @keepalive_deadline())
+  if @can_offer() and @itinerary.retry_at is some(time) { deadline = min(deadline, time) }
+  after = if @can_offer() { @itinerary.search.after } else { Int.max_value() }
+  news = hut.watch_for_parcels(after) catch _ { fail listener.EndReason.aborted }
+
   connection.mark_idle()
-  timeout = min(@idle_deadline(), @keepalive_deadline()) - Clock.monotonic()
-  _ = connection.wait_for_more_input_or(news, timeout, () => false) catch reason {
+  timeout = deadline - Clock.monotonic()
+  _ = connection.wait_for_more_input_or(news.key, timeout, () => news.is_due()) catch reason {
     // A shutdown cancels this task, so the connection's own methods can't send any more.
     if @phase is :open and listener.is_draining() {
       _ = as_cleanup(() => Net.write(connection.socket, handshake.term(:unknown).encode()))
@@ -122,29 +139,33 @@ fn Session.wait(edit self, edit connection: Connection) {
 
 // ## Input
 
-// Handles each whole message that has arrived.
-fn Session.handle_input(edit self, edit connection: Connection) {
-  now = @here.clock.unsaved_time()
-  while @phase is not :over and connection.buffered_size() > 0 {
-    began = @input_began.take() else now
-    parsed = messages.parse(connection.buffered(), handshake.max_segment_size) catch problem {
-      return @end_with(handshake.last_word(problem))
-    }
+fn Session.note_input(edit self, unread_before: Int) {
+  @last_heard = Clock.monotonic()
+  @input_grew = @here.clock.unsaved_time()
+  if unread_before == 0 { @input_began = @input_grew }
+}
 
-    (message, size) = parsed else {
-      @input_began = began
-      return
-    }
-
-    connection.skip(size)
-    @handle(message, began)
-    @last_heard = Clock.monotonic()
+// Returns false if no whole message has arrived.
+fn Session.handle_next_message(edit self, edit connection: Connection) -> Bool {
+  parsed = messages.parse(connection.buffered(), handshake.max_segment_size) catch problem {
+    @end_with(handshake.last_word(problem))
+    return false
   }
+
+  (message, size) = parsed else return false
+  connection.skip(size)
+  @handle(message, replace(edit @input_began, @input_grew))
+
+  // Time spent waiting for the disk isn't the neighbor's silence.
+  @last_heard = Clock.monotonic()
+  true
 }
 
 fn Session.handle(edit self, message: Message, arrived: HutTime) {
   match message {
     :segment(segment) => @say(@answer(segment, arrived))
+    :ack(ack) => @settle(@sender.acknowledge(ack), message)
+    :refuse(reason, transfer) => @settle(@sender.refuse(reason, transfer), message)
     :keepalive => {}
     :term(reason, is_reply) => {
       if @phase is :open and not is_reply { @say(:term(reason, true)) }
@@ -153,7 +174,7 @@ fn Session.handle(edit self, message: Message, arrived: HutTime) {
 
     // The two sides no longer agree on where they are, so it's best to start again.
     :reject(_, _) => @end_with(handshake.term(:unknown))
-    :init(_) | :ack(_) | :refuse(_, _) => @say(:reject(:unexpected, message.code()))
+    :init(_) => @say(:reject(:unexpected, message.code()))
   }
 }
 
@@ -195,4 +216,46 @@ fn Session.keep(self, transfer: Transfer) fails RefuseReason {
   if verdict is :kept { return }
   Log.line("refused a bundle from {@terms.neighbor}: {verdict}")
   fail if verdict is :no_room { RefuseReason.no_resources } else { RefuseReason.not_acceptable }
+}
+
+// ## Sending
+
+// There'd be no way to remember what a neighbor with no ID has been given.
+fn Session.can_offer(self) -> Bool {
+  @phase is :open and not @sender.is_busy() and @terms.neighbor is not :nowhere
+}
+
+fn Session.begin_transfer(edit self) {
+  last_parcel = hut.last_parcel()
+  if not @can_offer() or not @itinerary.has_more(last_parcel, Clock.monotonic()) { return }
+  found = @here.next_offer(@itinerary.search) catch e {
+    Log.line("can't forward while the hut's time can't be saved: {e}")
+    return @itinerary.postpone(last_parcel, Clock.monotonic())
+  }
+
+  offer = found else return @itinerary.pass(last_parcel)
+  @itinerary.pass(offer.parcel - 1)  // This parcel may have more fragments to come.
+  @sender.begin(offer)
+}
+
+fn Session.send_segments(edit self) {
+  if @phase is :over { return }
+  now = @here.clock.unsaved_time()
+
+  // The only way for a sender to call off a transfer is to end the session.
+  if @sender.is_overdue(now) { return @end_with(handshake.term(:unknown)) }
+  while @sender.next_segment(now) is some(segment) { @say(:segment(segment)) }
+}
+
+fn Session.settle(edit self, outcome: Outcome, answer: Message) {
+  match outcome {
+    :nothing_yet => {}
+    :taken(load) => hut.hand_over(load.parcel, @terms.neighbor, load.part) catch e {
+      Log.line("can't record a transfer to {@terms.neighbor}, so it will be sent again: {e}")
+      @itinerary.postpone(load.parcel, Clock.monotonic())
+    }
+    :postponed(load) => @itinerary.postpone(load.parcel, Clock.monotonic())
+    :declined(load) => @itinerary.decline(load.parcel)
+    :unexpected => @say(:reject(:unexpected, answer.code()))
+  }
 }
