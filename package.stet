@@ -5,3 +5,4 @@ limits src/main.stet
   may listen on 127.0.0.1:($--desk or 4557), $--listen
   may read $BACKUP_SENT
   may edit $--data, data
+  may connect to each $--neighbor

@@ -1,12 +1,14 @@
 // A store-and-forward node for trail reports. README.md says how to run it.
 import cli
 import net
+import settings
 import system
 import tasks
 import server/listener
 import server/saved_state
 import ./admission { Quota }
 import ./desk
+import ./dialer
 import ./endpoint
 import ./hut { Hut }
 import ./hut_clock
@@ -21,6 +23,7 @@ type Downtime = Duration where it >= 0s
 data Options is cli.Cli {
   node: Text,  // this hut's name, such as col, dtn://col/ or ipn:7.0
   listen: net.Address,  // where neighbors connect, usually port 4556
+  neighbor: List<settings.Peer>,  // a hut to keep calling; give it once for each
   desk: net.Port = 4557,  // the port on this machine where wardens post and read
   data: cli.File?,  // the folder that holds the reports (data by default)
   transfer_mru: TransferSize = hut.max_bundle_size,  // the most bytes to take in one transfer
@@ -28,7 +31,7 @@ data Options is cli.Cli {
   assumed_downtime: Downtime = 1h,  // how long the hut was off, if its calendar can't say
 }
 
-fn serve_neighbors(here: Hut, address: net.Address) {
+fn serve_neighbors(here: Hut, address: net.Address, neighbors: [settings.Peer]) {
   has_listened = listener.serve(
     address.host,
     address.port,
@@ -36,6 +39,7 @@ fn serve_neighbors(here: Hut, address: net.Address) {
     port => Console.line("listening on {address.line_with_port(port)}"),
     connection => session.run(edit connection, here, :passive),
     session.send_goodbye,
+    background: () => dialer.keep_calling(here, neighbors),
   )
   if not has_listened { tasks.quit(1) }
 }
@@ -75,7 +79,7 @@ fn main() {
 
     database.upkeep().run(() => {
       _ = tasks.all(
-        () => serve_neighbors(here, options.listen),
+        () => serve_neighbors(here, options.listen, options.neighbor),
         () => serve_desk(here, options.desk),
       )
     })

@@ -1,7 +1,8 @@
 // These tests run the real main on a simulated network, disk and clock.
 import tasks
 import server/scenarios {
-  checkpoint, move_clock, power_loss, send_sigterm, set_disk_fault, start, wait, write_bytes,
+  checkpoint, listen_at, move_clock, power_loss, send_sigterm, set_disk_fault, start, wait,
+  write_bytes,
 }
 import ./bundle { Bundle, Primary }
 import ./messages { Ack, Extension, Init, Message, Segment }
@@ -394,5 +395,30 @@ test "whatever fails, an acknowledged bundle is passed on, and is no younger" {
       expect offered(heard).payload == "Rockfall"
       expect offered(heard).age_ms is some(age) and age >= 104_000
     }
+  })
+}
+
+// ## Calling
+
+fn with_calling_hut(scenario: fn()) {
+  settings: List<Str> = copy wardens.col[..] + ["--neighbor", "127.0.0.1:9000"]
+  scenarios.run(main, settings: settings, scenario)
+}
+
+test "a hut calls until its neighbor answers, speaks first, and says goodbye at a shutdown" {
+  with_calling_hut(() => {
+    expect ask("POST lake 1h Ice") == "OK"
+    wait(5m)
+    listen_at("lake", 9000)
+    expect write_bytes("lake", [], 31s).bytes() == messages.contact_header
+    expect parse_all(write_bytes("lake", messages.contact_header, 1s).bytes()) is [:init(_)]
+    heard = tell("lake", [:init(init("lake"))])
+    expect offered(heard).payload == "Ice" and accept("lake", heard) == []
+    expect hand_over("lake", report("col", "Thanks"))
+
+    since = checkpoint()
+    send_sigterm()
+    expect since.exit_codes() == [0]
+    expect hear("lake") == [:term(:unknown, false)]
   })
 }
