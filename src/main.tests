@@ -1,8 +1,10 @@
 // These tests run the real main on a simulated network, disk and clock.
+import net
 import tasks
+import server/listener
 import server/scenarios {
-  checkpoint, listen_at, move_clock, power_loss, send_sigterm, set_disk_fault, start, wait,
-  write_bytes,
+  checkpoint, host, main_host, TestHost, listen_at, move_clock, power_loss, send_sigterm,
+  set_disk_fault, start, wait, write_bytes,
 }
 import ./bundle { Bundle, Primary }
 import ./messages { Ack, Extension, Init, Message, Segment }
@@ -420,5 +422,46 @@ test "a hut calls until its neighbor answers, speaks first, and says goodbye at 
     send_sigterm()
     expect since.exit_codes() == [0]
     expect hear("lake") == [:term(:unknown, false)]
+  })
+}
+
+// ## Several huts
+
+// Sends a command to the desk on another machine, and returns the last of `lines` lines of reply.
+fn ask_at(machine: TestHost, command: Str, lines: Size = 1) -> Text {
+  machine.run_function(() => {
+    socket = net.connect("127.0.0.1", 4557)
+    var connection = listener.wrap_outgoing(socket.id(), 10s)
+    connection.send("{command}\n")
+    for _ in 1..lines { connection.skip_line() }
+    connection.read_line(2000).utf8_lossy()
+  })
+}
+
+// The only way from col, which is the main machine, to lake is through pass.
+test "whatever fails, a report crosses two links in fragments and is delivered once" {
+  set_time_limit(120s)
+  text = "0123456789".repeat(150)
+  settings = ["--node", "col", "--desk", "8090", "--listen", "0.0.0.0:4556"]
+  scenarios.run(main, settings: settings, () => {
+    lake = host("lake")
+    lake.start_service("--node lake --listen 0.0.0.0:4556")
+    calls = "--neighbor {lake.address()}:4556 --neighbor {main_host().address()}:4556"
+    host("pass").start_service("--node pass --listen 0.0.0.0:4556 --transfer-mru 1024 {calls}")
+    wait(1s)
+    reply = simulate(() => {
+      answer = ask("POST lake 1d {text}")
+      wait(1s)
+      answer
+    })
+
+    // A transfer that was refused for want of disk is tried again after five minutes.
+    for _ in 0..20 {
+      if ask_at(lake, "INBOX") != "OK 0" { break }
+      wait(20s)
+    }
+
+    if reply != "OK" and ask_at(lake, "INBOX") == "OK 0" { return }
+    expect ask_at(lake, "INBOX") == "OK 1" and ask_at(lake, "READ 1", 2) == text
   })
 }
