@@ -1,0 +1,191 @@
+#!/usr/bin/env python3
+"""Runs the built program with real sockets, real kills and the largest reports.
+
+The neighbor here is written from the RFCs, and shares no code with the hut.
+The test runner sets PROGRAM and PORT.
+"""
+import os
+import random
+import socket
+import struct
+import subprocess
+import time
+from concurrent.futures import ThreadPoolExecutor
+
+LARGEST_REPORT = 4 << 20
+START, END = 2, 1
+processes = []
+
+
+class Hut:
+    def __init__(self, name, index, *options):
+        self.port = int(os.environ["PORT"]) + 2 * index
+        self.address = f"127.0.0.1:{self.port}"
+        self.command = [os.environ["PROGRAM"], "--node", name, "--data", name, *options]
+        self.command += ["--listen", self.address, "--desk", str(self.port + 1)]
+        self.start()
+
+    def start(self):
+        self.process = subprocess.Popen(self.command, stdout=subprocess.PIPE)
+        processes.append(self.process)
+        for _ in range(2):
+            assert self.process.stdout.readline(), "the hut didn't start"
+
+    def kill(self):
+        self.process.kill()
+        self.process.wait()
+
+    def ask(self, line, body=b""):
+        """Returns the words of the reply's first line, and the report that a READ gives."""
+        with connect(self.port + 1) as desk:
+            desk.sendall(line.encode() + b"\n" + body)
+            replies = desk.makefile("rb")
+            words = replies.readline().decode().split()
+            return words, replies.read(int(words[4])) if len(words) == 5 else None
+
+    def wait_for_report(self, number):
+        wait_until(lambda: self.ask(f"READ {number}")[1] is not None)
+        return self.ask(f"READ {number}")[1]
+
+
+def wait_until(holds):
+    deadline = time.monotonic() + 120
+    while not holds():
+        assert time.monotonic() < deadline, "it didn't happen in time"
+        time.sleep(0.1)
+
+
+def connect(port):
+    return socket.create_connection(("127.0.0.1", port), timeout=60)
+
+
+def cbor(value):
+    def head(major, n):
+        if n < 24:
+            return bytes([major << 5 | n])
+        power = next(power for power in range(4) if n < 1 << (8 << power))
+        return bytes([major << 5 | 24 + power]) + n.to_bytes(1 << power, "big")
+
+    if isinstance(value, int):
+        return head(0, value)
+    if isinstance(value, list):
+        return head(4, len(value)) + b"".join(map(cbor, value))
+    if isinstance(value, str):
+        return head(3, len(value)) + value.encode()
+    return head(2, len(value)) + value
+
+
+def with_crc16(fields):
+    block, crc = cbor(fields + [b"\0\0"]), 0xFFFF
+    for byte in block:
+        crc ^= byte
+        for _ in range(8):
+            crc = crc >> 1 ^ (0x8408 if crc & 1 else 0)
+    return block[:-2] + struct.pack(">H", crc ^ 0xFFFF)
+
+
+def primary_block(to, sequence, place=()):
+    endpoints = [[1, f"//{to}/"], [2, [9, 1]], [1, 0]]
+    return with_crc16([7, 1 if place else 0, 1, *endpoints, [0, sequence], 3_600_000, *place])
+
+
+def bundle(primary, payload):
+    return b"\x9f" + primary + cbor([7, 2, 0, 0, cbor(0)]) + cbor([1, 1, 0, 0, payload]) + b"\xff"
+
+
+class Neighbor:
+    def __init__(self, hut, name):
+        self.socket = connect(hut.port)
+        self.input = self.socket.makefile("rb")
+        self.socket.sendall(b"dtn!\4\0")
+        assert self.input.read(6) == b"dtn!\4\0"
+        node = f"dtn://{name}/".encode()
+        self.socket.sendall(struct.pack(">BHQQH", 7, 0, 1 << 20, 1 << 30, len(node)) + node + bytes(4))
+        kind, _, self.segment_mru, _, node_size = self.read(">BHQQH")
+        assert kind == 7 and self.input.read(node_size + 4).endswith(b"/\0\0\0\0")
+        self.transfer = 0
+
+    def read(self, layout):
+        return struct.unpack(layout, self.input.read(struct.calcsize(layout)))
+
+    def send(self, encoded):
+        for at in range(0, len(encoded), self.segment_mru):
+            part = encoded[at : at + self.segment_mru]
+            flags = START * (at == 0) | END * (at + len(part) == len(encoded))
+            header = struct.pack(">BBQ", 1, flags, self.transfer) + bytes(4 if at == 0 else 0)
+            self.socket.sendall(header + struct.pack(">Q", len(part)) + part)
+            assert self.read(">BBQQ") == (2, flags, self.transfer, at + len(part))
+        self.transfer += 1
+
+    def receive(self):
+        encoded, flags = b"", 0
+        while not flags & END:
+            kind, flags, transfer = self.read(">BBQ")
+            assert kind == 1
+            if flags & START:
+                self.input.read(*self.read(">I"))
+            encoded += self.input.read(*self.read(">Q"))
+            self.socket.sendall(struct.pack(">BBQQ", 2, flags, transfer, len(encoded)))
+        return encoded
+
+
+def overlapping_pieces_survive_a_kill(col, rng):
+    report = rng.randbytes(LARGEST_REPORT)
+    starts = list(range(0, len(report), 1 << 16)) * 2
+    rng.shuffle(starts)
+    for half in (starts[:50], starts[50:]):
+        assert col.ask("INBOX")[0] == ["OK", "0"]
+        neighbor = Neighbor(col, "peak")
+        for start in half:
+            primary = primary_block("col", 1, (start, len(report)))
+            neighbor.send(bundle(primary, report[start : start + 100_000]))
+        col.kill()
+        col.start()
+    assert col.ask("INBOX")[0] == ["OK", "1"] and col.wait_for_report(1) == report
+
+
+def a_relayed_bundle_keeps_its_primary_block(col, rng):
+    primary, report = primary_block("glen", 2), rng.randbytes(LARGEST_REPORT)
+    Neighbor(col, "peak").send(bundle(primary, report))
+    relayed = Neighbor(col, "glen").receive()
+    assert relayed.startswith(b"\x9f" + primary) and relayed[:-6].endswith(report)
+    wait_until(lambda: col.ask("CARGO")[0] == ["OK", "0", "0"])
+
+
+def many_neighbors_deliver_each_report_once(col):
+    def bring_all(neighbor):
+        for sequence in range(100, 110):
+            neighbor.send(bundle(primary_block("col", sequence), b"Ice"))
+
+    with ThreadPoolExecutor(20) as pool:
+        list(pool.map(bring_all, [Neighbor(col, f"hut{i}") for i in range(20)]))
+    assert col.ask("INBOX")[0] == ["OK", "11"]
+
+
+def the_largest_reports_cross_in_both_directions(col, rng):
+    lake = Hut("lake", 1, "--transfer-mru", "50000")
+    there, back = rng.randbytes(LARGEST_REPORT), rng.randbytes(LARGEST_REPORT)
+    assert col.ask(f"UPLOAD lake 1h {len(there)}", there)[0] == ["OK"]
+    assert lake.ask(f"UPLOAD col 1h {len(back)}", back)[0] == ["OK"]
+    relay = Hut("pass", 2, "--neighbor", col.address, "--neighbor", lake.address)
+    assert lake.wait_for_report(1) == there and col.wait_for_report(12) == back
+    for hut in (relay, lake, col):
+        hut.process.terminate()
+        assert hut.process.wait(20) == 0
+
+
+def main():
+    rng = random.Random(1)
+    col = Hut("col", 0)
+    overlapping_pieces_survive_a_kill(col, rng)
+    a_relayed_bundle_keeps_its_primary_block(col, rng)
+    many_neighbors_deliver_each_report_once(col)
+    the_largest_reports_cross_in_both_directions(col, rng)
+
+
+if __name__ == "__main__":
+    try:
+        main()
+    finally:
+        for process in processes:
+            process.kill()
