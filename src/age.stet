@@ -60,6 +60,8 @@ pub const lead_ms = 10_000
 // A calendar that says the hut was off for longer than this has been set, as from 1970.
 const longest_downtime = 24h * 3653
 
+pub type Downtime = Duration where it >= 0s
+
 // A reading of the hut's time, and what the machine's calendar said then.
 pub data Mark { time: HutTime, date: Moment }
 
@@ -67,16 +69,23 @@ pub data Mark { time: HutTime, date: Moment }
 pub fn Mark.ceiling(self) -> Int { @time + lead_ms }
 
 // Returns the time at which the hut starts again, or none if that's beyond a HutTime. `assumed` is
-// how long it's taken to have been off when the calendar makes no sense.
-pub fn Mark.resume(self, date: Moment, assumed: Duration) -> HutTime? {
+// how long it's taken to have been off if there's no `date`, or one that makes no sense.
+pub fn Mark.resume(self, date: Moment?, assumed: Downtime) -> HutTime? {
+  claim if @time <= 1 << 61 { result is not none }
   claim if result is some(time) { time >= @ceiling() }
-  claim if result is some(time) and 0s <= date - @date <= longest_downtime {
-    time == @time + max((date - @date).ms(), lead_ms)
+  claim if result is some(time) and date is none { time == @ceiling() + assumed.ms() }
+  claim if result is some(time)
+      and date is some(today)
+      and 0s <= today - @date <= longest_downtime {
+    time == @time + max((today - @date).ms(), lead_ms)
   }
 
-  gap = date - @date
-  downtime = if 0s <= gap <= longest_downtime { gap } else { assumed }
-  HutTime.of(@time + max(downtime.ms(), lead_ms))
+  // The calendar's gap runs from this mark, but an assumed one only from when the hut stopped.
+  if date is some(today) and 0s <= today - @date <= longest_downtime {
+    return HutTime.of(max(@time + (today - @date).ms(), @ceiling()))
+  }
+
+  HutTime.of(@ceiling() + assumed.ms())
 }
 
 // **Restarts.** Whatever the calendar says, a report is at least as old after a restart as at any
@@ -85,8 +94,8 @@ pub proof fn restart_never_makes_younger(
   life: Life,
   mark: Mark,
   before: HutTime,
-  date: Moment,
-  assumed: Duration,
+  date: Moment?,
+  assumed: Downtime,
 ) {
   require before <= mark.ceiling()
   claim if mark.resume(date, assumed) is some(after) {

@@ -12,5 +12,5 @@ fn resumed_after(gap: Duration) -> HutTime? {
 expect resumed_after(0s) == 10_500
 expect resumed_after(2m) == 120_500
 expect resumed_after(24h * 200) == 200 * 86_400_000 + 500
-expect resumed_after(-1s) == 3_600_500
-expect resumed_after(24h * 365 * 57) == 3_600_500
+expect resumed_after(-1s) == 3_610_500
+expect resumed_after(24h * 365 * 57) == 3_610_500

@@ -1,7 +1,7 @@
 // Keeps the hut's time, and saves it often enough that a restart never turns it back.
 import unix
 import server/rules
-import ./age { HutTime, Mark }
+import ./age { Downtime, HutTime, Mark }
 import ./state { database }
 
 // Saving this often means that `now` seldom has to wait for the disk.
@@ -12,10 +12,11 @@ pub type HutClock { offset_ms: Int }
 // Unlike Clock.monotonic, this counts the time that the machine spends asleep.
 fn ms_since_boot() -> Int { Process.read_clock(:since_boot) / 1_000_000 }
 
-pub fn start(assumed_downtime: Duration) -> HutClock {
+pub fn start(assumed_downtime: Downtime, ignores_calendar: Bool) -> HutClock {
+  date: Moment? = if ignores_calendar { none } else { Clock.now() }
   time = match database.state().mark {
     none => 0
-    some(mark) => mark.resume(Clock.now(), assumed_downtime) else panic("hut time has run out")
+    some(mark) => mark.resume(date, assumed_downtime) else panic("hut time has run out")
   }
 
   HutClock { offset_ms: time - ms_since_boot() }

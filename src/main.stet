@@ -7,6 +7,7 @@ import tasks
 import server/listener
 import server/saved_state
 import ./admission { Quota }
+import ./age { Downtime }
 import ./desk
 import ./dialer
 import ./endpoint
@@ -17,7 +18,6 @@ import ./state { database }
 
 type TransferSize = Int where 1024 <= it <= hut.max_bundle_size
 type Megabytes = Int where 1 <= it <= 1 << 20
-type Downtime = Duration where it >= 0s
 
 // Carries trail reports between huts.
 data Options is cli.Cli {
@@ -29,6 +29,7 @@ data Options is cli.Cli {
   transfer_mru: TransferSize = hut.max_bundle_size,  // the most bytes to take in one transfer
   storage_mb: Megabytes = 256,  // the room for the inbox, and as much again for other huts' reports
   assumed_downtime: Downtime = 1h,  // how long the hut was off, if its calendar can't say
+  ignore_calendar: Bool,  // always use the assumed downtime
 }
 
 fn serve_neighbors(here: Hut, address: net.Address, neighbors: [settings.Peer]) {
@@ -74,7 +75,7 @@ fn main() {
       id,
       quota: Quota { bytes: options.storage_mb << 20 },
       transfer_mru: options.transfer_mru,
-      clock: hut_clock.start(options.assumed_downtime),
+      clock: hut_clock.start(options.assumed_downtime, options.ignore_calendar),
     }
 
     database.upkeep().run(() => {

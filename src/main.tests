@@ -82,7 +82,7 @@ test "a report ages and expires by the time that it's held, whatever the calenda
 }
 
 test "time spent powered off counts, and a calendar that makes no sense counts as an hour" {
-  (jump, age) = each((0s, "183s"), (-48h, "3660s"), (24h * 365 * 50, "3660s"))
+  (jump, age) = each((0s, "183s"), (-48h, "3670s"), (24h * 365 * 50, "3670s"))
   with_hut(() => {
     expect ask("POST col 1d x") == "OK"
     wait(63s)
@@ -91,6 +91,17 @@ test "time spent powered off counts, and a calendar that makes no sense counts a
     move_clock(jump)
     start([])
     expect age_of_first_report() == age
+  })
+}
+
+test "a hut that ignores its calendar keeps its reports when that jumps" {
+  settings: List<Str> = copy wardens.col[..] + ["--ignore-calendar", "--assumed-downtime", "10m"]
+  scenarios.run(main, settings: settings, () => {
+    expect ask("POST col 1d x") == "OK"
+    wait(3s)
+    move_clock(24h * 30)
+    cut_power_for(0s)
+    expect age_of_first_report() == "609s"
   })
 }
 
