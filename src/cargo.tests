@@ -76,3 +76,16 @@ test "a bundle that can't be carried is refused" {
   expect cargo.add(report("lake", "x")) == :kept
   expect cargo.add(report("glen", "x")) == :unacceptable
 }
+
+test "the store's rules catch a bundle that's dropped early or made younger" {
+  var before = Cargo()
+  expect before.add(report("lake", "x")) == :kept
+
+  var after = copy before
+  after.remove_expired(101)
+  expect after.has_lost_nothing_since(before, 101) and not after.has_lost_nothing_since(before, 100)
+
+  after = copy before
+  expect after.parcels.update(1, parcel => { parcel.life = Life.on_arrival(100, 0, 1) })
+  expect not after.is_no_younger_than(before)
+}

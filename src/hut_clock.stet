@@ -1,8 +1,9 @@
 // Keeps the hut's time, and saves it often enough that a restart never turns it back.
 import unix
 import server/rules
+import server/saved_state
 import ./age { Downtime, HutTime, Mark }
-import ./state { database }
+import ./state { database, State }
 
 // Saving this often means that `now` seldom has to wait for the disk.
 pub const save_interval = Duration.from_ms(age.lead_ms / 2)
@@ -27,17 +28,18 @@ pub fn HutClock.unsaved_time(self) -> HutTime { @offset_ms + ms_since_boot() }
 
 // The time to judge ages by. It fails if the disk can't keep up with it.
 pub fn HutClock.now(self) -> HutTime {
-  claim if succeeds { is_covered_on_disk(result) returned true }
+  // It's never past the point from which a restart would resume.
+  claim if succeeds {
+    any saved_state.Database<State>.state(_) returned saved {
+      saved.mark is some(mark) and result <= mark.ceiling()
+    }
+  }
 
   loop {
     time = @unsaved_time()
-    if is_covered_on_disk(time) { return time }
+    if database.state().mark is some(mark) and time <= mark.ceiling() { return time }
     @save()
   }
-}
-
-fn is_covered_on_disk(time: HutTime) -> Bool {
-  database.state().mark is some(mark) and time <= mark.ceiling()
 }
 
 pub fn HutClock.save(self) {

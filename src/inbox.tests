@@ -96,3 +96,16 @@ test "a receipt gives up its row only after its report has expired" {
   expect inbox.add(report("col", "b", 2), now: 100, quota: quota) == :no_room
   expect inbox.add(report("col", "b", 2), now: 101, quota: quota) == :kept
 }
+
+test "the store's rules catch a report that's reopened or made younger" {
+  id = admission.report_id(report("col", "a").primary)
+  var before = Inbox()
+  expect before.add(report("col", "a")) == :kept
+  receipt = before.receipts.get(id) else panic("it was kept")
+
+  var after = copy before
+  after.receipts.put(id, Receipt { ..receipt, stage: each(Stage.gathering(0), Stage.delivered(2)) })
+  expect not after.delivers_once_since(before) and after.is_no_younger_than(before)
+  after.receipts.put(id, Receipt { ..receipt, life: Life.on_arrival(100, 0, 1) })
+  expect after.delivers_once_since(before) and not after.is_no_younger_than(before)
+}
