@@ -3,6 +3,7 @@
 ## Open questions
 - **How old is a bundle that has a creation time but no age block?** Only an accurate clock could tell, and a hut doesn't assume one. It takes such a bundle as new when it arrives, and adds an age block. So one that ran out before it reached the first hut can still be delivered. The other choice was to refuse everything from such nodes.
 - **When is a report "delivered"?** Here, when it enters the inbox. A warden may read it again until it's deleted. It also leaves the inbox when it expires, even unread, so that nobody acts on stale news.
+- **Should time spent powered off go by the calendar?** It does by default, since otherwise a hut that was shut all winter would pass on last autumn's reports. But a calendar that wrongly jumps forward while the hut is off can expire everything, and one that stands still misses the downtime. `--ignore-calendar` is for such machines.
 
 ## Rules that must always hold
 1. An expired report is never forwarded or delivered.
@@ -12,3 +13,20 @@
 5. No report is delivered twice.
 6. A transfer's final acknowledgment means that it's safely on disk.
 7. A hut keeps a report for another hut until that hut has acknowledged it, or it expires.
+
+## Other rules
+- When copies or pieces of a report disagree about its age, the oldest counts. A hut that only carries them judges each different fragment by itself.
+- A report is known by its source, creation time and sequence number. Where pieces disagree about a byte, the first to arrive wins. One that disagrees about the lifetime, or at its destination about the size, is refused.
+- A hut remembers the last 100,000 reports that were addressed to it, and forgets one only after it has expired. Only after that could a copy with too low an age be delivered again.
+- A copy of something that the hut has, or has finished with, gets a final acknowledgment.
+- A bundle that's expired, malformed, or out of hops before its destination is refused as Not Acceptable. One that there's no room or no working disk for is refused as No Resources. Nothing that was acknowledged is dropped to make room.
+- A bundle that a neighbor refuses as Not Acceptable or Extension Failure waits for the next session. After any other refusal but Completed, it's offered again in five minutes.
+- If a bundle expires while it's being sent, the hut ends the session, which is the only way to call off a transfer.
+- A hut whose disk can't save its time stops forwarding and showing reports within ten seconds.
+- Every endpoint on a hut's node shares one inbox.
+- A neighbor that gives no node ID can send, but is offered nothing.
+- Keepalives are every 30 s, or sooner if the neighbor asks. A session ends after twice that in silence, or ten minutes if they're off.
+- A hut calls each `--neighbor` again after at most 30 s.
+- The inbox and the cargo each hold `--storage-mb` (256), and 100,000 reports or bundles. The inbox also holds 100,000 loose pieces. All of it is kept in memory as well as on disk.
+- A bundle may have 64 blocks of unknown type. A node's name and a service may each have 255 visible ASCII characters.
+- The desk closes the connection after a line that it can't understand or that's over 64 KiB, and after `ERR disk`.

@@ -24,7 +24,7 @@ data Options is cli.Cli {
   node: Text,  // this hut's name, such as col, dtn://col/ or ipn:7.0
   listen: net.Address,  // where neighbors connect, usually port 4556
   neighbor: List<settings.Peer>,  // a hut to keep calling; give it once for each
-  desk: net.Port = 4557,  // the port on this machine where wardens post and read
+  desk: net.Port = 4557,  // the local port where wardens post and read (4557 by default)
   data: cli.File?,  // the folder that holds the reports (data by default)
   transfer_mru: TransferSize = hut.max_bundle_size,  // the most bytes to take in one transfer
   storage_mb: Megabytes = 256,  // the room for the inbox, and as much again for other huts' reports
