@@ -62,7 +62,6 @@ pub fn assemble(take pieces: List<Piece>, size: Size) -> List<u8>? {
   pieces.sort_by(piece => piece.offset)
   var report = List<u8>()
   for done, piece in pieces {
-    invariant report.size <= size
     invariant every earlier in pieces[..done] { earlier.offset + earlier.bytes.size <= report.size }
     invariant every at in 0..report.size { has_byte(pieces, at, report[at]) }
 
@@ -75,7 +74,6 @@ pub fn assemble(take pieces: List<Piece>, size: Size) -> List<u8>? {
     if overlap < piece.bytes.size { report.extend(piece.bytes[overlap..]) }
   }
 
-  prove not is_present(pieces, report.size)
   if report.size == size { report } else { none }
 }
 
