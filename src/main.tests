@@ -214,6 +214,20 @@ test "each segment is acknowledged, and a bundle ages while it arrives" {
   })
 }
 
+test "a segment that takes minutes to cross a slow link isn't taken for silence" {
+  wire = transfer(0, report("col", "x".repeat(16_000))).encode()
+  with_hut(() => {
+    _ = join_with("peak", Init { ..init("peak"), keepalive_seconds: 30 })
+    for chunk in wire.chunks(500) {
+      wait(10s)
+      expect not write_bytes("peak", chunk, 10ms).is_closed()
+    }
+
+    wait(1s)
+    expect ask("INBOX").starts_with("OK 1\n")
+  })
+}
+
 test "a bundle that's expired, damaged, anonymous or a status report is refused" {
   fine = report("col", "x")
   bad = each(
