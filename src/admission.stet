@@ -17,3 +17,10 @@ pub ReportId is Ordered
 pub fn report_id(primary: Primary) -> ReportId {
   ReportId { source: "{primary.source}", created: primary.created, sequence: primary.sequence }
 }
+
+// **Copies.** Two bundles are of the same report exactly when their source, creation time and
+// sequence number are the same.
+pub proof fn ids_tell_reports_apart(a: Primary, b: Primary) {
+  claim (report_id(a) == report_id(b))
+    == (a.source == b.source and a.created == b.created and a.sequence == b.sequence)
+}

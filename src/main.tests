@@ -260,6 +260,21 @@ test "a bundle with a creation time and no age starts at zero" {
   })
 }
 
+test "reports that differ only in their source, creation time or sequence number are each kept" {
+  first = report(each("col", "lake"), "Ice")
+  primary = each(
+    Primary { ..first.primary, source: node("dtn://peak/snow") },
+    Primary { ..first.primary, created: 1 },
+    Primary { ..first.primary, sequence: 2 },
+  )
+  with_hut(() => {
+    _ = join("peak")
+    expect hand_over("peak", first) and hand_over("peak", Bundle { ..first, primary })
+    expect ask(if primary.destination == node("col") { "INBOX" } else { "CARGO" })
+      .starts_with("OK 2")
+  })
+}
+
 test "pieces and receipts outlast a power failure" {
   whole = report("col", "Avalanche")
   with_hut(() => {
