@@ -72,6 +72,8 @@ const x25 = crc.Crc.of(0x8408)
 
 // `before` is a block up to the checksum's value, which is counted as zeros.
 fn Checksum.of(self, before: [u8]) -> List<u8> {
+  claim result.size == @size
+
   match self {
     :absent => []
     :crc16 => {
@@ -88,7 +90,22 @@ fn Checksum.item_count(self) -> u64 {
 
 // ## Writing
 
+// Enough bytes for everything but the payload, when a bundle is sent by `from`.
+pub spec fn Bundle.allowance(self, from: Endpoint) -> Int {
+  300 + @primary.name_size() + from.name_size() + blocks_allowance(@unknown_blocks)
+}
+
+pub spec fn Primary.name_size(self) -> Int {
+  @destination.name_size() + @source.name_size() + @report_to.name_size()
+}
+
+pub spec fn blocks_allowance(blocks: [Block]) -> Int {
+  blocks.sum(block => 43 + block.contents.size)
+}
+
 pub fn Bundle.encode(self) -> List<u8> {
+  claim 0 < result.size <= @allowance(@previous_node else :nowhere) + @payload.size
+
   var known = List<(u64, List<u8>)>()
   if @previous_node is some(node) { known.push((previous_node_block, node.encode())) }
   if @age_ms is some(age) { known.push((age_block, cbor.number(age))) }
@@ -99,13 +116,19 @@ pub fn Bundle.encode(self) -> List<u8> {
 
   var out: List<u8> = [cbor.array_start], number = u64(payload_block)
   out.append(@primary.encode())
-  for (kind, contents) in known {
+  spec start = out.size
+  for done, (kind, contents) in known {
+    invariant 0 < out.size <= start + known[..done].sum(block => 27 + block.1.size)
+
     number += 1
     while @unknown_blocks.any(block => block.number == number) { number += 1 }
     out.append(encode_block(kind, number, replicate_flag, contents))
   }
 
-  for block in @unknown_blocks {
+  spec after_known = out.size
+  for done, block in @unknown_blocks {
+    invariant 0 < out.size <= after_known + blocks_allowance(@unknown_blocks[..done])
+
     out.append(encode_block(block.kind, block.number, block.flags, block.contents))
   }
 
@@ -119,6 +142,8 @@ fn Primary.item_count(self) -> u64 {
 }
 
 fn Primary.encode(self) -> List<u8> {
+  claim result.size <= 126 + @name_size()
+
   var out = concat([
     cbor.array(@item_count()),
     cbor.number(version),
@@ -141,6 +166,8 @@ fn Primary.encode(self) -> List<u8> {
 }
 
 fn encode_block(kind: u64, number: u64, flags: u64, contents: [u8]) -> List<u8> {
+  claim result.size <= contents.size + if kind < 24 and flags < 24 { 27 } else { 43 }
+
   fields = concat([
     cbor.array(6),
     cbor.number(kind),
@@ -153,6 +180,8 @@ fn encode_block(kind: u64, number: u64, flags: u64, contents: [u8]) -> List<u8> 
 }
 
 fn with_checksum(take block: List<u8>, checksum: Checksum) -> List<u8> {
+  claim result.size <= old block.size + 5
+
   if checksum is :absent { return block }
   block.append(cbor.bytes(List.filled(checksum.size, u8(0))))
   block.truncate(block.size - checksum.size)

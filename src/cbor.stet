@@ -19,7 +19,7 @@ pub const array_end: u8 = 0xff
 
 // Uses the shortest form, as RFC 9171 requires.
 fn head(kind: Kind, argument: u64) -> List<u8> {
-  claim result.size <= 9
+  claim 1 <= result.size <= if argument < 24 { 1 } else { 9 }
 
   major = kind.major_type << 5
   if argument < 24 { return [major | u8(argument)] }

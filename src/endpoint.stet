@@ -59,7 +59,14 @@ fn parse_dtn_path(path: Str) -> Endpoint? {
   :dtn(try NodeName.of(node), try Service.of(try service))
 }
 
+// The bytes of text that it's named with.
+pub spec fn Endpoint.name_size(self) -> Int {
+  if self is :dtn(node, service) { node.size + service.size } else { 0 }
+}
+
 pub fn Endpoint.encode(self) -> List<u8> {
+  claim result.size <= 21 + @name_size()
+
   (scheme, part) = match self {
     :nowhere => (u64(dtn_scheme), cbor.number(0))
     :dtn(node, service) => (u64(dtn_scheme), cbor.text("//{node}/{service}"))

@@ -11,6 +11,13 @@ pub fn has_hops_left(held: Bundle) -> Bool {
   if held.hops is some(hops) { hops.count < hops.limit } else { true }
 }
 
+// Whether a transfer is sure to have room for the bundle, or for another byte of it.
+pub spec fn has_room_for(held: Bundle, departure: Departure) -> Bool {
+  room = departure.mru - held.allowance(departure.from)
+  (departure.taken == 0 and room >= held.payload.size)
+    or (held.primary.may_fragment() and departure.taken < held.payload.size and room > 0)
+}
+
 // Returns the bundle, or its next fragment. Returns none if it has expired or can't be made to fit.
 pub fn prepare(held: Bundle, life: Life, departure: Departure) -> Bundle? {
   require departure.taken <= held.payload.size and has_hops_left(held)
@@ -29,6 +36,15 @@ pub fn prepare(held: Bundle, life: Life, departure: Departure) -> Bundle? {
       and sent.place().total == held.place().total
       and Primary { ..sent.primary, fragment: none } == Primary { ..held.primary, fragment: none }
   }
+
+  // **Progress.** A live bundle that there's room for does leave, and each transfer moves it on.
+  claim if life.born <= departure.now
+      and not life.has_expired(departure.now)
+      and has_room_for(held, departure) {
+    result is not none
+  }
+
+  claim if result is some(sent) { sent.payload.size > 0 or held.payload.size == 0 }
 
   var sent = Bundle {
     primary: held.primary,
@@ -62,6 +78,9 @@ pub fn prepare(held: Bundle, life: Life, departure: Departure) -> Bundle? {
 // large already.
 fn room_in(empty: Bundle, wanted: Size, mru: u64) -> Size? {
   claim if result is some(size) { size <= wanted }
+  claim if mru >= empty.encode().size + 8 {
+    result is some(size) and size >= min(wanted, mru - empty.encode().size - 8)
+  }
 
   // The payload's length takes more bytes to write than a length of 0 does.
   overhead = empty.encode().size + cbor.number(u64(wanted)).size - cbor.number(0).size
