@@ -64,6 +64,13 @@ fn Parcel.is_held_by(self, neighbor: Endpoint) -> Bool { @taken_by(neighbor) == 
 
 // Notes that a neighbor has `part` of the payload, unless that would leave a gap.
 fn Parcel.note_holder(edit self, neighbor: Endpoint, part: Span) {
+  spec had = (old @taken_by(neighbor)) else 0
+  claim self == Parcel { ..old self, holders: @holders }
+  claim if part.start <= had { @taken_by(neighbor) == max(had, part.end) } else { self == old self }
+  claim every holder in @holders {
+    (old @holders).has(holder) or holder == Holder { neighbor, taken: max(had, part.end) }
+  }
+
   taken = @taken_by(neighbor) else 0
   if part.start > taken { return }
   @holders.retain(holder => holder.neighbor != neighbor)
@@ -71,7 +78,76 @@ fn Parcel.note_holder(edit self, neighbor: Endpoint, part: Span) {
   @holders.push(Holder { neighbor, taken: max(taken, part.end) })
 }
 
+// ## What every change keeps true
+
+// Each bundle has a parcel that describes it, and only a parcel of no size has lost its bundle.
+pub spec fn Cargo.is_valid(self) -> Bool {
+  @last_number >= 0 and every number: Int {
+    match (@parcels.row(number), @bundles.row(number)) {
+      (some(parcel), some(held)) => 0 < number <= @last_number and parcel.describes(held)
+      (some(parcel), none) => 0 < number <= @last_number and parcel.stored_size == 0
+      (none, held) => held is none
+    }
+  }
+}
+
+spec fn Parcel.describes(self, held: Bundle) -> Bool {
+  @is_for(held)
+    and @stored_size > 0
+    and forwarding.has_hops_left(held)
+    and not @holders.has(Holder { neighbor: @destination, taken: @payload_size() })
+}
+
+// Whether it's for this very part of this report, on its way to the same hut.
+spec fn Parcel.is_for(self, carried: Bundle) -> Bool {
+  @report == admission.report_id(carried.primary)
+    and @span.start == carried.place().offset
+    and @span.end == carried.place().offset + carried.payload.size
+    and @destination == carried.primary.destination.node()
+}
+
 // ## Arrivals
+
+// Whether `arrival` has been added just as it came, or else a copy of it had been before. Either
+// way it's dated no later than `life`, and is still alive.
+pub spec fn Cargo.has_kept(self, before: Cargo, arrival: Bundle, life: Life, now: HutTime) -> Bool {
+  any number: Int {
+    @parcels.row(number) is some(parcel)
+      and parcel.is_for(arrival)
+      and parcel.life.lifetime_ms == life.lifetime_ms
+      and not parcel.life.has_expired(now)
+      and match before.parcels.row(number) {
+        none => parcel.life == life and @bundles.row(number) == some(arrival)
+        some(was) => was.is_for(arrival) and parcel.life.born == min(was.life.born, life.born)
+      }
+  }
+}
+
+// Whether every bundle that `before` held is still there, unchanged.
+pub spec fn Cargo.has_all_of(self, before: Cargo) -> Bool {
+  every number: Int {
+    if before.bundles.row(number) is some(held) { @bundles.row(number) == some(held) }
+  }
+}
+
+spec fn Cargo.can_take(self, arrival: Bundle, life: Life, now: HutTime, quota: Quota) -> Bool {
+  arrival.primary.destination is not :nowhere
+    and (if arrival.hops is some(hops) { hops.count < hops.limit })
+    and not life.has_expired(now)
+    and @parcels.count_in(:all) < quota.rows
+    and @stored_size()
+        + arrival.allowance(arrival.previous_node else :nowhere)
+        + arrival.payload.size
+      <= quota.bytes
+    and every number: Int {
+      if @parcels.row(number) is some(other)
+          and other.report == admission.report_id(arrival.primary) {
+        other.destination == arrival.primary.destination.node()
+          and other.life.lifetime_ms == life.lifetime_ms
+          and not other.life.has_expired(now)
+      }
+    }
+}
 
 // `sender` is the neighbor that it came from, or `:nowhere`.
 pub fn Cargo.admit(
@@ -82,6 +158,25 @@ pub fn Cargo.admit(
   now: HutTime,
   quota: Quota,
 ) -> Verdict {
+  claim if (old self).is_valid() { @is_valid() }
+
+  // **Keeping.** The verdict is to keep a bundle only if it's in the cargo, or was there before.
+  claim if (old self).is_valid() and result is :kept { @has_kept(old self, arrival, life, now) }
+  claim @has_all_of(old self)
+
+  // A live bundle is kept if it can go on, there's room, and no copy of it disagrees with it.
+  claim if (old self).can_take(arrival, life, now, quota) { result is :kept }
+
+  // An arrival only shows that its sender has the bundle, and never counts as its delivery.
+  claim every number: Int {
+    if (old self).is_valid() and @parcels.row(number) is some(parcel) {
+      every holder in parcel.holders {
+        (holder.neighbor == sender and sender != parcel.destination)
+          or ((old @parcels).row(number) is some(was) and was.holders.has(holder))
+      }
+    }
+  }
+
   destination = arrival.primary.destination.node()
   if destination is :nowhere or not forwarding.has_hops_left(arrival) { return :unacceptable }
   report = admission.report_id(arrival.primary)
@@ -125,7 +220,44 @@ pub data Offer { parcel: Int, part: Span, life: Life, bundle: Bundle }
 // A search for something to send to a neighbor, among the parcels that come after a number.
 pub data Search { neighbor: Endpoint, mru: u64, after: Int, declined: Set<Int> = Set() }
 
+spec fn Parcel.is_wanted(self, number: Int, search: Search) -> Bool {
+  number > search.after
+    and not search.declined.has(number)
+    and @taken_by(search.neighbor) != @payload_size()
+}
+
+// Whether a bundle is stored and alive, and the neighbor lacks it and has room for it.
+spec fn Cargo.is_due(self, number: Int, search: Search, from: Endpoint, now: HutTime) -> Bool {
+  @parcels.row(number) is some(parcel)
+    and @bundles.row(number) is some(held)
+    and parcel.is_wanted(number, search)
+    and parcel.life.born <= now
+    and not parcel.life.has_expired(now)
+    and forwarding.has_room_for(held, Departure {
+      from,
+      now,
+      taken: parcel.taken_by(search.neighbor) else 0,
+      mru: search.mru,
+    })
+}
+
 pub fn Cargo.next_offer(self, search: Search, from: Endpoint, now: HutTime) -> Offer? {
+  // **Offers.** An offer is the next part of a stored bundle, with the age that the store gives it.
+  claim if result is some(offer) {
+    @parcels.row(offer.parcel) is some(parcel)
+      and @bundles.row(offer.parcel) is some(held)
+      and offer.life == parcel.life
+      and parcel.is_wanted(offer.parcel, search)
+      and offer.part.start == (parcel.taken_by(search.neighbor) else 0)
+      and offer.part.end == offer.part.start + offer.bundle.payload.size
+      and forwarding.is_part(offer.bundle, held, offer.part.start)
+  }
+
+  // No bundle that's due is passed over.
+  claim every number: Int {
+    if @is_due(number, search, from, now) { result is some(offer) and offer.parcel <= number }
+  }
+
   claim if result is some(offer) {
     not offer.life.has_expired(now)
       and offer.bundle.age_ms is some(age)
@@ -133,6 +265,10 @@ pub fn Cargo.next_offer(self, search: Search, from: Endpoint, now: HutTime) -> O
   }
 
   for row in @parcels.all().after(search.after) {
+    invariant every due: Int {
+      if @is_due(due, search, from, now) { _rest.rows_left().has(due) }
+    }
+
     number = row.key()
     parcel = row.value()
     if parcel.is_held_by(search.neighbor) or search.declined.has(number) { continue }
@@ -150,6 +286,26 @@ pub fn Cargo.next_offer(self, search: Search, from: Endpoint, now: HutTime) -> O
 
 // Records that a neighbor has acknowledged a part. The parcel may have expired meanwhile.
 pub fn Cargo.hand_over(edit self, number: Int, neighbor: Endpoint, part: Span) {
+  claim if (old self).is_valid() { @is_valid() }
+
+  // **Custody.** A bundle is let go only when its destination acknowledges all that it lacked.
+  claim if (old self).is_valid() and not @has_all_of(old self) {
+    (old self).parcels.row(number) is some(was)
+      and neighbor == was.destination
+      and part.start <= (was.taken_by(neighbor) else 0)
+      and part.end >= was.payload_size()
+  }
+
+  // The next offer to this neighbor goes on from the end of the part.
+  claim if (old @parcels).row(number) is some(was)
+      and part.start == (was.taken_by(neighbor) else 0) {
+    @parcels.row(number)?.taken_by(neighbor) == part.end
+  }
+
+  claim every other: Int {
+    if other != number { @bundles.row(other) == (old @bundles).row(other) }
+  }
+
   var parcel = @parcels.get(number) else return
   parcel.note_holder(neighbor, part)
   if parcel.is_held_by(parcel.destination) {
@@ -162,6 +318,13 @@ pub fn Cargo.hand_over(edit self, number: Int, neighbor: Endpoint, part: Span) {
 
 // This only frees room, since every offer checks the time itself.
 pub fn Cargo.remove_expired(edit self, now: HutTime) {
+  claim if (old self).is_valid() { @is_valid() }
+  claim every number: Int {
+    if (old @parcels).row(number) is some(parcel) and not parcel.life.has_expired(now) {
+      @parcels.row(number) == some(parcel) and @bundles.row(number) == (old @bundles).row(number)
+    }
+  }
+
   for number in @parcels.all_by(it => it.deadline).before(now).limit(max_removed_at_once).keys() {
     @parcels.remove(number)
     @bundles.remove(number)

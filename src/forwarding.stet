@@ -11,6 +11,15 @@ pub fn has_hops_left(held: Bundle) -> Bool {
   if held.hops is some(hops) { hops.count < hops.limit } else { true }
 }
 
+// Whether `sent` is of the same report as `held`, and has its payload from `start` onward.
+pub spec fn is_part(sent: Bundle, held: Bundle, start: Size) -> Bool {
+  start <= held.payload.size
+    and held.payload[start..].starts_with(sent.payload)
+    and sent.place().offset == held.place().offset + start
+    and sent.place().total == held.place().total
+    and Primary { ..sent.primary, fragment: none } == Primary { ..held.primary, fragment: none }
+}
+
 // Whether a transfer is sure to have room for the bundle, or for another byte of it.
 pub spec fn has_room_for(held: Bundle, departure: Departure) -> Bool {
   room = departure.mru - held.allowance(departure.from)
@@ -30,12 +39,7 @@ pub fn prepare(held: Bundle, life: Life, departure: Departure) -> Bundle? {
   }
 
   // What leaves is the next part of the same report, and says where it belongs.
-  claim if result is some(sent) {
-    held.payload[departure.taken..].starts_with(sent.payload)
-      and sent.place().offset == held.place().offset + departure.taken
-      and sent.place().total == held.place().total
-      and Primary { ..sent.primary, fragment: none } == Primary { ..held.primary, fragment: none }
-  }
+  claim if result is some(sent) { is_part(sent, held, departure.taken) }
 
   // **Progress.** A live bundle that there's room for does leave, and each transfer moves it on.
   claim if life.born <= departure.now

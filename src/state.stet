@@ -28,8 +28,15 @@ pub State is saved_state.Stored {
 
     is_kept = after.cargo.has_lost_nothing_since(before.cargo, after.saved_time() + age.lead_ms)
     tx.guard_rule("a bundle is kept until it expires or its destination has it", is_kept)
+
+    // A new hut's data is valid, and no change can make it otherwise.
+    if not tx.skips_proof {
+      proved require if before.cargo.is_valid() { after.cargo.is_valid() }
+    }
   }
 }
+
+pub proof fn new_state_is_valid() { claim State {}.cargo.is_valid() }
 
 fn State.saved_time(self) -> Int { @mark?.time else 0 }
 
