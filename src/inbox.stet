@@ -3,7 +3,8 @@ import server/store
 import ./admission { Quota, ReportId, Verdict }
 import ./age { HutTime, Life }
 import ./bundle { Bundle }
-import ./reassembly { Piece, Span }
+import ./pieces { Contents, Pieces }
+import ./reassembly { Span }
 
 const max_closed_at_once = 1000
 
@@ -31,11 +32,9 @@ ReceiptIndexes is store.Indexes<ReportId, Receipt> {
   }
 }
 
-data Contents { bytes: List<u8> }
-
 pub type Inbox {
   receipts: store.Table<ReportId, Receipt, store.InMemory, ReceiptIndexes> = store.Table(),
-  pieces: store.Table<(ReportId, Size), Contents> = store.Table(),  // by offset, with no overlaps
+  pieces: Pieces = store.Table(),
   reports: store.Table<Int, Contents> = store.Table(),
   last_number: Int = 0,
 }
@@ -90,45 +89,23 @@ fn Inbox.gather(
 ) -> Verdict {
   offset = arrival.place().offset
   wanted = Span { start: offset, end: offset + arrival.payload.size }
-  gaps = reassembly.gaps(wanted, @spans_near(id, wanted))
+  gaps = pieces.gaps(@pieces, id, wanted)
   total = received + gaps.sum(gap => gap.end - gap.start)
   is_whole = total == receipt.size
   if not is_whole and @pieces.size() + gaps.size > quota.rows { return :no_room }
 
-  for gap in gaps {
-    bytes = arrival.payload[gap.start - offset..gap.end - offset]
-    @pieces.insert((id, gap.start), Contents { bytes })
-  }
-
+  pieces.fill(edit @pieces, id, offset, arrival.payload, gaps, proof_only(receipt.size))
   receipt.stage = if is_whole { :delivered(@deliver(id, receipt.size)) } else { :gathering(total) }
   :kept
 }
 
-// The pieces that start inside `wanted`, and the one before them, which may reach into it.
-fn Inbox.spans_near(self, id: ReportId, wanted: Span) -> List<Span> {
-  var spans = List<Span>()
-  for row in @pieces.all().under(id).before((id, wanted.end)).reversed() {
-    start = row.key().1
-    spans.push(Span { start, end: start + row.value().bytes.size })
-    if start <= wanted.start { break }
-  }
-
-  spans
-}
-
 // Returns the report's number in the inbox.
 fn Inbox.deliver(edit self, id: ReportId, size: Size) -> Int {
-  pieces =
-    @pieces.all().under(id).map(row => Piece { offset: row.key().1, bytes: row.value().bytes })
-  bytes = reassembly.assemble(pieces, size) else panic("the pieces were counted and don't overlap")
-  @remove_pieces(id)
+  bytes = pieces.assemble(@pieces, id, size) else panic("the pieces were counted and don't overlap")
+  pieces.remove(edit @pieces, id)
   @last_number += 1
   @reports.insert(@last_number, Contents { bytes })
   @last_number
-}
-
-fn Inbox.remove_pieces(edit self, id: ReportId) {
-  for key in @pieces.all().under(id).keys() { @pieces.remove(key) }
 }
 
 // ## Reading
@@ -179,7 +156,7 @@ pub fn Inbox.close_expired(edit self, now: HutTime) {
 fn Inbox.close(edit self, id: ReportId) {
   receipt = @receipts.get(id) else panic("the ID came from an index")
   if receipt.stage is :delivered(number) { @reports.remove(number) }
-  @remove_pieces(id)
+  pieces.remove(edit @pieces, id)
   @receipts.put(id, Receipt { ..receipt, stage: :closed })
 }
 

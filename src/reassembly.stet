@@ -5,8 +5,15 @@ pub data Span { start: Size, end: Size } where start <= end
 
 pub data Piece { offset: Size, bytes: List<u8> }
 
-spec fn is_in(spans: [Span], at: Int) -> Bool {
+pub spec fn is_in(spans: [Span], at: Int) -> Bool {
   any span in spans { span.start <= at < span.end }
+}
+
+// Whether they're in order, and no two overlap.
+pub spec fn are_apart(spans: [Span]) -> Bool {
+  every later in 0..spans.size {
+    every earlier in 0..later { spans[earlier].end <= spans[later].start }
+  }
 }
 
 spec fn covers(piece: Piece, at: Int) -> Bool {
@@ -29,11 +36,13 @@ pub fn gaps(wanted: Span, held: [Span]) -> List<Span> {
   // **Overlaps.** Exactly the bytes that are new are kept.
   claim every at in wanted.start..wanted.end { is_in(result, at) == not is_in(held, at) }
   claim every gap in result { wanted.start <= gap.start < gap.end <= wanted.end }
+  claim are_apart(result)
 
   sorted = held.sorted_by(span => span.start)
   var found = List<Span>(), next = wanted.start
   for done, span in sorted {
     invariant every gap in found { wanted.start <= gap.start < gap.end <= min(next, wanted.end) }
+    invariant are_apart(found)
     invariant next >= wanted.start and every earlier in sorted[..done] { earlier.end <= next }
     invariant every at in wanted.start..min(next, wanted.end) {
       is_in(found, at) == not is_in(sorted, at)
