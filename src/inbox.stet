@@ -43,10 +43,131 @@ pub Inbox is store.Tables
 
 pub fn Inbox.new() -> Inbox { Inbox {} }
 
+// ## What every change keeps true
+
+// Each receipt tells the truth about its report's bytes, and no two share a number.
+pub spec fn Inbox.is_valid(self) -> Bool {
+  (every id: ReportId { @is_described(id, @receipts.row(id)) }) and every a: ReportId, b: ReportId {
+    if @number_of(a) is some(number) and @number_of(b) == number { a == b }
+  }
+}
+
+spec fn Inbox.is_described(self, id: ReportId, receipt: Receipt?) -> Bool {
+  Receipt { size, stage, .. } = receipt else return pieces.has_none(@pieces, id)
+  match stage {
+    :gathering(received) => {
+      received < size <= admission.max_report_size
+        and received == pieces.count(@pieces, id, size)
+        and pieces.are_sound(@pieces, id, size)
+    }
+    :delivered(number) => {
+      number <= @last_number
+        and @reports.row(number)?.bytes.size == size
+        and pieces.has_none(@pieces, id)
+    }
+    :closed => pieces.has_none(@pieces, id)
+  }
+}
+
+spec fn Inbox.number_of(self, id: ReportId) -> Int? {
+  if @receipts.row(id)?.stage is some(:delivered(number)) { number } else { none }
+}
+
+spec fn Inbox.has_expired(self, id: ReportId, now: HutTime) -> Bool {
+  @receipts.row(id) is some(receipt) and receipt.life.has_expired(now)
+}
+
+// Whether a report's receipt and bytes are as they were.
+spec fn Inbox.is_unchanged(self, before: Inbox, id: ReportId) -> Bool {
+  @receipts.row(id) == before.receipts.row(id)
+    and pieces.agree_on(@pieces, before.pieces, id)
+    and if @number_of(id) is some(number) { @reports.row(number) == before.reports.row(number) }
+}
+
 // ## Arrivals
 
+// Whether the inbox has this byte of a report, in a piece or in the report that a warden reads.
+pub spec fn Inbox.has_byte(self, id: ReportId, at: Size, byte: u8) -> Bool {
+  if @number_of(id) is some(number) {
+    @reports.row(number) is some(report) and report.bytes.get(at) == byte
+  } else {
+    pieces.has_byte(@pieces, id, at, byte)
+  }
+}
+
+// Whether it would still take this byte of a report.
+spec fn Inbox.lacks(self, id: ReportId, at: Size) -> Bool {
+  @receipts.row(id)?.stage is none | some(:gathering(_)) and not pieces.is_present(@pieces, id, at)
+}
+
+spec fn brings(arrival: Bundle, at: Size, byte: u8) -> Bool {
+  arrival.payload.get(at - arrival.place().offset) == byte
+}
+
+// Whether the report has a receipt, and is alive by the oldest of its pieces. Its bytes are those
+// that were here before, and all of the arrival's that it lacked.
+pub spec fn Inbox.has_kept(self, before: Inbox, arrival: Bundle, life: Life, now: HutTime) -> Bool {
+  id = admission.report_id(arrival.primary)
+  @receipts.row(id) is some(receipt)
+    and receipt.size == arrival.place().total
+    and receipt.life.lifetime_ms == life.lifetime_ms
+    and receipt.life.born == min(life.born, before.receipts.row(id)?.life.born else life.born)
+    and not receipt.life.has_expired(now)
+    and every at: Size, byte: u8 {
+      @has_byte(id, at, byte)
+        == (before.has_byte(id, at, byte) or (before.lacks(id, at) and brings(arrival, at, byte)))
+    }
+}
+
+// Whether there's a reason for this verdict, if it's a refusal.
+spec fn Inbox.justifies(
+  self,
+  verdict: Verdict,
+  arrival: Bundle,
+  life: Life,
+  now: HutTime,
+  quota: Quota,
+) -> Bool {
+  id = admission.report_id(arrival.primary)
+  size = arrival.place().total
+  match verdict {
+    :kept => true
+    :expired => life.has_expired(now) or @has_expired(id, now)
+    :unacceptable => size > admission.max_report_size
+      or (@receipts.row(id) is some(known)
+        and (known.size != size or known.life.lifetime_ms != life.lifetime_ms))
+    :no_room => not @is_finished_by(id, arrival, size)
+      or (@receipts.row(id) is none
+        and (@reserved_size() + size > quota.bytes or @receipts.count_in(:all) >= quota.rows))
+  }
+}
+
+spec fn Inbox.is_finished_by(self, id: ReportId, arrival: Bundle, size: Size) -> Bool {
+  every at in 0..size {
+    pieces.is_present(@pieces, id, at) or 0 <= at - arrival.place().offset < arrival.payload.size
+  }
+}
+
 pub fn Inbox.admit(edit self, arrival: Bundle, life: Life, now: HutTime, quota: Quota) -> Verdict {
+  require arrival.place().offset + arrival.payload.size <= arrival.place().total
+
+  claim if (old self).is_valid() { @is_valid() }
   claim if life.has_expired(now) { result is not :kept and @last_number == old @last_number }
+
+  // **Keeping.** The verdict is to keep a bundle only if its bytes are here, or have been before.
+  claim if (old self).is_valid() and result is :kept { @has_kept(old self, arrival, life, now) }
+  claim if (old self).is_valid() { (old self).justifies(result, arrival, life, now, quota) }
+
+  // Nothing is delivered by a bundle that's refused, and no other report is touched.
+  claim if result is not :kept {
+    identical(@pieces, old @pieces) and identical(@reports, old @reports)
+  }
+
+  claim every other: ReportId {
+    if (old self).is_valid() and other != admission.report_id(arrival.primary) {
+      @is_unchanged(old self, other) or (old self).has_expired(other, now)
+    }
+  }
 
   id = admission.report_id(arrival.primary)
   size = arrival.place().total
@@ -72,12 +193,25 @@ pub fn Inbox.admit(edit self, arrival: Bundle, life: Life, now: HutTime, quota: 
 
 // A receipt is forgotten only when its row is needed, and its report has expired.
 fn Inbox.make_room(edit self, size: Size, now: HutTime, quota: Quota) -> Bool {
-  if @receipts.sum_by(it => it.reserved, 0) + size > quota.bytes { return false }
+  claim result
+    or old @reserved_size() + size > quota.bytes
+    or (old @receipts).count_in(:all) >= quota.rows
+  claim every id: ReportId {
+    @receipts.row(id) == (old @receipts).row(id)
+      or (@receipts.row(id) is none
+        and (old @receipts).row(id) is some(was)
+        and was.stage is :closed
+        and was.life.has_expired(now))
+  }
+
+  if @reserved_size() + size > quota.bytes { return false }
   if @receipts.size() < quota.rows { return true }
   oldest = @receipts.all_by(it => it.closed_until).before(now).limit(1).keys()
   for id in oldest { @receipts.remove(id) }
   not oldest.is_empty()
 }
+
+fn Inbox.reserved_size(self) -> Size { @receipts.sum_by(it => it.reserved, 0) }
 
 fn Inbox.gather(
   edit self,
@@ -87,20 +221,83 @@ fn Inbox.gather(
   arrival: Bundle,
   quota: Quota,
 ) -> Verdict {
+  spec size = old receipt.size
+  spec was_valid = arrival.place().offset + arrival.payload.size
+      <= size
+      <= admission.max_report_size
+    and received == pieces.count(old @pieces, id, size)
+    and pieces.are_sound(old @pieces, id, size)
+  claim receipt.size == size and receipt.life == old receipt.life
+  claim every other: ReportId {
+    if other != id { pieces.agree_on(@pieces, old @pieces, other) }
+  }
+
+  claim if result is not :kept {
+    result is :no_room and identical(self, old self) and receipt == old receipt
+  }
+
+  claim if was_valid and (old self).is_finished_by(id, arrival, size) { result is :kept }
+  claim if result is :kept and was_valid { @is_described(id, receipt) }
+  claim if result is :kept {
+    match receipt.stage {
+      :gathering(_) => identical(@reports, old @reports) and @last_number == old @last_number
+      :delivered(number) => number == @last_number == old @last_number + 1
+        and @reports.differs_only_at(old @reports, number)
+        and (old @reports).row(number) is none
+      :closed => false
+    }
+  }
+
+  claim if result is :kept and was_valid {
+    every at: Size, byte: u8 {
+      (if receipt.stage is :delivered(number) {
+        @reports.row(number) is some(report) and report.bytes.get(at) == byte
+      } else {
+        pieces.has_byte(@pieces, id, at, byte)
+      })
+        == (pieces.has_byte(old @pieces, id, at, byte)
+          or (not pieces.is_present(old @pieces, id, at) and brings(arrival, at, byte)))
+    }
+  }
+
   offset = arrival.place().offset
   wanted = Span { start: offset, end: offset + arrival.payload.size }
   gaps = pieces.gaps(@pieces, id, wanted)
   total = received + gaps.sum(gap => gap.end - gap.start)
   is_whole = total == receipt.size
+
+  // **The running count** says that the report is whole exactly when every byte of it is present.
+  prove if was_valid { is_whole == @is_finished_by(id, arrival, size) } by {
+    pieces.count_with_gaps(@pieces, id, wanted, gaps, size)
+  }
+
   if not is_whole and @pieces.size() + gaps.size > quota.rows { return :no_room }
 
   pieces.fill(edit @pieces, id, offset, arrival.payload, gaps, proof_only(receipt.size))
+
+  // So `deliver` finds every byte, and doesn't reach its panic.
+  prove if was_valid and is_whole { pieces.count(@pieces, id, size) == size }
   receipt.stage = if is_whole { :delivered(@deliver(id, receipt.size)) } else { :gathering(total) }
   :kept
 }
 
 // Returns the report's number in the inbox.
 fn Inbox.deliver(edit self, id: ReportId, size: Size) -> Int {
+  claim result == @last_number == old @last_number + 1
+  claim @reports.differs_only_at(old @reports, result) and (old @reports).row(result) is none
+  claim pieces.has_none(@pieces, id)
+  claim every other: ReportId {
+    if other != id { pieces.agree_on(@pieces, old @pieces, other) }
+  }
+
+  claim @reports.row(result) is some(report)
+    and report.bytes.size == size
+    and if pieces.are_sound(old @pieces, id, size) {
+      every at: Size, byte: u8 {
+        (report.bytes.get(at) == byte) == pieces.has_byte(old @pieces, id, at, byte)
+      }
+    }
+
   bytes = pieces.assemble(@pieces, id, size) else panic("the pieces were counted and don't overlap")
   pieces.remove(edit @pieces, id)
   @last_number += 1
@@ -108,16 +305,52 @@ fn Inbox.deliver(edit self, id: ReportId, size: Size) -> Int {
   @last_number
 }
 
+// **Whole reports.** One that's open has been delivered exactly when every byte of it is here.
+pub proof fn is_delivered_when_whole(inbox: Inbox, id: ReportId) {
+  require inbox.is_valid()
+  claim if inbox.receipts.row(id) is some(receipt) and receipt.stage is not :closed {
+    (receipt.stage is :delivered(_)) == every at in 0..receipt.size {
+      any byte: u8 { inbox.has_byte(id, at, byte) }
+    }
+  }
+
+  if inbox.receipts.row(id) is some(receipt) { pieces.full_count(inbox.pieces, id, receipt.size) }
+  if inbox.number_of(id) is some(number) and inbox.reports.row(number) is some(report) {
+    prove every at in 0..report.bytes.size { inbox.has_byte(id, at, report.bytes[at]) }
+  }
+}
+
 // ## Reading
 
 pub data Report { number: Int, source: Text, age_ms: u64, size: Size, bytes: List<u8> }
 
+// Whether it has been delivered and hasn't expired, and has the age that its receipt gives it.
+spec fn Inbox.is_alive(self, report: Report, now: HutTime) -> Bool {
+  any id: ReportId {
+    @receipts.row(id) is some(receipt)
+      and receipt.stage == :delivered(report.number)
+      and not receipt.life.has_expired(now)
+      and report.age_ms == now - receipt.life.born
+  }
+}
+
 // Returns a report with at most its first `max_bytes`, or none if it's gone or has expired.
 pub fn Inbox.report(self, number: Int, now: HutTime, max_bytes: Size) -> Report? {
+  claim if result is some(report) { @is_alive(report, now) }
+
   claim if result is some(report) {
-    @receipts.find(it => it.number, number) is some((_, receipt))
-      and not receipt.life.has_expired(now)
-      and receipt.life.age_at(now) == report.age_ms
+    report.number == number
+      and @reports.row(number) is some(whole)
+      and report.bytes == whole.bytes.first_items(max_bytes)
+  }
+
+  // A report that has been delivered can be read for as long as it lives.
+  claim every id: ReportId {
+    if @is_valid()
+        and @number_of(id) == number
+        and @receipts.row(id)?.life.age_at(now) is not none {
+      result is some(report) and report.source == id.source
+    }
   }
 
   (id, receipt) = try @receipts.find(it => it.number, number)
@@ -129,6 +362,8 @@ pub fn Inbox.report(self, number: Int, now: HutTime, max_bytes: Size) -> Report?
 
 // Returns up to `count` reports, in the order that they were delivered.
 pub fn Inbox.list(self, after: Int, count: Size, now: HutTime, max_bytes: Size) -> List<Report> {
+  claim every report in result { @is_alive(report, now) }
+
   var found = List<Report>()
   for row in @reports.all().after(after) {
     if found.size == count { break }
@@ -142,6 +377,11 @@ pub fn Inbox.list(self, after: Int, count: Size, now: HutTime, max_bytes: Size) 
 
 // Returns false if there's no such report.
 pub fn Inbox.delete(edit self, number: Int) -> Bool {
+  claim if (old self).is_valid() { @is_valid() }
+  claim every id: ReportId {
+    if (old self).is_valid() and (old self).number_of(id) != number { @is_unchanged(old self, id) }
+  }
+
   (id, _) = @receipts.find(it => it.number, number) else return false
   @close(id)
   true
@@ -149,11 +389,23 @@ pub fn Inbox.delete(edit self, number: Int) -> Bool {
 
 // This only frees room, since every read checks the time itself.
 pub fn Inbox.close_expired(edit self, now: HutTime) {
+  claim if (old self).is_valid() { @is_valid() }
+  claim every id: ReportId {
+    if (old self).is_valid() {
+      @is_unchanged(old self, id) or (old self).has_expired(id, now)
+    }
+  }
+
   expired = @receipts.all_by(it => it.open_until).before(now).limit(max_closed_at_once)
   for id in expired.keys() { @close(id) }
 }
 
 fn Inbox.close(edit self, id: ReportId) {
+  claim if (old self).is_valid() { @is_valid() }
+  claim every other: ReportId {
+    if (old self).is_valid() and other != id { @is_unchanged(old self, other) }
+  }
+
   receipt = @receipts.get(id) else panic("the ID came from an index")
   if receipt.stage is :delivered(number) { @reports.remove(number) }
   pieces.remove(edit @pieces, id)

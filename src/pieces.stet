@@ -295,3 +295,38 @@ proof fn count_after_adding(
   require every at in from..to { not is_present(before, id, at) }
   claim count(after, id, end) == count(before, id, end) + max(min(to, end) - from, 0)
 }
+
+pub proof fn same_count(held: Pieces, before: Pieces, id: ReportId, end: Int) {
+  about count(held, id, end), count(before, id, end)
+
+  require agree_on(held, before, id)
+
+  claim count(held, id, end) == count(before, id, end)
+}
+
+pub proof fn no_count(held: Pieces, id: ReportId, end: Int) {
+  about count(held, id, end)
+
+  require has_none(held, id)
+
+  claim count(held, id, end) == 0
+}
+
+// The pieces and their gaps add up to `end` exactly when no byte before it is outside both.
+pub proof fn count_with_gaps(held: Pieces, id: ReportId, wanted: Span, new: [Span], end: Size) {
+  require are_gaps(new, held, id, wanted), wanted.end <= end
+  claim (count(held, id, end) + new.sum(gap => gap.end - gap.start) == end)
+    == every at in 0..end { is_present(held, id, at) or wanted.start <= at < wanted.end }
+
+  reassembly.sizes_add_up(new, end)
+  count_both(held, id, new, end)
+}
+
+proof fn count_both(held: Pieces, id: ReportId, new: [Span], end: Size) {
+  require every at in 0..end { not (is_present(held, id, at) and reassembly.is_in(new, at)) }
+  claim count(held, id, end) + reassembly.count_in(new, end) <= end
+  claim (count(held, id, end) + reassembly.count_in(new, end) == end)
+    == every at in 0..end { is_present(held, id, at) or reassembly.is_in(new, at) }
+
+  if end > 0 { count_both(held, id, new, end - 1) }
+}

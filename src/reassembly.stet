@@ -57,6 +57,32 @@ pub fn gaps(wanted: Span, held: [Span]) -> List<Span> {
   found
 }
 
+// How many of the positions before `end` are in some span.
+pub spec fn count_in(spans: [Span], end: Int) -> Int {
+  if end <= 0 { return 0 }
+  count_in(spans, end - 1) + if is_in(spans, end - 1) { 1 } else { 0 }
+}
+
+// Adding up the sizes of spans that are apart counts each of their positions once.
+pub proof fn sizes_add_up(spans: [Span], end: Size) {
+  require are_apart(spans), every span in spans { span.end <= end }
+  claim spans.sum(span => span.end - span.start) == count_in(spans, end)
+
+  if spans.is_empty() { return }
+  sizes_add_up(spans[..spans.size - 1], end)
+  count_with_last(spans, end)
+}
+
+proof fn count_with_last(spans: [Span], end: Size) {
+  require spans.size > 0, are_apart(spans)
+
+  spec last = spans[spans.size - 1]
+  claim count_in(spans, end)
+    == count_in(spans[..spans.size - 1], end) + max(min(last.end, end) - last.start, 0)
+
+  if end > 0 { count_with_last(spans, end - 1) }
+}
+
 // Returns the report that's `size` bytes long, or none if any of it is missing.
 pub fn assemble(take pieces: List<Piece>, size: Size) -> List<u8>? {
   require every piece in pieces { piece.offset + piece.bytes.size <= size }

@@ -31,12 +31,15 @@ pub State is saved_state.Stored {
 
     // A new hut's data is valid, and no change can make it otherwise.
     if not tx.skips_proof {
+      proved require if before.inbox.is_valid() { after.inbox.is_valid() }
       proved require if before.cargo.is_valid() { after.cargo.is_valid() }
     }
   }
 }
 
-pub proof fn new_state_is_valid() { claim State {}.cargo.is_valid() }
+pub proof fn new_state_is_valid() {
+  claim State {}.inbox.is_valid() and State {}.cargo.is_valid()
+}
 
 fn State.saved_time(self) -> Int { @mark?.time else 0 }
 
