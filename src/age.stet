@@ -39,6 +39,14 @@ pub fn Life.learn_from(edit self, other: Life) {
   @born = min(@born, other.born)
 }
 
+// Whether a stored life, after a change, is as old as it was and has no longer to run. A life is
+// none if its row isn't there.
+pub fn is_no_younger(life: Life?, before: Life?) -> Bool {
+  later = life else return true
+  earlier = before else return true
+  later.born <= earlier.born and later.lifetime_ms <= earlier.lifetime_ms
+}
+
 // **Age.** It's the age that a report carried plus the time that it's been held, and the report
 // expires exactly when that exceeds its lifetime.
 pub proof fn age_is_carried_plus_held(lifetime: u64, carried: u64, arrived: HutTime, now: HutTime) {

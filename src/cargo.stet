@@ -335,19 +335,18 @@ pub fn Cargo.remove_expired(edit self, now: HutTime) {
 
 // `time` is the latest that the hut's time can be.
 pub fn Cargo.has_lost_nothing_since(self, before: Cargo, time: Int) -> Bool {
-  @bundles.all_changes(before.bundles, (number, _, _) => {
+  has_bundles = @bundles.all_changes(before.bundles, (number, _, _) => {
     was = before.parcels.get(number) else return true
     was.life.deadline() < time
-      or (@parcels.get(number) is some(parcel) and parcel.is_held_by(parcel.destination))
+      or (@parcels.get(number) is some(parcel) and parcel.is_held_by(was.destination))
+  })
+
+  // A bundle that had lost its parcel would never be offered again.
+  has_bundles and @parcels.all_changes(before.parcels, (_, was, now) => {
+    if was is some(parcel) and now is none { parcel.life.deadline() < time } else { true }
   })
 }
 
 pub fn Cargo.is_no_younger_than(self, before: Cargo) -> Bool {
-  @parcels.all_changes(before.parcels, (_, was, now) => {
-    if was is some(earlier) and now is some(later) {
-      later.life.born <= earlier.life.born
-    } else {
-      true
-    }
-  })
+  @parcels.all_changes(before.parcels, (_, was, now) => age.is_no_younger(now?.life, was?.life))
 }

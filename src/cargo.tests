@@ -86,6 +86,10 @@ test "the store's rules catch a bundle that's dropped early or made younger" {
   expect after.has_lost_nothing_since(before, 101) and not after.has_lost_nothing_since(before, 100)
 
   after = copy before
+  if each(false, true) { after.parcels.remove(1) } else { after.bundles.remove(1) }
+  expect not after.has_lost_nothing_since(before, 100)
+
+  after = copy before
   expect after.parcels.update(1, parcel => { parcel.life = Life.on_arrival(100, 0, 1) })
   expect not after.is_no_younger_than(before)
 }

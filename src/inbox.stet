@@ -389,6 +389,14 @@ pub fn Inbox.delete(edit self, number: Int) -> Bool {
 
 // This only frees room, since every read checks the time itself.
 pub fn Inbox.close_expired(edit self, now: HutTime) {
+  claim every id: ReportId {
+    @receipts.row(id) == (old @receipts).row(id) or @receipts.row(id)?.stage == :closed
+  }
+
+  claim every number: Int {
+    @reports.row(number) is none or @reports.row(number) == (old @reports).row(number)
+  }
+
   claim if (old self).is_valid() { @is_valid() }
   claim every id: ReportId {
     if (old self).is_valid() {
@@ -414,19 +422,30 @@ fn Inbox.close(edit self, id: ReportId) {
 
 // ## Rules for every change
 
+// A receipt only moves forward, and a warden sees a new report only as its receipt is delivered.
 pub fn Inbox.delivers_once_since(self, before: Inbox) -> Bool {
-  @receipts.all_changes(before.receipts, (_, was, now) => match (was?.stage, now?.stage) {
-    (none | some(:gathering(_)), some(_)) | (some(:closed), none) | (_, some(:closed)) => true
-    (old_stage, new_stage) => old_stage == new_stage
+  moves_forward = @receipts.all_changes(
+    before.receipts,
+    (_, was, now) => match (was?.stage, now?.stage) {
+      (none | some(:gathering(_)), some(_)) | (some(:closed), none) | (_, some(:closed)) => true
+      (old_stage, new_stage) => old_stage == new_stage
+    },
+  )
+
+  moves_forward and @reports.all_changes(before.reports, (number, was, now) => {
+    if now is none { return true }
+    (id, _) = @receipts.find(it => it.number, number) else return false
+    was is none and before.receipts.get(id)?.stage is none | some(:gathering(_))
+  })
+}
+
+// `time` is the latest that the hut's time can be.
+pub fn Inbox.has_forgotten_nothing_since(self, before: Inbox, time: Int) -> Bool {
+  @receipts.all_changes(before.receipts, (_, was, now) => {
+    if was is some(receipt) and now is none { receipt.life.deadline() < time } else { true }
   })
 }
 
 pub fn Inbox.is_no_younger_than(self, before: Inbox) -> Bool {
-  @receipts.all_changes(before.receipts, (_, was, now) => {
-    if was is some(earlier) and now is some(later) {
-      later.life.born <= earlier.life.born
-    } else {
-      true
-    }
-  })
+  @receipts.all_changes(before.receipts, (_, was, now) => age.is_no_younger(now?.life, was?.life))
 }

@@ -108,4 +108,27 @@ test "the store's rules catch a report that's reopened or made younger" {
   expect not after.delivers_once_since(before) and after.is_no_younger_than(before)
   after.receipts.put(id, Receipt { ..receipt, life: Life.on_arrival(100, 0, 1) })
   expect after.delivers_once_since(before) and not after.is_no_younger_than(before)
+  after.receipts.put(id, Receipt { ..receipt, life: Life.on_arrival(101, 0, 0) })
+  expect not after.is_no_younger_than(before)
+}
+
+test "the store's rules catch a report that's shown again or rewritten behind its receipt's back" {
+  var before = Inbox()
+  expect before.add(report("col", "a")) == :kept
+  if each(false, true) { expect before.delete(1) }
+
+  var after = copy before
+  expect after.add(report("col", "b", 2)) == :kept and after.delivers_once_since(before)
+  after.reports.put(each(1, 3), Contents { bytes: ['x'] })
+  expect not after.delivers_once_since(before)
+}
+
+test "the store's rules catch a deleted report that's forgotten before it expires" {
+  var before = Inbox()
+  expect before.add(report("col", "a")) == :kept and before.delete(1)
+
+  var after = copy before
+  after.receipts.remove(admission.report_id(report("col", "a").primary))
+  expect not after.has_forgotten_nothing_since(before, 100)
+  expect after.has_forgotten_nothing_since(before, 101)
 }

@@ -19,27 +19,36 @@ pub const database = saved_state.Database<State>.new()
 pub State is saved_state.Stored {
   // This runs after every change, and nothing is saved if a rule is broken.
   fn rules(before: State, after: State, edit tx: saved_state.Tx) {
-    tx.guard_rule("the hut's time never goes back", after.saved_time() >= before.saved_time())
-    tx.guard_rule("no report is delivered twice", after.inbox.delivers_once_since(before.inbox))
+    kept_time =
+      tx.keeps_rule("the hut's time never goes back", after.saved_time() >= before.saved_time())
+    proved require kept_time
 
     is_no_younger =
       after.inbox.is_no_younger_than(before.inbox) and after.cargo.is_no_younger_than(before.cargo)
     tx.guard_rule("no report gets younger", is_no_younger)
 
-    is_kept = after.cargo.has_lost_nothing_since(before.cargo, after.saved_time() + age.lead_ms)
+    delivers_once = after.inbox.delivers_once_since(before.inbox)
+    tx.guard_rule("no report is delivered twice", delivers_once)
+
+    // These two aren't proved, since a proof doesn't know that a change's `now` is at most this.
+    latest = after.saved_time() + age.lead_ms
+    is_remembered = after.inbox.has_forgotten_nothing_since(before.inbox, latest)
+    tx.guard_rule("a report is remembered until it expires", is_remembered)
+    is_kept = after.cargo.has_lost_nothing_since(before.cargo, latest)
     tx.guard_rule("a bundle is kept until it expires or its destination has it", is_kept)
 
     // A new hut's data is valid, and no change can make it otherwise.
     if not tx.skips_proof {
-      proved require if before.inbox.is_valid() { after.inbox.is_valid() }
-      proved require if before.cargo.is_valid() { after.cargo.is_valid() }
+      proved require if before.is_valid() { after.is_valid() }
+      proved require if before.is_valid() { is_no_younger }
+      proved require if before.is_valid() { delivers_once }
     }
   }
 }
 
-pub proof fn new_state_is_valid() {
-  claim State {}.inbox.is_valid() and State {}.cargo.is_valid()
-}
+pub spec fn State.is_valid(self) -> Bool { @inbox.is_valid() and @cargo.is_valid() }
+
+pub proof fn new_state_is_valid() { claim State {}.is_valid() }
 
 fn State.saved_time(self) -> Int { @mark?.time else 0 }
 

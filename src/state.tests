@@ -1,0 +1,58 @@
+import ./admission { Quota }
+import ./age { HutTime, Life }
+import ./samples { node, report }
+
+const one_row = Quota { bytes: 1000, rows: 1 }
+
+// The hut has saved a time of 0, so its time may be as late as 10 s.
+fn started() -> State {
+  var state = State {}
+  state.advance_to(Mark { time: 0, date: Moment.epoch() })
+  state
+}
+
+fn State.deliver(edit self, sequence: u64, lifetime_ms: u64, now: HutTime) {
+  life = Life.on_arrival(lifetime_ms, 0, now)
+  expect @inbox.admit(report("col", "x", sequence), life, now, one_row) == :kept
+}
+
+fn broken_rule(before: State, after: State) -> Text? {
+  var tx = saved_state.fake_tx("", Moment.epoch())
+  saved_state.run_rules(before, after, edit tx)
+  tx.broken_rule.map(rule => "{rule.text()}")
+}
+
+test "a change can't forget a deleted report that may still be alive" {
+  (lifetime_ms, is_refused) = each((u64(9_999), false), (u64(10_000), true))
+  var before = started()
+  before.deliver(1, lifetime_ms, 0)
+  expect before.inbox.delete(1)
+
+  var after = copy before
+  after.deliver(2, 100, 20_000)
+  expect broken_rule(before, after)
+    == if is_refused { "a report is remembered until it expires" } else { none }
+}
+
+test "a change can't drop a bundle that may still be alive" {
+  (lifetime_ms, is_refused) = each((u64(9_999), false), (u64(10_000), true))
+  var before = started()
+  life = Life.on_arrival(lifetime_ms, 0, 0)
+  expect before.cargo.admit(report("lake", "x"), node("peak"), life, 0, one_row) == :kept
+
+  var after = copy before
+  after.cargo.remove_expired(20_000)
+  expect broken_rule(before, after)
+    == if is_refused {
+      "a bundle is kept until it expires or its destination has it"
+    } else {
+      none
+    }
+}
+
+test "marks that are saved out of order don't turn the time back" {
+  var state = started()
+  for time in [HutTime(7), 5] { state.advance_to(Mark { time, date: Moment.epoch() }) }
+  expect state.saved_time() == 7
+  expect broken_rule(state, started()) == "the hut's time never goes back"
+}
