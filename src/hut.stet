@@ -5,10 +5,10 @@ import server/saved_state
 import ./admission { Quota, Verdict }
 import ./age { HutTime, Life }
 import ./bundle { Bundle, Primary }
-import ./cargo { Offer, Search }
+import ./cargo { Cargo, Offer, Search }
 import ./endpoint { Endpoint }
 import ./hut_clock { HutClock }
-import ./inbox { Report }
+import ./inbox { Inbox, Report }
 import ./reassembly { Span }
 import ./state { database, State }
 
@@ -16,6 +16,11 @@ import ./state { database, State }
 pub const max_bundle_size = admission.max_report_size + (64 << 10)
 
 pub data Hut { id: Endpoint, quota: Quota, transfer_mru: Size, clock: HutClock }
+
+// Whether the clock gave this time during the call that a claim is about.
+spec fn is_from_clock(time: HutTime) -> Bool {
+  any HutClock.now returned given { given == time }
+}
 
 fn Hut.admit(
   self,
@@ -25,6 +30,15 @@ fn Hut.admit(
   life: Life,
   now: HutTime,
 ) -> Verdict {
+  // **Keeping.** A bundle that's kept is in the inbox or the cargo, and is dated by `life`.
+  claim if (old state).is_valid() and result is :kept {
+    if arrival.primary.destination.node() == @id {
+      state.inbox.has_kept(old state.inbox, arrival, life, now)
+    } else {
+      state.cargo.has_kept(old state.cargo, arrival, life, now)
+    }
+  }
+
   if arrival.primary.destination.node() != @id {
     return state.cargo.admit(arrival, sender, life, now, @quota)
   }
@@ -41,6 +55,17 @@ pub fn Hut.receive(self, arrival: Bundle, sender: Endpoint, arrived: HutTime) ->
   // The store's `change` returns only once it has synced.
   claim if succeeds and result is :kept {
     saved_state.Database<State>.change<Verdict>(_, _) returned :kept
+  }
+
+  claim if succeeds and result is :kept { Hut.admit returned :kept }
+
+  // It's as old as it said that it was when it began to arrive.
+  claim before Hut.admit(_, _, admitted, from, life, now) {
+    admitted == arrival
+      and from == sender
+      and life.born == arrived - (arrival.age_ms else 0)
+      and life.lifetime_ms == arrival.primary.lifetime_ms
+      and is_from_clock(now)
   }
 
   // Anonymous bundles can't be told from their copies.
@@ -62,6 +87,9 @@ pub fn watch_for_parcels(after: Int) -> saved_state.Watch {
 
 // The offer's age is right at this moment, so send it without waiting for anything else.
 pub fn Hut.next_offer(self, search: Search) -> Offer? {
+  claim before Cargo.next_offer(_, asked, _, now) { asked == search and is_from_clock(now) }
+  claim if succeeds { last Cargo.next_offer returned offer and offer == result }
+
   now = @clock.now()
   database.state().cargo.next_offer(search, @id, now)
 }
@@ -76,6 +104,16 @@ pub fn hand_over(parcel: Int, neighbor: Endpoint, part: Span) {
 // ## Wardens
 
 pub fn Hut.post(self, destination: Endpoint, lifetime_ms: u64, text: [u8]) -> Verdict {
+  claim if succeeds and result is :kept { Hut.admit returned :kept }
+  claim before Hut.admit(_, _, report, _, life, now) {
+    report.payload == text
+      and report.primary.destination == destination
+      and report.primary.lifetime_ms == lifetime_ms
+      and life.born == now
+      and life.lifetime_ms == lifetime_ms
+      and is_from_clock(now)
+  }
+
   now = @clock.now()
   database.change(rules.no_caller(), (state, _) => {
     primary = Primary { destination, source: @id, sequence: state.next_sequence(), lifetime_ms }
@@ -85,11 +123,15 @@ pub fn Hut.post(self, destination: Endpoint, lifetime_ms: u64, text: [u8]) -> Ve
 }
 
 pub fn Hut.list(self, after: Int, count: Size, max_bytes: Size) -> List<Report> {
+  claim before Inbox.list(_, _, _, now, _) { is_from_clock(now) }
+
   now = @clock.now()
   database.state().inbox.list(after, count, now, max_bytes)
 }
 
 pub fn Hut.report(self, number: Int) -> Report? {
+  claim before Inbox.report(_, _, now, _) { is_from_clock(now) }
+
   now = @clock.now()
   database.state().inbox.report(number, now, admission.max_report_size)
 }
@@ -124,6 +166,9 @@ pub fn Hut.keep_house(self) {
 }
 
 fn Hut.tidy(self) {
+  claim before Inbox.close_expired(_, now) { is_from_clock(now) }
+  claim before Cargo.remove_expired(_, now) { is_from_clock(now) }
+
   @clock.save()
   now = @clock.now()
   database.change(rules.no_caller(), (state, tx) => {

@@ -13,7 +13,21 @@ pub type HutClock { offset_ms: Int }
 // Unlike Clock.monotonic, this counts the time that the machine spends asleep.
 fn ms_since_boot() -> Int { Process.read_clock(:since_boot) / 1_000_000 }
 
+spec fn HutClock.time_at(self, uptime_ms: Int) -> Int { @offset_ms + uptime_ms }
+
 pub fn start(assumed_downtime: Downtime, ignores_calendar: Bool) -> HutClock {
+  // **Restarts.** The clock begins at the time that the saved mark gives for resuming.
+  claim any saved_state.Database<State>.state(_) returned saved {
+    last ms_since_boot returned uptime and match saved.mark {
+      none => result.time_at(uptime) == 0
+      some(mark) if ignores_calendar =>
+        mark.resume(none, assumed_downtime) is some(time) and time == result.time_at(uptime)
+      some(mark) => any Clock.now returned date {
+        mark.resume(date, assumed_downtime) is some(time) and time == result.time_at(uptime)
+      }
+    }
+  }
+
   date: Moment? = if ignores_calendar { none } else { Clock.now() }
   time = match database.state().mark {
     none => 0
@@ -24,7 +38,11 @@ pub fn start(assumed_downtime: Downtime, ignores_calendar: Bool) -> HutClock {
 }
 
 // The time, which a restart may yet turn back. It's only for noting when something arrived.
-pub fn HutClock.unsaved_time(self) -> HutTime { @offset_ms + ms_since_boot() }
+pub fn HutClock.unsaved_time(self) -> HutTime {
+  claim last ms_since_boot returned uptime and result == @time_at(uptime)
+
+  @offset_ms + ms_since_boot()
+}
 
 // The time to judge ages by. It fails if the disk can't keep up with it.
 pub fn HutClock.now(self) -> HutTime {
@@ -34,6 +52,8 @@ pub fn HutClock.now(self) -> HutTime {
       saved.mark is some(mark) and result <= mark.ceiling()
     }
   }
+
+  claim if succeeds { last HutClock.unsaved_time returned time and time == result }
 
   loop {
     time = @unsaved_time()

@@ -352,6 +352,22 @@ test "a bundle is passed on with the time that it was held added to its age" {
   })
 }
 
+test "a bundle is passed on with the time that it took to cross a slow link" {
+  bytes = Bundle { ..report("lake", "Rockfall"), age_ms: 100_000 }.encode()
+  first = Segment { is_start: true, is_end: false, transfer: 0, bytes: bytes[..30] }
+  last = Segment { is_start: false, is_end: true, transfer: 0, bytes: bytes[30..] }
+  with_hut(() => {
+    _ = join("peak")
+    wait(1m)
+    wire = Message.segment(first).encode()
+    expect write_bytes("peak", wire[..5], 20s).bytes() == []
+    expect parse_all(write_bytes("peak", wire[5..], 1s).bytes()) is [:ack(_)]
+    wait(10s)
+    expect tell("peak", [:segment(last)]) is [:ack(_)]
+    expect age_in_seconds(offered(join("lake"))) == 130
+  })
+}
+
 test "a new report goes out at once to the neighbors that are connected" {
   with_hut(() => {
     for name in ["pass", "glen"] { expect join(name) == [] }

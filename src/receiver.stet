@@ -16,10 +16,27 @@ pub fn Receiver.new(max_size: Size) -> Receiver { Receiver { max_size } }
 
 pub fn Receiver.is_busy(self) -> Bool { @progress is :receiving(_) }
 
+spec fn Receiver.leads_to(self, transfer: Transfer, segment: Segment, arrived: HutTime) -> Bool {
+  if segment.is_start {
+    return transfer.began == arrived and transfer.bytes == segment.bytes
+  }
+
+  @progress is :receiving(was)
+    and was.id == segment.transfer
+    and transfer.began == was.began
+    and transfer.bytes == was.bytes + segment.bytes
+}
+
 // A first segment abandons any transfer that's unfinished.
 pub fn Receiver.add(edit self, segment: Segment, arrived: HutTime, is_ending: Bool) -> Step {
   claim if result is :partial(_) { not segment.is_end }
   claim if result is :complete(transfer) { segment.is_end and transfer.id == segment.transfer }
+
+  // A transfer is its segments' bytes in order, and dates from the first of them.
+  claim if result is :complete(transfer) { (old self).leads_to(transfer, segment, arrived) }
+  claim if result is :partial(_) {
+    @progress is :receiving(transfer) and (old self).leads_to(transfer, segment, arrived)
+  }
 
   @extend(segment, arrived, is_ending) catch reason {
     @progress = :refusing(segment.transfer, reason)

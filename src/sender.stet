@@ -38,6 +38,10 @@ pub fn Sender.is_busy(self) -> Bool { @transfer is not none }
 
 pub fn Sender.begin(edit self, offer: Offer) {
   require not @is_busy()
+  claim @transfer is some(transfer)
+    and transfer.bytes == offer.bundle.encode()
+    and transfer.life == offer.life
+    and transfer.load == Load { parcel: offer.parcel, part: offer.part }
 
   load = Load { parcel: offer.parcel, part: offer.part }
   @transfer = Transfer { id: @next_id, load, life: offer.life, bytes: offer.bundle.encode() }
@@ -103,6 +107,11 @@ pub fn Sender.acknowledge(edit self, ack: Ack) -> Outcome {
 }
 
 pub fn Sender.refuse(edit self, reason: RefuseReason, id: u64) -> Outcome {
+  // The only refusal that counts as taking a transfer is the one that says "I have it already".
+  claim if result is :taken(load) {
+    reason is :completed and old @transfer is some(was) and was.id == id and load == was.load
+  }
+
   if not @is_current(id) { return @outcome_of_stray(id) }
   transfer = @transfer.take() else never
   match reason {

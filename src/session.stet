@@ -6,6 +6,7 @@ import ./age { HutTime }
 import ./bundle
 import ./handshake { Role, Terms }
 import ./hut { Hut }
+import ./hut_clock { HutClock }
 import ./itinerary { Itinerary }
 import ./messages { Ack, Message, RefuseReason, Segment }
 import ./receiver { Receiver, Transfer }
@@ -183,6 +184,10 @@ fn Session.handle(edit self, message: Message, arrived: HutTime) {
 fn Session.answer(edit self, segment: Segment, arrived: HutTime) -> Message {
   // **Acknowledgments.** A last segment is acknowledged only if the hut has kept its bundle.
   claim if result is :ack(ack) and ack.is_end { Hut.receive returned :kept }
+  claim before Receiver.add(_, added, time, _) { added == segment and time == arrived }
+  claim before Session.keep(_, kept) {
+    last Receiver.add returned :complete(whole) and whole == kept
+  }
 
   size = match @receiver.add(segment, arrived, @phase is :ending) {
     :partial(so_far) => so_far
@@ -203,6 +208,12 @@ fn Session.answer(edit self, segment: Segment, arrived: HutTime) -> Message {
 }
 
 fn Session.keep(self, transfer: Transfer) fails RefuseReason {
+  claim before Hut.receive(_, arrival, _, arrived) {
+    arrived == transfer.began
+      and bundle.decode(transfer.bytes) returns decoded
+      and decoded == arrival
+  }
+
   arrival = bundle.decode(transfer.bytes) catch e {
     Log.line("refused a bundle from {@terms.neighbor}: expected {e.expected}")
     fail RefuseReason.not_acceptable
@@ -226,6 +237,10 @@ fn Session.can_offer(self) -> Bool {
 }
 
 fn Session.begin_transfer(edit self) {
+  claim before Sender.begin(_, offer) {
+    last Hut.next_offer returned some(picked) and picked == offer
+  }
+
   last_parcel = hut.last_parcel()
   if not @can_offer() or not @itinerary.has_more(last_parcel, Clock.monotonic()) { return }
   found = @here.next_offer(@itinerary.search) catch e {
@@ -239,6 +254,10 @@ fn Session.begin_transfer(edit self) {
 }
 
 fn Session.send_segments(edit self) {
+  claim before Sender.next_segment(_, now) {
+    last HutClock.unsaved_time returned time and time == now
+  }
+
   if @phase is :over { return }
   now = @here.clock.unsaved_time()
 
@@ -248,6 +267,13 @@ fn Session.send_segments(edit self) {
 }
 
 fn Session.settle(edit self, outcome: Outcome, answer: Message) {
+  claim before hut.hand_over(parcel, neighbor, part) {
+    outcome is :taken(load)
+      and parcel == load.parcel
+      and part == load.part
+      and neighbor == old @terms.neighbor
+  }
+
   match outcome {
     :nothing_yet => {}
     :taken(load) => hut.hand_over(load.parcel, @terms.neighbor, load.part) catch e {
