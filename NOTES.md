@@ -16,6 +16,7 @@
 
 ## Other rules
 - When copies or pieces of a report disagree about its age, the oldest counts. A hut that only carries them judges each different fragment by itself.
+- A bundle ages from when the hut reads its first byte. Time before that, on the wire or in either machine's socket buffers, can't be seen. One that comes while a write to the same neighbor is held up ages from the start of that write.
 - A report is known by its source, creation time and sequence number. Where pieces disagree about a byte, the first to arrive wins. One that disagrees about the lifetime, or at its destination about the size, is refused.
 - A hut remembers the last 100,000 reports that were addressed to it, and forgets one only after it has expired. Only after that could a copy with too low an age be delivered again.
 - A copy of something that the hut has, or has finished with, gets a final acknowledgment.

@@ -214,6 +214,36 @@ test "each segment is acknowledged, and a bundle ages while it arrives" {
   })
 }
 
+test "a bundle ages while the hut is stuck writing to the neighbor that sent it" {
+  with_hut(() => {
+    expect ask("UPLOAD peak 1h 200000\n{"x".repeat(199_999)}") == "OK"
+    dial("peak")
+    _ = write_bytes("peak", messages.contact_header, 1s)
+
+    // It reads nothing for a minute.
+    _ = write_bytes("peak", Message.init(init("peak")).encode(), 0s)
+    wait(500ms)
+    _ = write_bytes("peak", transfer(0, report("col", "Ice")).encode(), 0s)
+    wait(1m)
+    expect ask("INBOX") == "OK 0"
+    _ = write_bytes("peak", [], 1s)
+    expect age_of_first_report() == "60s"
+  })
+}
+
+test "bundles that arrive back to back each date from their own first byte" {
+  wires = [u64(0), 1, 2].map(i => transfer(i, report("col", "x", i)).encode())
+  with_hut(() => {
+    _ = join("peak")
+    _ = write_bytes("peak", wires[0][..5], 20s)
+    _ = write_bytes("peak", concat([wires[0][5..], wires[1], wires[2][..5]]), 1s)
+    wait(10s)
+    _ = write_bytes("peak", wires[2][5..], 1s)
+    expect ask("INBOX")
+      == "OK 3\n1 dtn://peak/ 30s 1 x\n2 dtn://peak/ 10s 1 x\n3 dtn://peak/ 10s 1 x"
+  })
+}
+
 test "a segment that takes minutes to cross a slow link isn't taken for silence" {
   wire = transfer(0, report("col", "x".repeat(16_000))).encode()
   with_hut(() => {

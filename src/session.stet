@@ -3,6 +3,7 @@ import net
 import tasks
 import server/listener { Connection }
 import ./age { HutTime }
+import ./backlog { Backlog }
 import ./bundle
 import ./handshake { Role, Terms }
 import ./hut { Hut }
@@ -37,8 +38,7 @@ type Session {
   itinerary: Itinerary,
   phase: Phase = :open,
   output: List<u8> = [],
-  input_began: HutTime,  // when the first byte that's still unread arrived
-  input_grew: HutTime,   // when the last one did
+  backlog: Backlog = Backlog(),
   last_heard: MonotonicTime,
   last_sent: MonotonicTime,
 }
@@ -47,17 +47,25 @@ pub fn run(edit connection: Connection, here: Hut, role: Role) {
   terms = handshake.open(edit connection, here, role) else return
   Log.line("session with {terms.neighbor} began")
   var session = Session(here, terms)
+  session.note_input(connection.buffered_size(), here.clock.unsaved_time())
   loop {
     had_message = session.handle_next_message(edit connection)
     session.check_timers()
     session.begin_transfer()
     session.send_segments()
 
+    // A write can wait for minutes, and doesn't say when it read. So what it reads is dated from
+    // its start, which never makes a bundle younger.
     unread = connection.buffered_size()
+    var arrived = here.clock.unsaved_time()
     session.flush(edit connection)
     if session.is_finished() { return }
-    if not had_message and connection.buffered_size() == unread { session.wait(edit connection) }
-    if connection.buffered_size() > unread { session.note_input(unread) }
+    if not had_message and connection.buffered_size() == unread {
+      session.wait(edit connection)
+      arrived = here.clock.unsaved_time()
+    }
+
+    session.note_input(connection.buffered_size() - unread, arrived)
   }
 }
 
@@ -71,8 +79,6 @@ fn Session.new(here: Hut, terms: Terms) -> Session {
     receiver: Receiver(here.transfer_mru),
     sender: Sender(terms.segment_mru),
     itinerary: Itinerary(terms.neighbor, terms.transfer_mru),
-    input_began: here.clock.unsaved_time(),
-    input_grew: here.clock.unsaved_time(),
     last_heard: Clock.monotonic(),
     last_sent: Clock.monotonic(),
   }
@@ -140,10 +146,9 @@ fn Session.wait(edit self, edit connection: Connection) {
 
 // ## Input
 
-fn Session.note_input(edit self, unread_before: Int) {
-  @last_heard = Clock.monotonic()
-  @input_grew = @here.clock.unsaved_time()
-  if unread_before == 0 { @input_began = @input_grew }
+fn Session.note_input(edit self, size: Size, arrived: HutTime) {
+  if size > 0 { @last_heard = Clock.monotonic() }
+  @backlog.add(size, arrived)
 }
 
 // Returns false if no whole message has arrived.
@@ -153,9 +158,13 @@ fn Session.handle_next_message(edit self, edit connection: Connection) -> Bool {
     return false
   }
 
-  (message, size) = parsed else return false
+  (message, size) = parsed else {
+    @backlog.join()
+    return false
+  }
+
   connection.skip(size)
-  @handle(message, replace(edit @input_began, @input_grew))
+  @handle(message, @backlog.remove(size))
 
   // Time spent waiting for the disk isn't the neighbor's silence.
   @last_heard = Clock.monotonic()
