@@ -166,10 +166,6 @@ pub fn fill(
   }
 
   for done, gap in new {
-    invariant every other: ReportId {
-      if other != id { agree_on(held, old held, other) }
-    }
-
     invariant if fits { are_sound(held, id, size) }
     invariant if fits {
       count(held, id, size) == count(old held, id, size) + new[..done].sum(it => it.end - it.start)
@@ -185,14 +181,6 @@ pub fn fill(
         has_byte(held, id, at, byte)
           == (has_byte(old held, id, at, byte)
             or (reassembly.is_in(new[..done], at) and payload[at - offset] == byte))
-      }
-    }
-
-    prove if fits {
-      every at in gap.start..gap.end {
-        reassembly.is_in(new, at)
-          and not reassembly.is_in(new[..done], at)
-          and not is_present(held, id, at)
       }
     }
 

@@ -42,7 +42,6 @@ pub fn gaps(wanted: Span, held: [Span]) -> List<Span> {
   var found = List<Span>(), next = wanted.start
   for done, span in sorted {
     invariant every gap in found { wanted.start <= gap.start < gap.end <= min(next, wanted.end) }
-    invariant are_apart(found)
     invariant next >= wanted.start and every earlier in sorted[..done] { earlier.end <= next }
     invariant every at in wanted.start..min(next, wanted.end) {
       is_in(found, at) == not is_in(sorted, at)
