@@ -63,6 +63,8 @@ fn run(edit connection: listener.Connection, here: Hut, command: Command) -> Lis
 }
 
 fn post(here: Hut, envelope: Envelope, text: [u8]) -> Text {
+  claim if succeeds and result == "OK" { Hut.post returned :kept }
+
   verdict = here.post(envelope.to, envelope.lifetime_ms, text)
   if verdict is :kept { "OK" } else { "ERR {verdict.name}" }
 }

@@ -346,6 +346,21 @@ test "a transfer that can't be saved is refused" {
   })
 }
 
+test "a full hut refuses more from wardens and neighbors, and drops nothing to make room" {
+  (to, listing) = each(("col", "INBOX"), ("lake", "CARGO"))
+  settings: List<Str> = copy wardens.col[..] + ["--storage-mb", "1"]
+  text = "x".repeat(2000)
+  scenarios.run(main, settings: settings, () => {
+    size = (1 << 20) - 1000
+    expect ask("UPLOAD {to} 1h {size}\n{"x".repeat(size - 1)}") == "OK"
+    expect ask("POST {to} 1h {text}") == "ERR no_room"
+    _ = join_with("stranger", Init { ..init("peak"), node_id: [] })
+    expect tell("stranger", [transfer(4, report(to, text))]) == [:refuse(:no_resources, 4)]
+    expect ask(listing).starts_with("OK 1")
+    expect hand_over("stranger", report(to, "Ice", 2))
+  })
+}
+
 // This runs many times, with a crash, a power loss or a disk fault at each write and sync in turn.
 test "whatever fails, an acknowledged report is kept, and sending it again delivers it once" {
   whole = report("col", "Avalanche")

@@ -9,6 +9,7 @@ pub data Transfer { id: u64, began: HutTime, promised_size: u64?, bytes: List<u8
 type Progress = idle | receiving(Transfer) | refusing(id: u64, RefuseReason)
 
 pub type Receiver { max_size: Size, progress: Progress = :idle }
+  claim @progress is not :refusing(_, :completed)
 
 pub type Step = partial(size: Size) | complete(Transfer) | refused(RefuseReason) | unexpected
 
@@ -31,6 +32,7 @@ spec fn Receiver.leads_to(self, transfer: Transfer, segment: Segment, arrived: H
 pub fn Receiver.add(edit self, segment: Segment, arrived: HutTime, is_ending: Bool) -> Step {
   claim if result is :partial(_) { not segment.is_end }
   claim if result is :complete(transfer) { segment.is_end and transfer.id == segment.transfer }
+  claim result is not :refused(:completed)
 
   // A transfer is its segments' bytes in order, and dates from the first of them.
   claim if result is :complete(transfer) { (old self).leads_to(transfer, segment, arrived) }

@@ -193,6 +193,9 @@ fn Session.handle(edit self, message: Message, arrived: HutTime) {
 fn Session.answer(edit self, segment: Segment, arrived: HutTime) -> Message {
   // **Acknowledgments.** A last segment is acknowledged only if the hut has kept its bundle.
   claim if result is :ack(ack) and ack.is_end { Hut.receive returned :kept }
+
+  // A neighbor would take this refusal for an acknowledgment.
+  claim result is not :refuse(:completed, _)
   claim before Receiver.add(_, added, time, _) { added == segment and time == arrived }
   claim before Session.keep(_, kept) {
     last Receiver.add returned :complete(whole) and whole == kept
