@@ -109,6 +109,7 @@ pub fn Hut.post(self, destination: Endpoint, lifetime_ms: u64, text: [u8]) -> Ve
     report.payload == text
       and report.primary.destination == destination
       and report.primary.lifetime_ms == lifetime_ms
+      and (any State.next_sequence returned sequence { sequence == report.primary.sequence })
       and life.born == now
       and life.lifetime_ms == lifetime_ms
       and is_from_clock(now)

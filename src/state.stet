@@ -23,6 +23,12 @@ pub State is saved_state.Stored {
       tx.keeps_rule("the hut's time never goes back", after.saved_time() >= before.saved_time())
     proved require kept_time
 
+    kept_sequence = tx.keeps_rule(
+      "the sequence number never goes back",
+      after.last_sequence >= before.last_sequence,
+    )
+    proved require kept_sequence
+
     is_no_younger =
       after.inbox.is_no_younger_than(before.inbox) and after.cargo.is_no_younger_than(before.cargo)
     tx.guard_rule("no report gets younger", is_no_younger)
@@ -60,6 +66,8 @@ pub fn State.advance_to(edit self, mark: Mark) {
 // Without a clock, only the sequence number tells a hut's reports apart. It rises by a random step,
 // so that a hut whose disk was wiped or restored doesn't send new reports that pass for copies.
 pub fn State.next_sequence(edit self) -> u64 {
+  claim result == @last_sequence > old @last_sequence
+
   @last_sequence += 1 + u64(Random.below(1 << 32))
   @last_sequence
 }

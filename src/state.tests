@@ -56,3 +56,9 @@ test "marks that are saved out of order don't turn the time back" {
   expect state.saved_time() == 7
   expect broken_rule(state, started()) == "the hut's time never goes back"
 }
+
+test "a hut whose disk was wiped or restored doesn't repeat its sequence numbers" {
+  var state = State {}, restored = State {}
+  expect state.next_sequence() != restored.next_sequence()
+  expect broken_rule(state, State {}) == "the sequence number never goes back"
+}
