@@ -63,6 +63,11 @@ pub fn Block.is_in_every_fragment(self) -> Bool { (@flags & replicate_flag) != 0
 
 // Where the payload belongs in its report. A whole bundle is its own only fragment.
 pub fn Bundle.place(self) -> Fragment {
+  claim match @primary.fragment {
+    some(fragment) => result == fragment
+    none => result.offset == 0 and result.total == @payload.size
+  }
+
   @primary.fragment else Fragment { offset: 0, total: @payload.size }
 }
 

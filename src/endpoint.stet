@@ -38,6 +38,15 @@ pub fn Endpoint.node(self) -> Endpoint {
   }
 }
 
+// So a report is never taken to be for another hut than its own.
+pub proof fn nodes_are_told_apart(a: Endpoint, b: Endpoint) {
+  claim (a.node() == b.node()) == match (a, b) {
+    (:dtn(one, _), :dtn(other, _)) => one == other
+    (:ipn(one, _), :ipn(other, _)) => one == other
+    else => a is :nowhere and b is :nowhere
+  }
+}
+
 pub fn Endpoint.is_node(self) -> Bool { self is not :nowhere and self == @node() }
 
 // Reads a URI. A bare name, such as `col`, is short for `dtn://col/`.

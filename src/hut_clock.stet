@@ -11,7 +11,12 @@ pub const save_interval = Duration.from_ms(age.lead_ms / 2)
 pub type HutClock { offset_ms: Int }
 
 // Unlike Clock.monotonic, this counts the time that the machine spends asleep.
-fn ms_since_boot() -> Int { Process.read_clock(:since_boot) / 1_000_000 }
+fn ms_since_boot() -> Int {
+  claim last Process.read_clock(:since_boot) returned nanoseconds
+    and result == nanoseconds / 1_000_000
+
+  Process.read_clock(:since_boot) / 1_000_000
+}
 
 spec fn HutClock.time_at(self, uptime_ms: Int) -> Int { @offset_ms + uptime_ms }
 

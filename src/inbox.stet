@@ -334,6 +334,12 @@ spec fn Inbox.is_alive(self, report: Report, now: HutTime) -> Bool {
   }
 }
 
+// A report's number, if it has been delivered and is alive.
+spec fn Inbox.readable_number(self, id: ReportId, now: HutTime) -> Int? {
+  life = try @receipts.row(id)?.life
+  if life.born <= now and not life.has_expired(now) { @number_of(id) } else { none }
+}
+
 // Returns a report with at most its first `max_bytes`, or none if it's gone or has expired.
 pub fn Inbox.report(self, number: Int, now: HutTime, max_bytes: Size) -> Report? {
   claim if result is some(report) { @is_alive(report, now) }
@@ -346,9 +352,7 @@ pub fn Inbox.report(self, number: Int, now: HutTime, max_bytes: Size) -> Report?
 
   // A report that has been delivered can be read for as long as it lives.
   claim every id: ReportId {
-    if @is_valid()
-        and @number_of(id) == number
-        and @receipts.row(id)?.life.age_at(now) is not none {
+    if @is_valid() and @readable_number(id, now) == number {
       result is some(report) and report.source == id.source
     }
   }
@@ -364,8 +368,24 @@ pub fn Inbox.report(self, number: Int, now: HutTime, max_bytes: Size) -> Report?
 pub fn Inbox.list(self, after: Int, count: Size, now: HutTime, max_bytes: Size) -> List<Report> {
   claim every report in result { @is_alive(report, now) }
 
+  // Only a full page leaves out a report that can be read.
+  claim every id: ReportId {
+    if @is_valid()
+        and result.size < count
+        and @readable_number(id, now) is some(number)
+        and number > after {
+      any report in result { report.number == number }
+    }
+  }
+
   var found = List<Report>()
   for row in @reports.all().after(after) {
+    invariant every id: ReportId {
+      if @is_valid() and @readable_number(id, now) is some(number) and number > after {
+        _rest.rows_left().has(number) or any report in found { report.number == number }
+      }
+    }
+
     if found.size == count { break }
     if @report(row.key(), now, max_bytes) is some(report) { found.push(report) }
   }
