@@ -46,6 +46,17 @@ test "an acknowledgment that would leave a gap doesn't release a bundle" {
   expect cargo.pass_to("lake") == copy "abcd".bytes
 }
 
+test "however many neighbors take a bundle, it's kept for its destination" {
+  var cargo = Cargo()
+  expect cargo.add(report("lake", "x")) == :kept
+  for i in 0..70 { expect cargo.pass_to("hut{i}") is not none }
+  for i in 0..70 {
+    expect (cargo.offer_to("hut{i}") is none) == (i >= 70 - max_holders)
+  }
+
+  expect cargo.pass_to("lake") is not none and cargo.bundle_count() == 0
+}
+
 test "a copy can make a bundle older, but not younger" {
   var cargo = Cargo()
   for age in [u64(10), 60, 30] { expect cargo.add(report("lake", "x"), age) == :kept }

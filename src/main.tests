@@ -235,6 +235,7 @@ test "bundles that arrive back to back each date from their own first byte" {
   wires = [u64(0), 1, 2].map(i => transfer(i, report("col", "x", i)).encode())
   with_hut(() => {
     _ = join("peak")
+    wait(3s)
     _ = write_bytes("peak", wires[0][..5], 20s)
     _ = write_bytes("peak", concat([wires[0][5..], wires[1], wires[2][..5]]), 1s)
     wait(10s)
@@ -335,6 +336,44 @@ test "neighbors that bring the same report at once deliver it once" {
     acks = simulate(only: [], () => tasks.map_index(3, i => hand_over("hut{i}", pieces[i])))
     expect acks == [true, true, true]
     expect ask("INBOX").starts_with("OK 1\n") and ask("READ 1").ends_with("\nAvalanche")
+  })
+}
+
+test "a warden who deletes a report as copies of it arrive doesn't see it again" {
+  whole = report("col", "Avalanche")
+  with_hut(() => {
+    for i in 0..2 { _ = join("hut{i}") }
+    expect hand_over("hut0", whole)
+    results = simulate(only: [], () => tasks.map_index(3, i => {
+      if i == 2 { ask("DELETE 1") == "OK" } else { hand_over("hut{i}", fragment(whole, i, 9)) }
+    }))
+
+    expect results == [true, true, true] and ask("INBOX") == "OK 0"
+  })
+}
+
+test "a report with the longest name and the largest numbers is kept through a restart" {
+  (to, listing) = each(("col", "INBOX"), ("lake", "CARGO"))
+  name = "~".repeat(255)
+  most = u64.max_value()
+  primary = Primary {
+    destination: node(to),
+    source: node("dtn://{name}/{name}"),
+    created: most,
+    sequence: most,
+    lifetime_ms: most,
+  }
+
+  whole = Bundle { primary, age_ms: most - 60_000, payload: copy "Avalanche".bytes }
+  with_hut(() => {
+    _ = join("peak")
+    expect hand_over("peak", fragment(whole, 4, 9))
+    cut_power_for(0s)
+    _ = join_with("peak again", init("peak"))
+    expect hand_over("peak again", fragment(whole, 0, 4))
+    expect ask(listing).starts_with(if to == "col" { "OK 1\n" } else { "OK 2 " })
+    wait(1m + hut_clock.save_interval)  // `CARGO` counts a bundle until it's cleared away.
+    expect ask(listing).starts_with("OK 0")
   })
 }
 
@@ -474,6 +513,32 @@ test "a refused bundle doesn't hold up the next, and is tried again if there was
     heard = hear("lake")
     expect offered(heard).payload == "b" and accept("lake", heard) == []
     expect ask("CARGO").starts_with("OK 1 ")
+  })
+}
+
+test "a hut that couldn't save its time forwards nothing, and tries again later" {
+  with_hut(() => {
+    expect ask("POST lake 1h Ice") == "OK"
+    set_disk_fault(:full)
+    wait(11s)
+    expect join("lake") == []
+    set_disk_fault(:ok)
+    wait(5m)
+    expect offered(hear("lake")).payload == "Ice"
+  })
+}
+
+test "a bundle whose acknowledgment can't be saved is kept, and sent again" {
+  with_hut(() => {
+    expect ask("POST lake 1h Ice") == "OK"
+    heard = join("lake")
+    set_disk_fault(:full)
+    expect accept("lake", heard) == []
+    set_disk_fault(:ok)
+    expect ask("CARGO").starts_with("OK 1 ")
+    wait(5m)
+    expect accept("lake", hear("lake")) == []
+    expect ask("CARGO") == "OK 0 0"
   })
 }
 
