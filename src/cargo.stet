@@ -163,6 +163,13 @@ pub fn Cargo.admit(
   // **Keeping.** The verdict is to keep a bundle only if it's in the cargo, or was there before.
   claim if (old self).is_valid() and result is :kept { @has_kept(old self, arrival, life, now) }
   claim @has_all_of(old self)
+  claim every number: Int {
+    if (old self).is_valid()
+        and (old @parcels).row(number) is some(was)
+        and not was.is_for(arrival) {
+      @parcels.row(number) == some(was)
+    }
+  }
 
   // A live bundle is kept if it can go on, there's room, and no copy of it disagrees with it.
   claim if (old self).can_take(arrival, life, now, quota) { result is :kept }
@@ -250,6 +257,7 @@ pub fn Cargo.next_offer(self, search: Search, from: Endpoint, now: HutTime) -> O
       and parcel.is_wanted(offer.parcel, search)
       and offer.part.start == (parcel.taken_by(search.neighbor) else 0)
       and offer.part.end == offer.part.start + offer.bundle.payload.size
+      and (offer.bundle.payload.size > 0 or held.payload.size == 0)
       and forwarding.is_part(offer.bundle, held, offer.part.start)
   }
 
@@ -302,8 +310,18 @@ pub fn Cargo.hand_over(edit self, number: Int, neighbor: Endpoint, part: Span) {
     @parcels.row(number)?.taken_by(neighbor) == part.end
   }
 
+  // No age changes, and nothing is put down to another neighbor or another parcel.
+  claim if (old @parcels).row(number) is some(was) {
+    @parcels.row(number) is some(parcel)
+      and parcel.life == was.life
+      and every holder in parcel.holders { holder.neighbor == neighbor or was.holders.has(holder) }
+  }
+
   claim every other: Int {
-    if other != number { @bundles.row(other) == (old @bundles).row(other) }
+    if other != number {
+      @bundles.row(other) == (old @bundles).row(other)
+        and @parcels.row(other) == (old @parcels).row(other)
+    }
   }
 
   var parcel = @parcels.get(number) else return
