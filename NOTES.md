@@ -19,6 +19,7 @@
 - A bundle ages from when the hut reads its first byte. Time before that, on the wire or in either machine's socket buffers, can't be seen. One that comes while a write to the same neighbor is held up ages from the start of that write.
 - A report is known by its source, creation time and sequence number. Where pieces disagree about a byte, the first to arrive wins. One that disagrees about the lifetime, or at its destination about the size, is refused.
 - A hut remembers the last 100,000 reports that were addressed to it, and forgets one only after it has expired. Only after that could a copy with too low an age be delivered again.
+- A bundle that has already expired when it first comes isn't remembered, and a hut that only carries one forgets it when it expires. A later copy that says it's younger is then taken at its word.
 - A copy of something that the hut has, or has finished with, gets a final acknowledgment.
 - A bundle that's expired, malformed, or out of hops before its destination is refused as Not Acceptable. One that there's no room or no working disk for is refused as No Resources. Nothing that was acknowledged is dropped to make room.
 - A bundle that a neighbor refuses as Not Acceptable or Extension Failure waits for the next session. After any other refusal but Completed, it's offered again in five minutes.
