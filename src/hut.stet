@@ -104,7 +104,10 @@ pub fn hand_over(parcel: Int, neighbor: Endpoint, part: Span) {
 // ## Wardens
 
 pub fn Hut.post(self, destination: Endpoint, lifetime_ms: u64, text: [u8]) -> Verdict {
-  claim if succeeds and result is :kept { Hut.admit returned :kept }
+  claim if succeeds and result is :kept {
+    Hut.admit returned :kept and saved_state.Database<State>.change<Verdict>(_, _) returned :kept
+  }
+
   claim before Hut.admit(_, _, report, _, life, now) {
     report.payload == text
       and report.primary.destination == destination
