@@ -502,6 +502,23 @@ test "fragments fit the neighbor's limit, and go on from where a broken link lef
   })
 }
 
+test "a report that comes back in fragments isn't carried a second time" {
+  whole = report("lake", "Avalanche")
+  with_hut(() => {
+    _ = join("peak")
+    expect hand_over("peak", whole)
+    load = ask("CARGO")
+    for (start, end) in [(0, 5), (5, 9), (0, 4)] {
+      expect hand_over("peak", fragment(whole, start, end))
+    }
+
+    expect ask("CARGO") == load
+    expect accept("lake", join("lake")) == []
+    expect hand_over("peak", fragment(whole, 4, 9))
+    expect ask("CARGO") == "OK 0 0"
+  })
+}
+
 test "a refused bundle doesn't hold up the next, and is tried again if there was no room" {
   with_hut(() => {
     for text in ["a", "b", "c"] { expect ask("POST lake 1h {text}") == "OK" }

@@ -174,6 +174,21 @@ def the_largest_reports_cross_in_both_directions(col, rng):
         assert hut.process.wait(20) == 0
 
 
+def a_mesh_carries_one_copy_of_a_report(rng):
+    """Each hut's name and limit make it cut the report differently."""
+    limits = {"tarn": 50000, "ridge": 20000, "refuge": 8000, "glacier": 100000, "summit": 4000}
+    huts = []
+    for index, (name, limit) in enumerate(limits.items()):
+        calls = [word for hut in huts for word in ("--neighbor", hut.address)]
+        huts.append(Hut(name, index, "--transfer-mru", str(limit), *calls))
+    report = rng.randbytes(1 << 20)
+    assert huts[0].ask(f"UPLOAD valley 1h {len(report)}", report)[0] == ["OK"]
+    valley = Hut("valley", len(huts), "--neighbor", huts[-1].address)
+    assert valley.wait_for_report(1) == report
+    for hut in huts:
+        assert int(hut.ask("CARGO")[0][2]) < 1.25 * len(report)
+
+
 def main():
     rng = random.Random(1)
     col = Hut("col", 0)
@@ -181,6 +196,7 @@ def main():
     a_relayed_bundle_keeps_its_primary_block(col, rng)
     many_neighbors_deliver_each_report_once(col)
     the_largest_reports_cross_in_both_directions(col, rng)
+    a_mesh_carries_one_copy_of_a_report(rng)
 
 
 if __name__ == "__main__":
