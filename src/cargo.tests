@@ -75,6 +75,33 @@ test "different fragments of one report are each carried" {
   expect cargo.bundle_count() == 2
 }
 
+type Position = Int where 0 <= it <= 8
+
+// Each step brings a piece of the report, and may then let its destination take all that's on
+// offer.
+test "however a report is cut, each byte of it is passed on exactly once" (
+  steps: List<(Position, Position, Bool)>,
+) {
+  whole = report("lake", "icy path")
+  var cargo = Cargo(), came = [0; 8], went = [0; 8]
+  for (a, b, is_link_up) in steps {
+    expect cargo.add(fragment(whole, min(a, b), max(a, b))) == :kept
+    for at in min(a, b)..max(a, b) { came[at] = 1 }
+    if not is_link_up { continue }
+    while cargo.offer_to("lake") is some(offer) {
+      cargo.hand_over(offer.parcel, node("lake"), offer.part)
+      expect offer.bundle.place().total == 8
+      for i, byte in offer.bundle.payload {
+        at = offer.bundle.place().offset + i
+        expect byte == whole.payload[at]
+        went[at] += 1
+      }
+    }
+
+    expect went == came and cargo.stored_size() == 0
+  }
+}
+
 test "a bundle that can't be carried is refused" {
   var cargo = Cargo()
   expect cargo.add(report("lake", "x"), 101) == :expired
