@@ -15,9 +15,10 @@
 7. A hut keeps a report for another hut until that hut has acknowledged it, or it expires.
 
 ## Other rules
-- When copies or pieces of a report disagree about its age, the oldest counts. A hut that only carries them judges each different fragment by itself.
+- When copies or pieces of a report disagree about its age, the oldest counts. A hut that only carries them compares just those that share a byte.
 - A bundle ages from when the hut reads its first byte. Time before that, on the wire or in either machine's socket buffers, can't be seen. One that comes while a write to the same neighbor is held up ages from the start of that write.
 - A report is known by its source, creation time and sequence number. Where pieces disagree about a byte, the first to arrive wins. One that disagrees about the lifetime, or at its destination about the size, is refused.
+- A hut carries each byte of a report once. Of a bundle that overlaps what it has or has delivered, it stores only the rest, as fragments, or refuses it if it mustn't be fragmented.
 - A hut remembers the last 100,000 reports that were addressed to it, and forgets one only after it has expired. Only after that could a copy with too low an age be delivered again.
 - A bundle that has already expired when it first comes isn't remembered, and a hut that only carries one forgets it when it expires. A later copy that says it's younger is then taken at its word.
 - A copy of something that the hut has, or has finished with, gets a final acknowledgment.

@@ -108,19 +108,62 @@ spec fn Parcel.is_for(self, carried: Bundle) -> Bool {
 
 // ## Arrivals
 
-// Whether `arrival` has been added just as it came, or else a copy of it had been before. Either
-// way it's dated no later than `life`, and is still alive.
+// Whether it shares a byte with this part of a report. An empty part matches itself too.
+fn Parcel.overlaps(self, report: ReportId, span: Span) -> Bool {
+  @report == report and (@span == span or (@span.start < span.end and span.start < @span.end))
+}
+
+spec fn Parcel.has_some_of(self, carried: Bundle) -> Bool {
+  start = carried.place().offset
+  end = start + carried.payload.size
+  @report == admission.report_id(carried.primary)
+    and ((@span.start == start and @span.end == end) or (@span.start < end and start < @span.end))
+}
+
+// Whether every byte of `arrival` is in a parcel that keeps it. Even an empty one needs a parcel.
 pub spec fn Cargo.has_kept(self, before: Cargo, arrival: Bundle, life: Life, now: HutTime) -> Bool {
-  any number: Int {
-    @parcels.row(number) is some(parcel)
-      and parcel.is_for(arrival)
-      and parcel.life.lifetime_ms == life.lifetime_ms
-      and not parcel.life.has_expired(now)
-      and match before.parcels.row(number) {
-        none => parcel.life == life and @bundles.row(number) == some(arrival)
-        some(was) => was.is_for(arrival) and parcel.life.born == min(was.life.born, life.born)
+  start = arrival.place().offset
+  (any number: Int { @keeps(number, before, arrival, life, now) })
+    and every at in start..start + arrival.payload.size {
+      any number: Int {
+        @keeps(number, before, arrival, life, now) and @covers(number, at)
       }
-  }
+    }
+}
+
+spec fn Cargo.covers(self, number: Int, at: Int) -> Bool {
+  @parcels.row(number) is some(parcel) and parcel.span.start <= at < parcel.span.end
+}
+
+// Whether this parcel has just been cut from `arrival`, or else was made for an earlier copy.
+// Either way it's dated no later than `life`, and is still alive.
+spec fn Cargo.keeps(
+  self,
+  number: Int,
+  before: Cargo,
+  arrival: Bundle,
+  life: Life,
+  now: HutTime,
+) -> Bool {
+  @parcels.row(number) is some(parcel)
+    and parcel.has_some_of(arrival)
+    and parcel.destination == arrival.primary.destination.node()
+    and parcel.life.lifetime_ms == life.lifetime_ms
+    and not parcel.life.has_expired(now)
+    and match before.parcels.row(number) {
+      none => parcel.life == life
+        and @bundles.row(number) is some(held)
+        and parcel.is_for(held)
+        and forwarding.is_cut_from(held, arrival)
+      some(was) => parcel.is_updated_from(was, life)
+    }
+}
+
+// Whether it differs from `was` only in its holders, and in what a copy has said of its age.
+spec fn Parcel.is_updated_from(self, was: Parcel, life: Life) -> Bool {
+  self == Parcel { ..was, life: @life, holders: @holders }
+    and @life.lifetime_ms == was.life.lifetime_ms
+    and @life.born == min(was.life.born, life.born)
 }
 
 // Whether every bundle that `before` held is still there, unchanged.
@@ -130,25 +173,42 @@ pub spec fn Cargo.has_all_of(self, before: Cargo) -> Bool {
   }
 }
 
+// Whether no neighbor but `sender` is newly thought to have a bundle, and never its destination.
+spec fn Cargo.credits_only(self, sender: Endpoint, before: Cargo) -> Bool {
+  every number: Int {
+    if @parcels.row(number) is some(parcel) {
+      every holder in parcel.holders {
+        (holder.neighbor == sender and sender != parcel.destination)
+          or (before.parcels.row(number) is some(was) and was.holders.has(holder))
+      }
+    }
+  }
+}
+
+spec fn Cargo.has_room_for(self, carried: Bundle, quota: Quota) -> Bool {
+  @parcels.count_in(:all) < quota.rows
+    and @stored_size()
+        + carried.allowance(carried.previous_node else :nowhere)
+        + carried.payload.size
+      <= quota.bytes
+}
+
 spec fn Cargo.can_take(self, arrival: Bundle, life: Life, now: HutTime, quota: Quota) -> Bool {
   arrival.primary.destination is not :nowhere
     and (if arrival.hops is some(hops) { hops.count < hops.limit })
     and not life.has_expired(now)
-    and @parcels.count_in(:all) < quota.rows
-    and @stored_size()
-        + arrival.allowance(arrival.previous_node else :nowhere)
-        + arrival.payload.size
-      <= quota.bytes
+    and @has_room_for(arrival, quota)
     and every number: Int {
-      if @parcels.row(number) is some(other)
-          and other.report == admission.report_id(arrival.primary) {
-        other.destination == arrival.primary.destination.node()
+      if @parcels.row(number) is some(other) and other.has_some_of(arrival) {
+        other.is_for(arrival)
           and other.life.lifetime_ms == life.lifetime_ms
           and not other.life.has_expired(now)
       }
     }
 }
 
+// Stores the bytes of `arrival` that no parcel has had. Huts cut a report in different places, so
+// keeping each fragment as it came would multiply the report at every hut that it floods through.
 // `sender` is the neighbor that it came from, or `:nowhere`.
 pub fn Cargo.admit(
   edit self,
@@ -158,61 +218,218 @@ pub fn Cargo.admit(
   now: HutTime,
   quota: Quota,
 ) -> Verdict {
-  claim if (old self).is_valid() { @is_valid() }
+  spec was_valid = (old self).is_valid()
+  claim if was_valid { @is_valid() }
 
   // **Keeping.** The verdict is to keep a bundle only if it's in the cargo, or was there before.
-  claim if (old self).is_valid() and result is :kept { @has_kept(old self, arrival, life, now) }
+  claim if was_valid and result is :kept { @has_kept(old self, arrival, life, now) }
   claim @has_all_of(old self)
   claim every number: Int {
-    if (old self).is_valid()
-        and (old @parcels).row(number) is some(was)
-        and not was.is_for(arrival) {
-      @parcels.row(number) == some(was)
+    if was_valid and (old @parcels).row(number) is some(was) {
+      @parcels.row(number) is some(parcel)
+        and (parcel == was or (was.has_some_of(arrival) and parcel.is_updated_from(was, life)))
     }
   }
 
-  // A live bundle is kept if it can go on, there's room, and no copy of it disagrees with it.
+  // A live bundle is kept if it can go on, there's room, and any overlap is with an exact copy.
   claim if (old self).can_take(arrival, life, now, quota) { result is :kept }
 
   // An arrival only shows that its sender has the bundle, and never counts as its delivery.
-  claim every number: Int {
-    if (old self).is_valid() and @parcels.row(number) is some(parcel) {
-      every holder in parcel.holders {
-        (holder.neighbor == sender and sender != parcel.destination)
-          or ((old @parcels).row(number) is some(was) and was.holders.has(holder))
-      }
-    }
-  }
+  claim if was_valid { @credits_only(sender, old self) }
 
   destination = arrival.primary.destination.node()
   if destination is :nowhere or not forwarding.has_hops_left(arrival) { return :unacceptable }
-  report = admission.report_id(arrival.primary)
-  offset = arrival.place().offset
-  span = Span { start: offset, end: offset + arrival.payload.size }
+  span = span_of(arrival)
+  copies = @overlapping(admission.report_id(arrival.primary), span)
+  if not copies.all(it => it.parcel.agrees_with(arrival, life)) { return :unacceptable }
 
-  var (number, parcel) = @parcels.find(it => it.identity, (report, span.start, span.end)) else {
-    if life.has_expired(now) { return :expired }
-    stored_size = arrival.encode().size
-    if @parcels.size() >= quota.rows or @stored_size() + stored_size > quota.bytes {
-      return :no_room
+  @note_copies(copies, sender, span, life)
+  if life.has_expired(now) or copies.any(it => it.parcel.life.has_expired(now)) { return :expired }
+
+  new = new_parts(span, copies)
+  if not @store_parts(arrival, new, sender, life, quota) { return :no_room }
+
+  // Each byte is either in a copy or in a new part.
+  prove if was_valid {
+    every it in copies { @keeps(it.number, old self, arrival, life, now) }
+  }
+
+  prove if was_valid {
+    every i in 0..new.size {
+      @keeps(old @last_number + 1 + i, old self, arrival, life, now)
+    }
+  }
+
+  :kept
+}
+
+fn span_of(carried: Bundle) -> Span {
+  offset = carried.place().offset
+  Span { start: offset, end: offset + carried.payload.size }
+}
+
+data Numbered { number: Int, parcel: Parcel }
+
+// A report's parcels don't overlap each other, so only one that starts before `span` can reach it.
+fn Cargo.overlapping(self, report: ReportId, span: Span) -> List<Numbered> {
+  claim every it in result {
+    @parcels.row(it.number) == some(it.parcel) and it.parcel.overlaps(report, span)
+  }
+
+  earlier = @parcels.all_by(it => it.identity).before((report, span.start)).reversed().limit(1)
+  later = @parcels.all_by(it => it.identity).from((report, span.start)).through((report, span.end))
+  var found = List<Numbered>()
+  for number in earlier.keys() + later.keys() {
+    parcel = @parcels.get(number) else panic("the number came from an index")
+    if parcel.overlaps(report, span) { found.push(Numbered { number, parcel }) }
+  }
+
+  found
+}
+
+fn new_parts(span: Span, copies: [Numbered]) -> List<Span> {
+  claim if copies.is_empty() { result == [span] }
+  claim if any it in copies { it.parcel.span == span } { result.is_empty() }
+  claim every part in result {
+    part == span or span.start <= part.start < part.end <= span.end
+  }
+
+  claim every at in span.start..span.end {
+    reassembly.is_in(result, at)
+      or any it in copies { it.parcel.span.start <= at < it.parcel.span.end }
+  }
+
+  // An empty report has no gaps, but still has to be carried.
+  if copies.is_empty() { return [span] }
+  known = copies.map(it => it.parcel.span)
+  gaps = reassembly.gaps(span, known)
+  prove every gap in gaps { not reassembly.is_in(known, gap.start) }
+  gaps
+}
+
+// A bundle that mustn't be fragmented can only have exact copies.
+fn Parcel.agrees_with(self, arrival: Bundle, life: Life) -> Bool {
+  @destination == arrival.primary.destination.node()
+    and @life.lifetime_ms == life.lifetime_ms
+    and (arrival.primary.may_fragment() or @span == span_of(arrival))
+}
+
+// Notes that `sender` has this part of the report, if that's all of the parcel.
+fn Parcel.note_sender(edit self, sender: Endpoint, span: Span) {
+  if sender is :nowhere or sender == @destination { return }
+  if span.start <= @span.start and @span.end <= span.end {
+    @note_holder(sender, Span { start: 0, end: @payload_size() })
+  }
+}
+
+fn Cargo.note_copies(edit self, copies: [Numbered], sender: Endpoint, span: Span, life: Life) {
+  proved require every it in copies { @parcels.row(it.number) == some(it.parcel) }
+  claim if (old self).is_valid() { @is_valid() }
+  claim identical(@bundles, old @bundles) and @last_number == old @last_number
+  claim if copies.is_empty() { identical(self, old self) }
+  claim @credits_only(sender, old self)
+  claim every it in copies {
+    @parcels.row(it.number) is some(parcel) and parcel.is_updated_from(it.parcel, life)
+  }
+
+  claim every number: Int {
+    @parcels.row(number) == (old @parcels).row(number) or any it in copies { it.number == number }
+  }
+
+  for it in copies {
+    var parcel = it.parcel
+    parcel.life.learn_from(life)
+    parcel.note_sender(sender, span)
+    @parcels.put(it.number, parcel)
+  }
+}
+
+// Returns false if the room ran out. The parts that did fit stay, so a later copy can finish it.
+fn Cargo.store_parts(
+  edit self,
+  arrival: Bundle,
+  parts: [Span],
+  sender: Endpoint,
+  life: Life,
+  quota: Quota,
+) -> Bool {
+  proved require forwarding.has_hops_left(arrival)
+  proved require arrival.primary.may_fragment()
+    or every part in parts { part.end - part.start == arrival.payload.size }
+  spec was_valid = (old self).is_valid()
+  claim if was_valid {
+    @is_valid() and @credits_only(sender, old self) and @has_parcels_of(old self)
+  }
+
+  claim @has_all_of(old self)
+  claim if parts.is_empty() { result }
+  claim if parts == [span_of(arrival)] and (old self).has_room_for(arrival, quota) { result }
+  claim if was_valid and result {
+    @last_number == old @last_number + parts.size
+      and every i, part in parts { @holds(old @last_number + 1 + i, arrival, part, life) }
+  }
+
+  for done, part in parts {
+    invariant if done == 0 { identical(self, old self) }
+    invariant if was_valid {
+      @last_number == old @last_number + done
+        and every i in 0..done { @holds(old @last_number + 1 + i, arrival, parts[i], life) }
     }
 
-    @last_number += 1
-    @bundles.insert(@last_number, arrival)
-    (@last_number, Parcel { report, span, destination, life, stored_size })
+    if not @store(forwarding.cut(arrival, part), sender, life, quota) { return false }
   }
 
-  if parcel.destination != destination or parcel.life.lifetime_ms != life.lifetime_ms {
-    return :unacceptable
+  true
+}
+
+spec fn Cargo.has_parcels_of(self, before: Cargo) -> Bool {
+  every number: Int {
+    if before.parcels.row(number) is some(was) { @parcels.row(number) == some(was) }
+  }
+}
+
+spec fn Cargo.holds(self, number: Int, arrival: Bundle, part: Span, life: Life) -> Bool {
+  @parcels.row(number) is some(parcel)
+    and @bundles.row(number) is some(held)
+    and parcel.span == part
+    and parcel.life == life
+    and parcel.is_for(held)
+    and forwarding.is_cut_from(held, arrival)
+}
+
+// Returns false if there's no room.
+fn Cargo.store(edit self, take held: Bundle, sender: Endpoint, life: Life, quota: Quota) -> Bool {
+  proved require forwarding.has_hops_left(held)
+  spec was_valid = (old self).is_valid()
+  claim if was_valid {
+    @is_valid() and @credits_only(sender, old self) and @has_parcels_of(old self)
   }
 
-  parcel.life.learn_from(life)
-  if sender is not :nowhere and sender != destination {
-    parcel.note_holder(sender, Span { start: 0, end: parcel.payload_size() })
+  claim @has_all_of(old self)
+  claim if (old self).has_room_for(old held, quota) { result }
+  claim if was_valid and result {
+    @last_number == old @last_number + 1
+      and @bundles.row(@last_number) == some(old held)
+      and @parcels.row(@last_number) is some(parcel)
+      and parcel.is_for(old held)
+      and parcel.life == life
   }
 
-  @parcels.put(number, parcel)
-  if parcel.life.has_expired(now) { :expired } else { :kept }
+  stored_size = held.encode().size
+  if @parcels.size() >= quota.rows or @stored_size() + stored_size > quota.bytes { return false }
+  var parcel = Parcel {
+    report: admission.report_id(held.primary),
+    span: span_of(held),
+    destination: held.primary.destination.node(),
+    life,
+    stored_size,
+  }
+
+  parcel.note_sender(sender, span_of(held))
+  @last_number += 1
+  @bundles.insert(@last_number, held)
+  @parcels.put(@last_number, parcel)
+  true
 }
 
 pub fn Cargo.stored_size(self) -> Size { @parcels.sum_by(it => it.stored, 0) }

@@ -75,6 +75,52 @@ test "different fragments of one report are each carried" {
   expect cargo.bundle_count() == 2
 }
 
+test "only the new bytes of a fragment are stored, and its sender isn't offered them" {
+  whole = report("lake", "abcdef")
+  var cargo = Cargo()
+  for (start, end) in [(2, 3), (2, 3), (0, 6)] {
+    expect cargo.add(fragment(whole, start, end)) == :kept
+  }
+
+  expect cargo.offer_to("peak") is none
+  for text in ["c", "ab", "def"] { expect cargo.pass_to("lake") == copy text.bytes }
+  expect cargo.bundle_count() == 0
+}
+
+test "a neighbor that has sent back only part of a bundle is still offered it" {
+  whole = report("lake", "abcd")
+  var cargo = Cargo()
+  expect cargo.add(whole) == :kept
+  (start, end) = each((0, 3), (1, 4))
+  life = Life.on_arrival(100, 0, 0)
+  expect cargo.admit(fragment(whole, start, end), node("pass"), life, 0, Quota { bytes: 0 })
+    == :kept
+  expect cargo.pass_to("pass") == whole.payload
+}
+
+test "a fragment that's older ages the bundle that it's part of" {
+  whole = report("lake", "abcd")
+  var cargo = Cargo()
+  expect cargo.add(whole) == :kept and cargo.add(fragment(whole, 1, 2), 60) == :kept
+  expect cargo.offer_to("lake", 40)?.bundle.age_ms == 100
+  expect cargo.add(fragment(whole, 2, 3), 101) == :expired and cargo.offer_to("lake") is none
+}
+
+test "a bundle that only partly fits is refused, and is finished by a later copy" {
+  whole = report("lake", "abc")
+  var cargo = Cargo()
+  expect cargo.add(fragment(whole, 1, 2)) == :kept
+  expect cargo.add(whole, bytes: 2 * cargo.stored_size()) == :no_room
+  expect cargo.add(whole) == :kept and cargo.bundle_count() == 3
+}
+
+test "a bundle that mustn't be fragmented is refused rather than cut" {
+  var whole = report("lake", "abcd"), cargo = Cargo()
+  expect cargo.add(fragment(whole, 0, 2)) == :kept
+  whole.primary.flags = 4
+  expect cargo.add(whole) == :unacceptable
+}
+
 type Position = Int where 0 <= it <= 8
 
 // Each step brings a piece of the report, and may then let its destination take all that's on

@@ -3,6 +3,7 @@ import ./age { HutTime, Life }
 import ./bundle { Bundle, Fragment, Hops, Primary }
 import ./cbor
 import ./endpoint { Endpoint }
+import ./reassembly { Span }
 
 // `taken` is how much of the payload the neighbor already has, and `mru` its limit on a transfer.
 pub data Departure { from: Endpoint, now: HutTime, taken: Size, mru: u64 }
@@ -18,6 +19,38 @@ pub spec fn is_part(sent: Bundle, held: Bundle, start: Size) -> Bool {
     and sent.place().offset == held.place().offset + start
     and sent.place().total == held.place().total
     and Primary { ..sent.primary, fragment: none } == Primary { ..held.primary, fragment: none }
+}
+
+// Whether `piece` is `whole` just as it was, or else a fragment that it allows to be made.
+pub spec fn is_cut_from(piece: Bundle, whole: Bundle) -> Bool {
+  start = piece.place().offset - whole.place().offset
+  piece == whole
+    or (whole.primary.may_fragment()
+      and start >= 0
+      and is_part(piece, whole, start)
+      and piece.hops == whole.hops)
+}
+
+// Returns the part of a bundle that's at these positions in its report.
+pub fn cut(whole: Bundle, part: Span) -> Bundle {
+  spec is_all = part.end - part.start == whole.payload.size
+  claim result.place().offset == part.start and result.payload.size == part.end - part.start
+  claim if is_all { result == whole }
+  claim if is_all or whole.primary.may_fragment() { is_cut_from(result, whole) }
+
+  place = whole.place()
+  payload = whole.payload[part.start - place.offset..part.end - place.offset]
+  if payload.size == whole.payload.size { return whole }
+  Bundle {
+    primary: Primary { ..whole.primary, fragment: Fragment { ..place, offset: part.start } },
+    age_ms: whole.age_ms,
+    previous_node: whole.previous_node,
+    hops: whole.hops,
+    unknown_blocks: whole.unknown_blocks.filter(block => {
+      part.start == place.offset or block.is_in_every_fragment()
+    }),
+    payload,
+  }
 }
 
 // Whether a transfer is sure to have room for the bundle, or for another byte of it.

@@ -32,6 +32,8 @@ test "later fragments have only the blocks that ask to be in every one" {
   held = Bundle { ..report("lake", List.filled(300, u8(1))), unknown_blocks: [once, always] }
   expect prepare(held, life, leaving(0, 200))?.unknown_blocks == [once, always]
   expect prepare(held, life, leaving(9, 200))?.unknown_blocks == [always]
+  expect cut(held, Span { start: 0, end: 9 }).unknown_blocks == [once, always]
+  expect cut(held, Span { start: 9, end: 300 }).unknown_blocks == [always]
 }
 
 type Mru = u64 where 120 <= it <= 600
