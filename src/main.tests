@@ -487,6 +487,19 @@ test "a report that expires partway through its transfer isn't finished" {
   })
 }
 
+test "a report that an older copy expires partway through its transfer isn't finished" {
+  carried = report("lake", "Ice")
+  with_hut(() => {
+    _ = join("peak")
+    expect hand_over("peak", carried)
+    expect join_with("lake", init("lake", segment_mru: 4)).size == 8
+    _ = hand_over("peak", Bundle { ..carried, age_ms: each(u64(86_399_000), 86_400_001) })
+    wait(each(2s, 20s))  // After the longer wait, it has been cleared away.
+    ack = Ack { is_start: true, is_end: false, transfer: 0, size: 4 }
+    expect tell("lake", [:ack(ack)]) == [:term(:unknown, false)]
+  })
+}
+
 test "fragments fit the neighbor's limit, and go on from where a broken link left off" {
   text = "0123456789".repeat(30)
   with_hut(() => {
