@@ -509,6 +509,10 @@ pub fn Cargo.next_offer(self, search: Search, from: Endpoint, now: HutTime) -> O
   none
 }
 
+pub spec fn Cargo.is_alive(self, number: Int, now: HutTime) -> Bool {
+  @parcels.row(number) is some(parcel) and not parcel.life.has_expired(now)
+}
+
 // Records that a neighbor has acknowledged a part. The parcel may have expired meanwhile.
 pub fn Cargo.hand_over(edit self, number: Int, neighbor: Endpoint, part: Span) {
   claim if (old self).is_valid() { @is_valid() }

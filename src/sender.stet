@@ -48,6 +48,12 @@ pub fn Sender.begin(edit self, offer: Offer) {
   @next_id += 1
 }
 
+// The parcel that's being sent, if any of its transfer has yet to go.
+pub fn Sender.unsent_parcel(self) -> Int? {
+  transfer = try @transfer
+  if transfer.sent < transfer.bytes.size { transfer.load.parcel } else { none }
+}
+
 // Whether the bundle has expired with some of it still to send.
 pub fn Sender.is_overdue(self, now: HutTime) -> Bool {
   @transfer is some(transfer)

@@ -2,6 +2,7 @@
 import net
 import tasks
 import server/listener { Connection }
+import server/saved_state
 import ./age { HutTime }
 import ./backlog { Backlog }
 import ./bundle
@@ -12,6 +13,7 @@ import ./itinerary { Itinerary }
 import ./messages { Ack, Message, RefuseReason, Segment }
 import ./receiver { Receiver, Transfer }
 import ./sender { Outcome, Sender }
+import ./state { State }
 
 // How long a neighbor may be silent if it has turned keepalives off.
 const idle_limit_without_keepalives = 10m
@@ -268,6 +270,16 @@ fn Session.begin_transfer(edit self) {
 fn Session.send_segments(edit self) {
   claim before Sender.next_segment(_, now) {
     last HutClock.unsaved_time returned time and time == now
+  }
+
+  // **Expiry.** A segment is queued only if the store has just said that its parcel is alive.
+  claim before Sender.next_segment(sender, _) {
+    if sender.unsent_parcel() is some(parcel) {
+      last HutClock.unsaved_time returned now
+        and any saved_state.Database<State>.state(_) returned saved {
+          saved.cargo.is_alive(parcel, now)
+        }
+    }
   }
 
   if @phase is :over { return }
