@@ -439,7 +439,7 @@ pub fn Cargo.bundle_count(self) -> Size { @bundles.size() }
 // ## Departures
 
 // One transfer's worth of a parcel. `part` is where that is in the parcel's payload.
-pub data Offer { parcel: Int, part: Span, life: Life, bundle: Bundle }
+pub data Offer { parcel: Int, part: Span, bundle: Bundle }
 
 // A search for something to send to a neighbor, among the parcels that come after a number.
 pub data Search { neighbor: Endpoint, mru: u64, after: Int, declined: Set<Int> = Set() }
@@ -470,7 +470,6 @@ pub fn Cargo.next_offer(self, search: Search, from: Endpoint, now: HutTime) -> O
   claim if result is some(offer) {
     @parcels.row(offer.parcel) is some(parcel)
       and @bundles.row(offer.parcel) is some(held)
-      and offer.life == parcel.life
       and parcel.is_wanted(offer.parcel, search)
       and offer.part.start == (parcel.taken_by(search.neighbor) else 0)
       and offer.part.end == offer.part.start + offer.bundle.payload.size
@@ -484,9 +483,10 @@ pub fn Cargo.next_offer(self, search: Search, from: Endpoint, now: HutTime) -> O
   }
 
   claim if result is some(offer) {
-    not offer.life.has_expired(now)
+    @parcels.row(offer.parcel) is some(parcel)
+      and not parcel.life.has_expired(now)
       and offer.bundle.age_ms is some(age)
-      and age == now - offer.life.born
+      and age == now - parcel.life.born
   }
 
   for row in @parcels.all().after(search.after) {
@@ -502,15 +502,20 @@ pub fn Cargo.next_offer(self, search: Search, from: Endpoint, now: HutTime) -> O
     prepared = @bundles.read(number, held => forwarding.prepare(held, parcel.life, departure))
     if prepared is some(some(sent)) {
       part = Span { start: taken, end: taken + sent.payload.size }
-      return Offer { parcel: number, part, life: parcel.life, bundle: sent }
+      return Offer { parcel: number, part, bundle: sent }
     }
   }
 
   none
 }
 
-pub spec fn Cargo.is_alive(self, number: Int, now: HutTime) -> Bool {
-  @parcels.row(number) is some(parcel) and not parcel.life.has_expired(now)
+// A copy can make a parcel older at any time, so ask this again after each wait.
+pub fn Cargo.is_alive(self, number: Int, now: HutTime) -> Bool {
+  claim if result {
+    @parcels.row(number) is some(parcel) and now - parcel.life.born <= parcel.life.lifetime_ms
+  }
+
+  @parcels.get(number) is some(parcel) and not parcel.life.has_expired(now)
 }
 
 // Records that a neighbor has acknowledged a part. The parcel may have expired meanwhile.

@@ -94,6 +94,12 @@ pub fn Hut.next_offer(self, search: Search) -> Offer? {
   database.state().cargo.next_offer(search, @id, now)
 }
 
+// This never waits for the disk. A time that isn't saved yet can only call a transfer off sooner.
+pub fn Hut.is_alive(self, parcel: Int) -> Bool {
+  now = @clock.unsaved_time()
+  database.state().cargo.is_alive(parcel, now)
+}
+
 pub fn hand_over(parcel: Int, neighbor: Endpoint, part: Span) {
   database.change(rules.no_caller(), (state, tx) => {
     tx.allow_when_full()

@@ -1,5 +1,4 @@
 // Sends a session's outgoing transfers, one at a time (RFC 9174, section 5.2).
-import ./age { HutTime, Life }
 import ./cargo { Offer }
 import ./messages { Ack, Extension, RefuseReason, Segment }
 import ./reassembly { Span }
@@ -11,14 +10,7 @@ const max_unacknowledged_segments = 8
 // What a transfer carries.
 pub data Load { parcel: Int, part: Span }
 
-data Transfer {
-  id: u64,
-  load: Load,
-  life: Life,
-  bytes: List<u8>,
-  sent: Size = 0,
-  acknowledged: Size = 0,
-}
+data Transfer { id: u64, load: Load, bytes: List<u8>, sent: Size = 0, acknowledged: Size = 0 }
 
 pub type Sender { segment_size: Size, next_id: u64 = 0, transfer: Transfer? = none }
 
@@ -40,11 +32,10 @@ pub fn Sender.begin(edit self, offer: Offer) {
   require not @is_busy()
   claim @transfer is some(transfer)
     and transfer.bytes == offer.bundle.encode()
-    and transfer.life == offer.life
     and transfer.load == Load { parcel: offer.parcel, part: offer.part }
 
   load = Load { parcel: offer.parcel, part: offer.part }
-  @transfer = Transfer { id: @next_id, load, life: offer.life, bytes: offer.bundle.encode() }
+  @transfer = Transfer { id: @next_id, load, bytes: offer.bundle.encode() }
   @next_id += 1
 }
 
@@ -54,20 +45,13 @@ pub fn Sender.unsent_parcel(self) -> Int? {
   if transfer.sent < transfer.bytes.size { transfer.load.parcel } else { none }
 }
 
-// Whether the bundle has expired with some of it still to send.
-pub fn Sender.is_overdue(self, now: HutTime) -> Bool {
-  @transfer is some(transfer)
-    and transfer.sent < transfer.bytes.size
-    and transfer.life.has_expired(now)
-}
-
 // Returns none if there's nothing to send until the neighbor has answered.
-pub fn Sender.next_segment(edit self, now: HutTime) -> Segment? {
-  claim if result is not none { old @transfer is some(was) and not was.life.has_expired(now) }
+pub fn Sender.next_segment(edit self) -> Segment? {
+  claim if result is not none { (old self).unsent_parcel() is not none }
 
   edit transfer = @transfer else return none
   rest = transfer.bytes[transfer.sent..]
-  if rest.is_empty() or transfer.life.has_expired(now) { return none }
+  if rest.is_empty() { return none }
   if transfer.sent - transfer.acknowledged >= max_unacknowledged_segments * @segment_size {
     return none
   }

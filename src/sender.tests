@@ -4,8 +4,7 @@ const load = Load { parcel: 3, part: Span { start: 0, end: 1 } }
 
 fn sending(segment_mru: u64) -> Sender {
   var sender = Sender(segment_mru)
-  life = Life.on_arrival(100, 0, 0)
-  sender.begin(Offer { parcel: load.parcel, part: load.part, life, bundle: report("lake", "x") })
+  sender.begin(Offer { parcel: load.parcel, part: load.part, bundle: report("lake", "x") })
   sender
 }
 
@@ -17,7 +16,7 @@ type Mru = u64 where 1 <= it <= 100
 
 test "segments fit the MRU, and add up to the bundle" (mru: Mru) {
   var sender = sending(mru), bytes = List<u8>()
-  while sender.next_segment(0) is some(segment) {
+  while sender.next_segment() is some(segment) {
     expect u64(segment.bytes.size) <= mru and segment.is_start == bytes.is_empty()
     bytes.extend(segment.bytes)
     outcome = sender.acknowledge(ack(u64(bytes.size), segment.is_end))
@@ -29,15 +28,15 @@ test "segments fit the MRU, and add up to the bundle" (mru: Mru) {
 
 test "only eight segments go unanswered" {
   var sender = sending(2)
-  for _ in 0..8 { expect sender.next_segment(0) is not none }
-  expect sender.next_segment(0) is none
+  for _ in 0..8 { expect sender.next_segment() is not none }
+  expect sender.next_segment() is none
   expect sender.acknowledge(ack(2)) == :nothing_yet
-  expect sender.next_segment(0) is not none
+  expect sender.next_segment() is not none
 }
 
 test "an acknowledgment of what wasn't sent, or an early final one, isn't believed" {
   var sender = sending(2)
-  _ = sender.next_segment(0)
+  _ = sender.next_segment()
   size = u64(report("lake", "x").encode().size)
   expect sender.acknowledge(each(ack(size, true), ack(2, true), ack(2, transfer: 1))) == :unexpected
   expect sender.is_busy()
@@ -47,5 +46,5 @@ test "a refusal ends a transfer, and its echoes are ignored" {
   var sender = sending(2)
   expect sender.refuse(:no_resources, 0) == :postponed(load)
   expect sender.refuse(:no_resources, 0) == :nothing_yet
-  expect sender.next_segment(0) is none
+  expect sender.next_segment() is none
 }

@@ -268,12 +268,8 @@ fn Session.begin_transfer(edit self) {
 }
 
 fn Session.send_segments(edit self) {
-  claim before Sender.next_segment(_, now) {
-    last HutClock.unsaved_time returned time and time == now
-  }
-
   // **Expiry.** A segment is queued only if the store has just said that its parcel is alive.
-  claim before Sender.next_segment(sender, _) {
+  claim before Sender.next_segment(sender) {
     if sender.unsent_parcel() is some(parcel) {
       last HutClock.unsaved_time returned now
         and any saved_state.Database<State>.state(_) returned saved {
@@ -283,11 +279,11 @@ fn Session.send_segments(edit self) {
   }
 
   if @phase is :over { return }
-  now = @here.clock.unsaved_time()
+  parcel = @sender.unsent_parcel() else return
 
   // The only way for a sender to call off a transfer is to end the session.
-  if @sender.is_overdue(now) { return @end_with(handshake.term(:unknown)) }
-  while @sender.next_segment(now) is some(segment) { @say(:segment(segment)) }
+  if not @here.is_alive(parcel) { return @end_with(handshake.term(:unknown)) }
+  while @sender.next_segment() is some(segment) { @say(:segment(segment)) }
 }
 
 fn Session.settle(edit self, outcome: Outcome, answer: Message) {
