@@ -161,6 +161,16 @@ test "a bundle that can't be carried is refused" {
   expect cargo.add(report("glen", "x")) == :unacceptable
 }
 
+test "a bundle that has been delivered leaves room for another" {
+  quota = Quota { bytes: 1000, rows: 1 }
+  life = Life.on_arrival(100, 0, 0)
+  var cargo = Cargo()
+  expect cargo.admit(report("lake", "a", 1), :nowhere, life, 0, quota) == :kept
+  expect cargo.admit(report("lake", "b", 2), :nowhere, life, 0, quota) == :no_room
+  expect cargo.pass_to("lake") is not none
+  expect cargo.admit(report("lake", "b", 2), :nowhere, life, 0, quota) == :kept
+}
+
 test "the store's rules catch a bundle that's dropped early or made younger" {
   var before = Cargo()
   expect before.add(report("lake", "x")) == :kept
