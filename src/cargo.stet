@@ -185,8 +185,9 @@ spec fn Cargo.credits_only(self, sender: Endpoint, before: Cargo) -> Bool {
   }
 }
 
+// Only the bundles that are still held take up room.
 spec fn Cargo.has_room_for(self, carried: Bundle, quota: Quota) -> Bool {
-  @parcels.count_in(:all) < quota.rows
+  @bundles.count_in(:all) < quota.rows
     and @stored_size()
         + carried.allowance(carried.previous_node else :nowhere)
         + carried.payload.size
