@@ -20,6 +20,7 @@
 - A report is known by its source, creation time and sequence number. Where pieces disagree about a byte, the first to arrive wins. One that disagrees about the lifetime, or at its destination about the size, is refused.
 - A hut carries each byte of a report once. Of a bundle that overlaps what it has or has delivered, it stores only the rest, as fragments, or refuses it if it mustn't be fragmented.
 - A hut remembers the last 100,000 reports that were addressed to it, and forgets one only after it has expired. Only after that could a copy with too low an age be delivered again.
+- A hut also remembers 100,000 bundles that it has delivered for others, until they expire. Past that it forgets the one that will expire first, and would carry a copy of it again.
 - A bundle that has already expired when it first comes isn't remembered, and a hut that only carries one forgets it when it expires. A later copy that says it's younger is then taken at its word.
 - A copy of something that the hut has, or has finished with, gets a final acknowledgment.
 - A bundle that's expired, malformed, or out of hops before its destination is refused as Not Acceptable. One that there's no room or no working disk for is refused as No Resources. Nothing that was acknowledged is dropped to make room.

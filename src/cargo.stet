@@ -12,13 +12,16 @@ import ./reassembly { Span }
 
 const max_removed_at_once = 1000
 
+// A delivered bundle that's forgotten is just carried again, if a copy of it comes.
+const max_delivered = 100_000
+
 // A neighbor that's forgotten is just offered the bundle again.
 const max_holders = 64
 
 // A neighbor that has the first `taken` bytes of a payload.
 data Holder { neighbor: Endpoint, taken: Size }
 
-// What's known about a bundle. It stays until the bundle expires, so that copies aren't taken on.
+// What's known about a bundle. It outlasts the bundle's delivery, so that copies aren't taken on.
 data Parcel {
   report: ReportId,
   span: Span,
@@ -31,6 +34,7 @@ data Parcel {
 data ParcelIndexes {
   identity: store.Index<(ReportId, Size, Size)>,
   deadline: store.Index<Int>,
+  delivered_until: store.Index<Int>,
   stored: store.Index<Int>,
 }
 
@@ -38,6 +42,7 @@ ParcelIndexes is store.Indexes<Int, Parcel> {
   fn add_keys(edit self, _number: Int, parcel: Parcel) {
     @identity.add_unique((parcel.report, parcel.span.start, parcel.span.end))
     @deadline.add(parcel.life.deadline())
+    if parcel.stored_size == 0 { @delivered_until.add(parcel.life.deadline()) }
     @stored.add_amount(0, parcel.stored_size)
   }
 }
@@ -417,7 +422,7 @@ fn Cargo.store(edit self, take held: Bundle, sender: Endpoint, life: Life, quota
   }
 
   stored_size = held.encode().size
-  if @parcels.size() >= quota.rows or @stored_size() + stored_size > quota.bytes { return false }
+  if @bundles.size() >= quota.rows or @stored_size() + stored_size > quota.bytes { return false }
   var parcel = Parcel {
     report: admission.report_id(held.primary),
     span: span_of(held),
@@ -561,6 +566,21 @@ pub fn Cargo.hand_over(edit self, number: Int, neighbor: Endpoint, part: Span) {
   @parcels.put(number, parcel)
 }
 
+// Makes room to remember one more delivery, by forgetting the one that will expire first.
+pub fn Cargo.forget_delivered(edit self, limit: Size = max_delivered) {
+  claim if (old self).is_valid() { @is_valid() }
+  claim identical(@bundles, old @bundles)
+  claim every number: Int {
+    @parcels.row(number) == (old @parcels).row(number)
+      or (@parcels.row(number) is none and (old @parcels).row(number)?.stored_size == 0)
+  }
+
+  if @parcels.size() - @bundles.size() < limit { return }
+  for number in @parcels.all_by(it => it.delivered_until).limit(1).keys() {
+    @parcels.remove(number)
+  }
+}
+
 // This only frees room, since every offer checks the time itself.
 pub fn Cargo.remove_expired(edit self, now: HutTime) {
   claim if (old self).is_valid() { @is_valid() }
@@ -587,8 +607,9 @@ pub fn Cargo.has_lost_nothing_since(self, before: Cargo, time: Int) -> Bool {
   })
 
   // A bundle that had lost its parcel would never be offered again.
-  has_bundles and @parcels.all_changes(before.parcels, (_, was, now) => {
-    if was is some(parcel) and now is none { parcel.life.deadline() < time } else { true }
+  has_bundles and @parcels.all_changes(before.parcels, (number, was, now) => {
+    parcel = was else return true
+    now is not none or parcel.life.deadline() < time or not before.bundles.has(number)
   })
 }
 

@@ -171,6 +171,22 @@ test "a bundle that has been delivered leaves room for another" {
   expect cargo.admit(report("lake", "b", 2), :nowhere, life, 0, quota) == :kept
 }
 
+test "only a delivered bundle is forgotten, once there are too many, and the oldest goes first" {
+  var before = Cargo()
+  expect before.add(report("glen", "x", 1), 90) == :kept
+  before.hand_over(1, node("lake"), Span { start: 0, end: 1 })
+  for (sequence, age) in [(u64(2), u64(10)), (3, 20)] {
+    expect before.add(report("lake", "x", sequence), age) == :kept
+    expect before.pass_to("lake") is not none
+  }
+
+  var after = copy before
+  after.forget_delivered(3)
+  expect after.parcels.all().keys() == [1, 2, 3]
+  after.forget_delivered(2)
+  expect after.parcels.all().keys() == [1, 2] and after.has_lost_nothing_since(before, 0)
+}
+
 test "the store's rules catch a bundle that's dropped early or made younger" {
   var before = Cargo()
   expect before.add(report("lake", "x")) == :kept

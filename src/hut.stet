@@ -103,6 +103,7 @@ pub fn Hut.is_alive(self, parcel: Int) -> Bool {
 pub fn hand_over(parcel: Int, neighbor: Endpoint, part: Span) {
   database.change(rules.no_caller(), (state, tx) => {
     tx.allow_when_full()
+    state.cargo.forget_delivered()
     state.cargo.hand_over(parcel, neighbor, part)
   })
 }
