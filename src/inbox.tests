@@ -88,6 +88,17 @@ test "a report that has begun has room to finish" {
   expect inbox.texts() == ["abcd"]
 }
 
+test "a report whose first piece is refused takes no room from others" {
+  quota = Quota { bytes: 10, rows: 3 }
+  var inbox = Inbox()
+  for at in 0..3 {
+    expect inbox.add(fragment(report("col", "abcd"), at, at + 1), quota: quota) == :kept
+  }
+
+  expect inbox.add(fragment(report("col", "abcdef", 2), 0, 1), quota: quota) == :no_room
+  expect inbox.add(report("col", "xy", 3), quota: quota) == :kept
+}
+
 test "a receipt gives up its row only after its report has expired" {
   quota = Quota { bytes: 5, rows: 1 }
   var inbox = Inbox()
