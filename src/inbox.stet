@@ -163,6 +163,11 @@ pub fn Inbox.admit(edit self, arrival: Bundle, life: Life, now: HutTime, quota: 
     identical(@pieces, old @pieces) and identical(@reports, old @reports)
   }
 
+  // Room is set aside only for a report that has had a piece kept.
+  claim every id: ReportId {
+    if result is not :kept and (old @receipts).row(id) is none { @receipts.row(id) is none }
+  }
+
   claim every other: ReportId {
     if (old self).is_valid() and other != admission.report_id(arrival.primary) {
       @is_unchanged(old self, other) or (old self).has_expired(other, now)
