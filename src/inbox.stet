@@ -177,13 +177,13 @@ pub fn Inbox.admit(edit self, arrival: Bundle, life: Life, now: HutTime, quota: 
   id = admission.report_id(arrival.primary)
   size = arrival.place().total
   if size > admission.max_report_size { return :unacceptable }
-  if not @receipts.has(id) {
+  known = @receipts.get(id)
+  var receipt = known else {
     if life.has_expired(now) { return :expired }
     if not @make_room(size, now, quota) { return :no_room }
-    @receipts.insert(id, Receipt { life, size, stage: :gathering(0) })
+    Receipt { life, size, stage: :gathering(0) }
   }
 
-  var receipt = @receipts.get(id) else panic("it has a receipt by now")
   if receipt.size != size or receipt.life.lifetime_ms != life.lifetime_ms { return :unacceptable }
   receipt.life.learn_from(life)
   verdict: Verdict = match receipt.stage {
@@ -192,7 +192,8 @@ pub fn Inbox.admit(edit self, arrival: Bundle, life: Life, now: HutTime, quota: 
     :delivered(_) | :closed => :kept
   }
 
-  @receipts.put(id, receipt)
+  // Even a piece that's refused can show that a known report is older.
+  if verdict is :kept or known is not none { @receipts.put(id, receipt) }
   verdict
 }
 
