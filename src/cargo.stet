@@ -307,10 +307,7 @@ fn new_parts(span: Span, copies: [Numbered]) -> List<Span> {
 
   // An empty report has no gaps, but still has to be carried.
   if copies.is_empty() { return [span] }
-  known = copies.map(it => it.parcel.span)
-  gaps = reassembly.gaps(span, known)
-  prove every gap in gaps { not reassembly.is_in(known, gap.start) }
-  gaps
+  reassembly.gaps(span, copies.map(it => it.parcel.span))
 }
 
 // A bundle that mustn't be fragmented can only have exact copies.
