@@ -4,6 +4,10 @@
 - **How old is a bundle that has a creation time but no age block?** Only an accurate clock could tell, and a hut doesn't assume one. It takes such a bundle as new when it arrives, and adds an age block. So one that ran out before it reached the first hut can still be delivered. The other choice was to refuse everything from such nodes.
 - **When is a report "delivered"?** Here, when it enters the inbox. A warden may read it again until it's deleted. It also leaves the inbox when it expires, even unread, so that nobody acts on stale news.
 - **Should time spent powered off go by the calendar?** It does by default, since otherwise a hut that was shut all winter would pass on last autumn's reports. But a calendar that wrongly jumps forward while the hut is off can expire everything, and one that stands still misses the downtime. `--ignore-calendar` is for such machines.
+- **Which copy's age should a hut believe?** The oldest that it remembers. So one copy from a hut that overestimated its downtime takes an unread report out of the inbox. But it doesn't remember a bundle that came expired, or one that expired in its cargo, so a younger-looking copy of that is delivered or forwarded. So is a younger fragment of a report whose other fragments have expired in its cargo. The alternatives are to judge every copy by its own age, or to remember expired reports too.
+- **Should time in a socket's buffer count as time held?** It doesn't. A bundle with 2 s to live, sent to a hut that's stalled for 5 s, is delivered as new. Dating all input from when the hut last looked would never be too young, but would expire reports early on a busy link.
+- **Is 100,000 loose pieces enough for an inbox?** At `--transfer-mru 1024`, 23 unfinished reports of 4 MiB reach it. The hut then refuses every fragment that doesn't finish a report, even of those 23, until they expire. The alternative is to allow more pieces for more `--storage-mb`, at a cost in memory.
+- **Should a copy with more hops left replace the one that's held?** It doesn't: it's acknowledged and dropped, so a report can run out of hops that it needn't have. Huts set no hop limit themselves, so this only affects other nodes' bundles.
 
 ## Rules that must always hold
 1. An expired report is never forwarded or delivered.
