@@ -1,13 +1,8 @@
 # Notes
 
 ## Open questions
-- **How old is a bundle that has a creation time but no age block?** Only an accurate clock could tell, and a hut doesn't assume one. It takes such a bundle as new when it arrives, and adds an age block. So one that ran out before it reached the first hut can still be delivered. The other choice was to refuse everything from such nodes.
-- **When is a report "delivered"?** Here, when it enters the inbox. A warden may read it again until it's deleted. It also leaves the inbox when it expires, even unread, so that nobody acts on stale news.
-- **Should time spent powered off go by the calendar?** It does by default, since otherwise a hut that was shut all winter would pass on last autumn's reports. But a calendar that wrongly jumps forward while the hut is off can expire everything, and one that stands still misses the downtime. `--ignore-calendar` is for such machines.
 - **Which copy's age should a hut believe?** The oldest that it remembers. So one copy from a hut that overestimated its downtime takes an unread report out of the inbox. But it doesn't remember a bundle that came expired, or one that expired in its cargo, so a younger-looking copy of that is delivered or forwarded. So is a younger fragment of a report whose other fragments have expired in its cargo. The alternatives are to judge every copy by its own age, or to remember expired reports too.
-- **Should time in a socket's buffer count as time held?** It doesn't. A bundle with 2 s to live, sent to a hut that's stalled for 5 s, is delivered as new. Dating all input from when the hut last looked would never be too young, but would expire reports early on a busy link.
 - **Is 100,000 loose pieces enough for an inbox?** At `--transfer-mru 1024`, 23 unfinished reports of 4 MiB reach it. The hut then refuses every fragment that doesn't finish a report, even of those 23, until they expire. The alternative is to allow more pieces for more `--storage-mb`, at a cost in memory.
-- **Should a copy with more hops left replace the one that's held?** It doesn't: it's acknowledged and dropped, so a report can run out of hops that it needn't have. Huts set no hop limit themselves, so this only affects other nodes' bundles.
 
 ## Rules that must always hold
 1. An expired report is never forwarded or delivered.
@@ -20,13 +15,16 @@
 
 ## Other rules
 - When copies or pieces of a report disagree about its age, the oldest counts. A hut that only carries them compares just those that share a byte.
-- A bundle ages from when the hut reads its first byte. Time before that, on the wire or in either machine's socket buffers, can't be seen. One that comes while a write to the same neighbor is held up ages from the start of that write.
+- A bundle ages from when the hut reads its first byte. Time before that, on the wire or in either machine's socket buffers, isn't counted. One that comes while a write to the same neighbor is held up ages from the start of that write.
+- A bundle with no age block counts as new when it arrives, whatever its creation time, and leaves with an age block.
+- Downtime goes by the calendar if that's plausible, as README.md defines it, even where the calendar is wrong.
+- A report is delivered when it enters the inbox, and can be read until it's deleted. It leaves on expiry even unread, also when an older copy is what shows that.
 - A report is known by its source, creation time and sequence number. Where pieces disagree about a byte, the first to arrive wins. One that disagrees about the lifetime, or at its destination about the size, is refused.
 - A hut carries each byte of a report once. Of a bundle that overlaps what it has or has delivered, it stores only the rest, as fragments, or refuses it if it mustn't be fragmented.
 - A hut remembers the last 100,000 reports that were addressed to it, and forgets one only after it has expired. Only after that could a copy with too low an age be delivered again.
 - A hut also remembers 100,000 bundles that it has delivered for others, until they expire. Past that it forgets the one that will expire first, and would carry a copy of it again.
 - A bundle that has already expired when it first comes isn't remembered, and a hut that only carries one forgets it when it expires. A later copy that says it's younger is then taken at its word.
-- A copy of something that the hut has, or has finished with, gets a final acknowledgment.
+- A copy of something that the hut has, or has finished with, gets a final acknowledgment and is dropped, even if it has more hops left.
 - A bundle that's expired, malformed, or out of hops before its destination is refused as Not Acceptable. One that there's no room or no working disk for is refused as No Resources. Nothing that was acknowledged is dropped to make room.
 - A bundle that a neighbor refuses as Not Acceptable or Extension Failure waits for the next session. After any other refusal but Completed, it's offered again in five minutes.
 - If a bundle expires while it's being sent, the hut ends the session, which is the only way to call off a transfer.

@@ -72,7 +72,7 @@ pub fn Hut.receive(self, arrival: Bundle, sender: Endpoint, arrived: HutTime) ->
   primary = arrival.primary
   if primary.source is :nowhere { return :unacceptable }
 
-  // A bundle with no age block is taken to be new. NOTES.md has the reason.
+  // A bundle with no age block counts as new, since only an accurate clock could tell its age.
   life = Life.on_arrival(primary.lifetime_ms, arrival.age_ms else 0, arrived)
   now = @clock.now()
   database.change(rules.no_caller(), (state, _) => @admit(edit state, arrival, sender, life, now))
