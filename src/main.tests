@@ -9,9 +9,9 @@ import server/scenarios {
 import ./bundle { Bundle, Primary }
 import ./messages { Ack, Extension, Init, Message, Segment }
 import ./neighbors {
-  accept, offered, dial, hand_over, hear, init, join, join_with, parse_all, tell, transfer,
+  accept, collect, offered, dial, hand_over, hear, init, join, join_with, parse_all, tell, transfer,
 }
-import ./samples { fragment, node, report }
+import ./samples { aged, fragment, node, report }
 import ./wardens { ask, cut_power_for }
 
 with scenarios
@@ -449,6 +449,23 @@ test "a bundle is passed on with the time that it took to cross a slow link" {
     wait(10s)
     expect tell("peak", [:segment(last)]) is [:ack(_)]
     expect age_in_seconds(offered(join("lake"))) == 130
+  })
+}
+
+test "every piece of a report leaves with the age of the oldest, whichever came first" {
+  whole = report("glen", "abcd")
+  older = aged(fragment(whole, 0, 2), 50m)
+  younger = aged(fragment(whole, 2, 4), 0s)
+  (pieces, age) = each(([older, younger], u64(3120)), ([younger, older], u64(3060)))
+  with_hut(() => {
+    _ = join("peak")
+    for piece in pieces {
+      expect hand_over("peak", piece)
+      wait(1m)
+    }
+
+    passed = collect("glen")
+    expect passed.size == 2 and passed.all(piece => age_in_seconds(piece) == age)
   })
 }
 

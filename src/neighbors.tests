@@ -60,3 +60,14 @@ pub fn accept(name: Str, heard: [Message]) -> List<Message> {
   size = u64(segment.bytes.size)
   tell(name, [:ack(Ack { is_start: true, is_end: true, transfer: segment.transfer, size })])
 }
+
+// Sets up a session, and accepts every bundle that's offered.
+pub fn collect(name: Str) -> List<Bundle> {
+  var heard = join(name), taken = List<Bundle>()
+  while not heard.is_empty() {
+    taken.push(offered(heard))
+    heard = accept(name, heard)
+  }
+
+  taken
+}

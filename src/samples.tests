@@ -16,6 +16,12 @@ pub fn report(to: Str, text: [u8], sequence: u64 = 1) -> Bundle {
   Bundle { primary, age_ms: 0, payload: text }
 }
 
+// The same bundle with another age, and by default a lifetime of an hour.
+pub fn aged(carried: Bundle, age: Duration, lifetime: Duration = 1h) -> Bundle {
+  primary = Primary { ..carried.primary, lifetime_ms: u64(lifetime.ms()) }
+  Bundle { ..carried, primary, age_ms: u64(age.ms()) }
+}
+
 pub fn fragment(whole: Bundle, start: Size, end: Size) -> Bundle {
   primary = Primary {
     ..whole.primary,
