@@ -148,6 +148,25 @@ test "however a report is cut, each byte of it is passed on exactly once" (
   }
 }
 
+type Sequence = Int where 0 <= it <= 1
+type LiveAge = u64 where it <= 100
+
+// Each step brings a piece of one of two reports, and may then let lake take all that's on offer.
+test "however a report is cut, each piece leaves with the oldest age that any has had" (
+  steps: List<(Sequence, Position, Position, LiveAge, Bool)>,
+) {
+  var cargo = Cargo(), oldest = [u64(0); 2]
+  for (sequence, a, b, age, is_link_up) in steps {
+    whole = report("lake", "icy path", u64(sequence))
+    expect cargo.add(fragment(whole, min(a, b), max(a, b)), age) == :kept
+    oldest[sequence] = max(oldest[sequence], age)
+    while is_link_up and cargo.offer_to("lake") is some(offer) {
+      expect offer.bundle.age_ms == oldest[Int(offer.bundle.primary.sequence)]
+      cargo.hand_over(offer.parcel, node("lake"), offer.part)
+    }
+  }
+}
+
 test "a bundle that can't be carried is refused" {
   var cargo = Cargo()
   expect cargo.add(report("lake", "x"), 101) == :expired
