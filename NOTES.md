@@ -12,14 +12,15 @@
 5. No report is delivered twice.
 6. A transfer's final acknowledgment means that it's safely on disk.
 7. A hut keeps a report for another hut until that hut has acknowledged it, or it expires.
+8. No piece leaves a hut younger than any copy or piece of that report that the hut remembers.
 
 ## Other rules
-- When copies or pieces of a report disagree about its age, the oldest counts. A hut that only carries them compares just those that share a byte.
+- When copies or pieces of a report disagree about its age, the oldest counts for the whole report, even if that copy is refused for lack of room or hops.
 - A bundle ages from when the hut reads its first byte. Time before that, on the wire or in either machine's socket buffers, isn't counted. One that comes while a write to the same neighbor is held up ages from the start of that write.
 - A bundle with no age block counts as new when it arrives, whatever its creation time, and leaves with an age block.
 - Downtime goes by the calendar if that's plausible, as README.md defines it, even where the calendar is wrong.
 - A report is delivered when it enters the inbox, and can be read until it's deleted. It leaves on expiry even unread, also when an older copy is what shows that.
-- A report is known by its source, creation time and sequence number. Where pieces disagree about a byte, the first to arrive wins. One that disagrees about the lifetime, or at its destination about the size, is refused.
+- A report is known by its source, creation time and sequence number. Where pieces disagree about a byte, the first to arrive wins. One that disagrees about the lifetime, or at its destination about the size, is refused and ages nothing. If data from an earlier build has pieces that disagree about the lifetime, the shortest counts.
 - A hut carries each byte of a report once. Of a bundle that overlaps what it has or has delivered, it stores only the rest, as fragments, or refuses it if it mustn't be fragmented.
 - A hut remembers the last 100,000 reports that were addressed to it, and forgets one only after it has expired. Only after that could a copy with too low an age be delivered again.
 - A hut also remembers 100,000 bundles that it has delivered for others, until they expire. Past that it forgets the one that will expire first, and would carry a copy of it again.

@@ -10,7 +10,7 @@ import ./endpoint { Endpoint }
 import ./forwarding { Departure }
 import ./reassembly { Span }
 
-const max_removed_at_once = 1000
+const max_parcels_at_once = 1000
 
 // A delivered bundle that's forgotten is just carried again, if a copy of it comes.
 const max_delivered = 100_000
@@ -21,34 +21,54 @@ const max_holders = 64
 // A neighbor that has the first `taken` bytes of a payload.
 data Holder { neighbor: Endpoint, taken: Size }
 
+// What a report's parcels have in common. It lasts for as long as any of them does.
+data Waybill {
+  life: Life,                   // by the oldest copy or piece that has come
+  has_delivered: Bool = false,  // whether any of the parcels has been delivered
+}
+
+data WaybillIndexes { deadline: store.Index<Int>, delivered_until: store.Index<Int> }
+
+WaybillIndexes is store.Indexes<ReportId, Waybill> {
+  fn add_keys(edit self, _report: ReportId, waybill: Waybill) {
+    @deadline.add(waybill.life.deadline())
+    if waybill.has_delivered { @delivered_until.add(waybill.life.deadline()) }
+  }
+}
+
 // What's known about a bundle. It outlasts the bundle's delivery, so that copies aren't taken on.
 data Parcel {
   report: ReportId,
   span: Span,
   destination: Endpoint,
-  life: Life,
   stored_size: Size,  // 0 once the bundle itself is gone
   holders: List<Holder> = [],
+  legacy_life: Life? = none,  // only in data from before waybills, until `upgrade` moves it
 }
+
+Parcel is store.Row { legacy_life as "life" }
 
 data ParcelIndexes {
   identity: store.Index<(ReportId, Size, Size)>,
-  deadline: store.Index<Int>,
-  delivered_until: store.Index<Int>,
+  report: store.Index<ReportId>,
+  delivered: store.Index<ReportId>,
   stored: store.Index<Int>,
+  legacy: store.Index<Int>,
 }
 
 ParcelIndexes is store.Indexes<Int, Parcel> {
   fn add_keys(edit self, _number: Int, parcel: Parcel) {
     @identity.add_unique((parcel.report, parcel.span.start, parcel.span.end))
-    @deadline.add(parcel.life.deadline())
-    if parcel.stored_size == 0 { @delivered_until.add(parcel.life.deadline()) }
+    @report.add(parcel.report)
+    if parcel.stored_size == 0 { @delivered.add(parcel.report) }
     @stored.add_amount(0, parcel.stored_size)
+    if parcel.legacy_life is not none { @legacy.add(0) }
   }
 }
 
 // Parcels are numbered in the order that they came.
 pub type Cargo {
+  waybills: store.Table<ReportId, Waybill, store.InMemory, WaybillIndexes> = store.Table(),
   parcels: store.Table<Int, Parcel, store.InMemory, ParcelIndexes> = store.Table(),
   bundles: store.Table<Int, Bundle> = store.Table(),
   pub readonly last_number: Int = 0,
@@ -57,6 +77,10 @@ pub type Cargo {
 pub Cargo is store.Tables
 
 pub fn Cargo.new() -> Cargo { Cargo {} }
+
+fn Cargo.waybill(self, report: ReportId) -> Waybill {
+  @waybills.get(report) else panic("a report that has a parcel has a waybill")
+}
 
 // Returns none if the neighbor has none of it. That differs from 0 for an empty payload.
 fn Parcel.taken_by(self, neighbor: Endpoint) -> Size? {
@@ -87,13 +111,25 @@ fn Parcel.note_holder(edit self, neighbor: Endpoint, part: Span) {
 
 // Each bundle has a parcel that describes it, and only a parcel of no size has lost its bundle.
 pub spec fn Cargo.is_valid(self) -> Bool {
-  @last_number >= 0 and every number: Int {
+  @last_number >= 0 and @has_every_waybill() and every number: Int {
     match (@parcels.row(number), @bundles.row(number)) {
       (some(parcel), some(held)) => 0 < number <= @last_number and parcel.describes(held)
       (some(parcel), none) => 0 < number <= @last_number and parcel.stored_size == 0
       (none, held) => held is none
     }
   }
+}
+
+spec fn Cargo.has_every_waybill(self) -> Bool {
+  every number: Int {
+    if @parcels.row(number) is some(parcel) { @waybills.row(parcel.report) is not none }
+  }
+}
+
+// The life of a parcel's report.
+spec fn Cargo.life_of(self, number: Int) -> Life? {
+  parcel = try @parcels.row(number)
+  @waybills.row(parcel.report)?.life
 }
 
 spec fn Parcel.describes(self, held: Bundle) -> Bool {
@@ -125,15 +161,28 @@ spec fn Parcel.has_some_of(self, carried: Bundle) -> Bool {
     and ((@span.start == start and @span.end == end) or (@span.start < end and start < @span.end))
 }
 
-// Whether every byte of `arrival` is in a parcel that keeps it. Even an empty one needs a parcel.
+// Whether the report is alive by the oldest of its pieces, and every byte of `arrival` is in a
+// parcel that keeps it. Even an empty one needs a parcel.
 pub spec fn Cargo.has_kept(self, before: Cargo, arrival: Bundle, life: Life, now: HutTime) -> Bool {
+  report = admission.report_id(arrival.primary)
   start = arrival.place().offset
-  (any number: Int { @keeps(number, before, arrival, life, now) })
+  @has_counted(before, report, life)
+    and not @has_expired(report, now)
+    and (any number: Int { @keeps(number, before, arrival) })
     and every at in start..start + arrival.payload.size {
-      any number: Int {
-        @keeps(number, before, arrival, life, now) and @covers(number, at)
-      }
+      any number: Int { @keeps(number, before, arrival) and @covers(number, at) }
     }
+}
+
+// Whether the report dates from `life`, or from an older copy or piece that came before.
+spec fn Cargo.has_counted(self, before: Cargo, report: ReportId, life: Life) -> Bool {
+  @waybills.row(report) is some(waybill)
+    and waybill.life.lifetime_ms == life.lifetime_ms
+    and waybill.life.born == min(life.born, before.waybills.row(report)?.life.born else life.born)
+}
+
+fn Cargo.has_expired(self, report: ReportId, now: HutTime) -> Bool {
+  @waybills.get(report) is some(waybill) and waybill.life.has_expired(now)
 }
 
 spec fn Cargo.covers(self, number: Int, at: Int) -> Bool {
@@ -141,34 +190,21 @@ spec fn Cargo.covers(self, number: Int, at: Int) -> Bool {
 }
 
 // Whether this parcel has just been cut from `arrival`, or else was made for an earlier copy.
-// Either way it's dated no later than `life`, and is still alive.
-spec fn Cargo.keeps(
-  self,
-  number: Int,
-  before: Cargo,
-  arrival: Bundle,
-  life: Life,
-  now: HutTime,
-) -> Bool {
+spec fn Cargo.keeps(self, number: Int, before: Cargo, arrival: Bundle) -> Bool {
   @parcels.row(number) is some(parcel)
     and parcel.has_some_of(arrival)
     and parcel.destination == arrival.primary.destination.node()
-    and parcel.life.lifetime_ms == life.lifetime_ms
-    and not parcel.life.has_expired(now)
     and match before.parcels.row(number) {
-      none => parcel.life == life
-        and @bundles.row(number) is some(held)
+      none => @bundles.row(number) is some(held)
         and parcel.is_for(held)
         and forwarding.is_cut_from(held, arrival)
-      some(was) => parcel.is_updated_from(was, life)
+      some(was) => parcel.is_updated_from(was)
     }
 }
 
-// Whether it differs from `was` only in its holders, and in what a copy has said of its age.
-spec fn Parcel.is_updated_from(self, was: Parcel, life: Life) -> Bool {
-  self == Parcel { ..was, life: @life, holders: @holders }
-    and @life.lifetime_ms == was.life.lifetime_ms
-    and @life.born == min(was.life.born, life.born)
+// Whether it differs from `was` only in its holders.
+spec fn Parcel.is_updated_from(self, was: Parcel) -> Bool {
+  self == Parcel { ..was, holders: @holders }
 }
 
 // Whether every bundle that `before` held is still there, unchanged.
@@ -199,16 +235,28 @@ spec fn Cargo.has_room_for(self, carried: Bundle, quota: Quota) -> Bool {
       <= quota.bytes
 }
 
-spec fn Cargo.can_take(self, arrival: Bundle, life: Life, now: HutTime, quota: Quota) -> Bool {
+// Whether it has a destination, and nothing that's known of its report contradicts it.
+spec fn Cargo.agrees_with(self, arrival: Bundle, life: Life) -> Bool {
+  known = @waybills.row(admission.report_id(arrival.primary))
   arrival.primary.destination is not :nowhere
+    and (if known is some(waybill) { waybill.life.lifetime_ms == life.lifetime_ms })
+    and every number: Int {
+      if @parcels.row(number) is some(other) and other.has_some_of(arrival) {
+        other.destination == arrival.primary.destination.node()
+          and (arrival.primary.may_fragment() or other.is_for(arrival))
+      }
+    }
+}
+
+spec fn Cargo.can_take(self, arrival: Bundle, life: Life, now: HutTime, quota: Quota) -> Bool {
+  @agrees_with(arrival, life)
     and (if arrival.hops is some(hops) { hops.count < hops.limit })
     and not life.has_expired(now)
+    and not @has_expired(admission.report_id(arrival.primary), now)
     and @has_room_for(arrival, quota)
     and every number: Int {
       if @parcels.row(number) is some(other) and other.has_some_of(arrival) {
         other.is_for(arrival)
-          and other.life.lifetime_ms == life.lifetime_ms
-          and not other.life.has_expired(now)
       }
     }
 }
@@ -225,6 +273,7 @@ pub fn Cargo.admit(
   quota: Quota,
 ) -> Verdict {
   spec was_valid = (old self).is_valid()
+  spec id = admission.report_id(arrival.primary)
   claim if was_valid { @is_valid() }
 
   // **Keeping.** The verdict is to keep a bundle only if it's in the cargo, or was there before.
@@ -233,8 +282,21 @@ pub fn Cargo.admit(
   claim every number: Int {
     if was_valid and (old @parcels).row(number) is some(was) {
       @parcels.row(number) is some(parcel)
-        and (parcel == was or (was.has_some_of(arrival) and parcel.is_updated_from(was, life)))
+        and (parcel == was or (was.has_some_of(arrival) and parcel.is_updated_from(was)))
     }
+  }
+
+  // **The oldest age counts,** even from a bundle that's refused, unless its lifetime is wrong.
+  claim if (old @waybills).row(id) is not none and (old self).agrees_with(arrival, life) {
+    @has_counted(old self, id, life)
+  }
+
+  claim if (old @waybills).row(id) is some(was) and was.life.lifetime_ms != life.lifetime_ms {
+    result is not :kept and identical(self, old self)
+  }
+
+  claim every other: ReportId {
+    if other != id { @waybills.row(other) == (old @waybills).row(other) }
   }
 
   // A live bundle is kept if it can go on, there's room, and any overlap is with an exact copy.
@@ -243,27 +305,30 @@ pub fn Cargo.admit(
   // An arrival only shows that its sender has the bundle, and never counts as its delivery.
   claim if was_valid { @credits_only(sender, old self) }
 
-  destination = arrival.primary.destination.node()
-  if destination is :nowhere or not forwarding.has_hops_left(arrival) { return :unacceptable }
+  if arrival.primary.destination is :nowhere { return :unacceptable }
+  report = admission.report_id(arrival.primary)
   span = span_of(arrival)
-  copies = @overlapping(admission.report_id(arrival.primary), span)
-  if not copies.all(it => it.parcel.agrees_with(arrival, life)) { return :unacceptable }
+  copies = @overlapping(report, span)
+  if not copies.all(it => it.parcel.agrees_with(arrival)) { return :unacceptable }
+  if @waybills.get(report) is some(known) {
+    if known.life.lifetime_ms != life.lifetime_ms { return :unacceptable }
+    if life.born < known.life.born { @waybills.put(report, Waybill { ..known, life }) }
+  }
 
-  @note_copies(copies, sender, span, life)
-  if life.has_expired(now) or copies.any(it => it.parcel.life.has_expired(now)) { return :expired }
+  if life.has_expired(now) or @has_expired(report, now) { return :expired }
+  if not forwarding.has_hops_left(arrival) { return :unacceptable }
 
+  @note_copies(copies, sender, span)
   new = new_parts(span, copies)
   if not @store_parts(arrival, new, sender, life, quota) { return :no_room }
 
   // Each byte is either in a copy or in a new part.
   prove if was_valid {
-    every it in copies { @keeps(it.number, old self, arrival, life, now) }
+    every it in copies { @keeps(it.number, old self, arrival) }
   }
 
   prove if was_valid {
-    every i in 0..new.size {
-      @keeps(old @last_number + 1 + i, old self, arrival, life, now)
-    }
+    every i in 0..new.size { @keeps(old @last_number + 1 + i, old self, arrival) }
   }
 
   :kept
@@ -311,9 +376,8 @@ fn new_parts(span: Span, copies: [Numbered]) -> List<Span> {
 }
 
 // A bundle that mustn't be fragmented can only have exact copies.
-fn Parcel.agrees_with(self, arrival: Bundle, life: Life) -> Bool {
+fn Parcel.agrees_with(self, arrival: Bundle) -> Bool {
   @destination == arrival.primary.destination.node()
-    and @life.lifetime_ms == life.lifetime_ms
     and (arrival.primary.may_fragment() or @span == span_of(arrival))
 }
 
@@ -325,14 +389,14 @@ fn Parcel.note_sender(edit self, sender: Endpoint, span: Span) {
   }
 }
 
-fn Cargo.note_copies(edit self, copies: [Numbered], sender: Endpoint, span: Span, life: Life) {
+fn Cargo.note_copies(edit self, copies: [Numbered], sender: Endpoint, span: Span) {
   proved require every it in copies { @parcels.row(it.number) == some(it.parcel) }
   claim if (old self).is_valid() { @is_valid() }
-  claim identical(@bundles, old @bundles) and @last_number == old @last_number
+  claim identical(self, Cargo { ..old self, parcels: @parcels })
   claim if copies.is_empty() { identical(self, old self) }
   claim @credits_only(sender, old self)
   claim every it in copies {
-    @parcels.row(it.number) is some(parcel) and parcel.is_updated_from(it.parcel, life)
+    @parcels.row(it.number) is some(parcel) and parcel.is_updated_from(it.parcel)
   }
 
   claim every number: Int {
@@ -341,7 +405,6 @@ fn Cargo.note_copies(edit self, copies: [Numbered], sender: Endpoint, span: Span
 
   for it in copies {
     var parcel = it.parcel
-    parcel.life.learn_from(life)
     parcel.note_sender(sender, span)
     @parcels.put(it.number, parcel)
   }
@@ -365,18 +428,19 @@ fn Cargo.store_parts(
   }
 
   claim @has_all_of(old self)
+  claim @has_waybills_of(old self, admission.report_id(arrival.primary), life)
   claim if parts.is_empty() { result }
   claim if parts == [span_of(arrival)] and (old self).has_room_for(arrival, quota) { result }
   claim if was_valid and result {
     @last_number == old @last_number + parts.size
-      and every i, part in parts { @holds(old @last_number + 1 + i, arrival, part, life) }
+      and every i, part in parts { @holds(old @last_number + 1 + i, arrival, part) }
   }
 
   for done, part in parts {
     invariant if done == 0 { identical(self, old self) }
     invariant if was_valid {
       @last_number == old @last_number + done
-        and every i in 0..done { @holds(old @last_number + 1 + i, arrival, parts[i], life) }
+        and every i in 0..done { @holds(old @last_number + 1 + i, arrival, parts[i]) }
     }
 
     if not @store(forwarding.cut(arrival, part), sender, life, quota) { return false }
@@ -391,11 +455,18 @@ spec fn Cargo.has_parcels_of(self, before: Cargo) -> Bool {
   }
 }
 
-spec fn Cargo.holds(self, number: Int, arrival: Bundle, part: Span, life: Life) -> Bool {
+// Whether the waybills are as they were, except that `report` may have a new one with this life.
+spec fn Cargo.has_waybills_of(self, before: Cargo, report: ReportId, life: Life) -> Bool {
+  every id: ReportId {
+    @waybills.row(id) == before.waybills.row(id)
+      or (id == report and before.waybills.row(id) is none and @waybills.row(id)?.life == life)
+  }
+}
+
+spec fn Cargo.holds(self, number: Int, arrival: Bundle, part: Span) -> Bool {
   @parcels.row(number) is some(parcel)
     and @bundles.row(number) is some(held)
     and parcel.span == part
-    and parcel.life == life
     and parcel.is_for(held)
     and forwarding.is_cut_from(held, arrival)
 }
@@ -409,13 +480,13 @@ fn Cargo.store(edit self, take held: Bundle, sender: Endpoint, life: Life, quota
   }
 
   claim @has_all_of(old self)
+  claim @has_waybills_of(old self, admission.report_id((old held).primary), life)
   claim if (old self).has_room_for(old held, quota) { result }
   claim if was_valid and result {
     @last_number == old @last_number + 1
       and @bundles.row(@last_number) == some(old held)
       and @parcels.row(@last_number) is some(parcel)
       and parcel.is_for(old held)
-      and parcel.life == life
   }
 
   stored_size = held.encode().size
@@ -424,11 +495,11 @@ fn Cargo.store(edit self, take held: Bundle, sender: Endpoint, life: Life, quota
     report: admission.report_id(held.primary),
     span: span_of(held),
     destination: held.primary.destination.node(),
-    life,
     stored_size,
   }
 
   parcel.note_sender(sender, span_of(held))
+  if not @waybills.has(parcel.report) { @waybills.put(parcel.report, Waybill { life }) }
   @last_number += 1
   @bundles.insert(@last_number, held)
   @parcels.put(@last_number, parcel)
@@ -458,8 +529,9 @@ spec fn Cargo.is_due(self, number: Int, search: Search, from: Endpoint, now: Hut
   @parcels.row(number) is some(parcel)
     and @bundles.row(number) is some(held)
     and parcel.is_wanted(number, search)
-    and parcel.life.born <= now
-    and not parcel.life.has_expired(now)
+    and @life_of(number) is some(life)
+    and life.born <= now
+    and not life.has_expired(now)
     and forwarding.has_room_for(held, Departure {
       from,
       now,
@@ -469,7 +541,7 @@ spec fn Cargo.is_due(self, number: Int, search: Search, from: Endpoint, now: Hut
 }
 
 pub fn Cargo.next_offer(self, search: Search, from: Endpoint, now: HutTime) -> Offer? {
-  // **Offers.** An offer is the next part of a stored bundle, with the age that the store gives it.
+  // **Offers.** An offer is the next part of a stored bundle, with the age of its whole report.
   claim if result is some(offer) {
     @parcels.row(offer.parcel) is some(parcel)
       and @bundles.row(offer.parcel) is some(held)
@@ -486,10 +558,10 @@ pub fn Cargo.next_offer(self, search: Search, from: Endpoint, now: HutTime) -> O
   }
 
   claim if result is some(offer) {
-    @parcels.row(offer.parcel) is some(parcel)
-      and not parcel.life.has_expired(now)
+    @life_of(offer.parcel) is some(life)
+      and not life.has_expired(now)
       and offer.bundle.age_ms is some(age)
-      and age == now - parcel.life.born
+      and age == now - life.born
   }
 
   for row in @parcels.all().after(search.after) {
@@ -502,7 +574,10 @@ pub fn Cargo.next_offer(self, search: Search, from: Endpoint, now: HutTime) -> O
     if parcel.is_held_by(search.neighbor) or search.declined.has(number) { continue }
     taken = parcel.taken_by(search.neighbor) else 0
     departure = Departure { from, now, taken, mru: search.mru }
-    prepared = @bundles.read(number, held => forwarding.prepare(held, parcel.life, departure))
+    prepared = @bundles.read(number, held => {
+      forwarding.prepare(held, @waybill(parcel.report).life, departure)
+    })
+
     if prepared is some(some(sent)) {
       part = Span { start: taken, end: taken + sent.payload.size }
       return Offer { parcel: number, part, bundle: sent }
@@ -515,10 +590,10 @@ pub fn Cargo.next_offer(self, search: Search, from: Endpoint, now: HutTime) -> O
 // A copy can make a parcel older at any time, so ask this again after each wait.
 pub fn Cargo.is_alive(self, number: Int, now: HutTime) -> Bool {
   claim if result {
-    @parcels.row(number) is some(parcel) and now - parcel.life.born <= parcel.life.lifetime_ms
+    @life_of(number) is some(life) and now - life.born <= life.lifetime_ms
   }
 
-  @parcels.get(number) is some(parcel) and not parcel.life.has_expired(now)
+  @parcels.get(number) is some(parcel) and not @waybill(parcel.report).life.has_expired(now)
 }
 
 // Records that a neighbor has acknowledged a part. The parcel may have expired meanwhile.
@@ -540,9 +615,9 @@ pub fn Cargo.hand_over(edit self, number: Int, neighbor: Endpoint, part: Span) {
   }
 
   // No age changes, and nothing is put down to another neighbor or another parcel.
+  claim every id: ReportId { @waybills.row(id)?.life == (old @waybills).row(id)?.life }
   claim if (old @parcels).row(number) is some(was) {
     @parcels.row(number) is some(parcel)
-      and parcel.life == was.life
       and every holder in parcel.holders { holder.neighbor == neighbor or was.holders.has(holder) }
   }
 
@@ -558,6 +633,7 @@ pub fn Cargo.hand_over(edit self, number: Int, neighbor: Endpoint, part: Span) {
   if parcel.is_held_by(parcel.destination) {
     @bundles.remove(number)
     parcel.stored_size = 0
+    @waybills.put(parcel.report, Waybill { ..@waybill(parcel.report), has_delivered: true })
   }
 
   @parcels.put(number, parcel)
@@ -566,30 +642,91 @@ pub fn Cargo.hand_over(edit self, number: Int, neighbor: Endpoint, part: Span) {
 // Makes room to remember one more delivery, by forgetting the one that will expire first.
 pub fn Cargo.forget_delivered(edit self, limit: Size = max_delivered) {
   claim if (old self).is_valid() { @is_valid() }
-  claim identical(@bundles, old @bundles)
+  claim if (old self).is_valid() {
+    every number: Int { @bundles.row(number) == (old @bundles).row(number) }
+  }
+
   claim every number: Int {
     @parcels.row(number) == (old @parcels).row(number)
       or (@parcels.row(number) is none and (old @parcels).row(number)?.stored_size == 0)
   }
 
   if @parcels.size() - @bundles.size() < limit { return }
-  for number in @parcels.all_by(it => it.delivered_until).limit(1).keys() {
-    @parcels.remove(number)
-  }
+  [report] = @waybills.all_by(it => it.delivered_until).limit(1).keys()
+    else panic("a delivery is noted on its waybill")
+  [number] = @parcels.all_with_key(it => it.delivered, report).limit(1).keys()
+    else panic("the waybill says that a parcel was delivered")
+  @remove(number)
 }
 
 // This only frees room, since every offer checks the time itself.
 pub fn Cargo.remove_expired(edit self, now: HutTime) {
   claim if (old self).is_valid() { @is_valid() }
-  claim every number: Int {
-    if (old @parcels).row(number) is some(parcel) and not parcel.life.has_expired(now) {
-      @parcels.row(number) == some(parcel) and @bundles.row(number) == (old @bundles).row(number)
+  claim @has_live_reports_of(old self, now)
+
+  for _ in 0..max_parcels_at_once {
+    invariant @has_live_reports_of(old self, now)
+
+    [report] = @waybills.all_by(it => it.deadline).before(now).limit(1).keys() else return
+    [number] = @parcels.all_with_key(it => it.report, report).limit(1).keys()
+      else panic("a waybill goes with its last parcel")
+    @remove(number)
+  }
+}
+
+// Whether all that was alive is as it was, and no report has a new life.
+spec fn Cargo.has_live_reports_of(self, before: Cargo, now: HutTime) -> Bool {
+  (every id: ReportId {
+    if @waybills.row(id) is some(waybill) { before.waybills.row(id)?.life == waybill.life }
+  })
+    and every number: Int {
+      if before.life_of(number) is some(life) and not life.has_expired(now) {
+        @life_of(number) == life
+          and @parcels.row(number) == before.parcels.row(number)
+          and @bundles.row(number) == before.bundles.row(number)
+      }
+    }
+}
+
+// Removes a parcel with any bundle that it has, and its waybill if that has no other parcel.
+fn Cargo.remove(edit self, number: Int) {
+  claim if (old self).is_valid() { @is_valid() }
+
+  report = @parcels.get(number)?.report else panic("the number came from an index")
+  waybill = @waybill(report)
+  @parcels.remove(number)
+  @bundles.remove(number)
+  if @parcels.all_with_key(it => it.report, report).limit(1).keys().is_empty() {
+    @waybills.remove(report)
+  } else if @parcels.count_by(it => it.delivered, report) == 0 {
+    @waybills.put(report, Waybill { ..waybill, has_delivered: false })
+  }
+}
+
+// ## Data from before waybills
+
+pub fn Cargo.needs_upgrade(self) -> Bool { @parcels.count_by(it => it.legacy, 0) > 0 }
+
+// Moves some parcels' own lives to their reports' waybills. Pieces that share no byte weren't
+// compared then, so they may disagree about the lifetime too.
+pub fn Cargo.upgrade(edit self) {
+  claim if (old self).is_valid() { @is_valid() }
+  claim identical(@bundles, old @bundles)
+  claim every id: ReportId {
+    if (old @waybills).row(id) is some(was) {
+      @waybills.row(id) is some(waybill) and age.is_no_younger(waybill.life, was.life)
     }
   }
 
-  for number in @parcels.all_by(it => it.deadline).before(now).limit(max_removed_at_once).keys() {
-    @parcels.remove(number)
-    @bundles.remove(number)
+  for number in @parcels.all_with_key(it => it.legacy, 0).limit(max_parcels_at_once).keys() {
+    parcel = @parcels.get(number) else panic("the number came from an index")
+    life = parcel.legacy_life else panic("the index has only parcels with a life")
+    var waybill = @waybills.get(parcel.report) else Waybill { life }
+    waybill.life.learn_from(life)
+    waybill.life.lifetime_ms = min(waybill.life.lifetime_ms, life.lifetime_ms)
+    if parcel.stored_size == 0 { waybill.has_delivered = true }
+    @waybills.put(parcel.report, waybill)
+    @parcels.put(number, Parcel { ..parcel, legacy_life: none })
   }
 }
 
@@ -599,17 +736,19 @@ pub fn Cargo.remove_expired(edit self, now: HutTime) {
 pub fn Cargo.has_lost_nothing_since(self, before: Cargo, time: Int) -> Bool {
   has_bundles = @bundles.all_changes(before.bundles, (number, _, _) => {
     was = before.parcels.get(number) else return true
-    was.life.deadline() < time
+    before.waybill(was.report).life.deadline() < time
       or (@parcels.get(number) is some(parcel) and parcel.is_held_by(was.destination))
   })
 
   // A bundle that had lost its parcel would never be offered again.
   has_bundles and @parcels.all_changes(before.parcels, (number, was, now) => {
     parcel = was else return true
-    now is not none or parcel.life.deadline() < time or not before.bundles.has(number)
+    now is not none
+      or before.waybill(parcel.report).life.deadline() < time
+      or not before.bundles.has(number)
   })
 }
 
 pub fn Cargo.is_no_younger_than(self, before: Cargo) -> Bool {
-  @parcels.all_changes(before.parcels, (_, was, now) => age.is_no_younger(now?.life, was?.life))
+  @waybills.all_changes(before.waybills, (_, was, now) => age.is_no_younger(now?.life, was?.life))
 }

@@ -106,6 +106,26 @@ test "a fragment that's older ages the bundle that it's part of" {
   expect cargo.add(fragment(whole, 2, 3), 101) == :expired and cargo.offer_to("lake") is none
 }
 
+test "a piece that has no room or no hops left still ages its report" {
+  whole = report("lake", "abcd")
+  (count, verdict) = each((u64(1), Verdict.no_room), (u64(2), Verdict.unacceptable))
+  var cargo = Cargo()
+  expect cargo.add(fragment(whole, 0, 2)) == :kept
+  piece = Bundle { ..fragment(whole, 2, 4), hops: Hops { limit: 2, count } }
+  expect cargo.add(piece, 60, bytes: 0) == verdict
+  expect cargo.offer_to("lake")?.bundle.age_ms == 60
+}
+
+test "a piece that disagrees about the lifetime is refused, and ages nothing" {
+  whole = report("lake", "abcd")
+  var cargo = Cargo()
+  expect cargo.add(fragment(whole, 0, 2)) == :kept
+  life = Life.on_arrival(each(u64(99), 101), each(u64(60), 200), 0)
+  piece = fragment(whole, each(1, 2), 4)
+  expect cargo.admit(piece, node("peak"), life, 0, Quota { bytes: 1000 }) == :unacceptable
+  expect cargo.offer_to("lake")?.bundle.age_ms == 0 and cargo.add(piece) == :kept
+}
+
 test "a bundle that only partly fits is refused, and is finished by a later copy" {
   whole = report("lake", "abc")
   var cargo = Cargo()
@@ -206,6 +226,25 @@ test "only a delivered bundle is forgotten, once there are too many, and the old
   expect after.parcels.all().keys() == [1, 2] and after.has_lost_nothing_since(before, 0)
 }
 
+test "an upgrade gives each report the oldest age and shortest lifetime of its parcels" {
+  whole = report("lake", "abc")
+  var cargo = Cargo()
+  for at in 0..3 { expect cargo.add(fragment(whole, at, at + 1)) == :kept }
+  expect cargo.add(report("lake", "x", 2)) == :kept and cargo.pass_to("lake") is not none
+  cargo.waybills.clear()
+  for i, (lifetime, age) in [(u64(100), u64(10)), (90, 0), (100, 60), (100, 5)] {
+    life = Life.on_arrival(lifetime, age, 0)
+    expect cargo.parcels.update(i + 1, parcel => { parcel.legacy_life = life })
+  }
+
+  while cargo.needs_upgrade() { cargo.upgrade() }
+  expect cargo.waybills.all().values() == [
+    Waybill { life: Life.on_arrival(90, 60, 0), has_delivered: true },
+    Waybill { life: Life.on_arrival(100, 5, 0) },
+  ]
+  for text in ["b", "c", "x"] { expect cargo.pass_to("lake") == copy text.bytes }
+}
+
 test "the store's rules catch a bundle that's dropped early or made younger" {
   var before = Cargo()
   expect before.add(report("lake", "x")) == :kept
@@ -219,6 +258,7 @@ test "the store's rules catch a bundle that's dropped early or made younger" {
   expect not after.has_lost_nothing_since(before, 100)
 
   after = copy before
-  expect after.parcels.update(1, parcel => { parcel.life = Life.on_arrival(100, 0, 1) })
+  id = admission.report_id(report("lake", "x").primary)
+  after.waybills.put(id, Waybill { life: Life.on_arrival(100, 0, 1) })
   expect not after.is_no_younger_than(before)
 }

@@ -163,6 +163,16 @@ pub fn delete(number: Int) -> Bool {
 
 // ## Upkeep
 
+// Call this before anything else uses the cargo. If it's cut short, the next start goes on with it.
+pub fn upgrade_cargo() {
+  while database.state().cargo.needs_upgrade() {
+    database.change(rules.no_caller(), (state, tx) => {
+      tx.allow_when_full()
+      state.cargo.upgrade()
+    })
+  }
+}
+
 // Runs until it's canceled.
 pub fn Hut.keep_house(self) {
   loop {

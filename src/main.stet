@@ -71,6 +71,7 @@ fn main() {
   if not id.is_node() { fail bad_node_name() }
   data: Path = options.data?.path() else "data"
   with saved_state.Store = database.open_in(data, saved_state.Options {}) {
+    hut.upgrade_cargo()
     here = Hut {
       id,
       quota: Quota { bytes: options.storage_mb << 20 },

@@ -4,6 +4,7 @@
 The neighbor here is written from the RFCs, and shares no code with the hut.
 The test runner sets PROGRAM and PORT.
 """
+import io
 import os
 import random
 import socket
@@ -13,6 +14,8 @@ import time
 from concurrent.futures import ThreadPoolExecutor
 
 LARGEST_REPORT = 4 << 20
+SMALL_FRAGMENT = 950
+HOUR, DAY = 3_600_000, 86_400_000
 START, END = 2, 1
 processes = []
 
@@ -84,13 +87,31 @@ def with_crc16(fields):
     return block[:-2] + struct.pack(">H", crc ^ 0xFFFF)
 
 
-def primary_block(to, sequence, place=()):
+def primary_block(to, sequence, place=(), lifetime=HOUR):
     endpoints = [[1, f"//{to}/"], [2, [9, 1]], [1, 0]]
-    return with_crc16([7, 1 if place else 0, 1, *endpoints, [0, sequence], 3_600_000, *place])
+    return with_crc16([7, 1 if place else 0, 1, *endpoints, [0, sequence], lifetime, *place])
 
 
-def bundle(primary, payload):
-    return b"\x9f" + primary + cbor([7, 2, 0, 0, cbor(0)]) + cbor([1, 1, 0, 0, payload]) + b"\xff"
+def bundle(primary, payload, age=0):
+    return b"\x9f" + primary + cbor([7, 2, 0, 0, cbor(age)]) + cbor([1, 1, 0, 0, payload]) + b"\xff"
+
+
+def uncbor(stream):
+    """Reads one value, or returns None at the end of an array of indefinite length."""
+    major, n = divmod(stream.read(1)[0], 32)
+    if n == 31:
+        return list(iter(lambda: uncbor(stream), None)) if major == 4 else None
+    if n >= 24:
+        n = int.from_bytes(stream.read(1 << n - 24), "big")
+    if major == 4:
+        return [uncbor(stream) for _ in range(n)]
+    return n if major == 0 else stream.read(n)
+
+
+def age_of(encoded):
+    _, *blocks = uncbor(io.BytesIO(encoded))
+    [age] = [block[4] for block in blocks if block[0] == 7]
+    return uncbor(io.BytesIO(age))
 
 
 class Neighbor:
@@ -152,6 +173,20 @@ def a_relayed_bundle_keeps_its_primary_block(col, rng):
     wait_until(lambda: col.ask("CARGO")[0] == ["OK", "0", "0"])
 
 
+def ever_older_fragments_age_their_whole_report(col, rng):
+    """This would take minutes if each fragment made the hut rewrite those before it."""
+    report = rng.randbytes(LARGEST_REPORT)
+    starts = range(0, len(report), SMALL_FRAGMENT)
+    peak = Neighbor(col, "peak")
+    for seconds, start in enumerate(starts):
+        primary = primary_block("scree", 3, (start, len(report)), DAY)
+        peak.send(bundle(primary, report[start : start + SMALL_FRAGMENT], 1000 * seconds))
+    scree = Neighbor(col, "scree")
+    for _ in starts:
+        assert age_of(scree.receive()) >= 4_415_000
+    wait_until(lambda: col.ask("CARGO")[0] == ["OK", "0", "0"])
+
+
 def many_neighbors_deliver_each_report_once(col):
     def bring_all(neighbor):
         for sequence in range(100, 110):
@@ -194,6 +229,7 @@ def main():
     col = Hut("col", 0)
     overlapping_pieces_survive_a_kill(col, rng)
     a_relayed_bundle_keeps_its_primary_block(col, rng)
+    ever_older_fragments_age_their_whole_report(col, rng)
     many_neighbors_deliver_each_report_once(col)
     the_largest_reports_cross_in_both_directions(col, rng)
     a_mesh_carries_one_copy_of_a_report(rng)
