@@ -9,7 +9,8 @@ import server/scenarios {
 import ./bundle { Bundle, Primary }
 import ./messages { Ack, Extension, Init, Message, Segment }
 import ./neighbors {
-  accept, collect, offered, dial, hand_over, hear, init, join, join_with, parse_all, tell, transfer,
+  accept, collect, offered, dial, hand_over, hear, init, is_unacceptable, join, join_with,
+  parse_all, tell, transfer,
 }
 import ./samples { aged, fragment, node, report }
 import ./wardens { ask, cut_power_for }
@@ -610,6 +611,48 @@ test "whatever fails, an acknowledged bundle is passed on, and is no younger" {
       expect offered(heard).payload == "Rockfall"
       expect offered(heard).age_ms is some(age) and age >= 104_000
     }
+  })
+}
+
+// ## Expired reports
+
+test "a report that has expired in the cargo doesn't come back, even after a restart" {
+  brief = aged(report("glen", "Ice"), 0s, 2s)
+  with_hut(() => {
+    _ = join("peak")
+    expect hand_over("peak", brief)
+    wait(12s)
+    if each(false, true) {
+      scenarios.kill()
+      start([])
+    }
+
+    _ = join_with("peak again", init("peak"))
+    expect is_unacceptable("peak again", brief)
+    expect ask("CARGO") == "OK 0 0" and join("glen") == []
+  })
+}
+
+test "a report that came expired is refused when a younger copy follows" {
+  fresh = aged(report(each("col", "glen"), "Ice"), 0s)
+  with_hut(() => {
+    _ = join("peak")
+    expect is_unacceptable("peak", aged(fresh, 2h))
+    if each(false, true) { cut_power_for(0s) }
+    _ = join_with("peak again", init("peak"))
+    expect is_unacceptable("peak again", fresh)
+    expect ask("INBOX\nCARGO") == "OK 0\nOK 0 0" and join("glen") == []
+  })
+}
+
+test "once a piece has expired, the rest of its report is refused" {
+  whole = report(each("col", "glen"), "abcd")
+  with_hut(() => {
+    _ = join("peak")
+    expect hand_over("peak", aged(fragment(whole, 0, 2), 1h - 2s))
+    wait(each(3s, 12s))  // After the longer wait, it has been cleared away.
+    expect is_unacceptable("peak", aged(fragment(whole, 2, 4), 0s))
+    expect ask("INBOX") == "OK 0" and join("glen") == []
   })
 }
 

@@ -48,6 +48,11 @@ pub fn hand_over(name: Str, carried: Bundle) -> Bool {
   tell(name, [transfer(0, carried)]).has(:ack(ack))
 }
 
+// Returns whether the hut refused the transfer as Not Acceptable.
+pub fn is_unacceptable(name: Str, carried: Bundle) -> Bool {
+  tell(name, [transfer(0, carried)]) == [:refuse(:not_acceptable, 0)]
+}
+
 // The bundle in a transfer of one segment, which has to be all that was heard.
 pub fn offered(heard: [Message]) -> Bundle {
   [:segment(segment)] = heard else panic("not one segment")
