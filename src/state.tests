@@ -1,6 +1,6 @@
 import ./admission { Quota }
 import ./age { HutTime, Life }
-import ./samples { node, report }
+import ./samples { fragment, node, report }
 
 const one_row = Quota { bytes: 1000, rows: 1 }
 
@@ -48,6 +48,49 @@ test "a change can't drop a bundle that may still be alive" {
     } else {
       none
     }
+}
+
+type Sequence = Int where 0 <= it <= 3
+type Position = Int where 0 <= it <= 4
+type Millis = Int where 0 <= it <= 120
+type Step = piece(Sequence, Position, Position, Millis) | wait(Millis) | tidy | link_up
+
+// Each report lives for 100 ms. Those with even numbers are for this hut, and the rest for lake.
+test "whatever comes and goes, a report expires by its oldest piece, and stays expired" (
+  steps: List<Step>,
+) {
+  quota = Quota { bytes: 1 << 20 }
+  search = cargo.Search { neighbor: node("lake"), mru: 1000, after: 0 }
+  var state = State {}, now: HutTime = 0, born = [Int.max_value(); 4]
+  for step in steps {
+    match step {
+      :piece(sequence, a, b, age_ms) => {
+        to = if sequence % 2 == 0 { "col" } else { "lake" }
+        piece = fragment(report(to, "snow", u64(sequence)), min(a, b), max(a, b))
+        life = Life.on_arrival(100, u64(age_ms), now)
+        verdict = if to == "col" {
+          state.inbox.admit(piece, life, now, quota)
+        } else {
+          state.cargo.admit(piece, node("peak"), life, now, quota)
+        }
+
+        born[sequence] = min(born[sequence], now - age_ms)
+        expect verdict == if now - born[sequence] > 100 { :expired } else { :kept }
+      }
+      :wait(ms) => now += ms
+      :tidy => {
+        state.inbox.close_expired(now)
+        state.cargo.remove_expired(now)
+      }
+      :link_up => {
+        while state.cargo.next_offer(search, node("col"), now) is some(offer) {
+          age_ms = now - born[Int(offer.bundle.primary.sequence)]
+          expect age_ms <= 100 and offer.bundle.age_ms == u64(age_ms)
+          state.cargo.hand_over(offer.parcel, node("lake"), offer.part)
+        }
+      }
+    }
+  }
 }
 
 test "marks that are saved out of order don't turn the time back" {
