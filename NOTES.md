@@ -1,7 +1,7 @@
 # Notes
 
 ## Open questions
-- **Which copy's age should a hut believe?** The oldest that it remembers. So one copy from a hut that overestimated its downtime takes an unread report out of the inbox. But it doesn't remember a bundle that came expired, or one that expired in its cargo, so a younger-looking copy of that is delivered or forwarded. So is a younger fragment of a report whose other fragments have expired in its cargo. The alternatives are to judge every copy by its own age, or to remember expired reports too.
+- **Is a bundle a copy if it has a report's source, creation time and sequence number, but another destination?** Only a faulty source or a forger sends one. Once the report has expired here, it's refused like any copy. But if one is for this hut and the other is already in the cargo, or the other way round, they're aged apart as two reports. The alternative is to let either one expire both.
 - **Is 100,000 loose pieces enough for an inbox?** At `--transfer-mru 1024`, 23 unfinished reports of 4 MiB reach it. The hut then refuses every fragment that doesn't finish a report, even of those 23, until they expire. The alternative is to allow more pieces for more `--storage-mb`, at a cost in memory.
 
 ## Rules that must always hold
@@ -13,6 +13,7 @@
 6. A transfer's final acknowledgment means that it's safely on disk.
 7. A hut keeps a report for another hut until that hut has acknowledged it, or it expires.
 8. No piece leaves a hut younger than any copy or piece of that report that the hut remembers.
+9. While a hut remembers that a report has expired, no copy or piece of it is forwarded or delivered.
 
 ## Other rules
 - When copies or pieces of a report disagree about its age, the oldest counts for the whole report, even if that copy is refused for lack of room or hops.
@@ -22,9 +23,8 @@
 - A report is delivered when it enters the inbox, and can be read until it's deleted. It leaves on expiry even unread, also when an older copy is what shows that.
 - A report is known by its source, creation time and sequence number. Where pieces disagree about a byte, the first to arrive wins. One that disagrees about the lifetime, or at its destination about the size, is refused and ages nothing. If data from an earlier build has pieces that disagree about the lifetime, the shortest counts.
 - A hut carries each byte of a report once. Of a bundle that overlaps what it has or has delivered, it stores only the rest, as fragments, or refuses it if it mustn't be fragmented.
-- A hut remembers the last 100,000 reports that were addressed to it, and forgets one only after it has expired. Only after that could a copy with too low an age be delivered again.
+- The inbox forgets a report only after it has expired, and only to make a row for another. If all 100,000 are alive, one that comes expired is refused but not remembered.
 - A hut also remembers 100,000 bundles that it has delivered for others, until they expire. Past that it forgets the one that will expire first, and would carry a copy of it again.
-- A bundle that has already expired when it first comes isn't remembered, and a hut that only carries one forgets it when it expires. A later copy that says it's younger is then taken at its word.
 - A copy of something that the hut has, or has finished with, gets a final acknowledgment and is dropped, even if it has more hops left.
 - A bundle that's expired, malformed, or out of hops before its destination is refused as Not Acceptable. One that there's no room or no working disk for is refused as No Resources. Nothing that was acknowledged is dropped to make room.
 - A bundle that a neighbor refuses as Not Acceptable or Extension Failure waits for the next session. After any other refusal but Completed, it's offered again in five minutes.

@@ -7,6 +7,7 @@ import ./admission { Quota, ReportId, Verdict }
 import ./age { HutTime, Life }
 import ./bundle { Bundle }
 import ./endpoint { Endpoint }
+import ./expired { Expired }
 import ./forwarding { Departure }
 import ./reassembly { Span }
 
@@ -71,6 +72,7 @@ pub type Cargo {
   waybills: store.Table<ReportId, Waybill, store.InMemory, WaybillIndexes> = store.Table(),
   parcels: store.Table<Int, Parcel, store.InMemory, ParcelIndexes> = store.Table(),
   bundles: store.Table<Int, Bundle> = store.Table(),
+  expired: Expired = Expired(),
   pub readonly last_number: Int = 0,
 }
 
@@ -80,6 +82,11 @@ pub fn Cargo.new() -> Cargo { Cargo {} }
 
 fn Cargo.waybill(self, report: ReportId) -> Waybill {
   @waybills.get(report) else panic("a report that has a parcel has a waybill")
+}
+
+// Whether the cargo remembers that this report has expired.
+pub fn Cargo.has_expired(self, report: ReportId, now: HutTime) -> Bool {
+  @expired.has(report) or (@waybills.get(report) is some(waybill) and waybill.life.has_expired(now))
 }
 
 // Returns none if the neighbor has none of it. That differs from 0 for an empty payload.
@@ -111,7 +118,7 @@ fn Parcel.note_holder(edit self, neighbor: Endpoint, part: Span) {
 
 // Each bundle has a parcel that describes it, and only a parcel of no size has lost its bundle.
 pub spec fn Cargo.is_valid(self) -> Bool {
-  @last_number >= 0 and @has_every_waybill() and every number: Int {
+  @last_number >= 0 and @has_right_waybills() and every number: Int {
     match (@parcels.row(number), @bundles.row(number)) {
       (some(parcel), some(held)) => 0 < number <= @last_number and parcel.describes(held)
       (some(parcel), none) => 0 < number <= @last_number and parcel.stored_size == 0
@@ -120,10 +127,22 @@ pub spec fn Cargo.is_valid(self) -> Bool {
   }
 }
 
-spec fn Cargo.has_every_waybill(self) -> Bool {
-  every number: Int {
-    if @parcels.row(number) is some(parcel) { @waybills.row(parcel.report) is not none }
-  }
+// A report is in `expired` only once its waybill has gone, and so all of its parcels.
+spec fn Cargo.has_right_waybills(self) -> Bool {
+  (every id: ReportId {
+    if @expired.has(id) { @waybills.row(id) is none }
+  })
+    and every number: Int {
+      if @parcels.row(number) is some(parcel) { @waybills.row(parcel.report) is not none }
+    }
+}
+
+// Whether every report that had expired is still known to have, unless there are too many.
+spec fn Cargo.remembers_expired(self, before: Cargo, now: HutTime) -> Bool {
+  @expired.is_full()
+    or (not before.expired.is_full() and every id: ReportId {
+      if before.has_expired(id, now) { @has_expired(id, now) }
+    })
 }
 
 // The life of a parcel's report.
@@ -179,10 +198,6 @@ spec fn Cargo.has_counted(self, before: Cargo, report: ReportId, life: Life) -> 
   @waybills.row(report) is some(waybill)
     and waybill.life.lifetime_ms == life.lifetime_ms
     and waybill.life.born == min(life.born, before.waybills.row(report)?.life.born else life.born)
-}
-
-fn Cargo.has_expired(self, report: ReportId, now: HutTime) -> Bool {
-  @waybills.get(report) is some(waybill) and waybill.life.has_expired(now)
 }
 
 spec fn Cargo.covers(self, number: Int, at: Int) -> Bool {
@@ -299,6 +314,17 @@ pub fn Cargo.admit(
     if other != id { @waybills.row(other) == (old @waybills).row(other) }
   }
 
+  // **Expiry is final.** A report that has expired is refused, and a bundle can show that it has.
+  claim if (old self).has_expired(id, now) or life.has_expired(now) {
+    result is :expired | :unacceptable and identical(@bundles, old @bundles)
+  }
+
+  claim if life.has_expired(now) and (old self).agrees_with(arrival, life) {
+    @has_expired(id, now) or @expired.is_full()
+  }
+
+  claim @remembers_expired(old self, now)
+
   // A live bundle is kept if it can go on, there's room, and any overlap is with an exact copy.
   claim if (old self).can_take(arrival, life, now, quota) { result is :kept }
 
@@ -313,6 +339,8 @@ pub fn Cargo.admit(
   if @waybills.get(report) is some(known) {
     if known.life.lifetime_ms != life.lifetime_ms { return :unacceptable }
     if life.born < known.life.born { @waybills.put(report, Waybill { ..known, life }) }
+  } else if life.has_expired(now) and not @expired.has(report) {
+    @expired.add(report, life)
   }
 
   if life.has_expired(now) or @has_expired(report, now) { return :expired }
@@ -420,6 +448,7 @@ fn Cargo.store_parts(
   quota: Quota,
 ) -> Bool {
   proved require forwarding.has_hops_left(arrival)
+  proved require not @expired.has(admission.report_id(arrival.primary))
   proved require arrival.primary.may_fragment()
     or every part in parts { part.end - part.start == arrival.payload.size }
   spec was_valid = (old self).is_valid()
@@ -474,6 +503,7 @@ spec fn Cargo.holds(self, number: Int, arrival: Bundle, part: Span) -> Bool {
 // Returns false if there's no room.
 fn Cargo.store(edit self, take held: Bundle, sender: Endpoint, life: Life, quota: Quota) -> Bool {
   proved require forwarding.has_hops_left(held)
+  proved require not @expired.has(admission.report_id(held.primary))
   spec was_valid = (old self).is_valid()
   claim if was_valid {
     @is_valid() and @credits_only(sender, old self) and @has_parcels_of(old self)
@@ -550,6 +580,11 @@ pub fn Cargo.next_offer(self, search: Search, from: Endpoint, now: HutTime) -> O
       and offer.part.end == offer.part.start + offer.bundle.payload.size
       and (offer.bundle.payload.size > 0 or held.payload.size == 0)
       and forwarding.is_part(offer.bundle, held, offer.part.start)
+  }
+
+  // Nothing is offered of a report that's remembered as expired.
+  claim if @is_valid() and result is some(offer) {
+    not @has_expired(admission.report_id(offer.bundle.primary), now)
   }
 
   // No bundle that's due is passed over.
@@ -640,8 +675,9 @@ pub fn Cargo.hand_over(edit self, number: Int, neighbor: Endpoint, part: Span) {
 }
 
 // Makes room to remember one more delivery, by forgetting the one that will expire first.
-pub fn Cargo.forget_delivered(edit self, limit: Size = max_delivered) {
+pub fn Cargo.forget_delivered(edit self, now: HutTime, limit: Size = max_delivered) {
   claim if (old self).is_valid() { @is_valid() }
+  claim @remembers_expired(old self, now)
   claim if (old self).is_valid() {
     every number: Int { @bundles.row(number) == (old @bundles).row(number) }
   }
@@ -656,21 +692,21 @@ pub fn Cargo.forget_delivered(edit self, limit: Size = max_delivered) {
     else panic("a delivery is noted on its waybill")
   [number] = @parcels.all_with_key(it => it.delivered, report).limit(1).keys()
     else panic("the waybill says that a parcel was delivered")
-  @remove(number)
+  @remove(number, now)
 }
 
 // This only frees room, since every offer checks the time itself.
 pub fn Cargo.remove_expired(edit self, now: HutTime) {
   claim if (old self).is_valid() { @is_valid() }
-  claim @has_live_reports_of(old self, now)
+  claim @has_live_reports_of(old self, now) and @remembers_expired(old self, now)
 
   for _ in 0..max_parcels_at_once {
-    invariant @has_live_reports_of(old self, now)
+    invariant @has_live_reports_of(old self, now) and @remembers_expired(old self, now)
 
     [report] = @waybills.all_by(it => it.deadline).before(now).limit(1).keys() else return
     [number] = @parcels.all_with_key(it => it.report, report).limit(1).keys()
       else panic("a waybill goes with its last parcel")
-    @remove(number)
+    @remove(number, now)
   }
 }
 
@@ -689,8 +725,9 @@ spec fn Cargo.has_live_reports_of(self, before: Cargo, now: HutTime) -> Bool {
 }
 
 // Removes a parcel with any bundle that it has, and its waybill if that has no other parcel.
-fn Cargo.remove(edit self, number: Int) {
+fn Cargo.remove(edit self, number: Int, now: HutTime) {
   claim if (old self).is_valid() { @is_valid() }
+  claim @remembers_expired(old self, now)
 
   report = @parcels.get(number)?.report else panic("the number came from an index")
   waybill = @waybill(report)
@@ -698,6 +735,7 @@ fn Cargo.remove(edit self, number: Int) {
   @bundles.remove(number)
   if @parcels.all_with_key(it => it.report, report).limit(1).keys().is_empty() {
     @waybills.remove(report)
+    if waybill.life.has_expired(now) { @expired.add(report, waybill.life) }
   } else if @parcels.count_by(it => it.delivered, report) == 0 {
     @waybills.put(report, Waybill { ..waybill, has_delivered: false })
   }
@@ -747,6 +785,14 @@ pub fn Cargo.has_lost_nothing_since(self, before: Cargo, time: Int) -> Bool {
       or before.waybill(parcel.report).life.deadline() < time
       or not before.bundles.has(number)
   })
+}
+
+// A waybill goes only when its report is remembered as expired, or a delivery is forgotten.
+pub fn Cargo.remembers_expired_since(self, before: Cargo) -> Bool {
+  @expired.forgets_only_when_full(before.expired)
+    and @waybills.all_changes(before.waybills, (report, was, now) => {
+      now is not none or @expired.has(report) or @expired.is_full() or was?.has_delivered == true
+    })
 }
 
 pub fn Cargo.is_no_younger_than(self, before: Cargo) -> Bool {

@@ -189,7 +189,7 @@ test "however a report is cut, each piece leaves with the oldest age that any ha
 
 test "a bundle that can't be carried is refused" {
   var cargo = Cargo()
-  expect cargo.add(report("lake", "x"), 101) == :expired
+  expect cargo.add(report("lake", "x", 2), 101) == :expired
   expect cargo.add(report("lake", "x"), bytes: 20) == :no_room
   expect cargo.add(report("dtn:none", "x")) == :unacceptable
   expect cargo.add(Bundle { ..report("lake", "x"), hops: Hops { limit: 2, count: 2 } })
@@ -220,10 +220,43 @@ test "only a delivered bundle is forgotten, once there are too many, and the old
   }
 
   var after = copy before
-  after.forget_delivered(3)
+  after.forget_delivered(0, 3)
   expect after.parcels.all().keys() == [1, 2, 3]
-  after.forget_delivered(2)
+  after.forget_delivered(0, 2)
   expect after.parcels.all().keys() == [1, 2] and after.has_lost_nothing_since(before, 0)
+}
+
+test "a delivered report that's forgotten once it has expired stays expired" {
+  var cargo = Cargo()
+  expect cargo.add(report("lake", "x")) == :kept and cargo.pass_to("lake") is not none
+  (now, verdict) = each((100, Verdict.kept), (101, Verdict.expired))
+  cargo.forget_delivered(now, 1)
+  expect cargo.parcels.size() == 0
+  life = Life.on_arrival(100, 0, now)
+  expect cargo.admit(report("lake", "x"), :nowhere, life, now, Quota { bytes: 1000 }) == verdict
+}
+
+test "expired reports take no room from live ones" {
+  var cargo = Cargo()
+  expect cargo.add(report("lake", "a", 1)) == :kept
+  expect cargo.add(report("lake", "b", 2), 101) == :expired
+  cargo.remove_expired(101)
+  expect cargo.bundle_count() == 0 and cargo.stored_size() == 0
+  life = Life.on_arrival(100, 0, 101)
+  quota = Quota { bytes: 100, rows: 1 }
+  expect cargo.admit(report("lake", "c", 3), :nowhere, life, 101, quota) == :kept
+}
+
+test "a report with too many pieces to clear away at once stays expired throughout" {
+  whole = report("lake", "x".repeat(max_parcels_at_once + 1))
+  var cargo = Cargo()
+  for at in 0..whole.payload.size { expect cargo.add(fragment(whole, at, at + 1)) == :kept }
+  life = Life.on_arrival(100, 0, 101)
+  for left in [1, 0] {
+    cargo.remove_expired(101)
+    expect cargo.admit(whole, :nowhere, life, 101, Quota { bytes: 1 << 20 }) == :expired
+    expect cargo.bundle_count() == left and cargo.offer_to("lake", 101) is none
+  }
 }
 
 test "an upgrade gives each report the oldest age and shortest lifetime of its parcels" {
@@ -261,4 +294,15 @@ test "the store's rules catch a bundle that's dropped early or made younger" {
   id = admission.report_id(report("lake", "x").primary)
   after.waybills.put(id, Waybill { life: Life.on_arrival(100, 0, 1) })
   expect not after.is_no_younger_than(before)
+}
+
+test "the store's rules catch an expired report that's cleared away without a trace" {
+  var before = Cargo()
+  expect before.add(report("lake", "x")) == :kept
+
+  var after = copy before
+  after.remove_expired(101)
+  expect after.remembers_expired_since(before)
+  after.expired = copy before.expired
+  expect not after.remembers_expired_since(before)
 }

@@ -39,6 +39,15 @@ fn Hut.admit(
     }
   }
 
+  // **Expiry is final,** whichever destination a later copy gives.
+  spec report = admission.report_id(arrival.primary)
+  claim if (old state).inbox.has_expired(report, now)
+      or (old state).cargo.has_expired(report, now) {
+    result is :expired | :unacceptable
+  }
+
+  id = admission.report_id(arrival.primary)
+  if state.inbox.has_expired(id, now) or state.cargo.has_expired(id, now) { return :expired }
   if arrival.primary.destination.node() != @id {
     return state.cargo.admit(arrival, sender, life, now, @quota)
   }
@@ -100,10 +109,13 @@ pub fn Hut.is_alive(self, parcel: Int) -> Bool {
   database.state().cargo.is_alive(parcel, now)
 }
 
-pub fn hand_over(parcel: Int, neighbor: Endpoint, part: Span) {
+pub fn Hut.hand_over(self, parcel: Int, neighbor: Endpoint, part: Span) {
+  claim before Cargo.forget_delivered(_, now, _) { is_from_clock(now) }
+
+  now = @clock.now()
   database.change(rules.no_caller(), (state, tx) => {
     tx.allow_when_full()
-    state.cargo.forget_delivered()
+    state.cargo.forget_delivered(now)
     state.cargo.hand_over(parcel, neighbor, part)
   })
 }

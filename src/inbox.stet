@@ -11,7 +11,7 @@ const max_closed_at_once = 1000
 // A report only ever moves to a later stage. It's closed once it's deleted or has expired.
 type Stage = gathering(received: Size) | delivered(number: Int) | closed
 
-// This outlasts its report, so that a late copy isn't delivered again.
+// This outlasts its report, so that a late copy isn't delivered again, or after it has expired.
 data Receipt { life: Life, size: Size, stage: Stage }
 
 data ReceiptIndexes {
@@ -73,8 +73,16 @@ spec fn Inbox.number_of(self, id: ReportId) -> Int? {
   if @receipts.row(id)?.stage is some(:delivered(number)) { number } else { none }
 }
 
-spec fn Inbox.has_expired(self, id: ReportId, now: HutTime) -> Bool {
-  @receipts.row(id) is some(receipt) and receipt.life.has_expired(now)
+// Whether the inbox remembers that this report has expired.
+pub fn Inbox.has_expired(self, id: ReportId, now: HutTime) -> Bool {
+  @receipts.get(id) is some(receipt) and receipt.life.has_expired(now)
+}
+
+// Whether every row is taken, and none just to remember that a report has expired.
+spec fn Inbox.has_no_row(self, now: HutTime, quota: Quota) -> Bool {
+  @receipts.count_in(:all) >= quota.rows and every id: ReportId {
+    if @receipts.row(id)?.stage == :closed { not @has_expired(id, now) }
+  }
 }
 
 // Whether a report's receipt and bytes are as they were.
@@ -138,7 +146,7 @@ spec fn Inbox.justifies(
         and (known.size != size or known.life.lifetime_ms != life.lifetime_ms))
     :no_room => not @is_finished_by(id, arrival, size)
       or (@receipts.row(id) is none
-        and (@reserved_size() + size > quota.bytes or @receipts.count_in(:all) >= quota.rows))
+        and (@reserved_size() + size > quota.bytes or @has_no_row(now, quota)))
   }
 }
 
@@ -165,7 +173,20 @@ pub fn Inbox.admit(edit self, arrival: Bundle, life: Life, now: HutTime, quota: 
 
   // Room is set aside only for a report that has had a piece kept.
   claim every id: ReportId {
-    if result is not :kept and (old @receipts).row(id) is none { @receipts.row(id) is none }
+    if result is not :kept and (old @receipts).row(id) is none and @receipts.row(id) is some(new) {
+      new.stage is :closed and new.life.has_expired(now)
+    }
+  }
+
+  // **Expiry is final.** A report that has expired is refused, and is remembered if there's a row.
+  spec report = admission.report_id(arrival.primary)
+  claim if (old self).has_expired(report, now) or life.has_expired(now) {
+    result is :expired | :unacceptable
+  }
+
+  claim if result is :expired or (old self).has_expired(report, now) {
+    @has_expired(report, now)
+      or ((old @receipts).row(report) is none and (old self).has_no_row(now, quota))
   }
 
   claim every other: ReportId {
@@ -179,8 +200,12 @@ pub fn Inbox.admit(edit self, arrival: Bundle, life: Life, now: HutTime, quota: 
   if size > admission.max_report_size { return :unacceptable }
   known = @receipts.get(id)
   var receipt = known else {
-    if life.has_expired(now) { return :expired }
-    if not @make_room(size, now, quota) { return :no_room }
+    if life.has_expired(now) {
+      if @make_row(now, quota) { @receipts.put(id, Receipt { life, size, stage: :closed }) }
+      return :expired
+    }
+
+    if @reserved_size() + size > quota.bytes or not @make_row(now, quota) { return :no_room }
     Receipt { life, size, stage: :gathering(0) }
   }
 
@@ -198,10 +223,8 @@ pub fn Inbox.admit(edit self, arrival: Bundle, life: Life, now: HutTime, quota: 
 }
 
 // A receipt is forgotten only when its row is needed, and its report has expired.
-fn Inbox.make_room(edit self, size: Size, now: HutTime, quota: Quota) -> Bool {
-  claim result
-    or old @reserved_size() + size > quota.bytes
-    or (old @receipts).count_in(:all) >= quota.rows
+fn Inbox.make_row(edit self, now: HutTime, quota: Quota) -> Bool {
+  claim result or (old self).has_no_row(now, quota)
   claim every id: ReportId {
     @receipts.row(id) == (old @receipts).row(id)
       or (@receipts.row(id) is none
@@ -210,7 +233,6 @@ fn Inbox.make_room(edit self, size: Size, now: HutTime, quota: Quota) -> Bool {
         and was.life.has_expired(now))
   }
 
-  if @reserved_size() + size > quota.bytes { return false }
   if @receipts.size() < quota.rows { return true }
   oldest = @receipts.all_by(it => it.closed_until).before(now).limit(1).keys()
   for id in oldest { @receipts.remove(id) }

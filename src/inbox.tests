@@ -108,6 +108,18 @@ test "a receipt gives up its row only after its report has expired" {
   expect inbox.add(report("col", "b", 2), now: 101, quota: quota) == :kept
 }
 
+test "a report that came expired is remembered, but never in place of a live one" {
+  quota = Quota { bytes: 2, rows: 2 }
+  var inbox = Inbox()
+  expect inbox.add(report("col", "stale", 1), age: 101, quota: quota) == :expired
+  expect inbox.add(report("col", "a", 2), quota: quota) == :kept
+  expect inbox.add(report("col", "stale", 1), quota: quota) == :expired
+  expect inbox.add(report("col", "b", 3), quota: quota) == :kept and inbox.delete(2)
+  expect inbox.add(report("col", "stale", 4), age: 101, quota: quota) == :expired
+  expect inbox.add(report("col", "b", 3), quota: quota) == :kept
+  expect inbox.texts() == ["a"] and inbox.receipts.size() == 2
+}
+
 test "the store's rules catch a report that's reopened or made younger" {
   id = admission.report_id(report("col", "a").primary)
   var before = Inbox()

@@ -263,7 +263,7 @@ test "a segment that takes minutes to cross a slow link isn't taken for silence"
 test "a bundle that's expired, damaged, anonymous or a status report is refused" {
   fine = report("col", "x")
   bad = each(
-    Bundle { ..fine, age_ms: 86_400_001 }.encode(),
+    Bundle { ..report("col", "x", 2), age_ms: 86_400_001 }.encode(),
     fine.encode().replace("peak", "peek"),
     Bundle { ..fine, primary: Primary { ..fine.primary, source: :nowhere } }.encode(),
     Bundle { ..fine, primary: Primary { ..fine.primary, flags: 2 } }.encode(),
@@ -652,6 +652,29 @@ test "once a piece has expired, the rest of its report is refused" {
     expect hand_over("peak", aged(fragment(whole, 0, 2), 1h - 2s))
     wait(each(3s, 12s))  // After the longer wait, it has been cleared away.
     expect is_unacceptable("peak", aged(fragment(whole, 2, 4), 0s))
+    expect ask("INBOX") == "OK 0" and join("glen") == []
+  })
+}
+
+test "an expired report doesn't come back under another destination" {
+  (first, second) = each(("col", "glen"), ("glen", "col"), ("glen", "lake"))
+  with_hut(() => {
+    _ = join("peak")
+    expect is_unacceptable("peak", aged(report(first, "Ice"), 2h))
+    expect is_unacceptable("peak", aged(report(second, "Ice"), 0s))
+  })
+}
+
+test "when an expired copy and a younger one come at once, the report ends up expired" {
+  fresh = aged(report(each("col", "glen"), "Ice"), 0s)
+  copies = [fresh, aged(fresh, 2h)]
+  with_hut(() => {
+    for i in 0..2 {
+      _ = join_with("hut{i}", Init { ..init("peak"), node_id: [] })
+    }
+
+    acks = simulate(only: [], () => tasks.map_index(2, i => hand_over("hut{i}", copies[i])))
+    expect not acks[1] and is_unacceptable("hut0", fresh)
     expect ask("INBOX") == "OK 0" and join("glen") == []
   })
 }

@@ -287,7 +287,7 @@ fn Session.send_segments(edit self) {
 }
 
 fn Session.settle(edit self, outcome: Outcome, answer: Message) {
-  claim before hut.hand_over(parcel, neighbor, part) {
+  claim before Hut.hand_over(_, parcel, neighbor, part) {
     outcome is :taken(load)
       and parcel == load.parcel
       and part == load.part
@@ -296,7 +296,7 @@ fn Session.settle(edit self, outcome: Outcome, answer: Message) {
 
   match outcome {
     :nothing_yet => {}
-    :taken(load) => hut.hand_over(load.parcel, @terms.neighbor, load.part) catch e {
+    :taken(load) => @here.hand_over(load.parcel, @terms.neighbor, load.part) catch e {
       Log.line("can't record a transfer to {@terms.neighbor}, so it will be sent again: {e}")
       @itinerary.postpone(load.parcel, Clock.monotonic())
     }

@@ -36,6 +36,9 @@ pub State is saved_state.Stored {
     delivers_once = after.inbox.delivers_once_since(before.inbox)
     tx.guard_rule("no report is delivered twice", delivers_once)
 
+    remembers_expired = after.cargo.remembers_expired_since(before.cargo)
+    tx.guard_rule("the cargo forgets an expired report only at its limit", remembers_expired)
+
     // These two aren't proved, since a proof doesn't know that a change's `now` is at most this.
     latest = after.saved_time() + age.lead_ms
     is_remembered = after.inbox.has_forgotten_nothing_since(before.inbox, latest)
