@@ -88,6 +88,19 @@ test "a report that has begun has room to finish" {
   expect inbox.texts() == ["abcd"]
 }
 
+test "reports in small fragments don't jam an inbox that has room for them" {
+  quota = Quota { bytes: 20_000, rows: 4 }
+  wholes = [u64(1), 2].map(sequence => report("col", "x".repeat(9500), sequence))
+  var inbox = Inbox()
+  for i in 0..10 {
+    for whole in wholes {
+      expect inbox.add(fragment(whole, 950 * i, 950 * (i + 1)), quota: quota) == :kept
+    }
+  }
+
+  expect inbox.texts().size == 2
+}
+
 test "a report whose first piece is refused takes no room from others" {
   quota = Quota { bytes: 10, rows: 3 }
   var inbox = Inbox()
