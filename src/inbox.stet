@@ -144,10 +144,18 @@ spec fn Inbox.justifies(
     :unacceptable => size > admission.max_report_size
       or (@receipts.row(id) is some(known)
         and (known.size != size or known.life.lifetime_ms != life.lifetime_ms))
-    :no_room => not @is_finished_by(id, arrival, size)
+    :no_room => not (@is_finished_by(id, arrival, size) or @has_room_for_pieces(id, arrival, quota))
       or (@receipts.row(id) is none
         and (@reserved_size() + size > quota.bytes or @has_no_row(now, quota)))
   }
+}
+
+// There's room for a loose piece for each report, and another for each 512 bytes.
+spec fn Inbox.has_room_for_pieces(self, id: ReportId, arrival: Bundle, quota: Quota) -> Bool {
+  start = arrival.place().offset
+  @pieces.count_in(:all)
+      + pieces.gaps(@pieces, id, Span { start, end: start + arrival.payload.size }).size
+    <= quota.rows + quota.bytes / 512
 }
 
 spec fn Inbox.is_finished_by(self, id: ReportId, arrival: Bundle, size: Size) -> Bool {
@@ -265,6 +273,7 @@ fn Inbox.gather(
   }
 
   claim if was_valid and (old self).is_finished_by(id, arrival, size) { result is :kept }
+  claim if was_valid and (old self).has_room_for_pieces(id, arrival, quota) { result is :kept }
   claim if result is :kept and was_valid { @is_described(id, receipt) }
   claim if result is :kept {
     match receipt.stage {

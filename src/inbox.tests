@@ -101,6 +101,32 @@ test "reports in small fragments don't jam an inbox that has room for them" {
   expect inbox.texts().size == 2
 }
 
+type FullFragments = Int where 0 <= it <= 6
+type FullSize = Int where 512 <= it <= 520
+type LastSize = Int where 1 <= it <= 520
+
+// The quota has no byte or row to spare. `order` says which of the remaining fragments comes next.
+test "reports that fit can all be finished, in any order of fragments of 512 bytes or more" (
+  cuts: List<(FullFragments, FullSize, LastSize)>,
+  order: List<Size>,
+) {
+  var fragments = List<Bundle>(), quota = Quota { bytes: 0, rows: cuts.size }
+  for sequence, (count, size, last_size) in cuts {
+    whole = report("col", "x".repeat(count * size + last_size), u64(sequence))
+    quota.bytes += whole.payload.size
+    fragments.push(fragment(whole, count * size, whole.payload.size))
+    for i in 0..count { fragments.push(fragment(whole, i * size, (i + 1) * size)) }
+  }
+
+  var inbox = Inbox()
+  for choice in order.first_items(fragments.size) {
+    expect inbox.add(fragments.remove(choice % fragments.size), quota: quota) == :kept
+  }
+
+  for rest in fragments { expect inbox.add(rest, quota: quota) == :kept }
+  expect inbox.reports.size() == cuts.size
+}
+
 test "a report whose first piece is refused takes no room from others" {
   quota = Quota { bytes: 10, rows: 3 }
   var inbox = Inbox()
