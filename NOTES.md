@@ -2,7 +2,6 @@
 
 ## Open questions
 - **Is a bundle a copy if it has a report's source, creation time and sequence number, but another destination?** Only a faulty source or a forger sends one. Once the report has expired here, it's refused like any copy. But if one is for this hut and the other is already in the cargo, or the other way round, they're aged apart as two reports. The alternative is to let either one expire both.
-- **Is 100,000 loose pieces enough for an inbox?** At `--transfer-mru 1024`, 23 unfinished reports of 4 MiB reach it. The hut then refuses every fragment that doesn't finish a report, even of those 23, until they expire. The alternative is to allow more pieces for more `--storage-mb`, at a cost in memory.
 
 ## Rules that must always hold
 1. An expired report is never forwarded or delivered.
@@ -14,6 +13,7 @@
 7. A hut keeps a report for another hut until that hut has acknowledged it, or it expires.
 8. No piece leaves a hut younger than any copy or piece of that report that the hut remembers.
 9. While a hut remembers that a report has expired, no copy or piece of it is forwarded or delivered.
+10. A report that the inbox has begun to gather can be finished while it lives, if fragments don't overlap and all but each report's last have at least 512 bytes.
 
 ## Other rules
 - When copies or pieces of a report disagree about its age, the oldest counts for the whole report, even if that copy is refused for lack of room or hops.
@@ -34,6 +34,6 @@
 - A neighbor that gives no node ID can send, but is offered nothing.
 - Keepalives are every 30 s, or sooner if the neighbor asks. A session ends after twice that in silence, or ten minutes if they're off.
 - A hut calls each `--neighbor` again after at most 30 s.
-- The inbox and the cargo each hold `--storage-mb` (256), and 100,000 reports or bundles. The inbox also holds 100,000 loose pieces. All of it is kept in memory as well as on disk.
+- The inbox and the cargo each hold `--storage-mb` (256), and 100,000 reports or bundles. All of it is kept in memory as well as on disk.
 - A bundle may have 64 blocks of unknown type. A node's name and a service may each have 255 visible ASCII characters.
 - The desk closes the connection after a line that it can't understand or that's over 64 KiB, and after `ERR disk`.

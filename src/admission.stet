@@ -6,6 +6,10 @@ pub const max_report_size = 4 << 20
 // The inbox and the cargo each get this much room, so that neither can crowd out the other.
 pub data Quota { bytes: Size, rows: Size = 100_000 }
 
+// Enough for the inbox to finish every report that it has begun, if they come in fragments of at
+// least 512 bytes, with a shorter one at the end of each.
+pub fn Quota.max_pieces(self) -> Int { @rows + @bytes / 512 }
+
 // `:kept` also covers a bundle that the hut already has, or has finished with.
 pub type Verdict = kept | expired | unacceptable | no_room
 

@@ -199,7 +199,7 @@ pub fn Hut.keep_house(self) {
 }
 
 fn Hut.tidy(self) {
-  claim before Inbox.close_expired(_, now) { is_from_clock(now) }
+  claim before Inbox.close_expired(_, now, _) { is_from_clock(now) }
   claim before Cargo.remove_expired(_, now) { is_from_clock(now) }
 
   @clock.save()

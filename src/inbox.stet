@@ -6,7 +6,9 @@ import ./bundle { Bundle }
 import ./pieces { Contents, Pieces }
 import ./reassembly { Span }
 
+// Other changes wait while expired reports are cleared away, so that stops at either of these.
 const max_closed_at_once = 1000
+const max_pieces_cleared_at_once = 100_000
 
 // A report only ever moves to a later stage. It's closed once it's deleted or has expired.
 type Stage = gathering(received: Size) | delivered(number: Int) | closed
@@ -308,7 +310,7 @@ fn Inbox.gather(
     pieces.count_with_gaps(@pieces, id, wanted, gaps, size)
   }
 
-  if not is_whole and @pieces.size() + gaps.size > quota.rows { return :no_room }
+  if not is_whole and @pieces.size() + gaps.size > quota.max_pieces() { return :no_room }
 
   pieces.fill(edit @pieces, id, offset, arrival.payload, gaps, proof_only(receipt.size))
 
@@ -445,7 +447,11 @@ pub fn Inbox.delete(edit self, number: Int) -> Bool {
 }
 
 // This only frees room, since every read checks the time itself.
-pub fn Inbox.close_expired(edit self, now: HutTime) {
+pub fn Inbox.close_expired(
+  edit self,
+  now: HutTime,
+  piece_limit: Size = max_pieces_cleared_at_once,
+) {
   claim every id: ReportId {
     @receipts.row(id) == (old @receipts).row(id) or @receipts.row(id)?.stage == :closed
   }
@@ -462,7 +468,11 @@ pub fn Inbox.close_expired(edit self, now: HutTime) {
   }
 
   expired = @receipts.all_by(it => it.open_until).before(now).limit(max_closed_at_once)
-  for id in expired.keys() { @close(id) }
+  piece_count = @pieces.size()
+  for id in expired.keys() {
+    if piece_count - @pieces.size() >= piece_limit { return }
+    @close(id)
+  }
 }
 
 fn Inbox.close(edit self, id: ReportId) {

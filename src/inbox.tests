@@ -127,6 +127,31 @@ test "reports that fit can all be finished, in any order of fragments of 512 byt
   expect inbox.reports.size() == cuts.size
 }
 
+test "the inbox holds a loose piece for each row and each 512 bytes, and no more" {
+  quota = Quota { bytes: 1535, rows: 3 }
+  whole = report("col", "icy path")
+  var inbox = Inbox()
+  for at in 0..5 {
+    expect inbox.add(fragment(whole, at, at + 1), quota: quota) == :kept
+  }
+
+  expect inbox.add(fragment(whole, 5, 6), quota: quota) == :no_room
+  expect Quota { bytes: 256 << 20 }.max_pieces() == 624_288
+}
+
+test "a great many expired pieces are cleared away a few reports at a time" {
+  var inbox = Inbox()
+  for sequence in [u64(1), 2, 3] {
+    whole = report("col", "abc", sequence)
+    for at in 0..2 { expect inbox.add(fragment(whole, at, at + 1)) == :kept }
+  }
+
+  for left in [2, 0] {
+    inbox.close_expired(101, 3)
+    expect inbox.pieces.size() == left
+  }
+}
+
 test "a report whose first piece is refused takes no room from others" {
   quota = Quota { bytes: 10, rows: 3 }
   var inbox = Inbox()

@@ -19,6 +19,10 @@ import ./state { database }
 type TransferSize = Int where 1024 <= it <= hut.max_bundle_size
 type Megabytes = Int where 1 <= it <= 1 << 20
 
+// A report's pieces are all removed in one change, and the store's usual limit on a change is too
+// low for as many as the quota allows.
+const store_options = saved_state.Options { max_change_bytes: system.no_limit }
+
 // Carries trail reports between huts.
 data Options is cli.Cli {
   node: Text,  // this hut's name, such as col, dtn://col/ or ipn:7.0
@@ -70,7 +74,7 @@ fn main() {
   some(id) = endpoint.parse(options.node) else fail bad_node_name()
   if not id.is_node() { fail bad_node_name() }
   data: Path = options.data?.path() else "data"
-  with saved_state.Store = database.open_in(data, saved_state.Options {}) {
+  with saved_state.Store = database.open_in(data, store_options) {
     hut.upgrade_cargo()
     here = Hut {
       id,

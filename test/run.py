@@ -224,6 +224,26 @@ def a_mesh_carries_one_copy_of_a_report(rng):
         assert int(hut.ask("CARGO")[0][2]) < 1.25 * len(report)
 
 
+def large_reports_in_small_fragments_all_finish(rng):
+    """That's over 100,000 loose pieces. Each report has its own session, to share the syncs."""
+    hut = Hut("cairn", 6, "--transfer-mru", "1024")
+    reports = [rng.randbytes(LARGEST_REPORT) for _ in range(24)]
+    starts = range(0, LARGEST_REPORT, SMALL_FRAGMENT)
+
+    def bring(sequence, starts):
+        peak = Neighbor(hut, "peak")
+        for start in starts:
+            primary = primary_block("cairn", sequence, (start, LARGEST_REPORT), DAY)
+            peak.send(bundle(primary, reports[sequence][start : start + SMALL_FRAGMENT]))
+
+    with ThreadPoolExecutor(24) as pool:
+        list(pool.map(lambda sequence: bring(sequence, starts[:-10]), range(24)))
+    for sequence in range(24):
+        bring(sequence, starts[-10:])
+    assert hut.ask("INBOX")[0] == ["OK", "24"]
+    assert [hut.ask(f"READ {number}")[1] for number in range(1, 25)] == reports
+
+
 def main():
     rng = random.Random(1)
     col = Hut("col", 0)
@@ -233,6 +253,7 @@ def main():
     many_neighbors_deliver_each_report_once(col)
     the_largest_reports_cross_in_both_directions(col, rng)
     a_mesh_carries_one_copy_of_a_report(rng)
+    large_reports_in_small_fragments_all_finish(rng)
 
 
 if __name__ == "__main__":
