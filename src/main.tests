@@ -2,16 +2,19 @@
 import net
 import tasks
 import server/listener
+import server/rules
 import server/scenarios {
   checkpoint, host, main_host, TestHost, listen_at, move_clock, power_loss, send_sigterm,
   set_disk_fault, start, wait, write_bytes,
 }
+import ./age { Life }
 import ./bundle { Bundle, Primary }
 import ./messages { Ack, Extension, Init, Message, Segment }
 import ./neighbors {
   accept, collect, offered, dial, hand_over, hear, init, is_unacceptable, join, join_with,
   parse_all, tell, transfer,
 }
+import ./reassembly { Span }
 import ./samples { aged, fragment, node, report }
 import ./wardens { ask, cut_power_for }
 
@@ -547,6 +550,53 @@ test "a report that comes back in fragments isn't carried a second time" {
     expect accept("lake", join("lake")) == []
     expect hand_over("peak", fragment(whole, 4, 9))
     expect ask("CARGO") == "OK 0 0"
+  })
+}
+
+test "copies of the reports that a hut has delivered aren't carried again" {
+  reports = [u64(1), 2].map(sequence => report("lake", "Ice", sequence))
+  with_hut(() => {
+    _ = join("peak")
+    for it in reports { expect hand_over("peak", it) }
+    expect collect("lake").size == 2
+    for it in reports { expect hand_over("peak", it) }
+    expect ask("CARGO") == "OK 0 0" and join("glen") == []
+  })
+}
+
+// Saves the data of a hut from which lake has taken 100,000 reports, of which the first expires
+// soonest.
+fn save_many_deliveries() {
+  with saved_state.Store = database.open_in("data", store_options) {
+    database.change(rules.no_caller(), (state, _) => {
+      for number in 1..=100_000 {
+        carried = report("lake", "x", u64(number))
+        life = Life.on_arrival(carried.primary.lifetime_ms, u64(100_001 - number), 0)
+        _ = state.cargo.admit(carried, :nowhere, life, 0, Quota { bytes: 1000 })
+        state.cargo.hand_over(number, node("lake"), Span { start: 0, end: 1 })
+      }
+    })
+  }
+}
+
+fn main_after_many_deliveries() -> u8 {
+  save_many_deliveries() catch _ { panic("the disk works") }
+  main()
+}
+
+test "a hut remembers 100,000 deliveries, and forgets one only for the next" {
+  set_time_limit(300s)
+  scenarios.run(main_after_many_deliveries, settings: wardens.col, () => {
+    _ = join("peak")
+    expect hand_over("peak", report("lake", "x", 100_001))
+    expect collect("glen").size == 1
+    expect hand_over("peak", report("lake", "x", 1)) and hear("glen") == []
+
+    expect collect("lake").size == 1
+    for sequence in [u64(2), 100_001] { expect hand_over("peak", report("lake", "x", sequence)) }
+    expect ask("CARGO") == "OK 0 0"
+    expect hand_over("peak", report("lake", "x", 1))
+    expect offered(hear("glen")).primary.sequence == 1
   })
 }
 
