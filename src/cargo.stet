@@ -540,6 +540,8 @@ pub fn Cargo.stored_size(self) -> Size { @parcels.sum_by(it => it.stored, 0) }
 
 pub fn Cargo.bundle_count(self) -> Size { @bundles.size() }
 
+fn Cargo.delivered_count(self) -> Int { @parcels.size() - @bundles.size() }
+
 // ## Departures
 
 // One transfer's worth of a parcel. `part` is where that is in the parcel's payload.
@@ -687,7 +689,7 @@ pub fn Cargo.forget_delivered(edit self, now: HutTime, limit: Size = max_deliver
       or (@parcels.row(number) is none and (old @parcels).row(number)?.stored_size == 0)
   }
 
-  if @parcels.size() - @bundles.size() < limit { return }
+  if @delivered_count() < limit { return }
   [report] = @waybills.all_by(it => it.delivered_until).limit(1).keys()
     else panic("a delivery is noted on its waybill")
   [number] = @parcels.all_with_key(it => it.delivered, report).limit(1).keys()
@@ -784,6 +786,21 @@ pub fn Cargo.has_lost_nothing_since(self, before: Cargo, time: Int) -> Bool {
     now is not none
       or before.waybill(parcel.report).life.deadline() < time
       or not before.bundles.has(number)
+  })
+}
+
+// The deliveries don't grow past the limit, and a live parcel goes only if that leaves them at it.
+pub fn Cargo.remembers_deliveries_since(
+  self,
+  before: Cargo,
+  time: Int,
+  limit: Size = max_delivered,
+) -> Bool {
+  count = @delivered_count()
+  if count >= limit { return count <= max(limit, before.delivered_count()) }
+  @parcels.all_changes(before.parcels, (_, was, now) => {
+    parcel = was else return true
+    now is not none or before.waybill(parcel.report).life.deadline() < time
   })
 }
 

@@ -306,3 +306,18 @@ test "the store's rules catch an expired report that's cleared away without a tr
   after.expired = copy before.expired
   expect not after.remembers_expired_since(before)
 }
+
+test "the store's rules let a live delivery be forgotten just when another passes the limit" {
+  var before = Cargo()
+  for sequence in [u64(1), 2, 3] { expect before.add(report("lake", "x", sequence)) == :kept }
+  for _ in 0..2 { expect before.pass_to("lake") is not none }
+
+  forgets = each(false, true)
+  delivers = each(false, true)
+  var after = copy before
+  if forgets { after.forget_delivered(0, 2) }
+  if delivers { expect after.pass_to("lake") is not none }
+  expect after.remembers_deliveries_since(before, 100, 2) == (forgets == delivers)
+  expect after.remembers_deliveries_since(before, 100, 3) == not forgets
+  expect after.remembers_deliveries_since(before, 101, 3)
+}

@@ -589,7 +589,7 @@ test "a hut remembers 100,000 deliveries, and forgets one only for the next" {
   scenarios.run(main_after_many_deliveries, settings: wardens.col, () => {
     _ = join("peak")
     expect hand_over("peak", report("lake", "x", 100_001))
-    expect collect("glen").size == 1
+    expect collect("glen").size == 1 and join_with("glen again", init("glen")) == []
     expect hand_over("peak", report("lake", "x", 1)) and hear("glen") == []
 
     expect collect("lake").size == 1

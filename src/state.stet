@@ -39,12 +39,14 @@ pub State is saved_state.Stored {
     remembers_expired = after.cargo.remembers_expired_since(before.cargo)
     tx.guard_rule("the cargo forgets an expired report only at its limit", remembers_expired)
 
-    // These two aren't proved, since a proof doesn't know that a change's `now` is at most this.
+    // These three aren't proved, since a proof doesn't know that a change's `now` is at most this.
     latest = after.saved_time() + age.lead_ms
     is_remembered = after.inbox.has_forgotten_nothing_since(before.inbox, latest)
     tx.guard_rule("a report is remembered until it expires", is_remembered)
     is_kept = after.cargo.has_lost_nothing_since(before.cargo, latest)
     tx.guard_rule("a bundle is kept until it expires or its destination has it", is_kept)
+    remembers_deliveries = after.cargo.remembers_deliveries_since(before.cargo, latest)
+    tx.guard_rule("live deliveries are remembered up to their limit", remembers_deliveries)
 
     // A new hut's data is valid, and no change can make it otherwise.
     if not tx.skips_proof {

@@ -1,5 +1,6 @@
 import ./admission { Quota }
 import ./age { HutTime, Life }
+import ./reassembly { Span }
 import ./samples { fragment, node, report }
 
 const one_row = Quota { bytes: 1000, rows: 1 }
@@ -48,6 +49,17 @@ test "a change can't drop a bundle that may still be alive" {
     } else {
       none
     }
+}
+
+test "a change can't forget a live delivery below the limit" {
+  var before = started()
+  life = Life.on_arrival(10_000, 0, 0)
+  expect before.cargo.admit(report("lake", "x"), node("peak"), life, 0, one_row) == :kept
+  before.cargo.hand_over(1, node("lake"), Span { start: 0, end: 1 })
+
+  var after = copy before
+  after.cargo.forget_delivered(0, 1)
+  expect broken_rule(before, after) == "live deliveries are remembered up to their limit"
 }
 
 type Sequence = Int where 0 <= it <= 3
