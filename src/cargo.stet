@@ -676,6 +676,13 @@ pub fn Cargo.hand_over(edit self, number: Int, neighbor: Endpoint, part: Span) {
   @parcels.put(number, parcel)
 }
 
+// Whether this acknowledgment would deliver a bundle that's still held.
+pub fn Cargo.is_delivery(self, number: Int, neighbor: Endpoint, part: Span) -> Bool {
+  var parcel = @parcels.get(number) else return false
+  parcel.note_holder(neighbor, part)
+  parcel.stored_size > 0 and parcel.is_held_by(parcel.destination)
+}
+
 // Makes room to remember one more delivery, by forgetting the one that will expire first.
 pub fn Cargo.forget_delivered(edit self, now: HutTime, limit: Size = max_delivered) {
   claim if (old self).is_valid() { @is_valid() }

@@ -226,6 +226,30 @@ test "only a delivered bundle is forgotten, once there are too many, and the old
   expect after.parcels.all().keys() == [1, 2] and after.has_lost_nothing_since(before, 0)
 }
 
+test "only the destination's first acknowledgment of a whole bundle is a delivery" {
+  all = Span { start: 0, end: 2 }
+  var cargo = Cargo()
+  expect cargo.add(report("lake", "ab")) == :kept and cargo.is_delivery(1, node("lake"), all)
+  expect not cargo.is_delivery(1, node("glen"), all) and not cargo.is_delivery(2, node("lake"), all)
+  expect not cargo.is_delivery(1, node("lake"), Span { start: 0, end: 1 })
+  expect cargo.pass_to("lake") is not none and not cargo.is_delivery(1, node("lake"), all)
+}
+
+test "deliveries are forgotten in the order that their whole reports will expire" {
+  whole = report("lake", "abc", 2)
+  var cargo = Cargo()
+  expect cargo.add(report("lake", "x"), 10) == :kept
+  for at in 0..2 { expect cargo.add(fragment(whole, at, at + 1)) == :kept }
+  for _ in 0..3 { expect cargo.pass_to("lake") is not none }
+  expect cargo.add(fragment(whole, 2, 3), 20) == :kept
+  for forgotten in [2, 3, 1] {
+    cargo.forget_delivered(0, 1)
+    expect not cargo.parcels.has(forgotten)
+  }
+
+  expect cargo.offer_to("lake")?.bundle.age_ms == 20
+}
+
 test "a delivered report that's forgotten once it has expired stays expired" {
   var cargo = Cargo()
   expect cargo.add(report("lake", "x")) == :kept and cargo.pass_to("lake") is not none

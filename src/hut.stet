@@ -115,7 +115,7 @@ pub fn Hut.hand_over(self, parcel: Int, neighbor: Endpoint, part: Span) {
   now = @clock.now()
   database.change(rules.no_caller(), (state, tx) => {
     tx.allow_when_full()
-    state.cargo.forget_delivered(now)
+    if state.cargo.is_delivery(parcel, neighbor, part) { state.cargo.forget_delivered(now) }
     state.cargo.hand_over(parcel, neighbor, part)
   })
 }
