@@ -145,6 +145,15 @@ spec fn Cargo.remembers_expired(self, before: Cargo, now: HutTime) -> Bool {
     })
 }
 
+// Whether every report that had a waybill still does, and is at least as old.
+spec fn Cargo.has_ages_of(self, before: Cargo) -> Bool {
+  every id: ReportId {
+    if before.waybills.row(id) is some(was) {
+      @waybills.row(id) is some(waybill) and age.is_no_younger(waybill.life, was.life)
+    }
+  }
+}
+
 // The life of a parcel's report.
 spec fn Cargo.life_of(self, number: Int) -> Life? {
   parcel = try @parcels.row(number)
@@ -241,13 +250,16 @@ spec fn Cargo.credits_only(self, sender: Endpoint, before: Cargo) -> Bool {
   }
 }
 
-// Only the bundles that are still held take up room.
-spec fn Cargo.has_room_for(self, carried: Bundle, quota: Quota) -> Bool {
-  @bundles.count_in(:all) < quota.rows
-    and @stored_size()
-        + carried.allowance(carried.previous_node else :nowhere)
-        + carried.payload.size
-      <= quota.bytes
+// Whether each of these parts fits as a bundle of its own. Only those still held take up room.
+spec fn Cargo.has_room_for(self, arrival: Bundle, parts: [Span], quota: Quota) -> Bool {
+  parts.is_empty()
+    or (@bundles.count_in(:all) + parts.size <= quota.rows
+      and @stored_size() + room_for(arrival, parts) <= quota.bytes)
+}
+
+spec fn room_for(arrival: Bundle, parts: [Span]) -> Int {
+  allowance = arrival.allowance(arrival.previous_node else :nowhere)
+  parts.sum(part => allowance + part.end - part.start)
 }
 
 // Whether it has a destination, and nothing that's known of its report contradicts it.
@@ -263,17 +275,11 @@ spec fn Cargo.agrees_with(self, arrival: Bundle, life: Life) -> Bool {
     }
 }
 
-spec fn Cargo.can_take(self, arrival: Bundle, life: Life, now: HutTime, quota: Quota) -> Bool {
+spec fn Cargo.can_carry(self, arrival: Bundle, life: Life, now: HutTime) -> Bool {
   @agrees_with(arrival, life)
     and (if arrival.hops is some(hops) { hops.count < hops.limit })
     and not life.has_expired(now)
     and not @has_expired(admission.report_id(arrival.primary), now)
-    and @has_room_for(arrival, quota)
-    and every number: Int {
-      if @parcels.row(number) is some(other) and other.has_some_of(arrival) {
-        other.is_for(arrival)
-      }
-    }
 }
 
 // Stores the bytes of `arrival` that no parcel has had. Huts cut a report in different places, so
@@ -289,6 +295,7 @@ pub fn Cargo.admit(
 ) -> Verdict {
   spec was_valid = (old self).is_valid()
   spec id = admission.report_id(arrival.primary)
+  spec parts = new_parts(span_of(arrival), (old self).overlapping(id, span_of(arrival)))
   claim if was_valid { @is_valid() }
 
   // **Keeping.** The verdict is to keep a bundle only if it's in the cargo, or was there before.
@@ -310,6 +317,7 @@ pub fn Cargo.admit(
     result is not :kept and identical(self, old self)
   }
 
+  claim @has_ages_of(old self)
   claim every other: ReportId {
     if other != id { @waybills.row(other) == (old @waybills).row(other) }
   }
@@ -325,8 +333,11 @@ pub fn Cargo.admit(
 
   claim @remembers_expired(old self, now)
 
-  // A live bundle is kept if it can go on, there's room, and any overlap is with an exact copy.
-  claim if (old self).can_take(arrival, life, now, quota) { result is :kept }
+  // **Accepting.** However it overlaps, a live bundle that can go on is kept if its new parts fit.
+  claim if (old self).can_carry(arrival, life, now)
+      and (old self).has_room_for(arrival, parts, quota) {
+    result is :kept
+  }
 
   // An arrival only shows that its sender has the bundle, and never counts as its delivery.
   claim if was_valid { @credits_only(sender, old self) }
@@ -346,9 +357,10 @@ pub fn Cargo.admit(
   if life.has_expired(now) or @has_expired(report, now) { return :expired }
   if not forwarding.has_hops_left(arrival) { return :unacceptable }
 
+  room = Room { bytes: quota.bytes - @stored_size(), rows: quota.rows - @bundles.size() }
   @note_copies(copies, sender, span)
   new = new_parts(span, copies)
-  if not @store_parts(arrival, new, sender, life, quota) { return :no_room }
+  if not @store_parts(arrival, new, sender, life, room) { return :no_room }
 
   // Each byte is either in a copy or in a new part.
   prove if was_valid {
@@ -389,13 +401,14 @@ fn Cargo.overlapping(self, report: ReportId, span: Span) -> List<Numbered> {
 fn new_parts(span: Span, copies: [Numbered]) -> List<Span> {
   claim if copies.is_empty() { result == [span] }
   claim if any it in copies { it.parcel.span == span } { result.is_empty() }
+  claim reassembly.are_apart(result) and result.size <= copies.size + 1
   claim every part in result {
     part == span or span.start <= part.start < part.end <= span.end
   }
 
   claim every at in span.start..span.end {
     reassembly.is_in(result, at)
-      or any it in copies { it.parcel.span.start <= at < it.parcel.span.end }
+      == not any it in copies { it.parcel.span.start <= at < it.parcel.span.end }
   }
 
   // An empty report has no gaps, but still has to be carried.
@@ -438,6 +451,9 @@ fn Cargo.note_copies(edit self, copies: [Numbered], sender: Endpoint, span: Span
   }
 }
 
+// What's left of the quota. It's below zero if the quota has been lowered.
+data Room { bytes: Int, rows: Int }
+
 // Returns false if the room ran out. The parts that did fit stay, so a later copy can finish it.
 fn Cargo.store_parts(
   edit self,
@@ -445,7 +461,7 @@ fn Cargo.store_parts(
   parts: [Span],
   sender: Endpoint,
   life: Life,
-  quota: Quota,
+  room: Room,
 ) -> Bool {
   proved require forwarding.has_hops_left(arrival)
   proved require not @expired.has(admission.report_id(arrival.primary))
@@ -459,20 +475,28 @@ fn Cargo.store_parts(
   claim @has_all_of(old self)
   claim @has_waybills_of(old self, admission.report_id(arrival.primary), life)
   claim if parts.is_empty() { result }
-  claim if parts == [span_of(arrival)] and (old self).has_room_for(arrival, quota) { result }
+  claim if parts.size <= room.rows and room_for(arrival, parts) <= room.bytes { result }
   claim if was_valid and result {
     @last_number == old @last_number + parts.size
       and every i, part in parts { @holds(old @last_number + 1 + i, arrival, part) }
   }
 
+  var used = 0
   for done, part in parts {
-    invariant if done == 0 { identical(self, old self) }
+    invariant used <= room_for(arrival, parts[..done])
     invariant if was_valid {
       @last_number == old @last_number + done
         and every i in 0..done { @holds(old @last_number + 1 + i, arrival, parts[i]) }
     }
 
-    if not @store(forwarding.cut(arrival, part), sender, life, quota) { return false }
+    held = forwarding.cut(arrival, part)
+    size = held.encode().size
+    prove room_for(arrival, parts[..done]) + size
+      <= room_for(arrival, parts[..done + 1])
+      <= room_for(arrival, parts)
+    used += size
+    if done >= room.rows or used > room.bytes { return false }
+    @store(held, size, sender, life)
   }
 
   true
@@ -500,9 +524,8 @@ spec fn Cargo.holds(self, number: Int, arrival: Bundle, part: Span) -> Bool {
     and forwarding.is_cut_from(held, arrival)
 }
 
-// Returns false if there's no room.
-fn Cargo.store(edit self, take held: Bundle, sender: Endpoint, life: Life, quota: Quota) -> Bool {
-  proved require forwarding.has_hops_left(held)
+fn Cargo.store(edit self, take held: Bundle, stored_size: Size, sender: Endpoint, life: Life) {
+  proved require forwarding.has_hops_left(held) and stored_size > 0
   proved require not @expired.has(admission.report_id(held.primary))
   spec was_valid = (old self).is_valid()
   claim if was_valid {
@@ -511,16 +534,13 @@ fn Cargo.store(edit self, take held: Bundle, sender: Endpoint, life: Life, quota
 
   claim @has_all_of(old self)
   claim @has_waybills_of(old self, admission.report_id((old held).primary), life)
-  claim if (old self).has_room_for(old held, quota) { result }
-  claim if was_valid and result {
+  claim if was_valid {
     @last_number == old @last_number + 1
       and @bundles.row(@last_number) == some(old held)
       and @parcels.row(@last_number) is some(parcel)
       and parcel.is_for(old held)
   }
 
-  stored_size = held.encode().size
-  if @bundles.size() >= quota.rows or @stored_size() + stored_size > quota.bytes { return false }
   var parcel = Parcel {
     report: admission.report_id(held.primary),
     span: span_of(held),
@@ -533,7 +553,6 @@ fn Cargo.store(edit self, take held: Bundle, sender: Endpoint, life: Life, quota
   @last_number += 1
   @bundles.insert(@last_number, held)
   @parcels.put(@last_number, parcel)
-  true
 }
 
 pub fn Cargo.stored_size(self) -> Size { @parcels.sum_by(it => it.stored, 0) }
@@ -759,11 +778,7 @@ pub fn Cargo.needs_upgrade(self) -> Bool { @parcels.count_by(it => it.legacy, 0)
 pub fn Cargo.upgrade(edit self) {
   claim if (old self).is_valid() { @is_valid() }
   claim identical(@bundles, old @bundles)
-  claim every id: ReportId {
-    if (old @waybills).row(id) is some(was) {
-      @waybills.row(id) is some(waybill) and age.is_no_younger(waybill.life, was.life)
-    }
-  }
+  claim @has_ages_of(old self)
 
   for number in @parcels.all_with_key(it => it.legacy, 0).limit(max_parcels_at_once).keys() {
     parcel = @parcels.get(number) else panic("the number came from an index")

@@ -168,6 +168,27 @@ test "however a report is cut, each byte of it is passed on exactly once" (
   }
 }
 
+// Each run of missing bytes is a new part, and the quota has just a row for each.
+test "a report is accepted around any of its bytes, if there's a row for each new part" (
+  is_held: List<Bool>,
+) {
+  whole = report("lake", "x".repeat(is_held.size + 1))
+  var cargo = Cargo(), rows = 0
+  for at in 0..whole.payload.size {
+    if is_held.get(at) == true {
+      expect cargo.add(fragment(whole, at, at + 1)) == :kept
+      rows += 1
+    } else if at == 0 or is_held[at - 1] {
+      rows += 1
+    }
+  }
+
+  life = Life.on_arrival(100, 0, 0)
+  (spare, verdict) = each((0, Verdict.kept), (-1, Verdict.no_room))
+  expect cargo.admit(whole, :nowhere, life, 0, Quota { bytes: 1 << 20, rows: rows + spare })
+    == verdict
+}
+
 type Sequence = Int where 0 <= it <= 1
 type LiveAge = u64 where it <= 100
 

@@ -36,6 +36,8 @@ pub fn cut(whole: Bundle, part: Span) -> Bundle {
   spec is_all = part.end - part.start == whole.payload.size
   claim result.place().offset == part.start and result.payload.size == part.end - part.start
   claim if is_all { result == whole }
+  claim result.allowance(result.previous_node else :nowhere)
+    <= whole.allowance(whole.previous_node else :nowhere)
   claim if is_all or whole.primary.may_fragment() { is_cut_from(result, whole) }
 
   place = whole.place()

@@ -181,6 +181,10 @@ pub fn Inbox.admit(edit self, arrival: Bundle, life: Life, now: HutTime, quota: 
     identical(@pieces, old @pieces) and identical(@reports, old @reports)
   }
 
+  claim every id: ReportId {
+    age.is_no_younger(@receipts.row(id)?.life, (old @receipts).row(id)?.life)
+  }
+
   // Room is set aside only for a report that has had a piece kept.
   claim every id: ReportId {
     if result is not :kept and (old @receipts).row(id) is none and @receipts.row(id) is some(new) {
@@ -468,8 +472,15 @@ pub fn Inbox.close_expired(
   }
 
   expired = @receipts.all_by(it => it.open_until).before(now).limit(max_closed_at_once)
+  ids = expired.keys()
+  prove every id in ids { @has_expired(id, now) }
+
   piece_count = @pieces.size()
-  for id in expired.keys() {
+  for id in ids {
+    invariant if (old self).is_valid() {
+      @is_valid() and every other: ReportId { @is_unchanged(old self, other) or ids.has(other) }
+    }
+
     if piece_count - @pieces.size() >= piece_limit { return }
     @close(id)
   }

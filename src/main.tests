@@ -553,6 +553,17 @@ test "a report that comes back in fragments isn't carried a second time" {
   })
 }
 
+test "a whole report is accepted around many fragments, and each byte goes on once" {
+  whole = report("glen", "abcdefghijkl")
+  with_hut(() => {
+    _ = join("peak")
+    for at in 1..10 by 2 { expect hand_over("peak", fragment(whole, at, at + 1)) }
+    expect hand_over("peak", whole)
+    passed = collect("glen").sorted_by(piece => piece.place().offset)
+    expect passed.flat_map(piece => piece.payload) == whole.payload
+  })
+}
+
 test "copies of the reports that a hut has delivered aren't carried again" {
   reports = [u64(1), 2].map(sequence => report("lake", "Ice", sequence))
   with_hut(() => {

@@ -36,7 +36,7 @@ pub fn gaps(wanted: Span, held: [Span]) -> List<Span> {
   // **Overlaps.** Exactly the bytes that are new are kept.
   claim every at in wanted.start..wanted.end { is_in(result, at) == not is_in(held, at) }
   claim every gap in result { wanted.start <= gap.start < gap.end <= wanted.end }
-  claim are_apart(result)
+  claim are_apart(result) and result.size <= held.size + 1
 
   sorted = held.sorted_by(span => span.start)
   var found = List<Span>(), next = wanted.start
