@@ -705,7 +705,7 @@ pub fn Cargo.is_delivery(self, number: Int, neighbor: Endpoint, part: Span) -> B
 // Makes room to remember one more delivery, by forgetting the one that will expire first.
 pub fn Cargo.forget_delivered(edit self, now: HutTime, limit: Size = max_delivered) {
   claim if (old self).is_valid() { @is_valid() }
-  claim @remembers_expired(old self, now)
+  claim @has_no_new_life(old self) and @remembers_expired(old self, now)
   claim if (old self).is_valid() {
     every number: Int { @bundles.row(number) == (old @bundles).row(number) }
   }
@@ -726,9 +726,11 @@ pub fn Cargo.forget_delivered(edit self, now: HutTime, limit: Size = max_deliver
 // This only frees room, since every offer checks the time itself.
 pub fn Cargo.remove_expired(edit self, now: HutTime) {
   claim if (old self).is_valid() { @is_valid() }
+  claim @has_no_new_life(old self)
   claim @has_live_reports_of(old self, now) and @remembers_expired(old self, now)
 
   for _ in 0..max_parcels_at_once {
+    invariant @has_no_new_life(old self)
     invariant @has_live_reports_of(old self, now) and @remembers_expired(old self, now)
 
     [report] = @waybills.all_by(it => it.deadline).before(now).limit(1).keys() else return
@@ -738,18 +740,22 @@ pub fn Cargo.remove_expired(edit self, now: HutTime) {
   }
 }
 
-// Whether all that was alive is as it was, and no report has a new life.
+// Whether every parcel that was alive is as it was.
 spec fn Cargo.has_live_reports_of(self, before: Cargo, now: HutTime) -> Bool {
-  (every id: ReportId {
-    if @waybills.row(id) is some(waybill) { before.waybills.row(id)?.life == waybill.life }
-  })
-    and every number: Int {
-      if before.life_of(number) is some(life) and not life.has_expired(now) {
-        @life_of(number) == life
-          and @parcels.row(number) == before.parcels.row(number)
-          and @bundles.row(number) == before.bundles.row(number)
-      }
+  every number: Int {
+    if before.life_of(number) is some(life) and not life.has_expired(now) {
+      @life_of(number) == life
+        and @parcels.row(number) == before.parcels.row(number)
+        and @bundles.row(number) == before.bundles.row(number)
     }
+  }
+}
+
+// Whether every waybill that's left has the life that it had.
+spec fn Cargo.has_no_new_life(self, before: Cargo) -> Bool {
+  every id: ReportId {
+    if @waybills.row(id) is some(waybill) { before.waybills.row(id)?.life == waybill.life }
+  }
 }
 
 // Removes a parcel with any bundle that it has, and its waybill if that has no other parcel.

@@ -456,6 +456,7 @@ pub fn Inbox.close_expired(
   now: HutTime,
   piece_limit: Size = max_pieces_cleared_at_once,
 ) {
+  claim every id: ReportId { @receipts.row(id)?.life == (old @receipts).row(id)?.life }
   claim every id: ReportId {
     @receipts.row(id) == (old @receipts).row(id) or @receipts.row(id)?.stage == :closed
   }
