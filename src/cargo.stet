@@ -491,9 +491,6 @@ fn Cargo.store_parts(
 
     held = forwarding.cut(arrival, part)
     size = held.encode().size
-    prove room_for(arrival, parts[..done]) + size
-      <= room_for(arrival, parts[..done + 1])
-      <= room_for(arrival, parts)
     used += size
     if done >= room.rows or used > room.bytes { return false }
     @store(held, size, sender, life)

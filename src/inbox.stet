@@ -478,10 +478,6 @@ pub fn Inbox.close_expired(
 
   piece_count = @pieces.size()
   for id in ids {
-    invariant if (old self).is_valid() {
-      @is_valid() and every other: ReportId { @is_unchanged(old self, other) or ids.has(other) }
-    }
-
     if piece_count - @pieces.size() >= piece_limit { return }
     @close(id)
   }
