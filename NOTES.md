@@ -23,7 +23,7 @@
 - A report is delivered when it enters the inbox, and can be read until it's deleted. It leaves on expiry even unread, also when an older copy is what shows that.
 - A report is known by its source, creation time and sequence number. Where pieces disagree about a byte, the first to arrive wins. One that disagrees about the lifetime, or at its destination about the size, is refused and ages nothing. If data from an earlier build has pieces that disagree about the lifetime, the shortest counts.
 - A hut carries each byte of a report once. Of a bundle that overlaps what it has or has delivered, it stores only the rest, as fragments, or refuses it if it mustn't be fragmented.
-- The inbox forgets a report only after it has expired, and only to make a row for another. If all 100,000 are alive, one that comes expired is refused but not remembered.
+- The inbox forgets a report only after it has expired, and only to make a row for another. If none of its 100,000 has expired and been cleared away, one that comes expired is refused but not remembered.
 - A hut also remembers 100,000 bundles that it has delivered for others, until they expire. To remember another, it forgets the one of those that will expire first, and would carry a copy of it again.
 - A copy of something that the hut has, or has finished with, gets a final acknowledgment and is dropped, even if it has more hops left.
 - A bundle that's expired, malformed, or out of hops before its destination is refused as Not Acceptable. One that there's no room or no working disk for is refused as No Resources. Nothing that was acknowledged is dropped to make room.
