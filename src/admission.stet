@@ -1,5 +1,6 @@
 // What the inbox and the cargo have in common when a bundle arrives.
 import ./bundle { Primary }
+import ./endpoint
 
 pub const max_report_size = 4 << 20
 
@@ -12,6 +13,13 @@ pub fn Quota.max_pieces(self) -> Int { @rows + @bytes / 512 }
 
 // `:kept` also covers a bundle that the hut already has, or has finished with.
 pub type Verdict = kept | expired | unacceptable | no_room
+
+// A notice is for every hut, and an ordinary report for one.
+pub type Kind = ordinary | notice
+
+pub fn kind(primary: Primary) -> Kind {
+  if primary.destination == endpoint.all_huts { :notice } else { :ordinary }
+}
 
 // All of a report's fragments and copies have the same ID.
 pub data ReportId { source: Text, created: u64, sequence: u64 }

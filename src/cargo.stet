@@ -1,9 +1,10 @@
 // The bundles that this hut carries for others.
 //
 // Routing is by flooding, so it needs no map of the huts. Each bundle is offered to every neighbor
-// that isn't known to have it, until it expires or its destination has acknowledged it.
+// that isn't known to have it, until it expires or its destination has acknowledged it. No neighbor
+// is a notice's destination.
 import server/store
-import ./admission { Quota, ReportId, Verdict }
+import ./admission { Kind, Quota, ReportId, Verdict }
 import ./age { HutTime, Life }
 import ./bundle { Bundle }
 import ./endpoint { Endpoint }
@@ -41,8 +42,8 @@ WaybillIndexes is store.Indexes<ReportId, Waybill> {
 data Parcel {
   report: ReportId,
   span: Span,
-  destination: Endpoint,
-  stored_size: Size,  // 0 once the bundle itself is gone
+  destination: Endpoint,  // a hut, or `all_huts`
+  stored_size: Size,      // 0 once the bundle itself is gone
   holders: List<Holder> = [],
   legacy_life: Life? = none,  // only in data from before waybills, until `upgrade` moves it
 }
@@ -97,6 +98,17 @@ fn Parcel.taken_by(self, neighbor: Endpoint) -> Size? {
 fn Parcel.payload_size(self) -> Size { @span.end - @span.start }
 
 fn Parcel.is_held_by(self, neighbor: Endpoint) -> Bool { @taken_by(neighbor) == @payload_size() }
+
+fn Parcel.kind(self) -> Kind {
+  if @destination == endpoint.all_huts { :notice } else { :ordinary }
+}
+
+fn Parcel.is_delivered(self) -> Bool { @kind() is :ordinary and @is_held_by(@destination) }
+
+fn destination_of(carried: Bundle) -> Endpoint {
+  to = carried.primary.destination
+  if to == endpoint.all_huts { to } else { to.node() }
+}
 
 // Notes that a neighbor has `part` of the payload, unless that would leave a gap.
 fn Parcel.note_holder(edit self, neighbor: Endpoint, part: Span) {
@@ -164,7 +176,8 @@ spec fn Parcel.describes(self, held: Bundle) -> Bool {
   @is_for(held)
     and @stored_size > 0
     and forwarding.has_hops_left(held)
-    and not @holders.has(Holder { neighbor: @destination, taken: @payload_size() })
+    and (@kind() is :notice
+      or not @holders.has(Holder { neighbor: @destination, taken: @payload_size() }))
 }
 
 // Whether it's for this very part of this report, on its way to the same hut.
@@ -172,7 +185,7 @@ spec fn Parcel.is_for(self, carried: Bundle) -> Bool {
   @report == admission.report_id(carried.primary)
     and @span.start == carried.place().offset
     and @span.end == carried.place().offset + carried.payload.size
-    and @destination == carried.primary.destination.node()
+    and @destination == destination_of(carried)
 }
 
 // ## Arrivals
@@ -217,7 +230,7 @@ spec fn Cargo.covers(self, number: Int, at: Int) -> Bool {
 spec fn Cargo.keeps(self, number: Int, before: Cargo, arrival: Bundle) -> Bool {
   @parcels.row(number) is some(parcel)
     and parcel.has_some_of(arrival)
-    and parcel.destination == arrival.primary.destination.node()
+    and parcel.destination == destination_of(arrival)
     and match before.parcels.row(number) {
       none => @bundles.row(number) is some(held)
         and parcel.is_for(held)
@@ -269,7 +282,7 @@ spec fn Cargo.agrees_with(self, arrival: Bundle, life: Life) -> Bool {
     and (if known is some(waybill) { waybill.life.lifetime_ms == life.lifetime_ms })
     and every number: Int {
       if @parcels.row(number) is some(other) and other.has_some_of(arrival) {
-        other.destination == arrival.primary.destination.node()
+        other.destination == destination_of(arrival)
           and (arrival.primary.may_fragment() or other.is_for(arrival))
       }
     }
@@ -418,7 +431,7 @@ fn new_parts(span: Span, copies: [Numbered]) -> List<Span> {
 
 // A bundle that mustn't be fragmented can only have exact copies.
 fn Parcel.agrees_with(self, arrival: Bundle) -> Bool {
-  @destination == arrival.primary.destination.node()
+  @destination == destination_of(arrival)
     and (arrival.primary.may_fragment() or @span == span_of(arrival))
 }
 
@@ -541,7 +554,7 @@ fn Cargo.store(edit self, take held: Bundle, stored_size: Size, sender: Endpoint
   var parcel = Parcel {
     report: admission.report_id(held.primary),
     span: span_of(held),
-    destination: held.primary.destination.node(),
+    destination: destination_of(held),
     stored_size,
   }
 
@@ -656,6 +669,7 @@ pub fn Cargo.hand_over(edit self, number: Int, neighbor: Endpoint, part: Span) {
   // **Custody.** A bundle is let go only when its destination acknowledges all that it lacked.
   claim if (old self).is_valid() and not @has_all_of(old self) {
     (old self).parcels.row(number) is some(was)
+      and was.kind() is :ordinary
       and neighbor == was.destination
       and part.start <= (was.taken_by(neighbor) else 0)
       and part.end >= was.payload_size()
@@ -683,7 +697,7 @@ pub fn Cargo.hand_over(edit self, number: Int, neighbor: Endpoint, part: Span) {
 
   var parcel = @parcels.get(number) else return
   parcel.note_holder(neighbor, part)
-  if parcel.is_held_by(parcel.destination) {
+  if parcel.is_delivered() {
     @bundles.remove(number)
     parcel.stored_size = 0
     @waybills.put(parcel.report, Waybill { ..@waybill(parcel.report), has_delivered: true })
@@ -696,7 +710,7 @@ pub fn Cargo.hand_over(edit self, number: Int, neighbor: Endpoint, part: Span) {
 pub fn Cargo.is_delivery(self, number: Int, neighbor: Endpoint, part: Span) -> Bool {
   var parcel = @parcels.get(number) else return false
   parcel.note_holder(neighbor, part)
-  parcel.stored_size > 0 and parcel.is_held_by(parcel.destination)
+  parcel.stored_size > 0 and parcel.is_delivered()
 }
 
 // Makes room to remember one more delivery, by forgetting the one that will expire first.
@@ -802,7 +816,9 @@ pub fn Cargo.has_lost_nothing_since(self, before: Cargo, time: Int) -> Bool {
   has_bundles = @bundles.all_changes(before.bundles, (number, _, _) => {
     was = before.parcels.get(number) else return true
     before.waybill(was.report).life.deadline() < time
-      or (@parcels.get(number) is some(parcel) and parcel.is_held_by(was.destination))
+      or (was.kind() is :ordinary
+        and @parcels.get(number) is some(parcel)
+        and parcel.is_held_by(was.destination))
   })
 
   // A bundle that had lost its parcel would never be offered again.

@@ -1,5 +1,5 @@
 import ./bundle { Hops }
-import ./samples { fragment, node, report }
+import ./samples { fragment, node, notice, report }
 
 // Each bundle here lives for 100 ms, and comes from the hut called peak.
 fn Cargo.add(edit self, arrival: Bundle, age: u64 = 0, bytes: Size = 1 << 20) -> Verdict {
@@ -26,6 +26,29 @@ test "a bundle goes once to each neighbor but its sender, until its destination 
   expect cargo.pass_to("lake") == text
   expect cargo.add(report("dtn://lake/news", text)) == :kept
   expect cargo.pass_to("glen") is none and cargo.stored_size() == 0
+}
+
+test "a notice goes once to each neighbor but its sender, and is kept whoever takes it" {
+  text = copy each("", "abc").bytes
+  var cargo = Cargo()
+  expect cargo.add(notice(text)) == :kept and cargo.pass_to("peak") is none
+  for name in ["all", "dtn://all/~huts", "glen"] {
+    expect cargo.pass_to(name) == text and cargo.pass_to(name) is none
+  }
+
+  var after = copy cargo
+  after.remove_expired(101)
+  expect cargo.bundle_count() == 1 and after.bundle_count() == 0
+
+  after = copy cargo
+  after.bundles.remove(1)
+  expect not after.has_lost_nothing_since(cargo, 100)
+}
+
+test "a report for any other endpoint of the hut named all is ordinary" {
+  var cargo = Cargo()
+  expect cargo.add(report(each("dtn://all/", "dtn://all/~hut", "dtn://all/~Huts"), "x")) == :kept
+  expect cargo.pass_to("all") is not none and cargo.bundle_count() == 0
 }
 
 test "a bundle is kept until its destination has the last fragment" {

@@ -44,9 +44,15 @@ fn parse_number(word: [u8]) -> Int { word.to_int() else fail Mistake.number }
 fn parse_envelope(line: [u8]) -> (Envelope, [u8]) {
   (name, after_name) = first_word(line)
   (lifetime, rest) = first_word(after_name)
-  to = endpoint.parse(name.utf8_lossy()) else fail Mistake.destination
-  if to is :nowhere { fail Mistake.destination }
+  to = parse_destination(name.utf8_lossy())
   (Envelope { to, lifetime_ms: parse_lifetime(lifetime) else fail Mistake.lifetime }, rest)
+}
+
+fn parse_destination(name: Str) -> Endpoint {
+  if name == "all" { return endpoint.all_huts }
+  to = endpoint.parse(name) else fail Mistake.destination
+  if to is :nowhere { fail Mistake.destination }
+  to
 }
 
 table unit_ms(letter: u8) -> u64? {

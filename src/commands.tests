@@ -15,3 +15,13 @@ test "a lifetime needs a positive count and a unit" {
   lifetime = each("", "5", "h", "0s", "-1h", "2w", "999999999999999d")
   expect parse("POST col {lifetime} hello") fails :lifetime
 }
+
+test "the bare name all stands for every hut" {
+  (name, to) = each(
+    ("all", "dtn://all/~huts"),
+    ("dtn://all/~huts", "dtn://all/~huts"),
+    ("dtn://all/", "dtn://all/"),
+    ("All", "dtn://All/"),
+  )
+  expect parse("UPLOAD {name} 1h 3") is :upload(envelope, 3) and "{envelope.to}" == to
+}

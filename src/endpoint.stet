@@ -19,6 +19,9 @@ pub type Endpoint =
 
 pub Endpoint is store.Row
 
+// Where a notice is addressed.
+pub const all_huts: Endpoint = :dtn("all", "~huts")
+
 pub Endpoint is Shown {
   fn text(self) -> Text {
     match self {

@@ -22,6 +22,11 @@ pub fn aged(carried: Bundle, age: Duration, lifetime: Duration = 1h) -> Bundle {
   Bundle { ..carried, primary, age_ms: u64(age.ms()) }
 }
 
+// A new notice from peak, which lasts for an hour.
+pub fn notice(text: [u8], sequence: u64 = 1) -> Bundle {
+  aged(report("dtn://all/~huts", text, sequence), 0s)
+}
+
 pub fn fragment(whole: Bundle, start: Size, end: Size) -> Bundle {
   primary = Primary {
     ..whole.primary,
