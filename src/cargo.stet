@@ -27,6 +27,7 @@ data Holder { neighbor: Endpoint, taken: Size }
 data Waybill {
   life: Life,                   // by the oldest copy or piece that has come
   has_delivered: Bool = false,  // whether any of the parcels has been delivered
+  notice_size: Size? = none,    // none for an ordinary report
 }
 
 data WaybillIndexes { deadline: store.Index<Int>, delivered_until: store.Index<Int> }
@@ -90,6 +91,13 @@ pub fn Cargo.has_expired(self, report: ReportId, now: HutTime) -> Bool {
   @expired.has(report) or (@waybills.get(report) is some(waybill) and waybill.life.has_expired(now))
 }
 
+pub fn Cargo.remembered_kind(self, report: ReportId) -> Kind? {
+  waybill = try @waybills.get(report)
+  if waybill.notice_size is none { :ordinary } else { :notice }
+}
+
+pub fn Cargo.remembered_life(self, report: ReportId) -> Life? { @waybills.get(report)?.life }
+
 // Returns none if the neighbor has none of it. That differs from 0 for an empty payload.
 fn Parcel.taken_by(self, neighbor: Endpoint) -> Size? {
   @holders.first_where(holder => holder.neighbor == neighbor)?.taken
@@ -108,6 +116,10 @@ fn Parcel.is_delivered(self) -> Bool { @kind() is :ordinary and @is_held_by(@des
 fn destination_of(carried: Bundle) -> Endpoint {
   to = carried.primary.destination
   if to == endpoint.all_huts { to } else { to.node() }
+}
+
+fn notice_size(carried: Bundle) -> Size? {
+  if admission.kind(carried.primary) is :notice { carried.place().total } else { none }
 }
 
 // Notes that a neighbor has `part` of the payload, unless that would leave a gap.
@@ -279,7 +291,9 @@ spec fn room_for(arrival: Bundle, parts: [Span]) -> Int {
 spec fn Cargo.agrees_with(self, arrival: Bundle, life: Life) -> Bool {
   known = @waybills.row(admission.report_id(arrival.primary))
   arrival.primary.destination is not :nowhere
-    and (if known is some(waybill) { waybill.life.lifetime_ms == life.lifetime_ms })
+    and (if known is some(waybill) {
+      waybill.life.lifetime_ms == life.lifetime_ms and waybill.notice_size == notice_size(arrival)
+    })
     and every number: Int {
       if @parcels.row(number) is some(other) and other.has_some_of(arrival) {
         other.destination == destination_of(arrival)
@@ -293,6 +307,12 @@ spec fn Cargo.can_carry(self, arrival: Bundle, life: Life, now: HutTime) -> Bool
     and (if arrival.hops is some(hops) { hops.count < hops.limit })
     and not life.has_expired(now)
     and not @has_expired(admission.report_id(arrival.primary), now)
+}
+
+// Whether its report's waybill gives another lifetime or kind, or another size for a notice.
+pub fn Cargo.contradicts(self, arrival: Bundle, life: Life) -> Bool {
+  known = @waybills.get(admission.report_id(arrival.primary)) else return false
+  known.life.lifetime_ms != life.lifetime_ms or known.notice_size != notice_size(arrival)
 }
 
 // Stores the bytes of `arrival` that no parcel has had. Huts cut a report in different places, so
@@ -355,14 +375,13 @@ pub fn Cargo.admit(
   // An arrival only shows that its sender has the bundle, and never counts as its delivery.
   claim if was_valid { @credits_only(sender, old self) }
 
-  if arrival.primary.destination is :nowhere { return :unacceptable }
+  if arrival.primary.destination is :nowhere or @contradicts(arrival, life) { return :unacceptable }
   report = admission.report_id(arrival.primary)
   span = span_of(arrival)
   copies = @overlapping(report, span)
   if not copies.all(it => it.parcel.agrees_with(arrival)) { return :unacceptable }
-  if @waybills.get(report) is some(known) {
-    if known.life.lifetime_ms != life.lifetime_ms { return :unacceptable }
-    if life.born < known.life.born { @waybills.put(report, Waybill { ..known, life }) }
+  if @waybills.has(report) {
+    @learn_age(report, life)
   } else if life.has_expired(now) and not @expired.has(report) {
     @expired.add(report, life)
   }
@@ -385,6 +404,14 @@ pub fn Cargo.admit(
   }
 
   :kept
+}
+
+// Makes a report as old as a copy of it, if that's older.
+pub fn Cargo.learn_age(edit self, report: ReportId, life: Life) {
+  var waybill = @waybills.get(report) else return
+  if life.born >= waybill.life.born { return }
+  waybill.life.learn_from(life)
+  @waybills.put(report, waybill)
 }
 
 fn span_of(carried: Bundle) -> Span {
@@ -559,7 +586,10 @@ fn Cargo.store(edit self, take held: Bundle, stored_size: Size, sender: Endpoint
   }
 
   parcel.note_sender(sender, span_of(held))
-  if not @waybills.has(parcel.report) { @waybills.put(parcel.report, Waybill { life }) }
+  if not @waybills.has(parcel.report) {
+    @waybills.put(parcel.report, Waybill { life, notice_size: notice_size(held) })
+  }
+
   @last_number += 1
   @bundles.insert(@last_number, held)
   @parcels.put(@last_number, parcel)

@@ -9,6 +9,7 @@ import ./cargo { Cargo, Offer, Search }
 import ./endpoint { Endpoint }
 import ./hut_clock { HutClock }
 import ./inbox { Inbox, Report }
+import ./notices
 import ./reassembly { Span }
 import ./state { database, State }
 
@@ -48,12 +49,17 @@ fn Hut.admit(
 
   id = admission.report_id(arrival.primary)
   if state.inbox.has_expired(id, now) or state.cargo.has_expired(id, now) { return :expired }
+  kind = admission.kind(arrival.primary)
+  remembered = state.inbox.remembered_kind(id) else state.cargo.remembered_kind(id)
+  if remembered is some(known) and known != kind { return :unacceptable }
+  if kind is :notice {
+    return notices.admit(edit state, arrival, sender, life, now, @quota)
+  }
+
   if arrival.primary.destination.node() != @id {
     return state.cargo.admit(arrival, sender, life, now, @quota)
   }
 
-  // Status reports aren't supported, and mean nothing to a warden.
-  if arrival.primary.is_admin_record() { return :unacceptable }
   state.inbox.admit(arrival, life, now, @quota)
 }
 

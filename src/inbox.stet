@@ -1,6 +1,6 @@
-// The reports that are addressed to this hut, from their first piece until they're gone.
+// Notices and the reports for this hut, from their first piece until they're gone.
 import server/store
-import ./admission { Quota, ReportId, Verdict }
+import ./admission { Kind, Quota, ReportId, Verdict }
 import ./age { HutTime, Life }
 import ./bundle { Bundle }
 import ./pieces { Contents, Pieces }
@@ -14,7 +14,7 @@ const max_pieces_cleared_at_once = 100_000
 type Stage = gathering(received: Size) | delivered(number: Int) | closed
 
 // This outlasts its report, so that a late copy isn't delivered again, or after it has expired.
-data Receipt { life: Life, size: Size, stage: Stage }
+data Receipt { life: Life, size: Size, stage: Stage, kind: Kind = :ordinary }
 
 data ReceiptIndexes {
   number: store.Index<Int>,
@@ -80,6 +80,10 @@ pub fn Inbox.has_expired(self, id: ReportId, now: HutTime) -> Bool {
   @receipts.get(id) is some(receipt) and receipt.life.has_expired(now)
 }
 
+pub fn Inbox.remembered_kind(self, id: ReportId) -> Kind? { @receipts.get(id)?.kind }
+
+pub fn Inbox.remembered_life(self, id: ReportId) -> Life? { @receipts.get(id)?.life }
+
 // Whether every row is taken, and none just to remember that a report has expired.
 spec fn Inbox.has_no_row(self, now: HutTime, quota: Quota) -> Bool {
   @receipts.count_in(:all) >= quota.rows and every id: ReportId {
@@ -120,6 +124,7 @@ pub spec fn Inbox.has_kept(self, before: Inbox, arrival: Bundle, life: Life, now
   id = admission.report_id(arrival.primary)
   @receipts.row(id) is some(receipt)
     and receipt.size == arrival.place().total
+    and receipt.kind == admission.kind(arrival.primary)
     and receipt.life.lifetime_ms == life.lifetime_ms
     and receipt.life.born == min(life.born, before.receipts.row(id)?.life.born else life.born)
     and not receipt.life.has_expired(now)
@@ -144,8 +149,11 @@ spec fn Inbox.justifies(
     :kept => true
     :expired => life.has_expired(now) or @has_expired(id, now)
     :unacceptable => size > admission.max_report_size
+      or arrival.primary.is_admin_record()
       or (@receipts.row(id) is some(known)
-        and (known.size != size or known.life.lifetime_ms != life.lifetime_ms))
+        and (known.size != size
+          or known.kind != admission.kind(arrival.primary)
+          or known.life.lifetime_ms != life.lifetime_ms))
     :no_room => not (@is_finished_by(id, arrival, size) or @has_room_for_pieces(id, arrival, quota))
       or (@receipts.row(id) is none
         and (@reserved_size() + size > quota.bytes or @has_no_row(now, quota)))
@@ -164,6 +172,17 @@ spec fn Inbox.is_finished_by(self, id: ReportId, arrival: Bundle, size: Size) ->
   every at in 0..size {
     pieces.is_present(@pieces, id, at) or 0 <= at - arrival.place().offset < arrival.payload.size
   }
+}
+
+// Whether it's fit for a warden, and agrees with what's known of its report.
+pub fn Inbox.is_acceptable(self, arrival: Bundle, life: Life) -> Bool {
+  // Status reports aren't supported, and mean nothing to a warden.
+  size = arrival.place().total
+  if size > admission.max_report_size or arrival.primary.is_admin_record() { return false }
+  known = @receipts.get(admission.report_id(arrival.primary)) else return true
+  known.size == size
+    and known.kind == admission.kind(arrival.primary)
+    and known.life.lifetime_ms == life.lifetime_ms
 }
 
 pub fn Inbox.admit(edit self, arrival: Bundle, life: Life, now: HutTime, quota: Quota) -> Verdict {
@@ -209,21 +228,24 @@ pub fn Inbox.admit(edit self, arrival: Bundle, life: Life, now: HutTime, quota: 
     }
   }
 
+  if not @is_acceptable(arrival, life) { return :unacceptable }
   id = admission.report_id(arrival.primary)
   size = arrival.place().total
-  if size > admission.max_report_size { return :unacceptable }
+  kind = admission.kind(arrival.primary)
   known = @receipts.get(id)
   var receipt = known else {
     if life.has_expired(now) {
-      if @make_row(now, quota) { @receipts.put(id, Receipt { life, size, stage: :closed }) }
+      if @make_row(now, quota) {
+        @receipts.put(id, Receipt { life, size, stage: :closed, kind })
+      }
+
       return :expired
     }
 
     if @reserved_size() + size > quota.bytes or not @make_row(now, quota) { return :no_room }
-    Receipt { life, size, stage: :gathering(0) }
+    Receipt { life, size, stage: :gathering(0), kind }
   }
 
-  if receipt.size != size or receipt.life.lifetime_ms != life.lifetime_ms { return :unacceptable }
   receipt.life.learn_from(life)
   verdict: Verdict = match receipt.stage {
     _ if receipt.life.has_expired(now) => :expired

@@ -8,14 +8,14 @@ import server/scenarios {
   set_disk_fault, start, wait, write_bytes,
 }
 import ./age { Life }
-import ./bundle { Bundle, Primary }
+import ./bundle { Bundle, Fragment, Primary }
 import ./messages { Ack, Extension, Init, Message, Segment }
 import ./neighbors {
   accept, collect, offered, dial, hand_over, hear, init, is_unacceptable, join, join_with,
   parse_all, tell, transfer,
 }
 import ./reassembly { Span }
-import ./samples { aged, fragment, node, report }
+import ./samples { aged, fragment, node, notice, report, with_hops }
 import ./wardens { ask, cut_power_for }
 
 with scenarios
@@ -737,6 +737,108 @@ test "when an expired copy and a younger one come at once, the report ends up ex
     acks = simulate(only: [], () => tasks.map_index(2, i => hand_over("hut{i}", copies[i])))
     expect not acks[1] and is_unacceptable("hut0", fresh)
     expect ask("INBOX") == "OK 0" and join("glen") == []
+  })
+}
+
+// ## Notices
+
+fn texts(bundles: [Bundle]) -> List<Text> { bundles.map(it => it.payload.utf8_lossy()) }
+
+test "a notice's pieces go on as they come, and it's listed once it's whole" {
+  whole = notice("abcdef")
+  with_hut(() => {
+    _ = join("peak")
+    for start in [0, 4] { expect hand_over("peak", fragment(whole, start, start + 2)) }
+    expect ask("INBOX") == "OK 0" and texts(collect("glen")) == ["ab", "ef"]
+    expect tell("peak", [transfer(0, fragment(whole, 1, 5))]) is [:ack(_)]
+    expect ask("READ 1").ends_with("\nabcdef")
+    heard = hear("glen")
+    expect offered(heard).payload == "cd" and accept("glen", heard) == [] and hear("peak") == []
+    expect is_unacceptable("peak", aged(report("col", "abcdef"), 2h))
+    expect ask("READ 1").ends_with("\nabcdef")
+  })
+}
+
+test "a hut named all carries notices like any other" {
+  scenarios.run(
+    main,
+    settings: ["--node", "all", "--desk", "8090", "--listen", "127.0.0.1:4556"],
+    () => {
+      expect ask("POST all 1h Ice\nPOST dtn://all/ 1h Soup") == "OK\nOK"
+      expect ask("INBOX").starts_with("OK 2\n") and texts(collect("glen")) == ["Ice"]
+    },
+  )
+}
+
+test "an older copy ages a notice in the inbox and the cargo, and expires it from both" {
+  fresh = notice("Ice")
+  with_hut(() => {
+    _ = join("peak")
+    expect hand_over("peak", fresh) and hand_over("peak", aged(fresh, 50m))
+    expect ask("INBOX") == "OK 1\n1 dtn://peak/ 3000s 3 Ice"
+    expect collect("glen").map(age_in_seconds) == [3000]
+    expect is_unacceptable("peak", each(aged(fresh, 2h), with_hops(aged(fresh, 2h), 3)))
+    expect ask("INBOX") == "OK 0" and join("moor") == []
+    cut_power_for(0s)
+    _ = join_with("peak again", init("peak"))
+    expect is_unacceptable("peak again", fresh)
+  })
+}
+
+test "a notice with no hops left is only listed, until a copy comes that can go on" {
+  (first, second, age) = each((0s, 0s, u64(1)), (50m, 0s, u64(3001)), (0s, 50m, u64(3000)))
+  with_hut(() => {
+    _ = join("peak")
+    expect hand_over("peak", with_hops(aged(notice("Ice"), first), 3))
+    expect ask("INBOX").starts_with("OK 1\n") and join("glen") == [] and hear("glen") == []
+    expect hand_over("peak", with_hops(aged(notice("Ice"), second), 1))
+    passed = offered(hear("glen"))
+    expect passed.hops?.count == 2 and age_in_seconds(passed) == age
+    expect ask("INBOX") == "OK 1\n1 dtn://peak/ {age}s 3 Ice"
+  })
+}
+
+test "a notice that's too large for the inbox, or is a status report, isn't carried" {
+  fine = notice("ab")
+  primary = each(
+    Primary { ..fine.primary, fragment: Fragment { offset: 0, total: 4_194_305 } },
+    Primary { ..fine.primary, flags: 2 },
+  )
+  with_hut(() => {
+    _ = join("peak")
+    expect is_unacceptable("peak", Bundle { ..fine, primary })
+    expect ask("INBOX\nCARGO") == "OK 0\nOK 0 0" and join("glen") == []
+  })
+}
+
+test "a bundle that contradicts a notice is refused, and neither ages nor finishes it" {
+  older = aged(notice("abcd"), 50m)
+  bad = each(aged(older, 50m, 2h), aged(notice("abcde"), 50m), Bundle {
+    ..older,
+    primary: Primary { ..older.primary, flags: 4 },
+  })
+
+  with_hut(() => {
+    _ = join("peak")
+    expect hand_over("peak", fragment(notice("abcd"), 0, 2)) and is_unacceptable("peak", bad)
+    expect ask("INBOX") == "OK 0" and hand_over("peak", notice("abcd"))
+    expect age_of_first_report() == "0s" and collect("glen").map(age_in_seconds) == [0, 0]
+  })
+}
+
+test "a notice and an ordinary report can't share an ID, and the second changes nothing" {
+  ordinary = aged(report(each("col", "glen", "dtn://all/"), "abcd"), 0s)
+  for_all = with_hops(notice("abcd"), each(u64(0), 3))
+  (first, second) = if each(false, true) { (ordinary, for_all) } else { (for_all, ordinary) }
+  with_hut(() => {
+    _ = join("peak")
+    expect hand_over("peak", fragment(first, 0, 2))
+    before = ask("INBOX\nCARGO")
+    for age in [0s, 2h] {
+      expect is_unacceptable("peak", aged(fragment(second, 2, 4), age))
+    }
+
+    expect ask("INBOX\nCARGO") == before and hand_over("peak", fragment(first, 2, 4))
   })
 }
 

@@ -1,5 +1,5 @@
 // Bundles for the tests.
-import ./bundle { Bundle, Fragment, Primary }
+import ./bundle { Bundle, Fragment, Hops, Primary }
 import ./endpoint { Endpoint }
 
 pub fn node(name: Str) -> Endpoint { endpoint.parse(name) else panic("not an endpoint") }
@@ -34,4 +34,9 @@ pub fn fragment(whole: Bundle, start: Size, end: Size) -> Bundle {
   }
 
   Bundle { ..whole, primary, payload: whole.payload[start..end] }
+}
+
+// The same bundle after `count` of its three hops.
+pub fn with_hops(carried: Bundle, count: u64) -> Bundle {
+  Bundle { ..carried, hops: Hops { limit: 3, count } }
 }
