@@ -1,12 +1,13 @@
 // Parses the lines that wardens send to the desk. README.md lists them.
 import ./endpoint { Endpoint }
+import ./inbox { Listing }
 
 pub data Envelope { to: Endpoint, lifetime_ms: u64 }
 
 pub type Command =
   | post(Envelope, text: List<u8>)
   | upload(Envelope, size: u64)  // The report's bytes follow the line.
-  | list(after: Int)
+  | list(Listing, after: Int)
   | show(number: Int)
   | delete(number: Int)
   | cargo
@@ -25,7 +26,8 @@ pub fn parse(line: [u8]) -> Command fails Mistake {
       (envelope, size) = parse_envelope(rest)
       :upload(envelope, size.to_u64() else fail Mistake.number)
     }
-    "INBOX" => :list(if rest.is_empty() { 0 } else { parse_number(rest) })
+    "INBOX" => :list(:everything, parse_after(rest))
+    "NOTICES" => :list(:notices, parse_after(rest))
     "READ" => :show(parse_number(rest))
     "DELETE" => :delete(parse_number(rest))
     "CARGO" if rest.is_empty() => :cargo
@@ -39,6 +41,10 @@ fn first_word(line: [u8]) -> ([u8], [u8]) {
 }
 
 fn parse_number(word: [u8]) -> Int { word.to_int() else fail Mistake.number }
+
+fn parse_after(word: [u8]) -> Int {
+  if word.is_empty() { 0 } else { parse_number(word) }
+}
 
 // Also returns the rest of the line.
 fn parse_envelope(line: [u8]) -> (Envelope, [u8]) {

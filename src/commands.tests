@@ -6,7 +6,8 @@ expect parse("POST col 2d Ice on  the ridge") == :post(
 expect parse("UPLOAD ipn:3.1 90m 12")
   == :upload(Envelope { to: :ipn(3, 1), lifetime_ms: 5_400_000 }, 12)
 
-expect parse("INBOX") == :list(0)
+expect parse("INBOX") == :list(:everything, 0)
+expect parse("NOTICES 7") == :list(:notices, 7)
 expect parse("POST dtn:none 1h hello") fails :destination
 expect parse("READ first") fails :number
 expect parse("GET / HTTP/1.1") fails :command

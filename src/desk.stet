@@ -43,8 +43,8 @@ fn run(edit connection: listener.Connection, here: Hut, command: Command) -> Lis
   reply: Text = match command {
     :post(envelope, text) => post(here, envelope, text)
     :upload(envelope, size) => post(here, envelope, connection.read_exact(Int(size)))
-    :list(after) => {
-      reports = here.list(after, max_listed, preview_size)
+    :list(listing, after) => {
+      reports = here.list(listing, after, max_listed, preview_size)
       "OK {reports.size}" + reports.map(it => "\n{heading(it)} {preview(it.bytes)}").join("")
     }
     :show(number) => {

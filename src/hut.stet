@@ -8,7 +8,7 @@ import ./bundle { Bundle, Primary }
 import ./cargo { Cargo, Offer, Search }
 import ./endpoint { Endpoint }
 import ./hut_clock { HutClock }
-import ./inbox { Inbox, Report }
+import ./inbox { Inbox, Listing, Report }
 import ./notices
 import ./reassembly { Span }
 import ./state { database, State }
@@ -151,11 +151,11 @@ pub fn Hut.post(self, destination: Endpoint, lifetime_ms: u64, text: [u8]) -> Ve
   })
 }
 
-pub fn Hut.list(self, after: Int, count: Size, max_bytes: Size) -> List<Report> {
-  claim before Inbox.list(_, _, _, now, _) { is_from_clock(now) }
+pub fn Hut.list(self, listing: Listing, after: Int, count: Size, max_bytes: Size) -> List<Report> {
+  claim before Inbox.list(_, _, _, _, now, _) { is_from_clock(now) }
 
   now = @clock.now()
-  database.state().inbox.list(after, count, now, max_bytes)
+  database.state().inbox.list(listing, after, count, now, max_bytes)
 }
 
 pub fn Hut.report(self, number: Int) -> Report? {

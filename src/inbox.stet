@@ -387,13 +387,14 @@ pub proof fn is_delivered_when_whole(inbox: Inbox, id: ReportId) {
 
 // ## Reading
 
-pub data Report { number: Int, source: Text, age_ms: u64, size: Size, bytes: List<u8> }
+pub data Report { number: Int, kind: Kind, source: Text, age_ms: u64, size: Size, bytes: List<u8> }
 
-// Whether it has been delivered and hasn't expired, and has the age that its receipt gives it.
+// Whether it has been delivered and hasn't expired, and has its receipt's kind and age.
 spec fn Inbox.is_alive(self, report: Report, now: HutTime) -> Bool {
   any id: ReportId {
     @receipts.row(id) is some(receipt)
       and receipt.stage == :delivered(report.number)
+      and receipt.kind == report.kind
       and not receipt.life.has_expired(now)
       and report.age_ms == now - receipt.life.born
   }
@@ -426,17 +427,34 @@ pub fn Inbox.report(self, number: Int, now: HutTime, max_bytes: Size) -> Report?
   age_ms = try receipt.life.age_at(now)
   bytes = @reports.read(number, contents => copy contents.bytes.first_items(max_bytes))
     else panic("a delivered report has contents")
-  Report { number, source: id.source, age_ms, size: receipt.size, bytes }
+  Report { number, kind: receipt.kind, source: id.source, age_ms, size: receipt.size, bytes }
+}
+
+pub type Listing = everything | notices
+
+spec fn Inbox.belongs_in(self, listing: Listing, id: ReportId) -> Bool {
+  listing is :everything or @receipts.row(id)?.kind == :notice
 }
 
 // Returns up to `count` reports, in the order that they were delivered.
-pub fn Inbox.list(self, after: Int, count: Size, now: HutTime, max_bytes: Size) -> List<Report> {
+pub fn Inbox.list(
+  self,
+  listing: Listing,
+  after: Int,
+  count: Size,
+  now: HutTime,
+  max_bytes: Size,
+) -> List<Report> {
   claim every report in result { @is_alive(report, now) }
+  claim if listing is :notices {
+    every report in result { report.kind is :notice }
+  }
 
   // Only a full page leaves out a report that can be read.
   claim every id: ReportId {
     if @is_valid()
         and result.size < count
+        and @belongs_in(listing, id)
         and @readable_number(id, now) is some(number)
         and number > after {
       any report in result { report.number == number }
@@ -446,13 +464,17 @@ pub fn Inbox.list(self, after: Int, count: Size, now: HutTime, max_bytes: Size) 
   var found = List<Report>()
   for row in @reports.all().after(after) {
     invariant every id: ReportId {
-      if @is_valid() and @readable_number(id, now) is some(number) and number > after {
+      if @is_valid()
+          and @belongs_in(listing, id)
+          and @readable_number(id, now) is some(number)
+          and number > after {
         _rest.rows_left().has(number) or any report in found { report.number == number }
       }
     }
 
     if found.size == count { break }
-    if @report(row.key(), now, max_bytes) is some(report) { found.push(report) }
+    report = @report(row.key(), now, max_bytes) else continue
+    if listing is :everything or report.kind is :notice { found.push(report) }
   }
 
   found

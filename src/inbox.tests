@@ -1,4 +1,4 @@
-import ./samples { fragment, report }
+import ./samples { fragment, notice, report }
 
 const roomy = Quota { bytes: 1 << 20 }
 
@@ -14,7 +14,7 @@ fn Inbox.add(
 }
 
 fn Inbox.texts(self, now: HutTime = 0) -> List<Text> {
-  @list(0, 10, now, 100).map(it => it.bytes.utf8_lossy())
+  @list(:everything, 0, 10, now, 100).map(it => it.bytes.utf8_lossy())
 }
 
 type Position = Int where 0 <= it <= 8
@@ -30,6 +30,16 @@ test "a report is delivered once, with its last missing byte" (cuts: List<(Posit
 
   expect inbox.add(whole) == :kept
   expect inbox.texts() == ["icy path"] and inbox.pieces.size() == 0
+}
+
+test "ordinary reports take up none of a page of notices" {
+  var inbox = Inbox()
+  for i in u64(0)..4 {
+    expect inbox.add(report("col", "x", 2 * i)) == :kept
+      and inbox.add(notice("x", 2 * i + 1)) == :kept
+  }
+
+  expect inbox.list(:notices, 2, 2, 0, 100).map(it => it.number) == [4, 6]
 }
 
 test "an empty report is delivered" {

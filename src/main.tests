@@ -16,7 +16,7 @@ import ./neighbors {
 }
 import ./reassembly { Span }
 import ./samples { aged, fragment, node, notice, report, with_hops }
-import ./wardens { ask, cut_power_for }
+import ./wardens { ask, cut_power_for, listed }
 
 with scenarios
 
@@ -842,6 +842,22 @@ test "a notice and an ordinary report can't share an ID, and the second changes 
   })
 }
 
+test "notices are listed by their inbox numbers, and one that's deleted is still carried" {
+  with_hut(() => {
+    expect ask("POST col 1h Soup\nPOST all 1h Ice\nPOST all 1h Wind") == "OK\nOK\nOK"
+    expect ask("NOTICES") == "OK 2\n2 dtn://col/ 0s 3 Ice\n3 dtn://col/ 0s 4 Wind"
+    expect ask("NOTICES 2") == "OK 1\n3 dtn://col/ 0s 4 Wind"
+    expect ask("NOTICES x") == "ERR number" and ask("DELETE 2") == "OK"
+    expect texts(collect("all")) == ["Ice", "Wind"]
+    taken = collect("glen")
+    expect texts(taken) == ["Ice", "Wind"] and hand_over("glen", taken[0])
+    for _ in 0..2 {
+      expect listed("INBOX") == ["1 Soup", "3 Wind"] and ask("CARGO").starts_with("OK 2 ")
+      wait(15s)
+    }
+  })
+}
+
 // ## Calling
 
 fn with_calling_hut(scenario: fn()) {
@@ -905,5 +921,39 @@ test "whatever fails, a report crosses two links in fragments and is delivered o
 
     if reply != "OK" and ask_at(lake, "INBOX") == "OK 0" { return }
     expect ask_at(lake, "INBOX") == "OK 1" and ask_at(lake, "READ 1", 2) == text
+  })
+}
+
+test "a notice goes round a ring once, outlasts restarts, and reaches a hut that comes later" {
+  settings = ["--node", "col", "--desk", "8090", "--listen", "0.0.0.0:4556"]
+  scenarios.run(main, settings: settings, () => {
+    expect ask("POST all 2d The bridge is out") == "OK"
+    for command in ["INBOX", "NOTICES"] {
+      expect ask(command) == "OK 1\n1 dtn://col/ 0s 17 The bridge is out"
+    }
+
+    (lake, glen, moor) = (host("lake"), host("glen"), host("moor"))
+    options = "--listen 0.0.0.0:4556 --neighbor {main_host().address()}:4556"
+    lake.start_service("--node lake {options}")
+    glen.start_service("--node glen {options} --neighbor {lake.address()}:4556")
+    for restarts in [false, true] {
+      if restarts {
+        for machine in [lake, glen] { machine.kill() }
+        scenarios.kill()
+        start([])
+        for machine in [lake, glen] { machine.start() }
+      }
+
+      wait(40s)
+      expect listed("NOTICES") == ["1 The"] and ask("CARGO").starts_with("OK 1 ")
+      for machine in [lake, glen] {
+        expect ask_at(machine, "NOTICES") == "OK 1"
+          and ask_at(machine, "CARGO").starts_with("OK 1 ")
+      }
+    }
+
+    moor.start_service("--node moor --listen 0.0.0.0:4556 --neighbor {glen.address()}:4556")
+    wait(5s)
+    expect ask_at(moor, "NOTICES", 2).ends_with(" 17 The bridge is out")
   })
 }

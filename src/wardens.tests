@@ -11,6 +11,17 @@ pub fn ask(command: Str, warden: Str = "warden") -> Text {
   reply.bytes().utf8_lossy().trim_end()
 }
 
+// The number of each report that a command lists, and up to four bytes of its first word.
+pub fn listed(command: Str) -> List<Text> {
+  reply = ask(command)
+  lines = reply.lines()
+  expect lines[0] == "OK {lines.size - 1}"
+  lines[1..].map(line => {
+    words = line.words().list()
+    "{words[0]} {words[4].first_bytes(4)}"
+  })
+}
+
 pub fn cut_power_for(time: Duration) {
   power_loss()
   scenarios.wait(time)
