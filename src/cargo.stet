@@ -46,6 +46,7 @@ data Parcel {
   destination: Endpoint,  // a hut, or `all_huts`
   stored_size: Size,      // 0 once the bundle itself is gone
   holders: List<Holder> = [],
+  is_waiting: Bool = false,   // whether it's of a notice, and has yet to be copied to the inbox
   legacy_life: Life? = none,  // only in data from before waybills, until `upgrade` moves it
 }
 
@@ -56,6 +57,7 @@ data ParcelIndexes {
   report: store.Index<ReportId>,
   delivered: store.Index<ReportId>,
   stored: store.Index<Int>,
+  waiting: store.Index<ReportId>,
   legacy: store.Index<Int>,
 }
 
@@ -65,6 +67,7 @@ ParcelIndexes is store.Indexes<Int, Parcel> {
     @report.add(parcel.report)
     if parcel.stored_size == 0 { @delivered.add(parcel.report) }
     @stored.add_amount(0, parcel.stored_size)
+    if parcel.is_waiting { @waiting.add_amount(parcel.report, parcel.payload_size()) }
     if parcel.legacy_life is not none { @legacy.add(0) }
   }
 }
@@ -583,6 +586,7 @@ fn Cargo.store(edit self, take held: Bundle, stored_size: Size, sender: Endpoint
     span: span_of(held),
     destination: destination_of(held),
     stored_size,
+    is_waiting: admission.kind(held.primary) is :notice,
   }
 
   parcel.note_sender(sender, span_of(held))
@@ -600,6 +604,39 @@ pub fn Cargo.stored_size(self) -> Size { @parcels.sum_by(it => it.stored, 0) }
 pub fn Cargo.bundle_count(self) -> Size { @bundles.size() }
 
 fn Cargo.delivered_count(self) -> Int { @parcels.size() - @bundles.size() }
+
+// ## Notices that wait for room in the inbox
+
+// The whole ones come first, so that one that may never be finished can't take their room.
+// Otherwise they're in the order that they came.
+pub fn Cargo.waiting_notices(self) -> List<ReportId> {
+  var found = Set<ReportId>()
+  for number in @parcels.all_by(it => it.waiting).keys().sorted() {
+    found.add(@parcels.get(number)?.report else panic("the number came from an index"))
+  }
+
+  found.keys().sorted_by(report => {
+    if @waybill(report).notice_size == @waiting_size(report) { 0 } else { 1 }
+  })
+}
+
+// How many of a notice's bytes are waiting.
+pub fn Cargo.waiting_size(self, report: ReportId) -> Size {
+  @parcels.sum_by(it => it.waiting, report)
+}
+
+pub data Waiting { parcel: Int, bundle: Bundle, life: Life }
+
+pub fn Cargo.first_waiting(self, report: ReportId) -> Waiting? {
+  [number] = @parcels.all_with_key(it => it.waiting, report).limit(1).keys() else return none
+  held = @bundles.get(number) else panic("a notice's parcel keeps its bundle")
+  Waiting { parcel: number, bundle: held, life: @waybill(report).life }
+}
+
+pub fn Cargo.end_wait(edit self, number: Int) {
+  parcel = @parcels.get(number) else panic("it was waiting")
+  @parcels.put(number, Parcel { ..parcel, is_waiting: false })
+}
 
 // ## Departures
 

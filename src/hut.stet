@@ -147,8 +147,14 @@ pub fn Hut.post(self, destination: Endpoint, lifetime_ms: u64, text: [u8]) -> Ve
   database.change(rules.no_caller(), (state, _) => {
     primary = Primary { destination, source: @id, sequence: state.next_sequence(), lifetime_ms }
     report = Bundle { primary, age_ms: 0, payload: text }
-    @admit(edit state, report, :nowhere, Life.on_arrival(lifetime_ms, 0, now), now)
-  })
+    verdict = @admit(edit state, report, :nowhere, Life.on_arrival(lifetime_ms, 0, now), now)
+
+    // Failing undoes the change, in case the inbox took a notice that the cargo had no room for.
+    if verdict is not :kept { fail verdict }
+    verdict
+  }) catch Verdict(refusal) {
+    refusal
+  }
 }
 
 pub fn Hut.list(self, listing: Listing, after: Int, count: Size, max_bytes: Size) -> List<Report> {
@@ -196,7 +202,7 @@ pub fn Hut.keep_house(self) {
   loop {
     @tidy() catch e {
       if not tasks.is_canceled() {
-        Log.line("can't save the time or clear expired reports: {e}")
+        Log.line("can't save the time, clear expired reports or deliver notices: {e}")
       }
     }
 
@@ -215,4 +221,21 @@ fn Hut.tidy(self) {
     state.inbox.close_expired(now)
     state.cargo.remove_expired(now)
   })
+
+  @deliver_waiting_notices()
+}
+
+fn Hut.deliver_waiting_notices(self) {
+  claim before notices.unload_some(_, _, now, _) { is_from_clock(now) }
+
+  waiting = database.state().cargo.waiting_notices()
+  var done = 0
+  while done < waiting.size {
+    now = @clock.now()
+    rest = waiting[done..]
+    done += database.change(
+      rules.no_caller(),
+      (state, _) => notices.unload_some(edit state, rest, now, @quota),
+    )
+  }
 }

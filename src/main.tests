@@ -12,7 +12,7 @@ import ./bundle { Bundle, Fragment, Primary }
 import ./messages { Ack, Extension, Init, Message, Segment }
 import ./neighbors {
   accept, collect, offered, dial, hand_over, hear, init, is_unacceptable, join, join_with,
-  parse_all, tell, transfer,
+  parse_all, receive_large, send_large, tell, transfer,
 }
 import ./reassembly { Span }
 import ./samples { aged, fragment, node, notice, report, with_hops }
@@ -855,6 +855,147 @@ test "notices are listed by their inbox numbers, and one that's deleted is still
       expect listed("INBOX") == ["1 Soup", "3 Wind"] and ask("CARGO").starts_with("OK 2 ")
       wait(15s)
     }
+  })
+}
+
+// ## Room for notices
+
+// Its inbox and its cargo each have room for one report of 600,000 bytes.
+fn with_small_hut(scenario: fn()) {
+  settings: List<Str> = copy wardens.col[..] + ["--storage-mb", "1"]
+  scenarios.run(main, settings: settings, scenario)
+}
+
+fn upload(to: Str, word: Str, size: Size = 600_000, lifetime: Str = "1h") -> Text {
+  ask("UPLOAD {to} {lifetime} {size}\n{word.pad_end(size - 1)}")
+}
+
+fn large_notice(word: Str, sequence: u64 = 1) -> Bundle { notice(word.pad_end(600_000), sequence) }
+
+fn fill_inbox(lifetime: Str = "1h") { expect upload("col", "Soup", 1 << 20, lifetime) == "OK" }
+
+test "if the cargo has no room, a post leaves nothing, and a neighbor's notice is only listed" {
+  photo = large_notice("Ice")
+  with_small_hut(() => {
+    expect upload("glen", "Soup") == "OK"
+    expect upload("all", "Wind") == "ERR no_room" and ask("INBOX") == "OK 0"
+    _ = join_with("peak", each(init("peak", transfer_mru: 1), Init { ..init("peak"), node_id: [] }))
+    expect send_large("peak", photo) == :refuse(:no_resources, 0)
+    expect ask("READ 1").ends_with(" 600000\nIce")
+    expect receive_large("glen", join("glen")).payload.starts_with("Soup")
+    expect send_large("peak", photo) is :ack(_)
+    expect receive_large("glen", hear("glen")).payload == photo.payload
+    expect listed("INBOX") == ["1 Ice"]
+  })
+}
+
+test "a notice that only the inbox has no room for is carried, and enters once there's room" {
+  photo = large_notice("Ice")
+  with_small_hut(() => {
+    expect upload("col", "Soup") == "OK"
+    _ = join("peak")
+    expect if each(false, true) {
+      upload("all", "Ice") == "OK"
+    } else {
+      send_large("peak", photo) is :ack(_)
+    }
+
+    expect receive_large("glen", join("glen")).payload.size == 600_000 and ask("NOTICES") == "OK 0"
+    scenarios.kill()
+    start([])
+    expect ask("DELETE 1") == "OK"
+    wait(10s)
+    expect listed("NOTICES") == ["2 Ice"] and ask("DELETE 2") == "OK"
+    cut_power_for(0s)
+    wait(10s)
+    expect ask("INBOX") == "OK 0" and ask("CARGO").starts_with("OK 1 ")
+  })
+}
+
+test "a waiting notice is aged or expired by a copy, but not by one of another size" {
+  (age, listing) = each((50m, "OK 1\n2 dtn://peak/ 3010s 3 Ice"), (2h, "OK 0"))
+  with_small_hut(() => {
+    fill_inbox()
+    _ = join("peak")
+    expect hand_over("peak", notice("Ice")) and is_unacceptable("peak", aged(notice("Iced"), 2h))
+    _ = hand_over("peak", with_hops(aged(notice("Ice"), age), each(u64(0), 3)))
+    expect ask("DELETE 1") == "OK"
+    wait(10s)
+    expect ask("INBOX") == listing
+  })
+}
+
+test "a notice with no hops left is refused if the inbox has no room" {
+  with_small_hut(() => {
+    fill_inbox()
+    _ = join("peak")
+    expect tell("peak", [transfer(0, with_hops(notice("Ice"), 3))]) == [:refuse(:no_resources, 0)]
+  })
+}
+
+test "a notice's last piece brings in those that were waiting, and their bytes win" {
+  with_small_hut(() => {
+    fill_inbox()
+    _ = join("peak")
+    expect hand_over("peak", fragment(notice("abcd"), 0, 2)) and ask("DELETE 1") == "OK"
+    expect hand_over("peak", with_hops(fragment(notice("aXcd"), 1, 4), each(u64(0), 3)))
+    expect listed("NOTICES") == ["2 abcd"]
+  })
+}
+
+test "whole notices get the room first, in order, and one that doesn't fit holds up no other" {
+  with_small_hut(() => {
+    fill_inbox("1m")
+    _ = join("peak")
+    expect hand_over("peak", fragment(large_notice("Half", 9), 0, 4))
+    expect send_large("peak", large_notice("Ice", 8)) is :ack(_)
+    expect hand_over("peak", notice("Wind", 7))
+    wait(70s)
+    expect listed("INBOX") == ["2 Ice", "3 Wind"]
+
+    expect upload("col", "Soup", (1 << 20) - 600_004) == "OK"
+    expect ask("POST all 1h Rockfall\nPOST all 1h Snow\nDELETE 3") == "OK\nOK\nOK"
+    wait(10s)
+    expect listed("NOTICES") == ["2 Ice", "5 Snow"]
+  })
+}
+
+test "a notice enters once when its copies arrive as the warden makes room" {
+  whole = notice("Snow")
+  with_small_hut(() => {
+    fill_inbox()
+    for i in 0..2 {
+      _ = join_with("hut{i}", Init { ..init("peak"), node_id: [] })
+    }
+
+    results = simulate(only: [], () => tasks.map_index(3, i => {
+      if i == 2 { ask("DELETE 1") == "OK" } else { hand_over("hut{i}", fragment(whole, i, 3 + i)) }
+    }))
+
+    wait(10s)
+    expect results == [true, true, true] and listed("INBOX") == ["2 Snow"]
+  })
+}
+
+test "whatever fails, an acknowledged notice that had to wait is listed once, and is carried" {
+  set_time_limit(120s)
+  with_small_hut(() => {
+    fill_inbox("3s")
+    _ = join("peak")
+    was_acknowledged = simulate(() => {
+      answer = hand_over("peak", notice("Ice"))
+      wait(6s)
+      answer
+    })
+
+    cut_power_for(0s)
+    if not was_acknowledged {
+      _ = join_with("peak again", init("peak"))
+      expect hand_over("peak again", notice("Ice"))
+    }
+
+    wait(10s)
+    expect listed("INBOX") == ["2 Ice"] and texts(collect("glen")) == ["Ice"]
   })
 }
 

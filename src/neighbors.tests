@@ -76,3 +76,32 @@ pub fn collect(name: Str) -> List<Bundle> {
 
   taken
 }
+
+// Sends a bundle that needs many segments, and returns the hut's answer to the last.
+pub fn send_large(name: Str, carried: Bundle) -> Message {
+  encoded = carried.encode()
+  chunks = encoded.chunks(60_000).list()
+  var heard = List<Message>()
+  for i, bytes in chunks {
+    segment = Segment { is_start: i == 0, is_end: i == chunks.size - 1, transfer: 0, bytes }
+    heard = tell(name, [:segment(segment)])
+  }
+
+  [answer] = heard else panic("not one answer")
+  answer
+}
+
+// Accepts a transfer of many segments, of which the first have been heard.
+pub fn receive_large(name: Str, heard: [Message]) -> Bundle {
+  var unanswered = copy heard, bytes = List<u8>()
+  loop {
+    :segment(segment) = unanswered.remove(0) else panic("not a segment")
+    Segment { is_start, is_end, .. } = segment
+    bytes.extend(segment.bytes)
+    ack = Ack { is_start, is_end, transfer: segment.transfer, size: u64(bytes.size) }
+    unanswered.append(tell(name, [:ack(ack)]))
+    if is_end {
+      return bundle.decode(bytes) catch _ { panic("not a bundle") }
+    }
+  }
+}
