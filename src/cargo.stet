@@ -641,13 +641,24 @@ pub fn Cargo.end_wait(edit self, number: Int) {
 // ## Departures
 
 // One transfer's worth of a parcel. `part` is where that is in the parcel's payload.
-pub data Offer { parcel: Int, part: Span, bundle: Bundle }
+pub data Offer { parcel: Int, kind: Kind, part: Span, bundle: Bundle }
 
-// A search for something to send to a neighbor, among the parcels that come after a number.
-pub data Search { neighbor: Endpoint, mru: u64, after: Int, declined: Set<Int> = Set() }
+// A search for something to send to a neighbor, among the parcels that come after a number. Each
+// kind has its own number.
+pub data Search {
+  neighbor: Endpoint,
+  mru: u64,
+  reports_after: Int = 0,
+  notices_after: Int = 0,
+  declined: Set<Int> = Set(),
+}
+
+fn Search.after(self, kind: Kind) -> Int {
+  if kind is :notice { @notices_after } else { @reports_after }
+}
 
 spec fn Parcel.is_wanted(self, number: Int, search: Search) -> Bool {
-  number > search.after
+  number > search.after(@kind())
     and not search.declined.has(number)
     and @taken_by(search.neighbor) != @payload_size()
 }
@@ -697,13 +708,20 @@ pub fn Cargo.next_offer(self, search: Search, from: Endpoint, now: HutTime) -> O
       and age == now - life.born
   }
 
-  for row in @parcels.all().after(search.after) {
+  @first_offer(:notice, search, from, now) else @first_offer(:ordinary, search, from, now)
+}
+
+fn Cargo.first_offer(self, kind: Kind, search: Search, from: Endpoint, now: HutTime) -> Offer? {
+  for row in @parcels.all().after(search.after(kind)) {
     invariant every due: Int {
-      if @is_due(due, search, from, now) { _rest.rows_left().has(due) }
+      if @is_due(due, search, from, now) and @parcels.row(due)?.kind() == kind {
+        _rest.rows_left().has(due)
+      }
     }
 
     number = row.key()
     parcel = row.value()
+    if parcel.kind() != kind { continue }
     if parcel.is_held_by(search.neighbor) or search.declined.has(number) { continue }
     taken = parcel.taken_by(search.neighbor) else 0
     departure = Departure { from, now, taken, mru: search.mru }
@@ -713,7 +731,7 @@ pub fn Cargo.next_offer(self, search: Search, from: Endpoint, now: HutTime) -> O
 
     if prepared is some(some(sent)) {
       part = Span { start: taken, end: taken + sent.payload.size }
-      return Offer { parcel: number, part, bundle: sent }
+      return Offer { parcel: number, kind, part, bundle: sent }
     }
   }
 

@@ -626,8 +626,9 @@ test "a refused bundle doesn't hold up the next, and is tried again if there was
 }
 
 test "a hut that couldn't save its time forwards nothing, and tries again later" {
+  to = each("lake", "all")
   with_hut(() => {
-    expect ask("POST lake 1h Ice") == "OK"
+    expect ask("POST {to} 1h Ice") == "OK"
     set_disk_fault(:full)
     wait(11s)
     expect join("lake") == []
@@ -996,6 +997,85 @@ test "whatever fails, an acknowledged notice that had to wait is listed once, an
 
     wait(10s)
     expect listed("INBOX") == ["2 Ice"] and texts(collect("glen")) == ["Ice"]
+  })
+}
+
+// ## Notices go first
+
+test "notices go before a report and between its fragments, and a refused one holds nothing up" {
+  text = "0123456789".repeat(1000)
+  refuses_first = each(false, true)
+  with_hut(() => {
+    expect ask("UPLOAD glen 1h 10000\n{text}POST all 1h A\nPOST all 1h B") == "OK\nOK\nOK"
+    var heard = join_with("lake", init("lake", transfer_mru: 1024))
+    expect offered(heard).payload == "A"
+    heard = if refuses_first {
+      tell("lake", [:refuse(:no_resources, 0)])
+    } else {
+      accept("lake", heard)
+    }
+
+    expect offered(heard).payload == "B"
+    heard = accept("lake", heard)
+    var passed = offered(heard).payload
+    expect ask("POST all 1h C") == "OK" and hear("lake") == []
+    heard = accept("lake", heard)
+    expect offered(heard).payload == "C"
+    heard = accept("lake", heard)
+    while not heard.is_empty() {
+      expect offered(heard).place().offset == passed.size
+      passed.extend(offered(heard).payload)
+      heard = accept("lake", heard)
+    }
+
+    expect passed == text
+    wait(5m)
+    expect if refuses_first { offered(hear("lake")).payload == "A" } else { hear("lake") == [] }
+  })
+}
+
+test "a notice that's declined, or can't be made to fit, holds nothing up" {
+  var rigid = notice("x".repeat(2000))
+  rigid.primary.flags = 4
+  with_hut(() => {
+    _ = join("peak")
+    expect hand_over("peak", rigid) and ask("POST glen 1h Soup\nPOST all 1h Ice") == "OK\nOK"
+    expect offered(join_with("lake", init("lake", transfer_mru: 1024))).payload == "Ice"
+    heard = tell("lake", [:refuse(:not_acceptable, 0)])
+    expect offered(heard).payload == "Soup" and accept("lake", heard) == []
+    wait(5m)
+    expect hear("lake") == []
+  })
+}
+
+test "on a slow link, refused notices go first again once reports have had five minutes" {
+  with_hut(() => {
+    for post in ["glen 1h a", "glen 1h b", "glen 1h c", "all 1h A", "all 1h B", "all 1h C"] {
+      expect ask("POST {post}") == "OK"
+    }
+
+    var heard = join("lake")
+    for id, text in ["A", "B", "C", "a", "b", "A", "B", "C", "c"] {
+      expect offered(heard).payload == text
+      wait(3m)
+      heard = if text == text.upper_ascii() {
+        tell("lake", [:refuse(:no_resources, u64(id))])
+      } else {
+        accept("lake", heard)
+      }
+    }
+  })
+}
+
+test "on an idle link, a refused notice comes again in five minutes, whatever is refused since" {
+  with_hut(() => {
+    expect ask("POST all 1h A") == "OK" and offered(join("lake")).payload == "A"
+    expect tell("lake", [:refuse(:no_resources, 0)]) == []
+    wait(4m)
+    expect ask("POST all 1h B") == "OK" and offered(hear("lake")).payload == "B"
+    expect tell("lake", [:refuse(:no_resources, 1)]) == []
+    wait(1m)
+    expect offered(hear("lake")).payload == "A"
   })
 }
 

@@ -1,4 +1,5 @@
 // Sends a session's outgoing transfers, one at a time (RFC 9174, section 5.2).
+import ./admission { Kind }
 import ./cargo { Offer }
 import ./messages { Ack, Extension, RefuseReason, Segment }
 import ./reassembly { Span }
@@ -8,7 +9,7 @@ const max_segment_size = 16 << 10
 const max_unacknowledged_segments = 8
 
 // What a transfer carries.
-pub data Load { parcel: Int, part: Span }
+pub data Load { parcel: Int, kind: Kind, part: Span }
 
 data Transfer { id: u64, load: Load, bytes: List<u8>, sent: Size = 0, acknowledged: Size = 0 }
 
@@ -32,9 +33,9 @@ pub fn Sender.begin(edit self, offer: Offer) {
   require not @is_busy()
   claim @transfer is some(transfer)
     and transfer.bytes == offer.bundle.encode()
-    and transfer.load == Load { parcel: offer.parcel, part: offer.part }
+    and transfer.load == Load { parcel: offer.parcel, kind: offer.kind, part: offer.part }
 
-  load = Load { parcel: offer.parcel, part: offer.part }
+  load = Load { parcel: offer.parcel, kind: offer.kind, part: offer.part }
   @transfer = Transfer { id: @next_id, load, bytes: offer.bundle.encode() }
   @next_id += 1
 }

@@ -1,10 +1,16 @@
 import ./samples { report }
 
-const load = Load { parcel: 3, part: Span { start: 0, end: 1 } }
+const load = Load { parcel: 3, kind: :ordinary, part: Span { start: 0, end: 1 } }
 
 fn sending(segment_mru: u64) -> Sender {
   var sender = Sender(segment_mru)
-  sender.begin(Offer { parcel: load.parcel, part: load.part, bundle: report("lake", "x") })
+  sender.begin(Offer {
+    parcel: load.parcel,
+    kind: load.kind,
+    part: load.part,
+    bundle: report("lake", "x"),
+  })
+
   sender
 }
 

@@ -3,6 +3,7 @@ import net
 import tasks
 import server/listener { Connection }
 import server/saved_state
+import ./admission { Kind }
 import ./age { HutTime }
 import ./backlog { Backlog }
 import ./bundle
@@ -130,8 +131,8 @@ fn Session.check_timers(edit self) {
 
 fn Session.wait(edit self, edit connection: Connection) {
   var deadline = min(@idle_deadline(), @keepalive_deadline())
-  if @can_offer() and @itinerary.retry_at is some(time) { deadline = min(deadline, time) }
-  after = if @can_offer() { @itinerary.search.after } else { Int.max_value() }
+  if @can_offer() { deadline = min(deadline, @itinerary.retry_deadline()) }
+  after = if @can_offer() { @itinerary.passed() } else { Int.max_value() }
   news = hut.watch_for_parcels(after) catch _ { fail listener.EndReason.aborted }
 
   connection.mark_idle()
@@ -259,11 +260,16 @@ fn Session.begin_transfer(edit self) {
   if not @can_offer() or not @itinerary.has_more(last_parcel, Clock.monotonic()) { return }
   found = @here.next_offer(@itinerary.search) catch e {
     Log.line("can't forward while the hut's time can't be saved: {e}")
-    return @itinerary.postpone(last_parcel, Clock.monotonic())
+    for kind in Kind.all { @itinerary.postpone(kind, last_parcel, Clock.monotonic()) }
+    return
   }
 
-  offer = found else return @itinerary.pass(last_parcel)
-  @itinerary.pass(offer.parcel - 1)  // This parcel may have more fragments to come.
+  if found?.kind != :notice and @itinerary.end_notices(last_parcel, Clock.monotonic()) {
+    return @begin_transfer()
+  }
+
+  offer = found else return @itinerary.pass(:ordinary, last_parcel)
+  @itinerary.pass(offer.kind, offer.parcel - 1)  // This parcel may have more fragments to come.
   @sender.begin(offer)
 }
 
@@ -298,10 +304,10 @@ fn Session.settle(edit self, outcome: Outcome, answer: Message) {
     :nothing_yet => {}
     :taken(load) => @here.hand_over(load.parcel, @terms.neighbor, load.part) catch e {
       Log.line("can't record a transfer to {@terms.neighbor}, so it will be sent again: {e}")
-      @itinerary.postpone(load.parcel, Clock.monotonic())
+      @itinerary.postpone(load.kind, load.parcel, Clock.monotonic())
     }
-    :postponed(load) => @itinerary.postpone(load.parcel, Clock.monotonic())
-    :declined(load) => @itinerary.decline(load.parcel)
+    :postponed(load) => @itinerary.postpone(load.kind, load.parcel, Clock.monotonic())
+    :declined(load) => @itinerary.decline(load.kind, load.parcel)
     :unexpected => @say(:reject(:unexpected, answer.code()))
   }
 }

@@ -72,7 +72,7 @@ test "whatever comes and goes, a report expires by its oldest piece, and stays e
   steps: List<Step>,
 ) {
   quota = Quota { bytes: 1 << 20 }
-  search = cargo.Search { neighbor: node("lake"), mru: 1000, after: 0 }
+  search = cargo.Search { neighbor: node("lake"), mru: 1000 }
   var state = State {}, now: HutTime = 0, born = [Int.max_value(); 4]
   for step in steps {
     match step {
