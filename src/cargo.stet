@@ -12,7 +12,7 @@ import ./expired { Expired }
 import ./forwarding { Departure }
 import ./reassembly { Span }
 
-const max_parcels_at_once = 1000
+pub const max_parcels_at_once = 1000
 
 // A delivered bundle that's forgotten is just carried again, if a copy of it comes.
 const max_delivered = 100_000
@@ -894,6 +894,37 @@ pub fn Cargo.upgrade(edit self) {
   }
 }
 
+// ## Data from before notices
+
+// Earlier builds took a notice to be for this hut.
+const hut_named_all = endpoint.all_huts.node()
+
+// The numbers of the parcels that `upgrade_notice` has yet to mend.
+pub fn Cargo.legacy_notices(self) -> List<Int> {
+  @bundles.all().keys().filter(number => {
+    @bundles.read(number, held => admission.kind(held.primary)) == :notice
+      and @parcels.get(number)?.destination == hut_named_all
+  })
+}
+
+// Makes a parcel wait for the inbox. Any part of its notice that was let go, to a hut named `all`,
+// is forgotten, so that a copy can bring those bytes back.
+pub fn Cargo.upgrade_notice(edit self, number: Int) {
+  claim if (old self).is_valid() { @is_valid() }
+  claim identical(@bundles, old @bundles)
+  claim @has_ages_of(old self)
+
+  parcel = @parcels.get(number) else panic("a bundle has a parcel")
+  some(some(size)) = @bundles.read(number, held => notice_size(held)) else panic("it's a notice")
+  @parcels.put(number, Parcel { ..parcel, destination: endpoint.all_huts, is_waiting: true })
+  waybill = @waybill(parcel.report)
+  if waybill.notice_size is not none { return }
+  @waybills.put(parcel.report, Waybill { ..waybill, has_delivered: false, notice_size: size })
+  for delivered in @parcels.all_with_key(it => it.delivered, parcel.report).keys() {
+    @parcels.remove(delivered)
+  }
+}
+
 // ## Rules for every change
 
 // `time` is the latest that the hut's time can be.
@@ -916,6 +947,7 @@ pub fn Cargo.has_lost_nothing_since(self, before: Cargo, time: Int) -> Bool {
 }
 
 // The deliveries don't grow past the limit, and a live parcel goes only if that leaves them at it.
+// What an earlier build took for a notice's delivery wasn't one.
 pub fn Cargo.remembers_deliveries_since(
   self,
   before: Cargo,
@@ -926,7 +958,9 @@ pub fn Cargo.remembers_deliveries_since(
   if count >= limit { return count <= max(limit, before.delivered_count()) }
   @parcels.all_changes(before.parcels, (_, was, now) => {
     parcel = was else return true
-    now is not none or before.waybill(parcel.report).life.deadline() < time
+    now is not none
+      or before.waybill(parcel.report).life.deadline() < time
+      or @remembered_kind(parcel.report) == :notice
   })
 }
 

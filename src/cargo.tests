@@ -1,4 +1,4 @@
-import ./bundle { Hops }
+import ./bundle { Hops, Primary }
 import ./samples { fragment, node, notice, report }
 
 // Each bundle here lives for 100 ms, and comes from the hut called peak.
@@ -344,6 +344,30 @@ test "an upgrade gives each report the oldest age and shortest lifetime of its p
     Waybill { life: Life.on_arrival(100, 5, 0) },
   ]
   for text in ["b", "c", "x"] { expect cargo.pass_to("lake") == copy text.bytes }
+}
+
+// Stores a notice's bundle as a build that knew nothing of notices did.
+fn Cargo.add_legacy(edit self, arrival: Bundle) {
+  primary = Primary { ..arrival.primary, destination: node("dtn://all/other") }
+  expect @add(Bundle { ..arrival, primary }) == :kept
+  @bundles.put(@last_number, arrival)
+}
+
+test "an upgrade makes the notices wait, and takes back what was let go to a hut named all" {
+  whole = notice("abc")
+  var before = Cargo()
+  for at in 0..3 { before.add_legacy(fragment(whole, at, at + 1)) }
+  expect before.add(report("all", "Old", 2)) == :kept and before.pass_to("all") == ['a']
+  expect before.legacy_notices() == [2, 3]
+
+  var cargo = copy before
+  for number in [2, 3] { cargo.upgrade_notice(number) }
+  expect cargo.remembers_deliveries_since(before, 0) and cargo.has_lost_nothing_since(before, 0)
+  expect cargo.legacy_notices() == []
+  expect cargo.waiting_notices() == [admission.report_id(whole.primary)]
+  expect cargo.add(whole) == :kept
+  for text in ["b", "c", "a", "Old"] { expect cargo.pass_to("all") == copy text.bytes }
+  expect cargo.bundle_count() == 3
 }
 
 test "the store's rules catch a bundle that's dropped early or made younger" {

@@ -195,6 +195,14 @@ pub fn upgrade_cargo() {
       state.cargo.upgrade()
     })
   }
+
+  numbers = database.state().cargo.legacy_notices()
+  for batch in numbers.chunks(cargo.max_parcels_at_once) {
+    database.change(rules.no_caller(), (state, tx) => {
+      tx.allow_when_full()
+      for number in batch { state.cargo.upgrade_notice(number) }
+    })
+  }
 }
 
 // Runs until it's canceled.

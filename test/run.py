@@ -46,13 +46,13 @@ class Hut:
             words = replies.readline().decode().split()
             return words, replies.read(int(words[4])) if len(words) == 5 else None
 
-    def wait_for_report(self, number):
-        wait_until(lambda: self.ask(f"READ {number}")[1] is not None)
+    def wait_for_report(self, number, seconds=120):
+        wait_until(lambda: self.ask(f"READ {number}")[1] is not None, seconds)
         return self.ask(f"READ {number}")[1]
 
 
-def wait_until(holds):
-    deadline = time.monotonic() + 120
+def wait_until(holds, seconds=120):
+    deadline = time.monotonic() + seconds
     while not holds():
         assert time.monotonic() < deadline, "it didn't happen in time"
         time.sleep(0.1)
@@ -87,8 +87,8 @@ def with_crc16(fields):
     return block[:-2] + struct.pack(">H", crc ^ 0xFFFF)
 
 
-def primary_block(to, sequence, place=(), lifetime=HOUR):
-    endpoints = [[1, f"//{to}/"], [2, [9, 1]], [1, 0]]
+def primary_block(to, sequence, place=(), lifetime=HOUR, service=""):
+    endpoints = [[1, f"//{to}/{service}"], [2, [9, 1]], [1, 0]]
     return with_crc16([7, 1 if place else 0, 1, *endpoints, [0, sequence], lifetime, *place])
 
 

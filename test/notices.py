@@ -1,0 +1,59 @@
+#!/usr/bin/env python3
+"""Runs the built program on notices, with the huts and neighbors of run.py."""
+import pathlib
+import tarfile
+
+from run import DAY, Hut, Neighbor, bundle, primary_block, processes, wait_until
+
+# The folders col and tarn, as the last build that knew nothing of notices left them.
+OLD_DATA = pathlib.Path(__file__).parent / "data" / "before-notices.tar.gz"
+
+
+def notice(sequence, payload, place=()):
+    return bundle(primary_block("all", sequence, place, DAY, "~huts"), payload)
+
+
+def an_earlier_builds_notice_is_listed():
+    """That build took `POST dtn://all/~huts 2d Ice` and `POST all 2d Old`."""
+    col = Hut("col", 0, "--ignore-calendar")
+    assert col.wait_for_report(1, seconds=10) == b"Ice"
+    assert col.ask("INBOX")[0] == col.ask("NOTICES")[0] == ["OK", "1"]
+    assert col.ask("CARGO")[0][1] == "2"
+    named_all = Hut("all", 1, "--neighbor", col.address)
+    assert [named_all.wait_for_report(number) for number in (1, 2)] == [b"Ice", b"Old"]
+    assert named_all.ask("NOTICES")[0] == ["OK", "1"]
+    wait_until(lambda: col.ask("CARGO")[0][1] == "1")
+
+
+def an_earlier_builds_odd_notices_hold_up_no_other():
+    """By sequence number, that build took:
+
+    1. a piece of a notice that's over 4 MiB
+    2. a status report for every hut
+    3. "So" of the report "Soup" for this hut, and then "ap" of a notice with the same ID
+    4. the notice "Wind" in halves, of which it let the first go to a hut named all
+    5. the notice "Snow" in halves
+    """
+    tarn = Hut("tarn", 2, "--ignore-calendar")
+    assert tarn.wait_for_report(1, seconds=10) == b"Snow"
+    assert tarn.ask("INBOX")[0] == ["OK", "1"] and tarn.ask("CARGO")[0][1] == "6"
+    peak = Neighbor(tarn, "peak")
+    peak.send(bundle(primary_block("tarn", 3, (2, 4), DAY), b"up"))
+    peak.send(notice(4, b"Wi", (0, 4)))
+    assert [tarn.ask(f"READ {number}")[1] for number in (2, 3)] == [b"Soup", b"Wind"]
+    assert tarn.ask("NOTICES")[0] == ["OK", "2"] and tarn.ask("CARGO")[0][1] == "7"
+
+
+def main():
+    with tarfile.open(OLD_DATA) as archive:
+        archive.extractall()
+    an_earlier_builds_notice_is_listed()
+    an_earlier_builds_odd_notices_hold_up_no_other()
+
+
+if __name__ == "__main__":
+    try:
+        main()
+    finally:
+        for process in processes:
+            process.kill()
