@@ -975,3 +975,8 @@ pub fn Cargo.remembers_expired_since(self, before: Cargo) -> Bool {
 pub fn Cargo.is_no_younger_than(self, before: Cargo) -> Bool {
   @waybills.all_changes(before.waybills, (_, was, now) => age.is_no_younger(now?.life, was?.life))
 }
+
+// Whether `rule` holds of each notice whose waybill has changed.
+pub fn Cargo.all_changed_notices(self, before: Cargo, rule: fn(ReportId) -> Bool) -> Bool {
+  @waybills.all_changes(before.waybills, (id, _, now) => now?.notice_size is none or rule(id))
+}

@@ -48,7 +48,6 @@ fn Hut.admit(
   }
 
   id = admission.report_id(arrival.primary)
-  if state.inbox.has_expired(id, now) or state.cargo.has_expired(id, now) { return :expired }
   kind = admission.kind(arrival.primary)
   remembered = state.inbox.remembered_kind(id) else state.cargo.remembered_kind(id)
   if remembered is some(known) and known != kind { return :unacceptable }
@@ -56,6 +55,7 @@ fn Hut.admit(
     return notices.admit(edit state, arrival, sender, life, now, @quota)
   }
 
+  if state.has_expired(id, now) { return :expired }
   if arrival.primary.destination.node() != @id {
     return state.cargo.admit(arrival, sender, life, now, @quota)
   }

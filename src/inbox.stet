@@ -568,3 +568,8 @@ pub fn Inbox.has_forgotten_nothing_since(self, before: Inbox, time: Int) -> Bool
 pub fn Inbox.is_no_younger_than(self, before: Inbox) -> Bool {
   @receipts.all_changes(before.receipts, (_, was, now) => age.is_no_younger(now?.life, was?.life))
 }
+
+// Whether `rule` holds of each notice whose receipt has changed.
+pub fn Inbox.all_changed_notices(self, before: Inbox, rule: fn(ReportId) -> Bool) -> Bool {
+  @receipts.all_changes(before.receipts, (id, _, now) => now?.kind != :notice or rule(id))
+}

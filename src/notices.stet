@@ -19,11 +19,12 @@ pub fn admit(
   now: HutTime,
   quota: Quota,
 ) -> Verdict {
+  id = admission.report_id(arrival.primary)
+  if state.has_expired(id, now) { return :expired }
   if not state.inbox.is_acceptable(arrival, life) or state.cargo.contradicts(arrival, life) {
     return :unacceptable
   }
 
-  id = admission.report_id(arrival.primary)
   oldest = oldest_life(state, id, life)
   if not forwarding.has_hops_left(arrival) {
     state.cargo.learn_age(id, oldest)

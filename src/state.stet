@@ -1,7 +1,8 @@
 // The stored data, and the rules that every change to it has to follow.
 import server/saved_state
 import server/store
-import ./age { Mark }
+import ./admission { ReportId }
+import ./age { HutTime, Mark }
 import ./cargo { Cargo }
 import ./inbox { Inbox }
 
@@ -13,6 +14,8 @@ pub type State {
 }
 
 pub State is store.Tables
+
+pub fn State.new() -> State { State {} }
 
 pub const database = saved_state.Database<State>.new()
 
@@ -39,6 +42,10 @@ pub State is saved_state.Stored {
     remembers_expired = after.cargo.remembers_expired_since(before.cargo)
     tx.guard_rule("the cargo forgets an expired report only at its limit", remembers_expired)
 
+    has_one_age = after.inbox.all_changed_notices(before.inbox, id => after.has_one_age(id))
+      and after.cargo.all_changed_notices(before.cargo, id => after.has_one_age(id))
+    tx.guard_rule("a notice has one age", has_one_age)
+
     // These three aren't proved, since a proof doesn't know that a change's `now` is at most this.
     latest = after.saved_time() + age.lead_ms
     is_remembered = after.inbox.has_forgotten_nothing_since(before.inbox, latest)
@@ -60,6 +67,17 @@ pub State is saved_state.Stored {
 pub spec fn State.is_valid(self) -> Bool { @inbox.is_valid() and @cargo.is_valid() }
 
 pub proof fn new_state_is_valid() { claim State {}.is_valid() }
+
+pub fn State.has_expired(self, id: ReportId, now: HutTime) -> Bool {
+  @inbox.has_expired(id, now) or @cargo.has_expired(id, now)
+}
+
+// Whether the inbox and the cargo give a notice the same life, if they both have it.
+pub fn State.has_one_age(self, id: ReportId) -> Bool {
+  @inbox.remembered_kind(id) != :notice
+    or @cargo.remembered_kind(id) != :notice
+    or @inbox.remembered_life(id) == @cargo.remembered_life(id)
+}
 
 fn State.saved_time(self) -> Int { @mark?.time else 0 }
 

@@ -1,7 +1,7 @@
 import ./admission { Quota }
 import ./age { HutTime, Life }
 import ./reassembly { Span }
-import ./samples { fragment, node, report }
+import ./samples { fragment, node, notice, report }
 
 const one_row = Quota { bytes: 1000, rows: 1 }
 
@@ -60,6 +60,24 @@ test "a change can't forget a live delivery below the limit" {
   var after = copy before
   after.cargo.forget_delivered(0, 1)
   expect broken_rule(before, after) == "live deliveries are remembered up to their limit"
+}
+
+test "a change can't age a notice in just the inbox or just the cargo" {
+  (fresh, older) = (Life.on_arrival(100, 0, 0), Life.on_arrival(100, 1, 0))
+  var before = started()
+  expect before.inbox.admit(notice("x"), fresh, 0, one_row) == :kept
+  expect before.cargo.admit(notice("x"), :nowhere, fresh, 0, one_row) == :kept
+
+  in_inbox = each(false, true)
+  in_cargo = each(false, true)
+  var after = copy before
+  if in_inbox { _ = after.inbox.admit(notice("x"), older, 0, one_row) }
+  if in_cargo {
+    _ = after.cargo.admit(notice("x"), :nowhere, older, 0, one_row)
+  }
+
+  expect broken_rule(before, after)
+    == if in_inbox != in_cargo { "a notice has one age" } else { none }
 }
 
 type Sequence = Int where 0 <= it <= 3
