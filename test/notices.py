@@ -1,9 +1,10 @@
 #!/usr/bin/env python3
 """Runs the built program on notices, with the huts and neighbors of run.py."""
 import pathlib
+import random
 import tarfile
 
-from run import DAY, Hut, Neighbor, bundle, primary_block, processes, wait_until
+from run import DAY, LARGEST_REPORT, Hut, Neighbor, bundle, primary_block, processes, wait_until
 
 # The folders col and tarn, as the last build that knew nothing of notices left them.
 OLD_DATA = pathlib.Path(__file__).parent / "data" / "before-notices.tar.gz"
@@ -44,11 +45,37 @@ def an_earlier_builds_odd_notices_hold_up_no_other():
     assert tarn.ask("NOTICES")[0] == ["OK", "2"] and tarn.ask("CARGO")[0][1] == "7"
 
 
+def the_largest_notice_passes_a_full_inbox_and_enters_it_later():
+    photo = random.Random(1).randbytes(LARGEST_REPORT)
+    lake = Hut("lake", 3)
+    glen = Hut("glen", 4, "--storage-mb", "5", "--transfer-mru", "5000", "--neighbor", lake.address)
+    moor = Hut("moor", 5, "--neighbor", glen.address)
+    assert glen.ask(f"UPLOAD glen 1h {LARGEST_REPORT}", bytes(LARGEST_REPORT))[0] == ["OK"]
+    assert lake.ask(f"UPLOAD all 1h {LARGEST_REPORT}", photo)[0] == ["OK"]
+    assert lake.ask("READ 1")[1] == photo and moor.wait_for_report(1) == photo
+    glen.kill()
+    glen.start()
+    assert glen.ask("NOTICES")[0] == ["OK", "0"] and glen.ask("DELETE 1")[0] == ["OK"]
+    assert glen.wait_for_report(2, seconds=10) == photo
+
+
+def a_thousand_waiting_notices_enter_within_ten_seconds():
+    cairn = Hut("cairn", 6, "--storage-mb", "1")
+    assert cairn.ask(f"UPLOAD cairn 1h {1 << 20}", bytes(1 << 20))[0] == ["OK"]
+    peak = Neighbor(cairn, "peak")
+    for sequence in range(1000):
+        peak.send(notice(sequence, b"%d" % sequence))
+    assert cairn.ask("DELETE 1")[0] == ["OK"]
+    assert cairn.wait_for_report(1001, seconds=10) == b"999"
+
+
 def main():
     with tarfile.open(OLD_DATA) as archive:
         archive.extractall()
     an_earlier_builds_notice_is_listed()
     an_earlier_builds_odd_notices_hold_up_no_other()
+    the_largest_notice_passes_a_full_inbox_and_enters_it_later()
+    a_thousand_waiting_notices_enter_within_ten_seconds()
 
 
 if __name__ == "__main__":
