@@ -143,12 +143,13 @@ fn Parcel.note_holder(edit self, neighbor: Endpoint, part: Span) {
 
 // ## What every change keeps true
 
-// Each bundle has a parcel that describes it, and only a parcel of no size has lost its bundle.
+// Each bundle has a parcel that describes it, and only an ordinary parcel of no size has none.
 pub spec fn Cargo.is_valid(self) -> Bool {
   @last_number >= 0 and @has_right_waybills() and every number: Int {
     match (@parcels.row(number), @bundles.row(number)) {
       (some(parcel), some(held)) => 0 < number <= @last_number and parcel.describes(held)
-      (some(parcel), none) => 0 < number <= @last_number and parcel.stored_size == 0
+      (some(parcel), none) =>
+        0 < number <= @last_number and parcel.stored_size == 0 and parcel.kind() is :ordinary
       (none, held) => held is none
     }
   }
@@ -173,7 +174,7 @@ spec fn Cargo.remembers_expired(self, before: Cargo, now: HutTime) -> Bool {
 }
 
 // Whether every report that had a waybill still does, and is at least as old.
-spec fn Cargo.has_ages_of(self, before: Cargo) -> Bool {
+pub spec fn Cargo.has_ages_of(self, before: Cargo) -> Bool {
   every id: ReportId {
     if before.waybills.row(id) is some(was) {
       @waybills.row(id) is some(waybill) and age.is_no_younger(waybill.life, was.life)
@@ -249,6 +250,7 @@ spec fn Cargo.keeps(self, number: Int, before: Cargo, arrival: Bundle) -> Bool {
     and match before.parcels.row(number) {
       none => @bundles.row(number) is some(held)
         and parcel.is_for(held)
+        and parcel.is_waiting == (parcel.kind() is :notice)
         and forwarding.is_cut_from(held, arrival)
       some(was) => parcel.is_updated_from(was)
     }
@@ -351,6 +353,14 @@ pub fn Cargo.admit(
 
   claim if (old @waybills).row(id) is some(was) and was.life.lifetime_ms != life.lifetime_ms {
     result is not :kept and identical(self, old self)
+  }
+
+  claim if result is not :unacceptable and @waybills.row(id) is not none {
+    @has_counted(old self, id, life)
+  }
+
+  claim if result is :unacceptable and forwarding.has_hops_left(arrival) {
+    identical(self, old self)
   }
 
   claim @has_ages_of(old self)
@@ -560,6 +570,7 @@ spec fn Cargo.holds(self, number: Int, arrival: Bundle, part: Span) -> Bool {
   @parcels.row(number) is some(parcel)
     and @bundles.row(number) is some(held)
     and parcel.span == part
+    and parcel.is_waiting == (parcel.kind() is :notice)
     and parcel.is_for(held)
     and forwarding.is_cut_from(held, arrival)
 }
@@ -579,6 +590,7 @@ fn Cargo.store(edit self, take held: Bundle, stored_size: Size, sender: Endpoint
       and @bundles.row(@last_number) == some(old held)
       and @parcels.row(@last_number) is some(parcel)
       and parcel.is_for(old held)
+      and parcel.is_waiting == (parcel.kind() is :notice)
   }
 
   var parcel = Parcel {
@@ -625,15 +637,58 @@ pub fn Cargo.waiting_size(self, report: ReportId) -> Size {
   @parcels.sum_by(it => it.waiting, report)
 }
 
+pub spec fn Cargo.has_waiting(self, report: ReportId) -> Bool {
+  any number: Int {
+    @parcels.row(number) is some(parcel) and parcel.report == report and parcel.is_waiting
+  }
+}
+
+// Whether nothing has changed but which parcels wait.
+pub spec fn Cargo.carries_the_same(self, before: Cargo) -> Bool {
+  identical(self, Cargo { ..before, parcels: @parcels }) and every number: Int {
+    @parcels.row(number) == before.parcels.row(number)
+      or (before.parcels.row(number) is some(was)
+        and @parcels.row(number) == some(Parcel { ..was, is_waiting: false }))
+  }
+}
+
+// Whether it holds a bundle of a notice for each byte of `arrival`, and at least one.
+pub spec fn Cargo.carries(self, arrival: Bundle) -> Bool {
+  start = arrival.place().offset
+  (any number: Int { @carries_some(number, arrival) })
+    and every at in start..start + arrival.payload.size {
+      any number: Int { @carries_some(number, arrival) and @covers(number, at) }
+    }
+}
+
+spec fn Cargo.carries_some(self, number: Int, arrival: Bundle) -> Bool {
+  @parcels.row(number) is some(parcel)
+    and @bundles.row(number) is some(held)
+    and parcel.is_for(held)
+    and parcel.has_some_of(arrival)
+    and parcel.kind() is :notice
+}
+
 pub data Waiting { parcel: Int, bundle: Bundle, life: Life }
 
 pub fn Cargo.first_waiting(self, report: ReportId) -> Waiting? {
+  claim if result is some(waiting) {
+    @bundles.row(waiting.parcel) == some(waiting.bundle)
+      and @remembered_life(report) == waiting.life
+      and if @is_valid() { admission.report_id(waiting.bundle.primary) == report }
+  }
+
+  claim if result is none { not @has_waiting(report) }
+
   [number] = @parcels.all_with_key(it => it.waiting, report).limit(1).keys() else return none
   held = @bundles.get(number) else panic("a notice's parcel keeps its bundle")
   Waiting { parcel: number, bundle: held, life: @waybill(report).life }
 }
 
 pub fn Cargo.end_wait(edit self, number: Int) {
+  claim if (old self).is_valid() { @is_valid() }
+  claim @carries_the_same(old self) and @parcels.differs_only_at(old @parcels, number)
+
   parcel = @parcels.get(number) else panic("it was waiting")
   @parcels.put(number, Parcel { ..parcel, is_waiting: false })
 }
@@ -679,39 +734,53 @@ spec fn Cargo.is_due(self, number: Int, search: Search, from: Endpoint, now: Hut
     })
 }
 
-pub fn Cargo.next_offer(self, search: Search, from: Endpoint, now: HutTime) -> Offer? {
-  // **Offers.** An offer is the next part of a stored bundle, with the age of its whole report.
-  claim if result is some(offer) {
-    @parcels.row(offer.parcel) is some(parcel)
-      and @bundles.row(offer.parcel) is some(held)
-      and parcel.is_wanted(offer.parcel, search)
-      and offer.part.start == (parcel.taken_by(search.neighbor) else 0)
-      and offer.part.end == offer.part.start + offer.bundle.payload.size
-      and (offer.bundle.payload.size > 0 or held.payload.size == 0)
-      and forwarding.is_part(offer.bundle, held, offer.part.start)
-  }
+// Whether it's the next part of a stored bundle, with the age of its whole report.
+spec fn Cargo.may_offer(self, offer: Offer, search: Search, now: HutTime) -> Bool {
+  @parcels.row(offer.parcel) is some(parcel)
+    and @bundles.row(offer.parcel) is some(held)
+    and parcel.is_wanted(offer.parcel, search)
+    and offer.kind == parcel.kind()
+    and offer.part.start == (parcel.taken_by(search.neighbor) else 0)
+    and offer.part.end == offer.part.start + offer.bundle.payload.size
+    and (offer.bundle.payload.size > 0 or held.payload.size == 0)
+    and forwarding.is_part(offer.bundle, held, offer.part.start)
+    and @life_of(offer.parcel) is some(life)
+    and not life.has_expired(now)
+    and offer.bundle.age_ms is some(age)
+    and age == now - life.born
+}
 
-  // Nothing is offered of a report that's remembered as expired.
+pub fn Cargo.next_offer(self, search: Search, from: Endpoint, now: HutTime) -> Offer? {
+  // **Offers.** Each is a true part of a stored bundle, and never of one that has expired.
+  claim if result is some(offer) { @may_offer(offer, search, now) }
   claim if @is_valid() and result is some(offer) {
     not @has_expired(admission.report_id(offer.bundle.primary), now)
+      and offer.kind == admission.kind(offer.bundle.primary)
   }
 
-  // No bundle that's due is passed over.
+  // **Notices go first.** No bundle that's due is passed over, except an ordinary one for a notice.
   claim every number: Int {
-    if @is_due(number, search, from, now) { result is some(offer) and offer.parcel <= number }
-  }
-
-  claim if result is some(offer) {
-    @life_of(offer.parcel) is some(life)
-      and not life.has_expired(now)
-      and offer.bundle.age_ms is some(age)
-      and age == now - life.born
+    if @is_due(number, search, from, now) {
+      result is some(offer)
+        and if @parcels.row(number)?.kind() == offer.kind {
+          offer.parcel <= number
+        } else {
+          offer.kind is :notice
+        }
+    }
   }
 
   @first_offer(:notice, search, from, now) else @first_offer(:ordinary, search, from, now)
 }
 
 fn Cargo.first_offer(self, kind: Kind, search: Search, from: Endpoint, now: HutTime) -> Offer? {
+  claim if result is some(offer) { @may_offer(offer, search, now) and offer.kind == kind }
+  claim every number: Int {
+    if @is_due(number, search, from, now) and @parcels.row(number)?.kind() == kind {
+      result is some(offer) and offer.parcel <= number
+    }
+  }
+
   for row in @parcels.all().after(search.after(kind)) {
     invariant every due: Int {
       if @is_due(due, search, from, now) and @parcels.row(due)?.kind() == kind {

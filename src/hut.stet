@@ -33,18 +33,30 @@ fn Hut.admit(
 ) -> Verdict {
   // **Keeping.** A bundle that's kept is in the inbox or the cargo, and is dated by `life`.
   claim if (old state).is_valid() and result is :kept {
-    if arrival.primary.destination.node() == @id {
+    if arrival.primary.destination == :dtn("all", "~huts") {
+      notices.has_kept(state, arrival, life, now)
+    } else if arrival.primary.destination.node() == @id {
       state.inbox.has_kept(old state.inbox, arrival, life, now)
     } else {
       state.cargo.has_kept(old state.cargo, arrival, life, now)
     }
   }
 
+  claim if (old state).is_valid() { notices.is_sound_change(state, old state) }
+
   // **Expiry is final,** whichever destination a later copy gives.
   spec report = admission.report_id(arrival.primary)
   claim if (old state).inbox.has_expired(report, now)
       or (old state).cargo.has_expired(report, now) {
     result is :expired | :unacceptable
+  }
+
+  // A notice and an ordinary report are never taken for copies of each other.
+  claim if ((old state).inbox.remembered_kind(report)
+          else (old state).cargo.remembered_kind(report))
+        is some(was)
+      and was != admission.kind(arrival.primary) {
+    result is :unacceptable and identical(state, old state)
   }
 
   id = admission.report_id(arrival.primary)
@@ -128,6 +140,8 @@ pub fn Hut.hand_over(self, parcel: Int, neighbor: Endpoint, part: Span) {
 
 // ## Wardens
 
+type NoRoom {}
+
 pub fn Hut.post(self, destination: Endpoint, lifetime_ms: u64, text: [u8]) -> Verdict {
   claim if succeeds and result is :kept {
     Hut.admit returned :kept and saved_state.Database<State>.change<Verdict>(_, _) returned :kept
@@ -150,10 +164,10 @@ pub fn Hut.post(self, destination: Endpoint, lifetime_ms: u64, text: [u8]) -> Ve
     verdict = @admit(edit state, report, :nowhere, Life.on_arrival(lifetime_ms, 0, now), now)
 
     // Failing undoes the change, in case the inbox took a notice that the cargo had no room for.
-    if verdict is not :kept { fail verdict }
+    if verdict is :no_room { fail NoRoom {} }
     verdict
-  }) catch Verdict(refusal) {
-    refusal
+  }) catch NoRoom(_) {
+    Verdict.no_room
   }
 }
 

@@ -98,6 +98,44 @@ spec fn Inbox.is_unchanged(self, before: Inbox, id: ReportId) -> Bool {
     and if @number_of(id) is some(number) { @reports.row(number) == before.reports.row(number) }
 }
 
+// Whether reports have only aged, grown and been delivered, or been forgotten once closed.
+pub spec fn Inbox.has_only_gathered_since(self, before: Inbox) -> Bool {
+  (every id: ReportId {
+    if before.receipts.row(id) is some(was) {
+      match @receipts.row(id) {
+        some(receipt) => receipt.follows(was)
+        none => was.stage is :closed
+      }
+    }
+  })
+    and every number: Int {
+      @reports.row(number) == before.reports.row(number)
+        or (before.reports.row(number) is none and any id: ReportId {
+          @number_of(id) == number and before.receipts.row(id)?.stage is none | some(:gathering(_))
+        })
+    }
+}
+
+spec fn Receipt.follows(self, was: Receipt) -> Bool {
+  @size == was.size
+    and @kind == was.kind
+    and @life.lifetime_ms == was.life.lifetime_ms
+    and @life.born <= was.life.born
+    and if was.stage is :gathering(_) { @stage is not :closed } else { @stage == was.stage }
+}
+
+// Two such steps make one, unless the second begins a report that the first forgot.
+pub proof fn gathering_adds_up(first: Inbox, second: Inbox, third: Inbox) {
+  require second.has_only_gathered_since(first), third.has_only_gathered_since(second)
+  require every id: ReportId {
+    if first.remembered_life(id) is not none and second.remembered_life(id) is none {
+      third.remembered_life(id) is none
+    }
+  }
+
+  claim third.has_only_gathered_since(first)
+}
+
 // ## Arrivals
 
 // Whether the inbox has this byte of a report, in a piece or in the report that a warden reads.
@@ -112,6 +150,13 @@ pub spec fn Inbox.has_byte(self, id: ReportId, at: Size, byte: u8) -> Bool {
 // Whether it would still take this byte of a report.
 spec fn Inbox.lacks(self, id: ReportId, at: Size) -> Bool {
   @receipts.row(id)?.stage is none | some(:gathering(_)) and not pieces.is_present(@pieces, id, at)
+}
+
+// Whether it has each of this bundle's positions in its report, or has finished with that.
+pub spec fn Inbox.has_had(self, arrival: Bundle) -> Bool {
+  every at: Size, byte: u8 {
+    if brings(arrival, at, byte) { not @lacks(admission.report_id(arrival.primary), at) }
+  }
 }
 
 spec fn brings(arrival: Bundle, at: Size, byte: u8) -> Bool {
@@ -193,6 +238,7 @@ pub fn Inbox.admit(edit self, arrival: Bundle, life: Life, now: HutTime, quota: 
 
   // **Keeping.** The verdict is to keep a bundle only if its bytes are here, or have been before.
   claim if (old self).is_valid() and result is :kept { @has_kept(old self, arrival, life, now) }
+  claim if (old self).is_valid() and result is :kept { @has_had(arrival) }
   claim if (old self).is_valid() { (old self).justifies(result, arrival, life, now, quota) }
 
   // Nothing is delivered by a bundle that's refused, and no other report is touched.
@@ -215,6 +261,21 @@ pub fn Inbox.admit(edit self, arrival: Bundle, life: Life, now: HutTime, quota: 
   spec report = admission.report_id(arrival.primary)
   claim if (old self).has_expired(report, now) or life.has_expired(now) {
     result is :expired | :unacceptable
+  }
+
+  // **The oldest age counts,** even from a bundle that's refused for lack of room.
+  claim (result is :unacceptable) == not (old self).is_acceptable(arrival, life)
+  claim if result is :unacceptable { identical(self, old self) }
+  claim if result is not :unacceptable {
+    match (old self).remembered_life(report) {
+      some(was) => @remembered_life(report) == Life { ..life, born: min(life.born, was.born) }
+      none => @remembered_life(report) is none or @remembered_life(report) == life
+    }
+  }
+
+  claim @has_only_gathered_since(old self)
+  claim every other: ReportId {
+    if other != report and (old @receipts).row(other) is none { @receipts.row(other) is none }
   }
 
   claim if result is :expired or (old self).has_expired(report, now) {
@@ -303,6 +364,12 @@ fn Inbox.gather(
   claim if was_valid and (old self).is_finished_by(id, arrival, size) { result is :kept }
   claim if was_valid and (old self).has_room_for_pieces(id, arrival, quota) { result is :kept }
   claim if result is :kept and was_valid { @is_described(id, receipt) }
+  claim if result is :kept and was_valid and receipt.stage is :gathering(_) {
+    every at: Size, byte: u8 {
+      if brings(arrival, at, byte) { pieces.is_present(@pieces, id, at) }
+    }
+  }
+
   claim if result is :kept {
     match receipt.stage {
       :gathering(_) => identical(@reports, old @reports) and @last_number == old @last_number
@@ -543,6 +610,8 @@ fn Inbox.close(edit self, id: ReportId) {
 
 // A receipt only moves forward, and a warden sees a new report only as its receipt is delivered.
 pub fn Inbox.delivers_once_since(self, before: Inbox) -> Bool {
+  claim if @is_valid() and @has_only_gathered_since(before) { result }
+
   moves_forward = @receipts.all_changes(
     before.receipts,
     (_, was, now) => match (was?.stage, now?.stage) {

@@ -29,6 +29,23 @@ test "a notice that expired as it waited doesn't come back with no hops left" {
   expect admit(edit state, with_hops(notice("x"), 3), :nowhere, life, 101, quota) == :expired
 }
 
+// Only an earlier build's data can have a notice with the ID of an ordinary report.
+test "a change that forgets an expired receipt doesn't open it again for a notice" {
+  quota = Quota { bytes: 1000, rows: 2 }
+  (fresh, stale) = (Life.on_arrival(100, 0, 0), Life.on_arrival(100, 200, 0))
+  var before = State()
+  for (for_all, for_col) in [(u64(1), u64(2)), (2, 3)] {
+    expect before.cargo.admit(notice("x", for_all), :nowhere, fresh, 0, quota) == :kept
+    expect before.inbox.admit(report("col", "x", for_col), stale, 0, quota) == :expired
+  }
+
+  var after = copy before
+  after.tidy(0, quota)
+  expect after.inbox.delivers_once_since(before.inbox)
+  after.tidy(0, quota)
+  expect after.inbox.list(:notices, 0, 10, 0, 0).size == 2
+}
+
 type Sequence = Int where 0 <= it <= 1
 type Position = Int where 0 <= it <= 3
 type Millis = Int where 0 <= it <= 110

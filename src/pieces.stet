@@ -152,6 +152,10 @@ pub fn fill(
 
   claim if fits { are_sound(held, id, size) }
   claim if fits {
+    every at in offset..offset + payload.size { is_present(held, id, at) }
+  }
+
+  claim if fits {
     count(held, id, size) == count(old held, id, size) + new.sum(gap => gap.end - gap.start)
   }
 

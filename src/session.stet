@@ -257,20 +257,21 @@ fn Session.begin_transfer(edit self) {
   }
 
   last_parcel = hut.last_parcel()
-  if not @can_offer() or not @itinerary.has_more(last_parcel, Clock.monotonic()) { return }
-  found = @here.next_offer(@itinerary.search) catch e {
-    Log.line("can't forward while the hut's time can't be saved: {e}")
-    for kind in Kind.all { @itinerary.postpone(kind, last_parcel, Clock.monotonic()) }
-    return
-  }
+  while @can_offer() and @itinerary.has_more(last_parcel, Clock.monotonic()) {
+    found = @here.next_offer(@itinerary.search) catch e {
+      Log.line("can't forward while the hut's time can't be saved: {e}")
+      for kind in Kind.all { @itinerary.postpone(kind, last_parcel, Clock.monotonic()) }
+      return
+    }
 
-  if found?.kind != :notice and @itinerary.end_notices(last_parcel, Clock.monotonic()) {
-    return @begin_transfer()
-  }
+    if found?.kind != :notice and @itinerary.end_notices(last_parcel, Clock.monotonic()) {
+      continue
+    }
 
-  offer = found else return @itinerary.pass(:ordinary, last_parcel)
-  @itinerary.pass(offer.kind, offer.parcel - 1)  // This parcel may have more fragments to come.
-  @sender.begin(offer)
+    offer = found else return @itinerary.pass(:ordinary, last_parcel)
+    @itinerary.pass(offer.kind, offer.parcel - 1)  // This parcel may have more fragments to come.
+    @sender.begin(offer)
+  }
 }
 
 fn Session.send_segments(edit self) {
