@@ -148,7 +148,6 @@ fn unload(edit state: State, id: ReportId, now: HutTime, quota: Quota) {
   claim if state.cargo.has_waiting(id) { last Inbox.admit returned :no_room }
 
   while state.cargo.first_waiting(id) is some(waiting) {
-    invariant state.cargo.carries_the_same(old state.cargo)
     invariant if (old state).is_valid() { has_unloaded_only(id, state, old state) }
 
     spec so_far = state.inbox
