@@ -1,7 +1,7 @@
 # Notes
 
 ## Open questions
-- **Was it a notice, if an earlier build handed all of it to a hut named `all`, or took it into that hut's inbox?** That build didn't keep the rest of the destination, so it counts as an ordinary report, and a copy that comes as a notice is refused. The alternative is to believe the next copy.
+- **Should a lower `DOWNTIME` bring back what the higher figure expired?** It doesn't, since rules 1 and 9 outrank it: it gets `OK`, and makes only live reports younger. So a mistyped `DOWNTIME 5d` loses reports for good. The alternative is to refuse every lower figure.
 
 ## Rules that must always hold
 1. An expired report is never forwarded or delivered.
@@ -17,12 +17,17 @@
 11. A hut keeps a notice in its cargo until it expires, whoever acknowledges it and whatever the warden deletes.
 12. A notice whose every byte a hut has acknowledged enters its inbox exactly once, given room while it lives.
 13. A notice has one age at a hut, for its warden and its neighbors alike.
+14. A correction of the downtime that got `OK` outlasts a crash, and one that's cut short is made wholly or not at all.
+15. Giving the same downtime twice in a row is the same as giving it once.
 
 ## Other rules
 - When copies or pieces of a report disagree about its age, the oldest counts for the whole report, even if that copy is refused for lack of room or hops.
 - A bundle ages from when the hut reads its first byte. Time before that, on the wire or in either machine's socket buffers, isn't counted. One that comes while a write to the same neighbor is held up ages from the start of that write.
 - A bundle with no age block counts as new when it arrives, whatever its creation time, and leaves with an age block.
-- Downtime goes by the calendar if that's plausible, as README.md defines it, even where the calendar is wrong.
+- Until the warden corrects it, downtime goes by the calendar if that's plausible, as README.md defines it, even where the calendar is wrong.
+- `DOWNTIME` corrects only the copies and pieces that came before the latest start. Those that came since keep their ages, and the oldest of either kind counts.
+- A lower `DOWNTIME` may be too late for a report that has under ten seconds to live, which then expires by the old figure.
+- `DOWNTIME` doesn't make a hut offer again what a neighbor already has. If it can't be saved, it gets `ERR disk`, like any other command.
 - A report is delivered when it enters the inbox, and can be read until it's deleted. It leaves on expiry even unread, also when an older copy is what shows that.
 - A report is known by its source, creation time and sequence number. Where pieces disagree about a byte, the first to arrive wins. One that disagrees about the lifetime, about being a notice, or about the size of a notice or of a report for this hut, is refused and ages nothing. If data from an earlier build has pieces that disagree about the lifetime, the shortest counts.
 - Ordinary reports with one ID and different destinations are aged apart if one is in the inbox and the other in the cargo. Once either has expired here, copies of both are refused.
@@ -32,7 +37,7 @@
 - A copy of something that the hut has, or has finished with, gets a final acknowledgment and is dropped, even if it has more hops left. But a notice that's only in the inbox is carried once a copy comes with hops left.
 - A bundle that's expired, malformed, or ordinary and out of hops before its destination is refused as Not Acceptable. One that there's no room or no working disk for is refused as No Resources. Nothing that was acknowledged is dropped to make room.
 - A bundle that a neighbor refuses as Not Acceptable or Extension Failure waits for the next session. After any other refusal but Completed, it's offered again in five minutes.
-- If a bundle expires while it's being sent, the hut ends the session, which is the only way to call off a transfer.
+- If a bundle expires while it's being sent, or `DOWNTIME` changes its age, the hut ends the session, which is the only way to call off a transfer.
 - A hut whose disk can't save its time stops forwarding and showing reports within ten seconds.
 - Every endpoint on a hut's node shares one inbox. A hut named `all` is written `dtn://all/` at the desk.
 - A neighbor that gives no node ID can send, but is offered nothing.
@@ -45,3 +50,4 @@
 - When the inbox has room again, waiting notices that are whole go in first, in the order that they came, and one that doesn't fit holds up no other. A notice that waits in pieces needs room for them as loose pieces.
 - Refused notices that are due again go ahead of reports only once that neighbor has refused no notice for five minutes, so that they can't take up a slow link.
 - A notice in an earlier build's cargo that the inbox finds Not Acceptable is carried until it expires, and never listed.
+- What an earlier build handed whole to a hut named `all`, or took into that hut's inbox, counts as an ordinary report, and a copy that comes as a notice is refused.
