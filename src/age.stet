@@ -4,15 +4,28 @@ must not panic
 // A hut's own time: the milliseconds since it first ran. It never goes back.
 pub type HutTime = Int where 0 <= it <= 1 << 62
 
+// A run lasts from a start to the next stop, and is known by the time at which it started.
+pub type Run = HutTime
+
 // ## A report's life
 
 // When a report was written, in hut time. That may be long before the hut first ran.
 pub type Birth = i128 where -(1 << 64) <= it <= 1 << 62
 
-pub data Life { born: Birth, lifetime_ms: u64 }
+// When a report was born by the oldest copy that came before a run, and by the oldest that came
+// during it. They're kept apart because only the first has been through that run's downtime.
+pub data Copies { run: Run = 0, earlier: Birth? = none, during: Birth? = none }
 
-pub fn Life.on_arrival(lifetime_ms: u64, age_ms: u64, arrived: HutTime) -> Life {
-  Life { born: i128(arrived) - age_ms, lifetime_ms }
+pub data Life { born: Birth, lifetime_ms: u64, copies: Copies = Copies {} }
+
+pub fn Life.on_arrival(lifetime_ms: u64, age_ms: u64, arrived: HutTime, run: Run = 0) -> Life {
+  born = i128(arrived) - age_ms
+  Life { born, lifetime_ms, copies: Copies { run, during: born } }
+}
+
+// Splits the copies at the start of `run`, which is the latest.
+pub fn Life.copies_in(self, run: Run) -> Copies {
+  if @copies.run == run { @copies } else { Copies { run, earlier: @born } }
 }
 
 pub fn Life.has_expired(self, now: HutTime) -> Bool { now - @born > @lifetime_ms }
@@ -36,7 +49,18 @@ pub fn Life.age_at(self, now: HutTime) -> u64? {
 pub fn Life.learn_from(edit self, other: Life) {
   claim @born == min(old @born, other.born) and @lifetime_ms == old @lifetime_ms
 
+  run = max(@copies.run, other.copies.run)
+  (ours, theirs) = (@copies_in(run), other.copies_in(run))
   @born = min(@born, other.born)
+  @copies = Copies {
+    run,
+    earlier: oldest(ours.earlier, theirs.earlier),
+    during: oldest(ours.during, theirs.during),
+  }
+}
+
+fn oldest(a: Birth?, b: Birth?) -> Birth? {
+  if a is some(first) and b is some(second) { min(first, second) } else { a else b }
 }
 
 // Whether a stored life, after a change, is as old as it was and has no longer to run. A life is

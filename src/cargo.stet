@@ -421,10 +421,10 @@ pub fn Cargo.admit(
 
 // Makes a report as old as a copy of it, if that's older.
 pub fn Cargo.learn_age(edit self, report: ReportId, life: Life) {
-  var waybill = @waybills.get(report) else return
-  if life.born >= waybill.life.born { return }
+  known = @waybills.get(report) else return
+  var waybill = known
   waybill.life.learn_from(life)
-  @waybills.put(report, waybill)
+  if waybill != known { @waybills.put(report, waybill) }
 }
 
 fn span_of(carried: Bundle) -> Span {

@@ -100,7 +100,7 @@ pub fn Hut.receive(self, arrival: Bundle, sender: Endpoint, arrived: HutTime) ->
   if primary.source is :nowhere { return :unacceptable }
 
   // A bundle with no age block counts as new, since only an accurate clock could tell its age.
-  life = Life.on_arrival(primary.lifetime_ms, arrival.age_ms else 0, arrived)
+  life = Life.on_arrival(primary.lifetime_ms, arrival.age_ms else 0, arrived, @clock.run)
   now = @clock.now()
   database.change(rules.no_caller(), (state, _) => @admit(edit state, arrival, sender, life, now))
 }
@@ -161,7 +161,8 @@ pub fn Hut.post(self, destination: Endpoint, lifetime_ms: u64, text: [u8]) -> Ve
   database.change(rules.no_caller(), (state, _) => {
     primary = Primary { destination, source: @id, sequence: state.next_sequence(), lifetime_ms }
     report = Bundle { primary, age_ms: 0, payload: text }
-    verdict = @admit(edit state, report, :nowhere, Life.on_arrival(lifetime_ms, 0, now), now)
+    life = Life.on_arrival(lifetime_ms, 0, now, @clock.run)
+    verdict = @admit(edit state, report, :nowhere, life, now)
 
     // Failing undoes the change, in case the inbox took a notice that the cargo had no room for.
     if verdict is :no_room { fail NoRoom {} }

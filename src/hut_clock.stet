@@ -2,13 +2,13 @@
 import unix
 import server/rules
 import server/saved_state
-import ./age { Downtime, HutTime, Mark }
+import ./age { Downtime, HutTime, Mark, Run }
 import ./state { database, State }
 
 // Saving this often means that `now` seldom has to wait for the disk.
 pub const save_interval = Duration.from_ms(age.lead_ms / 2)
 
-pub type HutClock { offset_ms: Int }
+pub type HutClock { offset_ms: Int, pub readonly run: Run }
 
 // Unlike Clock.monotonic, this counts the time that the machine spends asleep.
 fn ms_since_boot() -> Int {
@@ -39,7 +39,7 @@ pub fn start(assumed_downtime: Downtime, ignores_calendar: Bool) -> HutClock {
     some(mark) => mark.resume(date, assumed_downtime) else panic("hut time has run out")
   }
 
-  HutClock { offset_ms: time - ms_since_boot() }
+  HutClock { offset_ms: time - ms_since_boot(), run: time }
 }
 
 // The time, which a restart may yet turn back. It's only for noting when something arrived.
@@ -60,9 +60,13 @@ pub fn HutClock.now(self) -> HutTime {
 
   claim if succeeds { last HutClock.unsaved_time returned time and time == result }
 
+  // The mark has to be this run's own, or the next run could start at the same time as this one.
   loop {
     time = @unsaved_time()
-    if database.state().mark is some(mark) and time <= mark.ceiling() { return time }
+    if database.state().mark is some(mark) and @run <= mark.time and time <= mark.ceiling() {
+      return time
+    }
+
     @save()
   }
 }
