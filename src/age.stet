@@ -12,6 +12,8 @@ pub type Run = HutTime
 // When a report was written, in hut time. That may be long before the hut first ran.
 pub type Birth = i128 where -(1 << 64) <= it <= 1 << 62
 
+pub const first_birth: Birth = -(1 << 64)
+
 // When a report was born by the oldest copy that came before a run, and by the oldest that came
 // during it. They're kept apart because only the first has been through that run's downtime.
 pub data Copies { run: Run = 0, earlier: Birth? = none, during: Birth? = none }

@@ -7,6 +7,7 @@ import server/store
 import ./admission { Kind, Quota, ReportId, Verdict }
 import ./age { HutTime, Life }
 import ./bundle { Bundle }
+import ./downtime { Shift }
 import ./endpoint { Endpoint }
 import ./expired { Expired }
 import ./forwarding { Departure }
@@ -940,6 +941,18 @@ fn Cargo.remove(edit self, number: Int, now: HutTime) {
   }
 }
 
+// ## Downtime
+
+pub fn Cargo.correct(edit self, shift: Shift) {
+  waybills = copy @waybills
+  for row in waybills.all() {
+    waybill = row.value()
+    @waybills.put(row.key(), Waybill { ..waybill, life: shift.apply(waybill.life) })
+  }
+
+  @expired.correct(shift)
+}
+
 // ## Data from before waybills
 
 pub fn Cargo.needs_upgrade(self) -> Bool { @parcels.count_by(it => it.legacy, 0) > 0 }
@@ -1041,8 +1054,8 @@ pub fn Cargo.remembers_expired_since(self, before: Cargo) -> Bool {
     })
 }
 
-pub fn Cargo.is_no_younger_than(self, before: Cargo) -> Bool {
-  @waybills.all_changes(before.waybills, (_, was, now) => age.is_no_younger(now?.life, was?.life))
+pub fn Cargo.is_no_younger_than(self, before: Cargo, shift: Shift = downtime.no_shift) -> Bool {
+  @waybills.all_changes(before.waybills, (_, was, now) => shift.allows(now?.life, was?.life))
 }
 
 // Whether `rule` holds of each notice whose waybill has changed.

@@ -2,6 +2,7 @@
 import server/store
 import ./admission { ReportId }
 import ./age { Life }
+import ./downtime { Shift }
 
 const max_remembered = 100_000
 
@@ -46,6 +47,12 @@ pub fn Expired.add(edit self, id: ReportId, life: Life, limit: Size = max_rememb
   @lives.remove(oldest)
 }
 
+// This keeps them in order with the reports that the same correction expires.
+pub fn Expired.correct(edit self, shift: Shift) {
+  lives = copy @lives
+  for row in lives.all() { @lives.put(row.key(), shift.apply(row.value())) }
+}
+
 pub fn Expired.forgets_only_when_full(self, before: Expired) -> Bool {
-  @is_full() or @lives.all_old_rows(before.lives, _ => false)
+  @is_full() or @lives.all_changes(before.lives, (_, _, now) => now is not none)
 }

@@ -3,6 +3,7 @@ import server/store
 import ./admission { Kind, Quota, ReportId, Verdict }
 import ./age { HutTime, Life }
 import ./bundle { Bundle }
+import ./downtime { Shift }
 import ./pieces { Contents, Pieces }
 import ./reassembly { Span }
 
@@ -606,6 +607,16 @@ fn Inbox.close(edit self, id: ReportId) {
   @receipts.put(id, Receipt { ..receipt, stage: :closed })
 }
 
+// ## Downtime
+
+pub fn Inbox.correct(edit self, shift: Shift) {
+  receipts = copy @receipts
+  for row in receipts.all() {
+    receipt = row.value()
+    @receipts.put(row.key(), Receipt { ..receipt, life: shift.apply(receipt.life) })
+  }
+}
+
 // ## Rules for every change
 
 // A receipt only moves forward, and a warden sees a new report only as its receipt is delivered.
@@ -634,8 +645,8 @@ pub fn Inbox.has_forgotten_nothing_since(self, before: Inbox, time: Int) -> Bool
   })
 }
 
-pub fn Inbox.is_no_younger_than(self, before: Inbox) -> Bool {
-  @receipts.all_changes(before.receipts, (_, was, now) => age.is_no_younger(now?.life, was?.life))
+pub fn Inbox.is_no_younger_than(self, before: Inbox, shift: Shift = downtime.no_shift) -> Bool {
+  @receipts.all_changes(before.receipts, (_, was, now) => shift.allows(now?.life, was?.life))
 }
 
 // Whether `rule` holds of each notice whose receipt has changed.

@@ -4,6 +4,7 @@ import server/store
 import ./admission { ReportId }
 import ./age { HutTime, Mark }
 import ./cargo { Cargo }
+import ./downtime { Correction }
 import ./inbox { Inbox }
 
 pub type State {
@@ -11,6 +12,7 @@ pub type State {
   pub inbox: Inbox = Inbox(),
   pub cargo: Cargo = Cargo(),
   last_sequence: u64 = 0,
+  correction: Correction = Correction {},  // the latest
 }
 
 pub State is store.Tables
@@ -32,9 +34,14 @@ pub State is saved_state.Stored {
     )
     proved require kept_sequence
 
-    is_no_younger =
-      after.inbox.is_no_younger_than(before.inbox) and after.cargo.is_no_younger_than(before.cargo)
-    tx.guard_rule("no report gets younger", is_no_younger)
+    latest = after.latest_time()
+    shift = after.correction.shift_from(before.correction, latest)
+    is_no_younger = after.inbox.is_no_younger_than(before.inbox, shift)
+      and after.cargo.is_no_younger_than(before.cargo, shift)
+    tx.guard_rule(
+      "only a lower downtime makes a report younger, and only a live one",
+      is_no_younger,
+    )
 
     delivers_once = after.inbox.delivers_once_since(before.inbox)
     tx.guard_rule("no report is delivered twice", delivers_once)
@@ -46,8 +53,7 @@ pub State is saved_state.Stored {
       and after.cargo.all_changed_notices(before.cargo, id => after.has_one_age(id))
     tx.guard_rule("a notice has one age", has_one_age)
 
-    // These three aren't proved, since a proof doesn't know that a change's `now` is at most this.
-    latest = after.saved_time() + age.lead_ms
+    // These three aren't proved, since a proof doesn't know that `now` is at most `latest`.
     is_remembered = after.inbox.has_forgotten_nothing_since(before.inbox, latest)
     tx.guard_rule("a report is remembered until it expires", is_remembered)
     is_kept = after.cargo.has_lost_nothing_since(before.cargo, latest)
@@ -81,9 +87,21 @@ pub fn State.has_one_age(self, id: ReportId) -> Bool {
 
 fn State.saved_time(self) -> Int { @mark?.time else 0 }
 
+// The latest that the hut's time can be.
+fn State.latest_time(self) -> Int { @saved_time() + age.lead_ms }
+
 // Two tasks' marks may be saved in either order, so an earlier one is ignored.
 pub fn State.advance_to(edit self, mark: Mark) {
   if mark.time >= @saved_time() { @mark = mark }
+}
+
+// Replaces any earlier correction for the same run.
+pub fn State.correct_downtime(edit self, correction: Correction) {
+  shift = correction.shift_from(@correction, @latest_time())
+  if shift.ms == 0 { return }
+  @correction = correction
+  @inbox.correct(shift)
+  @cargo.correct(shift)
 }
 
 // Without a clock, only the sequence number tells a hut's reports apart. It rises by a random step,

@@ -1,7 +1,8 @@
 import ./admission { Quota }
 import ./age { HutTime, Life }
+import ./notices
 import ./reassembly { Span }
-import ./samples { fragment, node, notice, report }
+import ./samples { fragment, node, notice, report, with_hops }
 
 const one_row = Quota { bytes: 1000, rows: 1 }
 
@@ -80,6 +81,23 @@ test "a change can't age a notice in just the inbox or just the cargo" {
     == if in_inbox != in_cargo { "a notice has one age" } else { none }
 }
 
+test "a change can't make a report younger unless it lowers the downtime" {
+  var before = started()
+  life = Life.on_arrival(100_000, 50, 0)
+  expect if each(false, true) {
+    before.inbox.admit(report("col", "x"), life, 0, one_row) == :kept
+  } else {
+    before.cargo.admit(report("lake", "x"), :nowhere, life, 0, one_row) == :kept
+  }
+
+  var after = copy before
+  after.correct_downtime(Correction { run: 100, added_ms: -5 })
+  expect broken_rule(before, after) is none
+  after.correction.added_ms = each(-4, 0, 5)
+  expect broken_rule(before, after)
+    == "only a lower downtime makes a report younger, and only a live one"
+}
+
 type Sequence = Int where 0 <= it <= 3
 type Position = Int where 0 <= it <= 4
 type Millis = Int where 0 <= it <= 120
@@ -122,6 +140,106 @@ test "whatever comes and goes, a report expires by its oldest piece, and stays e
     }
   }
 }
+
+// ## Downtime
+
+type Event =
+  | arrive(Sequence, age_ms: Millis, has_hops: Bool)
+  | wait(Millis)
+  | restart(assumed_ms: Millis)
+  | correct(Millis)
+  | tidy
+
+data Heard { sequence: Sequence, age_ms: Int, is_since_start: Bool = true }
+
+// It remembers every copy, and adds each stretch of time to the age of each.
+data Model { copies: List<Heard> = [], counted_ms: Int = 0, expired: Set<Int> = Set() }
+
+fn Model.age(self, sequence: Sequence) -> Int? {
+  if @expired.has(sequence) { return none }
+  @copies.filter(it => it.sequence == sequence).map(it => it.age_ms).max()
+}
+
+fn Model.apply(edit self, event: Event) {
+  match event {
+    :arrive(sequence, age_ms, _) => @copies.push(Heard { sequence, age_ms })
+    :wait(ms) => for edit it in @copies { it.age_ms += ms }
+    :restart(ms) => {
+      for edit it in @copies {
+        it.age_ms += 1 + ms
+        it.is_since_start = false
+      }
+
+      @counted_ms = ms
+    }
+    :correct(ms) => {
+      for edit it in @copies {
+        if not it.is_since_start { it.age_ms += ms - @counted_ms }
+      }
+
+      @counted_ms = ms
+    }
+    :tidy => {}
+  }
+
+  for it in @copies {
+    if it.age_ms > 200 { @expired.add(it.sequence) }
+  }
+}
+
+// Report 0 is for this hut and 1 for lake, and the others are notices.
+fn State.take_in(edit self, sequence: Sequence, has_hops: Bool, life: Life, now: HutTime) {
+  quota = Quota { bytes: 1 << 20 }
+  for_all = with_hops(notice("x", u64(sequence)), if has_hops { 0 } else { 3 })
+  _ = match sequence {
+    0 => @inbox.admit(report("col", "x", 0), life, now, quota)
+    1 => @cargo.admit(report("lake", "x", 1), :nowhere, life, now, quota)
+    else => notices.admit(edit self, for_all, :nowhere, life, now, quota)
+  }
+}
+
+// The ages that the inbox and the cargo give a report, leaving out any that has expired.
+fn State.ages(self, sequence: Sequence, now: HutTime) -> List<Int> {
+  id = ReportId { source: "dtn://peak/", created: 0, sequence: u64(sequence) }
+  lives = [@inbox.remembered_life(id), @cargo.remembered_life(id)]
+  lives.filter_map(life => life?.age_at(now).map(age_ms => Int(age_ms)))
+}
+
+// Each report lives for 200 ms. The time is always at its ceiling, so no expiry is in doubt.
+test "whatever is corrected, a report has its oldest copy's age, and stays expired" (
+  events: List<Event>,
+) {
+  var state = started(), model = Model {}, now: HutTime = age.lead_ms, run = now, assumed_ms = 0
+  for event in events {
+    var after = copy state
+    match event {
+      :arrive(sequence, age_ms, has_hops) =>
+        after.take_in(sequence, has_hops, Life.on_arrival(200, u64(age_ms), now, run), now)
+      :wait(ms) => now += ms
+      :restart(ms) => {
+        now += 1 + ms
+        run = now
+        assumed_ms = ms
+      }
+      :correct(ms) => after.correct_downtime(Correction { run, added_ms: ms - assumed_ms })
+      :tidy => {
+        after.inbox.close_expired(now)
+        after.cargo.remove_expired(now)
+      }
+    }
+
+    after.advance_to(Mark { time: now - age.lead_ms, date: Moment.epoch() })
+    expect broken_rule(state, after) is none
+    state = after
+    model.apply(event)
+    for sequence in 0..4 {
+      ages = state.ages(sequence, now)
+      expect ages.first() == model.age(sequence) and ages.last() == model.age(sequence)
+    }
+  }
+}
+
+// ## Saved numbers
 
 test "marks that are saved out of order don't turn the time back" {
   var state = started()
