@@ -1,6 +1,9 @@
 // Parses the lines that wardens send to the desk. README.md lists them.
+import ./age { Downtime }
 import ./endpoint { Endpoint }
 import ./inbox { Listing }
+
+const max_downtime_ms = 3653 * 86_400_000
 
 pub data Envelope { to: Endpoint, lifetime_ms: u64 }
 
@@ -11,9 +14,10 @@ pub type Command =
   | show(number: Int)
   | delete(number: Int)
   | cargo
+  | downtime(Downtime)
 
 // The case's name is what the warden is told.
-pub type Mistake = command | destination | lifetime | number
+pub type Mistake = command | destination | lifetime | number | time
 
 pub fn parse(line: [u8]) -> Command fails Mistake {
   (verb, rest) = first_word(line)
@@ -31,6 +35,7 @@ pub fn parse(line: [u8]) -> Command fails Mistake {
     "READ" => :show(parse_number(rest))
     "DELETE" => :delete(parse_number(rest))
     "CARGO" if rest.is_empty() => :cargo
+    "DOWNTIME" => :downtime(parse_downtime(rest) else fail Mistake.time)
     else => fail Mistake.command
   }
 }
@@ -73,4 +78,9 @@ fn parse_lifetime(word: [u8]) -> u64? {
   unit = try unit_ms(try word.last())
   count = try word[..word.size - 1].to_u64()
   if count == 0 { none } else { count.checked_mul(unit) }
+}
+
+fn parse_downtime(word: [u8]) -> Downtime? {
+  ms = try parse_lifetime(word)
+  if ms > max_downtime_ms { none } else { Duration.from_ms(Int(ms)) }
 }

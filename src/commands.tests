@@ -17,6 +17,14 @@ test "a lifetime needs a positive count and a unit" {
   expect parse("POST col {lifetime} hello") fails :lifetime
 }
 
+expect parse("DOWNTIME 90s") == :downtime(90s)
+expect parse("DOWNTIME 87672h") == :downtime(24h * 3653)
+
+test "a downtime is written like a lifetime, and is at most 3653 days" {
+  time = each("", "5", "0s", "-1h", "1.5h", "5h ", "5h 2m", "315619201s", "999999999999999d")
+  expect parse("DOWNTIME {time}") fails :time
+}
+
 test "the bare name all stands for every hut" {
   (name, to) = each(
     ("all", "dtn://all/~huts"),

@@ -57,6 +57,7 @@ fn run(edit connection: listener.Connection, here: Hut, command: Command) -> Lis
       (count, size) = hut.load()
       "OK {count} {size}"
     }
+    :downtime(time) => if here.correct_downtime(time) { "OK" } else { "ERR downtime" }
   }
 
   reply.into_bytes()

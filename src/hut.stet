@@ -3,9 +3,10 @@ import tasks
 import server/rules
 import server/saved_state
 import ./admission { Quota, Verdict }
-import ./age { HutTime, Life }
+import ./age { Downtime, HutTime, Life }
 import ./bundle { Bundle, Primary }
 import ./cargo { Cargo, Offer, Search }
+import ./downtime { Correction }
 import ./endpoint { Endpoint }
 import ./hut_clock { HutClock }
 import ./inbox { Inbox, Listing, Report }
@@ -184,6 +185,21 @@ pub fn Hut.report(self, number: Int) -> Report? {
 
   now = @clock.now()
   database.state().inbox.report(number, now, admission.max_report_size)
+}
+
+// Counts `time` for the downtime before this run. Returns false if the hut has never been off.
+pub fn Hut.correct_downtime(self, time: Downtime) -> Bool {
+  counted_ms = @clock.downtime_ms else return false
+  correction = Correction { run: @clock.run, added_ms: time.ms() - counted_ms }
+
+  // What may have expired is judged by the saved time, and this brings that up to date.
+  _ = @clock.now()
+  database.change(rules.no_caller(), (state, tx) => {
+    tx.allow_when_full()
+    state.correct_downtime(correction)
+  })
+
+  true
 }
 
 // How many bundles the hut holds for others, and their size in bytes.

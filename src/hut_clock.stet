@@ -8,7 +8,11 @@ import ./state { database, State }
 // Saving this often means that `now` seldom has to wait for the disk.
 pub const save_interval = Duration.from_ms(age.lead_ms / 2)
 
-pub type HutClock { offset_ms: Int, pub readonly run: Run }
+pub type HutClock {
+  offset_ms: Int,
+  pub readonly run: Run,
+  pub readonly downtime_ms: Int?,  // the hut's own figure, or none if it has never been off
+}
 
 // Unlike Clock.monotonic, this counts the time that the machine spends asleep.
 fn ms_since_boot() -> Int {
@@ -34,12 +38,14 @@ pub fn start(assumed_downtime: Downtime, ignores_calendar: Bool) -> HutClock {
   }
 
   date: Moment? = if ignores_calendar { none } else { Clock.now() }
-  time = match database.state().mark {
+  last_mark = database.state().mark
+  time = match last_mark {
     none => 0
     some(mark) => mark.resume(date, assumed_downtime) else panic("hut time has run out")
   }
 
-  HutClock { offset_ms: time - ms_since_boot(), run: time }
+  downtime_ms = last_mark.map(mark => time - mark.ceiling())
+  HutClock { offset_ms: time - ms_since_boot(), run: time, downtime_ms }
 }
 
 // The time, which a restart may yet turn back. It's only for noting when something arrived.
