@@ -5,7 +5,7 @@
 // is a notice's destination.
 import server/store
 import ./admission { Kind, Quota, ReportId, Verdict }
-import ./age { HutTime, Life }
+import ./age { HutTime, Life, Run }
 import ./bundle { Bundle }
 import ./downtime { Shift }
 import ./endpoint { Endpoint }
@@ -697,7 +697,7 @@ pub fn Cargo.end_wait(edit self, number: Int) {
 // ## Departures
 
 // One transfer's worth of a parcel. `part` is where that is in the parcel's payload.
-pub data Offer { parcel: Int, kind: Kind, part: Span, bundle: Bundle }
+pub data Offer { parcel: Int, kind: Kind, part: Span, bundle: Bundle, life: Life }
 
 // A search for something to send to a neighbor, among the parcels that come after a number. Each
 // kind has its own number.
@@ -749,6 +749,7 @@ spec fn Cargo.may_offer(self, offer: Offer, search: Search, now: HutTime) -> Boo
     and not life.has_expired(now)
     and offer.bundle.age_ms is some(age)
     and age == now - life.born
+    and offer.life == life
 }
 
 pub fn Cargo.next_offer(self, search: Search, from: Endpoint, now: HutTime) -> Offer? {
@@ -801,7 +802,7 @@ fn Cargo.first_offer(self, kind: Kind, search: Search, from: Endpoint, now: HutT
 
     if prepared is some(some(sent)) {
       part = Span { start: taken, end: taken + sent.payload.size }
-      return Offer { parcel: number, kind, part, bundle: sent }
+      return Offer { parcel: number, kind, part, bundle: sent, life: @waybill(parcel.report).life }
     }
   }
 
@@ -951,6 +952,15 @@ pub fn Cargo.correct(edit self, shift: Shift) {
   }
 
   @expired.correct(shift)
+}
+
+// Whether a correction has changed a parcel's age since its report had the life `was`.
+pub fn Cargo.was_corrected(self, number: Int, was: Life, run: Run) -> Bool {
+  parcel = @parcels.get(number) else return false
+  life = @waybill(parcel.report).life
+
+  // An older copy changes the birth too, but not that of the copies from before this run.
+  life.born != was.born and life.copies_in(run).earlier != was.copies_in(run).earlier
 }
 
 // ## Data from before waybills

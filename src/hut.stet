@@ -128,6 +128,10 @@ pub fn Hut.is_alive(self, parcel: Int) -> Bool {
   database.state().cargo.is_alive(parcel, now)
 }
 
+pub fn Hut.was_corrected(self, parcel: Int, offered: Life) -> Bool {
+  database.state().cargo.was_corrected(parcel, offered, @clock.run)
+}
+
 pub fn Hut.hand_over(self, parcel: Int, neighbor: Endpoint, part: Span) {
   claim before Cargo.forget_delivered(_, now, _) { is_from_clock(now) }
 

@@ -1242,6 +1242,39 @@ test "a report that expires while a lower figure is on its way to the disk doesn
   })
 }
 
+const first_ack = Ack { is_start: true, is_end: false, transfer: 0, size: 4 }
+
+test "a transfer whose age is corrected isn't finished, and goes again unless it has expired" {
+  (time, ages): (Str, List<Int>) = each(("10m", [600]), ("5h", [18_000]), ("3d", []))
+  with_dateless_hut(() => {
+    expect ask("POST lake 2d Rope") == "OK"
+    restart()
+    expect join_with("slow", init("lake", segment_mru: 4)).size == 8
+    expect ask("DOWNTIME {time}") == "OK"
+    expect tell("slow", [:ack(first_ack)]) == [:term(:unknown, false)]
+    expect are_about(passed_ages("lake"), ages)
+  })
+}
+
+test "a transfer goes on if a correction leaves its age alone, or only a copy changes it" {
+  carried = report("lake", "Rope")
+  with_dateless_hut(() => {
+    _ = join("peak")
+    if each(false, true) { expect hand_over("peak", carried) }
+    restart()
+    _ = join_with("peak again", init("peak"))
+    expect hand_over("peak again", aged(carried, 6h, 24h))
+    expect join_with("slow", init("lake", segment_mru: 4)).size == 8
+    expect if each(false, true) {
+      ask("DOWNTIME 5h") == "OK"
+    } else {
+      hand_over("peak again", aged(carried, 7h, 24h))
+    }
+
+    expect tell("slow", [:ack(first_ack)]) is [:segment(_)]
+  })
+}
+
 test "a correction that can't be saved isn't confirmed, and can be given again" {
   with_dateless_hut(() => {
     expect ask("POST col 2d Soup") == "OK"

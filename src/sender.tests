@@ -1,3 +1,4 @@
+import ./age { Life }
 import ./samples { report }
 
 const load = Load { parcel: 3, kind: :ordinary, part: Span { start: 0, end: 1 } }
@@ -9,6 +10,7 @@ fn sending(segment_mru: u64) -> Sender {
     kind: load.kind,
     part: load.part,
     bundle: report("lake", "x"),
+    life: Life.on_arrival(1000, 0, 0),
   })
 
   sender

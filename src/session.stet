@@ -4,7 +4,7 @@ import tasks
 import server/listener { Connection }
 import server/saved_state
 import ./admission { Kind }
-import ./age { HutTime }
+import ./age { HutTime, Life }
 import ./backlog { Backlog }
 import ./bundle
 import ./handshake { Role, Terms }
@@ -39,6 +39,7 @@ type Session {
   receiver: Receiver,
   sender: Sender,
   itinerary: Itinerary,
+  offered_life: Life? = none,  // what the latest transfer's age was taken from
   phase: Phase = :open,
   output: List<u8> = [],
   backlog: Backlog = Backlog(),
@@ -270,6 +271,7 @@ fn Session.begin_transfer(edit self) {
 
     offer = found else return @itinerary.pass(:ordinary, last_parcel)
     @itinerary.pass(offer.kind, offer.parcel - 1)  // This parcel may have more fragments to come.
+    @offered_life = offer.life
     @sender.begin(offer)
   }
 }
@@ -289,7 +291,8 @@ fn Session.send_segments(edit self) {
   parcel = @sender.unsent_parcel() else return
 
   // The only way for a sender to call off a transfer is to end the session.
-  if not @here.is_alive(parcel) { return @end_with(handshake.term(:unknown)) }
+  has_wrong_age = @offered_life is some(life) and @here.was_corrected(parcel, life)
+  if has_wrong_age or not @here.is_alive(parcel) { return @end_with(handshake.term(:unknown)) }
   while @sender.next_segment() is some(segment) { @say(:segment(segment)) }
 }
 
