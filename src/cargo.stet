@@ -7,7 +7,7 @@ import server/store
 import ./admission { Kind, Quota, ReportId, Verdict }
 import ./age { HutTime, Life, Run }
 import ./bundle { Bundle }
-import ./downtime { Shift }
+import ./downtime { Batch, Shift }
 import ./endpoint { Endpoint }
 import ./expired { Expired }
 import ./forwarding { Departure }
@@ -944,14 +944,20 @@ fn Cargo.remove(edit self, number: Int, now: HutTime) {
 
 // ## Downtime
 
-pub fn Cargo.correct(edit self, shift: Shift) {
+// Returns up to `count` of the reports that have a waybill, and as many of the expired ones.
+pub fn Cargo.ids_from(self, first: ReportId, count: Size) -> List<ReportId> {
+  @waybills.all().from(first).limit(count).keys() + @expired.ids_from(first, count)
+}
+
+pub fn Cargo.correct(edit self, batch: Batch, shift: Shift) {
   waybills = copy @waybills
-  for row in waybills.all() {
+  for row in waybills.all().from(batch.from) {
+    if not batch.has(row.key()) { break }
     waybill = row.value()
     @waybills.put(row.key(), Waybill { ..waybill, life: shift.apply(waybill.life) })
   }
 
-  @expired.correct(shift)
+  @expired.correct(batch, shift)
 }
 
 // Whether a correction has changed a parcel's age since its report had the life `was`.

@@ -1,15 +1,24 @@
 // What a warden's figure for the downtime does to the reports' lives.
 //
 // A correction moves births and not the hut's time, which would also age what came since the start.
+import ./admission { ReportId }
 import ./age { Birth, Copies, Life, Run }
 
 // The warden's figure for the downtime before a run, less the hut's own.
 pub data Correction { run: Run = 0, added_ms: Int = 0 }
 
-// Adds `ms` to the downtime before a run. `latest` is the latest that the hut's time can be.
+// Adds `ms` to the downtime before a run. `latest` is the latest that the hut's time could be when
+// that was decided.
 pub data Shift { run: Run, ms: Int, latest: Int }
 
 pub const no_shift = Shift { run: 0, ms: 0, latest: 0 }
+
+// The reports from one ID up to but not including another, or else all the rest.
+pub data Batch { from: ReportId, until: ReportId? }
+
+pub fn Batch.has(self, id: ReportId) -> Bool {
+  @from <= id and if @until is some(end) { id < end } else { true }
+}
 
 pub fn Correction.shift_from(self, before: Correction, latest: Int) -> Shift {
   already = if before.run == @run { before.added_ms } else { 0 }

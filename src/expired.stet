@@ -2,7 +2,7 @@
 import server/store
 import ./admission { ReportId }
 import ./age { Life }
-import ./downtime { Shift }
+import ./downtime { Batch, Shift }
 
 const max_remembered = 100_000
 
@@ -48,9 +48,16 @@ pub fn Expired.add(edit self, id: ReportId, life: Life, limit: Size = max_rememb
 }
 
 // This keeps them in order with the reports that the same correction expires.
-pub fn Expired.correct(edit self, shift: Shift) {
+pub fn Expired.correct(edit self, batch: Batch, shift: Shift) {
   lives = copy @lives
-  for row in lives.all() { @lives.put(row.key(), shift.apply(row.value())) }
+  for row in lives.all().from(batch.from) {
+    if not batch.has(row.key()) { break }
+    @lives.put(row.key(), shift.apply(row.value()))
+  }
+}
+
+pub fn Expired.ids_from(self, first: ReportId, count: Size) -> List<ReportId> {
+  @lives.all().from(first).limit(count).keys()
 }
 
 pub fn Expired.forgets_only_when_full(self, before: Expired) -> Bool {

@@ -34,7 +34,7 @@ test "a correction keeps the order in which reports expired" {
   shift = Shift { run: 100, ms: 1000, latest: 100 }
   var expired = Expired()
   expired.add(id(1), Life.on_arrival(1, 9, 0))
-  expired.correct(shift)
+  expired.correct(Batch { from: id(0), until: none }, shift)
   expired.add(id(2), shift.apply(Life.on_arrival(500, 0, 0)), 1)
   expect expired.has(id(2)) and not expired.has(id(1))
 }

@@ -196,14 +196,16 @@ pub fn Hut.correct_downtime(self, time: Downtime) -> Bool {
   counted_ms = @clock.downtime_ms else return false
   correction = Correction { run: @clock.run, added_ms: time.ms() - counted_ms }
 
-  // What may have expired is judged by the saved time, and this brings that up to date.
-  _ = @clock.now()
-  database.change(rules.no_caller(), (state, tx) => {
-    tx.allow_when_full()
-    state.correct_downtime(correction)
-  })
-
-  true
+  // Reading the time finishes a correction: first any other warden's, and then this one.
+  var has_begun = false
+  loop {
+    _ = @clock.now()
+    if has_begun { return true }
+    has_begun = database.change(rules.no_caller(), (state, tx) => {
+      tx.allow_when_full()
+      state.begin_correction(correction)
+    })
+  }
 }
 
 // How many bundles the hut holds for others, and their size in bytes.

@@ -55,7 +55,8 @@ pub fn HutClock.unsaved_time(self) -> HutTime {
   @offset_ms + ms_since_boot()
 }
 
-// The time to judge ages by. It fails if the disk can't keep up with it.
+// The time to judge ages by. It fails if the disk can't keep up with it. It first finishes any
+// correction of the downtime, also after a crash, so that nobody sees one half made.
 pub fn HutClock.now(self) -> HutTime {
   // It's never past the point from which a restart would resume.
   claim if succeeds {
@@ -66,15 +67,25 @@ pub fn HutClock.now(self) -> HutTime {
 
   claim if succeeds { last HutClock.unsaved_time returned time and time == result }
 
-  // The mark has to be this run's own, or the next run could start at the same time as this one.
   loop {
     time = @unsaved_time()
-    if database.state().mark is some(mark) and @run <= mark.time and time <= mark.ceiling() {
-      return time
+    saved = database.state()
+    if saved.is_correcting() {
+      correct_some()
+      continue
     }
 
+    // The mark has to be this run's own, or the next run could start at the same time as this one.
+    if saved.mark is some(mark) and @run <= mark.time and time <= mark.ceiling() { return time }
     @save()
   }
+}
+
+fn correct_some() {
+  database.change(rules.no_caller(), (state, tx) => {
+    tx.allow_when_full()
+    state.correct_some()
+  })
 }
 
 pub fn HutClock.save(self) {

@@ -3,7 +3,7 @@ import server/store
 import ./admission { Kind, Quota, ReportId, Verdict }
 import ./age { HutTime, Life }
 import ./bundle { Bundle }
-import ./downtime { Shift }
+import ./downtime { Batch, Shift }
 import ./pieces { Contents, Pieces }
 import ./reassembly { Span }
 
@@ -609,9 +609,14 @@ fn Inbox.close(edit self, id: ReportId) {
 
 // ## Downtime
 
-pub fn Inbox.correct(edit self, shift: Shift) {
+pub fn Inbox.ids_from(self, first: ReportId, count: Size) -> List<ReportId> {
+  @receipts.all().from(first).limit(count).keys()
+}
+
+pub fn Inbox.correct(edit self, batch: Batch, shift: Shift) {
   receipts = copy @receipts
-  for row in receipts.all() {
+  for row in receipts.all().from(batch.from) {
+    if not batch.has(row.key()) { break }
     receipt = row.value()
     @receipts.put(row.key(), Receipt { ..receipt, life: shift.apply(receipt.life) })
   }

@@ -7,13 +7,15 @@ import server/scenarios {
   checkpoint, host, main_host, TestHost, listen_at, move_clock, power_loss, send_sigterm,
   set_disk_fault, start, wait, write_bytes,
 }
-import ./age { Life }
+import ./age { Life, Mark }
 import ./bundle { Bundle, Fragment, Primary }
+import ./downtime { Correction }
 import ./messages { Ack, Extension, Init, Message, Segment }
 import ./neighbors {
   accept, collect, offered, dial, hand_over, hear, init, is_unacceptable, join, join_with,
   parse_all, receive_large, send_large, tell, transfer,
 }
+import ./notices
 import ./reassembly { Span }
 import ./samples { aged, fragment, node, notice, report, with_hops }
 import ./wardens { ask, cut_power_for, listed }
@@ -1318,6 +1320,37 @@ test "whatever fails, a correction is made wholly or not at all, and stays if it
     cut_power_for(0s)
     days = (listed_ages() + passed_ages("lake")).map(age => age / 86_400)
     expect days == [5; 4] or (reply != "OK" and days == [0; 4])
+  })
+}
+
+fn main_after_half_a_correction() -> u8 {
+  save_half_a_correction() catch _ { panic("the disk works") }
+  main()
+}
+
+// Saves the data of a hut that has 1,100 notices, and stopped partway through adding five hours.
+fn save_half_a_correction() {
+  with saved_state.Store = database.open_in("data", store_options) {
+    database.change(rules.no_caller(), (state, _) => {
+      for sequence in 0..1100 {
+        posted = aged(notice("Ice", u64(sequence)), 0s, 48h)
+        life = Life.on_arrival(posted.primary.lifetime_ms, 0, 0)
+        _ = notices.admit(edit state, posted, :nowhere, life, 0, Quota { bytes: 1 << 20 })
+      }
+
+      state.advance_to(Mark { time: 10_000, date: Clock.now() })
+      expect state.begin_correction(Correction { run: 10_000, added_ms: 5h.ms() })
+      state.correct_some(500)
+    })
+  }
+}
+
+test "a correction that was cut short is finished before any age is given" {
+  set_time_limit(120s)
+  scenarios.run(main_after_half_a_correction, settings: wardens.col, () => {
+    for number in [1100, 501, 500, 1] {
+      expect are_about([seconds(ask("READ {number}").words().get(3))], [18_010])
+    }
   })
 }
 

@@ -4,8 +4,16 @@ import server/store
 import ./admission { ReportId }
 import ./age { HutTime, Mark }
 import ./cargo { Cargo }
-import ./downtime { Correction }
+import ./downtime { Batch, Correction, Shift }
 import ./inbox { Inbox }
+
+// The store gives up on a change that takes too long, so a correction is made in batches.
+const max_corrected_at_once = 1000
+
+const first_id = ReportId { source: "", created: 0, sequence: 0 }
+
+// A correction that has reached the reports before `next`.
+data Progress { shift: Shift, next: ReportId }
 
 pub type State {
   pub readonly mark: Mark? = none,  // none until the hut first saves its time
@@ -13,6 +21,7 @@ pub type State {
   pub cargo: Cargo = Cargo(),
   last_sequence: u64 = 0,
   correction: Correction = Correction {},  // the latest
+  correcting: Progress? = none,
 }
 
 pub State is store.Tables
@@ -34,8 +43,7 @@ pub State is saved_state.Stored {
     )
     proved require kept_sequence
 
-    latest = after.latest_time()
-    shift = after.correction.shift_from(before.correction, latest)
+    shift = before.correcting?.shift else downtime.no_shift
     is_no_younger = after.inbox.is_no_younger_than(before.inbox, shift)
       and after.cargo.is_no_younger_than(before.cargo, shift)
     tx.guard_rule(
@@ -53,7 +61,8 @@ pub State is saved_state.Stored {
       and after.cargo.all_changed_notices(before.cargo, id => after.has_one_age(id))
     tx.guard_rule("a notice has one age", has_one_age)
 
-    // These three aren't proved, since a proof doesn't know that `now` is at most `latest`.
+    // These three aren't proved, since a proof doesn't know that a change's `now` is at most this.
+    latest = after.latest_time()
     is_remembered = after.inbox.has_forgotten_nothing_since(before.inbox, latest)
     tx.guard_rule("a report is remembered until it expires", is_remembered)
     is_kept = after.cargo.has_lost_nothing_since(before.cargo, latest)
@@ -95,15 +104,6 @@ pub fn State.advance_to(edit self, mark: Mark) {
   if mark.time >= @saved_time() { @mark = mark }
 }
 
-// Replaces any earlier correction for the same run.
-pub fn State.correct_downtime(edit self, correction: Correction) {
-  shift = correction.shift_from(@correction, @latest_time())
-  if shift.ms == 0 { return }
-  @correction = correction
-  @inbox.correct(shift)
-  @cargo.correct(shift)
-}
-
 // Without a clock, only the sequence number tells a hut's reports apart. It rises by a random step,
 // so that a hut whose disk was wiped or restored doesn't send new reports that pass for copies.
 pub fn State.next_sequence(edit self) -> u64 {
@@ -111,4 +111,31 @@ pub fn State.next_sequence(edit self) -> u64 {
 
   @last_sequence += 1 + u64(Random.below(1 << 32))
   @last_sequence
+}
+
+// ## Downtime
+
+// While this is true, some reports have their corrected ages and others don't.
+pub fn State.is_correcting(self) -> Bool { @correcting is not none }
+
+// Replaces any earlier correction for the same run. Returns false if one has yet to be finished.
+pub fn State.begin_correction(edit self, correction: Correction) -> Bool {
+  if @is_correcting() { return false }
+  shift = correction.shift_from(@correction, @latest_time())
+  if shift.ms != 0 {
+    @correction = correction
+    @correcting = Progress { shift, next: first_id }
+  }
+
+  true
+}
+
+// A report's rows are all in one batch, so other changes can come between batches.
+pub fn State.correct_some(edit self, limit: Size = max_corrected_at_once) {
+  Progress { shift, next } = @correcting else return
+  ids = Set.of(@inbox.ids_from(next, limit + 1) + @cargo.ids_from(next, limit + 1))
+  batch = Batch { from: next, until: ids.keys().sorted().get(limit) }
+  @inbox.correct(batch, shift)
+  @cargo.correct(batch, shift)
+  @correcting = batch.until.map(until => Progress { shift, next: until })
 }

@@ -90,10 +90,12 @@ test "a change can't make a report younger unless it lowers the downtime" {
     before.cargo.admit(report("lake", "x"), :nowhere, life, 0, one_row) == :kept
   }
 
+  expect before.begin_correction(Correction { run: 100, added_ms: -5 })
   var after = copy before
-  after.correct_downtime(Correction { run: 100, added_ms: -5 })
+  after.correct_some()
   expect broken_rule(before, after) is none
-  after.correction.added_ms = each(-4, 0, 5)
+  before.correcting =
+    each(none, Progress { shift: Shift { run: 100, ms: -4, latest: 0 }, next: first_id })
   expect broken_rule(before, after)
     == "only a lower downtime makes a report younger, and only a live one"
 }
@@ -147,7 +149,7 @@ type Event =
   | arrive(Sequence, age_ms: Millis, has_hops: Bool)
   | wait(Millis)
   | restart(assumed_ms: Millis)
-  | correct(Millis)
+  | correct(Millis, batches: Position)
   | tidy
 
 data Heard { sequence: Sequence, age_ms: Int, is_since_start: Bool = true }
@@ -172,7 +174,7 @@ fn Model.apply(edit self, event: Event) {
 
       @counted_ms = ms
     }
-    :correct(ms) => {
+    :correct(ms, _) => {
       for edit it in @copies {
         if not it.is_since_start { it.age_ms += ms - @counted_ms }
       }
@@ -205,38 +207,62 @@ fn State.ages(self, sequence: Sequence, now: HutTime) -> List<Int> {
   lives.filter_map(life => life?.age_at(now).map(age_ms => Int(age_ms)))
 }
 
-// Each report lives for 200 ms. The time is always at its ceiling, so no expiry is in doubt.
+fn State.change(edit self, f: fn(edit State)) {
+  before = copy self
+  f(edit self)
+  expect broken_rule(before, self) is none
+}
+
+fn State.finish_and_compare(edit self, model: Model, now: HutTime) {
+  while @is_correcting() { @change(it => it.correct_some(1)) }
+  for sequence in 0..4 {
+    ages = @ages(sequence, now)
+    expect ages.first() == model.age(sequence) and ages.last() == model.age(sequence)
+  }
+}
+
+// Each report lives for 200 ms. The time is always at its ceiling, so no expiry is in doubt. A
+// correction stops after `batches`, for the changes that were already waiting or for a restart.
 test "whatever is corrected, a report has its oldest copy's age, and stays expired" (
   events: List<Event>,
 ) {
   var state = started(), model = Model {}, now: HutTime = age.lead_ms, run = now, assumed_ms = 0
   for event in events {
-    var after = copy state
+    if event is :wait(_) | :correct(_, _) { state.finish_and_compare(model, now) }
     match event {
-      :arrive(sequence, age_ms, has_hops) =>
-        after.take_in(sequence, has_hops, Life.on_arrival(200, u64(age_ms), now, run), now)
+      :arrive(sequence, age_ms, has_hops) => state.change(it => {
+        it.take_in(sequence, has_hops, Life.on_arrival(200, u64(age_ms), now, run), now)
+      })
       :wait(ms) => now += ms
       :restart(ms) => {
         now += 1 + ms
         run = now
         assumed_ms = ms
       }
-      :correct(ms) => after.correct_downtime(Correction { run, added_ms: ms - assumed_ms })
-      :tidy => {
-        after.inbox.close_expired(now)
-        after.cargo.remove_expired(now)
+      :correct(ms, batches) => {
+        expect state.begin_correction(Correction { run, added_ms: ms - assumed_ms })
+        for _ in 0..batches { state.change(it => it.correct_some(1)) }
       }
+      :tidy => state.change(it => {
+        it.inbox.close_expired(now)
+        it.cargo.remove_expired(now)
+      })
     }
 
-    after.advance_to(Mark { time: now - age.lead_ms, date: Moment.epoch() })
-    expect broken_rule(state, after) is none
-    state = after
+    state.advance_to(Mark { time: now - age.lead_ms, date: Moment.epoch() })
     model.apply(event)
-    for sequence in 0..4 {
-      ages = state.ages(sequence, now)
-      expect ages.first() == model.age(sequence) and ages.last() == model.age(sequence)
-    }
+    if event is :restart(_) or not state.is_correcting() { state.finish_and_compare(model, now) }
   }
+
+  state.finish_and_compare(model, now)
+}
+
+test "a correction waits for the one before it, and the same figure again changes nothing" {
+  var state = started()
+  correction = Correction { run: 100, added_ms: 5 }
+  expect state.begin_correction(correction) and not state.begin_correction(correction)
+  state.correct_some()
+  expect state.begin_correction(correction) and not state.is_correcting()
 }
 
 // ## Saved numbers
