@@ -51,14 +51,19 @@ pub fn Life.age_at(self, now: HutTime) -> u64? {
 pub fn Life.learn_from(edit self, other: Life) {
   claim @born == min(old @born, other.born) and @lifetime_ms == old @lifetime_ms
 
+  self = @joined(other)
+}
+
+pub fn Life.joined(self, other: Life) -> Life {
   run = max(@copies.run, other.copies.run)
   (ours, theirs) = (@copies_in(run), other.copies_in(run))
-  @born = min(@born, other.born)
-  @copies = Copies {
+  copies = Copies {
     run,
     earlier: oldest(ours.earlier, theirs.earlier),
     during: oldest(ours.during, theirs.during),
   }
+
+  Life { born: min(@born, other.born), lifetime_ms: @lifetime_ms, copies }
 }
 
 fn oldest(a: Birth?, b: Birth?) -> Birth? {
@@ -84,6 +89,28 @@ pub proof fn age_is_carried_plus_held(lifetime: u64, carried: u64, arrived: HutT
     some(age) => age == carried + (now - arrived) and not life.has_expired(now)
     none => life.has_expired(now)
   }
+}
+
+// Whether a life dates from the older of the copies before a run and those during it.
+pub spec fn Life.goes_by_oldest(self, run: Run) -> Bool {
+  copies = @copies_in(run)
+  @copies.run <= run
+    and (copies.earlier == @born or copies.during == @born)
+    and (copies.earlier else @born) >= @born
+    and (copies.during else @born) >= @born
+}
+
+// A copy that arrives counts among those during its run, and leaves the earlier ones as they were.
+pub proof fn copies_are_kept_apart(life: Life, carried: u64, arrived: HutTime, run: Run) {
+  require life.goes_by_oldest(run)
+
+  spec arrival = Life.on_arrival(life.lifetime_ms, carried, arrived, run)
+  spec was = life.copies_in(run)
+  spec joined = life.joined(arrival)
+  claim arrival.goes_by_oldest(run) and arrival.copies_in(run).earlier is none
+  claim joined.goes_by_oldest(run) and joined.copies_in(run).earlier == was.earlier
+  claim joined.copies_in(run).during is some(during)
+    and during == min(arrived - carried, was.during else arrival.born)
 }
 
 // ## Restarts

@@ -358,6 +358,7 @@ pub fn Cargo.admit(
 
   claim if result is not :unacceptable and @waybills.row(id) is not none {
     @has_counted(old self, id, life)
+      and @remembered_life(id) == ((old self).remembered_life(id)?.joined(life) else life)
   }
 
   claim if result is :unacceptable and forwarding.has_hops_left(arrival) {
@@ -949,10 +950,28 @@ pub fn Cargo.ids_from(self, first: ReportId, count: Size) -> List<ReportId> {
   @waybills.all().from(first).limit(count).keys() + @expired.ids_from(first, count)
 }
 
+spec fn Waybill.corrected(self, id: ReportId, batch: Batch, shift: Shift) -> Waybill {
+  if batch.has(id) { Waybill { ..self, life: shift.apply(@life) } } else { self }
+}
+
 pub fn Cargo.correct(edit self, batch: Batch, shift: Shift) {
+  claim identical(self, Cargo { ..old self, waybills: @waybills, expired: @expired })
+  claim every id: ReportId { @expired.has(id) == (old @expired).has(id) }
+  claim every id: ReportId {
+    @waybills.row(id) == (old @waybills).row(id).map(it => it.corrected(id, batch, shift))
+  }
+
   waybills = copy @waybills
-  for row in waybills.all().from(batch.from) {
-    if not batch.has(row.key()) { break }
+  for row in waybills.all().from(batch.from).before(batch.until) {
+    invariant every id: ReportId {
+      @waybills.row(id)
+        == if _rest.rows_left().has(id) {
+          waybills.row(id)
+        } else {
+          waybills.row(id).map(it => it.corrected(id, batch, shift))
+        }
+    }
+
     waybill = row.value()
     @waybills.put(row.key(), Waybill { ..waybill, life: shift.apply(waybill.life) })
   }

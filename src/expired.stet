@@ -49,9 +49,10 @@ pub fn Expired.add(edit self, id: ReportId, life: Life, limit: Size = max_rememb
 
 // This keeps them in order with the reports that the same correction expires.
 pub fn Expired.correct(edit self, batch: Batch, shift: Shift) {
+  claim every id: ReportId { @has(id) == (old self).has(id) }
+
   lives = copy @lives
-  for row in lives.all().from(batch.from) {
-    if not batch.has(row.key()) { break }
+  for row in lives.all().from(batch.from).before(batch.until) {
     @lives.put(row.key(), shift.apply(row.value()))
   }
 }

@@ -3,7 +3,7 @@ import tasks
 import server/rules
 import server/saved_state
 import ./admission { Quota, Verdict }
-import ./age { Downtime, HutTime, Life }
+import ./age { Copies, Downtime, HutTime, Life }
 import ./bundle { Bundle, Primary }
 import ./cargo { Cargo, Offer, Search }
 import ./downtime { Correction }
@@ -93,6 +93,7 @@ pub fn Hut.receive(self, arrival: Bundle, sender: Endpoint, arrived: HutTime) ->
       and from == sender
       and life.born == arrived - (arrival.age_ms else 0)
       and life.lifetime_ms == arrival.primary.lifetime_ms
+      and life.copies == Copies { run: @clock.run, during: life.born }
       and is_from_clock(now)
   }
 
@@ -159,6 +160,7 @@ pub fn Hut.post(self, destination: Endpoint, lifetime_ms: u64, text: [u8]) -> Ve
       and (any State.next_sequence returned sequence { sequence == report.primary.sequence })
       and life.born == now
       and life.lifetime_ms == lifetime_ms
+      and life.copies == Copies { run: @clock.run, during: life.born }
       and is_from_clock(now)
   }
 
@@ -193,6 +195,15 @@ pub fn Hut.report(self, number: Int) -> Report? {
 
 // Counts `time` for the downtime before this run. Returns false if the hut has never been off.
 pub fn Hut.correct_downtime(self, time: Downtime) -> Bool {
+  claim if succeeds { result == (@clock.downtime_ms is not none) }
+  claim if succeeds and result { saved_state.Database<State>.change<Bool>(_, _) returned true }
+  claim if succeeds and result { State.begin_correction returned true }
+  claim before State.begin_correction(_, correction) {
+    correction.run == @clock.run
+      and @clock.downtime_ms is some(counted_ms)
+      and counted_ms + correction.added_ms == time.ms()
+  }
+
   counted_ms = @clock.downtime_ms else return false
   correction = Correction { run: @clock.run, added_ms: time.ms() - counted_ms }
 

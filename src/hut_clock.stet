@@ -37,6 +37,15 @@ pub fn start(assumed_downtime: Downtime, ignores_calendar: Bool) -> HutClock {
     }
   }
 
+  // The hut's own figure for the downtime is what it has skipped past the last run's ceiling.
+  claim last ms_since_boot returned uptime and result.run == result.time_at(uptime)
+  claim any saved_state.Database<State>.state(_) returned saved {
+    match saved.mark {
+      none => result.downtime_ms is none
+      some(mark) => result.downtime_ms is some(ms) and ms == result.run - mark.ceiling()
+    }
+  }
+
   date: Moment? = if ignores_calendar { none } else { Clock.now() }
   last_mark = database.state().mark
   time = match last_mark {
@@ -58,10 +67,13 @@ pub fn HutClock.unsaved_time(self) -> HutTime {
 // The time to judge ages by. It fails if the disk can't keep up with it. It first finishes any
 // correction of the downtime, also after a crash, so that nobody sees one half made.
 pub fn HutClock.now(self) -> HutTime {
-  // It's never past the point from which a restart would resume.
+  // It's never past the point from which a restart would resume, and no correction is half made.
   claim if succeeds {
     any saved_state.Database<State>.state(_) returned saved {
-      saved.mark is some(mark) and result <= mark.ceiling()
+      saved.mark is some(mark)
+        and result <= mark.ceiling()
+        and @run < mark.ceiling()
+        and not saved.is_correcting()
     }
   }
 

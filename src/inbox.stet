@@ -269,7 +269,10 @@ pub fn Inbox.admit(edit self, arrival: Bundle, life: Life, now: HutTime, quota: 
   claim if result is :unacceptable { identical(self, old self) }
   claim if result is not :unacceptable {
     match (old self).remembered_life(report) {
-      some(was) => @remembered_life(report) == Life { ..life, born: min(life.born, was.born) }
+      some(was) => @remembered_life(report) is some(it)
+        and it == was.joined(life)
+        and it.born == min(life.born, was.born)
+        and it.lifetime_ms == life.lifetime_ms
       none => @remembered_life(report) is none or @remembered_life(report) == life
     }
   }
@@ -613,10 +616,27 @@ pub fn Inbox.ids_from(self, first: ReportId, count: Size) -> List<ReportId> {
   @receipts.all().from(first).limit(count).keys()
 }
 
+spec fn Receipt.corrected(self, id: ReportId, batch: Batch, shift: Shift) -> Receipt {
+  if batch.has(id) { Receipt { ..self, life: shift.apply(@life) } } else { self }
+}
+
 pub fn Inbox.correct(edit self, batch: Batch, shift: Shift) {
+  claim identical(self, Inbox { ..old self, receipts: @receipts })
+  claim every id: ReportId {
+    @receipts.row(id) == (old @receipts).row(id).map(it => it.corrected(id, batch, shift))
+  }
+
   receipts = copy @receipts
-  for row in receipts.all().from(batch.from) {
-    if not batch.has(row.key()) { break }
+  for row in receipts.all().from(batch.from).before(batch.until) {
+    invariant every id: ReportId {
+      @receipts.row(id)
+        == if _rest.rows_left().has(id) {
+          receipts.row(id)
+        } else {
+          receipts.row(id).map(it => it.corrected(id, batch, shift))
+        }
+    }
+
     receipt = row.value()
     @receipts.put(row.key(), Receipt { ..receipt, life: shift.apply(receipt.life) })
   }

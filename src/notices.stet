@@ -93,7 +93,7 @@ fn deliver(edit state: State, arrival: Bundle, life: Life, now: HutTime, quota: 
   claim if was_valid
       and (old state).cargo.remembered_life(id) == life
       and (old state).inbox.is_acceptable(arrival, life)
-      and age.is_no_younger(life, (old state).inbox.remembered_life(id)) {
+      and ((old state).inbox.remembered_life(id)?.joined(life) else life) == life {
     state.inbox.remembered_life(id) is none or state.inbox.remembered_life(id) == life
   }
 
@@ -117,12 +117,13 @@ fn oldest_life(state: State, id: ReportId, life: Life) -> Life {
   oldest
 }
 
-// Whether the inbox has begun no other report, and this one has its old age or the cargo's.
+// Whether the inbox has begun no other report, and this one has learned at most the cargo's age.
 spec fn has_unloaded_only(id: ReportId, state: State, before: State) -> Bool {
   life = state.inbox.remembered_life(id)
   is_sound_change(state, before)
     and (life == before.inbox.remembered_life(id)
-      or (life is not none and life == before.cargo.remembered_life(id)))
+      or (before.cargo.remembered_life(id) is some(carried)
+        and life == (before.inbox.remembered_life(id)?.joined(carried) else carried)))
     and every other: ReportId {
       if other != id and before.inbox.remembered_life(other) is none {
         state.inbox.remembered_life(other) is none

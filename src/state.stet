@@ -2,7 +2,7 @@
 import server/saved_state
 import server/store
 import ./admission { ReportId }
-import ./age { HutTime, Mark }
+import ./age { HutTime, Mark, Run }
 import ./cargo { Cargo }
 import ./downtime { Batch, Correction, Shift }
 import ./inbox { Inbox }
@@ -118,8 +118,27 @@ pub fn State.next_sequence(edit self) -> u64 {
 // While this is true, some reports have their corrected ages and others don't.
 pub fn State.is_correcting(self) -> Bool { @correcting is not none }
 
+spec fn State.added_in(self, run: Run) -> Int {
+  if @correction.run == run { @correction.added_ms } else { 0 }
+}
+
 // Replaces any earlier correction for the same run. Returns false if one has yet to be finished.
 pub fn State.begin_correction(edit self, correction: Correction) -> Bool {
+  claim result == not (old self).is_correcting()
+  claim identical(self, State { ..old self, correction: @correction, correcting: @correcting })
+
+  // A figure replaces the last for its run, so giving it twice is the same as giving it once.
+  spec change_ms = correction.added_ms - (old self).added_in(correction.run)
+  claim if result { @added_in(correction.run) == correction.added_ms }
+  claim if not result or change_ms == 0 { identical(self, old self) }
+  claim if result and change_ms != 0 {
+    @correcting is some(it)
+      and it.shift.run == correction.run
+      and it.shift.ms == change_ms
+      and it.shift.latest == @saved_time() + age.lead_ms
+      and it.next == first_id
+  }
+
   if @is_correcting() { return false }
   shift = correction.shift_from(@correction, @latest_time())
   if shift.ms != 0 {
@@ -130,8 +149,21 @@ pub fn State.begin_correction(edit self, correction: Correction) -> Bool {
   true
 }
 
+spec fn State.has_corrected(self, before: State, batch: Batch, shift: Shift) -> Bool {
+  every id: ReportId {
+    @inbox.remembered_life(id) == batch.corrected(id, before.inbox.remembered_life(id), shift)
+      and @cargo.remembered_life(id) == batch.corrected(id, before.cargo.remembered_life(id), shift)
+  }
+}
+
 // A report's rows are all in one batch, so other changes can come between batches.
 pub fn State.correct_some(edit self, limit: Size = max_corrected_at_once) {
+  // **Batches.** Each begins where the last ended, and corrects its own reports and no others.
+  claim if old @correcting is some(was) {
+    @has_corrected(old self, Batch { from: was.next, until: @correcting?.next }, was.shift)
+      and if @correcting is some(it) { it.shift == was.shift }
+  }
+
   Progress { shift, next } = @correcting else return
   ids = Set.of(@inbox.ids_from(next, limit + 1) + @cargo.ids_from(next, limit + 1))
   batch = Batch { from: next, until: ids.keys().sorted().get(limit) }
