@@ -26,7 +26,7 @@
 - A bundle with no age block counts as new when it arrives, whatever its creation time, and leaves with an age block.
 - Until the warden corrects it, downtime goes by the calendar if that's plausible, as README.md defines it, even where the calendar is wrong.
 - `DOWNTIME` corrects only the copies and pieces that came before the latest start. Those that came since keep their ages, and the oldest of either kind counts.
-- A lower `DOWNTIME` may be too late for a report that has under ten seconds to live, which then expires by the old figure.
+- A lower `DOWNTIME` may be too late for a report that has under ten seconds to live, which then keeps its age and expires.
 - `DOWNTIME` doesn't make a hut offer again what a neighbor already has. If it can't be saved, it gets `ERR disk`, like any other command.
 - A report is delivered when it enters the inbox, and can be read until it's deleted. It leaves on expiry even unread, also when an older copy is what shows that.
 - A report is known by its source, creation time and sequence number. Where pieces disagree about a byte, the first to arrive wins. One that disagrees about the lifetime, about being a notice, or about the size of a notice or of a report for this hut, is refused and ages nothing. If data from an earlier build has pieces that disagree about the lifetime, the shortest counts.
