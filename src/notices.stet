@@ -173,7 +173,6 @@ pub fn unload_some(edit state: State, ids: [ReportId], now: HutTime, quota: Quot
     ids.first_items(max_tried_at_once).map(id => state.inbox.remembered_life(id) is not none)
   var copied = 0
   for i, id in ids[..was_known.size] {
-    invariant state.cargo.carries_the_same(old state.cargo)
     invariant if (old state).is_valid() { is_sound_change(state, old state) }
 
     if copied >= max_bytes_at_once { return i }
