@@ -44,6 +44,11 @@ pub fn Shift.apply(self, life: Life) -> Life {
     result.copies_in(@run).earlier is some(moved) and moved == max(earlier - @ms, -(1 << 64))
   }
 
+  // So a report of which nothing has come since the start is older by just that much.
+  claim if life.copies.run < @run and (@ms >= 0 or life.deadline() >= @latest) {
+    result.born == max(life.born - @ms, -(1 << 64))
+  }
+
   // Nothing comes back from expiry, and only a lower figure makes a report younger.
   claim every now: HutTime {
     if now <= @latest and life.has_expired(now) { result.has_expired(now) }
