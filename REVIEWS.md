@@ -41,3 +41,44 @@ All of it was through the built program.
 - 20,000 bundles with extreme or damaged fields, and then the largest and smallest corrections.
 - A 4 MiB report in 1,024-byte transfers, 3,000 reads of one on a single connection, and ten minutes of silence with keepalives off.
 - A disk that refused writes and then recovered, two huts on one folder, a folder reached through a link, and ten restarts in a row.
+
+## 2027-01-07, second review, at e1d69ee
+Two more bugs. The first loses acknowledged reports. This review looked at starts that fail, links that are slow or brief, and huts that are replaced.
+
+### 1. Each start that fails ages every report, and `DOWNTIME` can't take it back
+**Input.** Run col with `--ignore-calendar`.
+1. Send `POST col 12h Soup` and `POST col 7d Rope`, and kill it.
+2. Start it 15 times with a `--listen` address that the machine doesn't have yet, or whose port is in use. Each start says that it can't listen and exits with 1, and all 15 take 0.1 s. A supervisor that retries at boot, before the network is up, would do this.
+3. Start it properly, and send `INBOX`, `DOWNTIME 1m` and `INBOX`.
+
+**Right answer.** Both reports are listed at about 3,610 s, and then at about 70 s. That's what happens without step 2, and also when it's the `--desk` port that's in use. The hut was out of service once, and README.md says that the warden's figure counts as how long it was off.
+
+**What it did.** Soup was gone, seconds after it was posted, and Rope was 57,760 s old. `DOWNTIME 1m` got `OK` and left Rope at 54,220 s. Without `--ignore-calendar`, each failed start added 10 s, so both were listed at 160 s.
+
+### 2. On a brief link, what a full neighbor refuses keeps a report from reaching it
+**Input.**
+1. Run lake with `--storage-mb 1 --transfer-mru 4000`, and fill its cargo with uploads for glen, down to 1,000 bytes each. Let col take copies of them, and disconnect the two.
+2. Send col `UPLOAD all 2d 2000` 40 times, and then `POST lake 2d Send the doctor`.
+3. Let lake call col through a link that carries 4,000 bytes a second and drops each connection after 10 s.
+
+**Right answer.** Lake, whose inbox has room, lists the report within a few contacts. With step 1's cargo left empty, it lists all 41 in 26 s, on the third contact. README.md says that a notice "that a neighbor refuses holds nothing up". NOTES.md says that one is offered again in five minutes, and that refused notices "can't take up a slow link".
+
+**What it did.** After seven minutes and 14 contacts, lake had neither the report nor 22 of the notices. The link had carried 555 KB, where 88 KB would do, and lake listed only 18 notices. With 40 ordinary reports for tarn in place of the notices, lake's inbox stayed empty for the same 14 contacts. In both cases the report came only once the link was left up, after another 44 s or so.
+
+### For the owner to decide
+Each of these was seen, and could hurt a user.
+- **A hut that's replaced under the same name misses what the old one acknowledged.** Lake took a notice and part of a 100,000-byte report, and was then started on an empty folder. It listed neither, though col was connected and still held the notice. Col let the report go, so nobody had it.
+- **By default, one report that's too big for a contact blocks those behind it.** On the link above, at the default `--transfer-mru`, a 100,000-byte report and a one-line report behind it were both undelivered after six contacts. README.md advises a lower setting, which has to be made at the receiving hut.
+- **A mistyped hut gets `OK`, and can't be taken back.** `POST All 2d hello` isn't a notice, and `POST Lake 2d hello` isn't for lake. Both stayed in the cargo, where the warden can neither list nor delete them.
+- **A hut that's renamed doesn't list what it already holds for its new name.** After a restart from `--node Lake` to `--node lake`, a report for lake stayed in its cargo until the sender connected and sent it again.
+- **Two huts that both call each other send everything twice.** A 1 MiB report took 2.16 MB of the link, against 1.08 MB when only one called.
+- **The data folder can be four times what the hut holds.** At the default `--storage-mb`, with 512 MB held, it was 1,066 MB once full and reached 2,070 MB as reports were deleted and uploaded. README.md gives a figure only for memory.
+
+### What else was tried, with nothing found
+All of it was through the built program.
+- Four meshes of six huts with mixed `--transfer-mru`, each with 12 wardens and about 3,000 posts, under pauses, or kills and `DOWNTIME`. Nothing was missing, extra or listed twice.
+- 1 MB along a chain of five huts that each take 1,024-byte transfers, and steady links of 150, 300 and 1,200 bytes a second.
+- 1,000 transfers sent without waiting and then a half-close, 1 MB in 4-byte segments, and desk commands sent without waiting.
+- Reports that look like HTTP, TLS or desk commands, empty ones, and Unicode with direction marks.
+- Data restored from an old copy, a folder removed while in use, and `--assumed-downtime` from `0s` to `100000d`.
+- 900 uploads and deletes of 4 MiB, and a restart of a full hut (6 s).
