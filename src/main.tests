@@ -1354,6 +1354,26 @@ test "a correction that was cut short is finished before any age is given" {
   })
 }
 
+// ## Starts that fail
+
+// Tries to start a hut that's stopped, while something else has one of its ports.
+fn fail_to_start(settings: [Str], taken_port: net.Port) {
+  listen_at("squatter", taken_port)
+  wait(10ms)
+  expect scenarios.run_command(settings.join(" ")).exit_code == 1
+  scenarios.close("squatter")
+  wait(10ms)
+}
+
+test "a hut whose first start couldn't listen has never been off" {
+  scenarios.run(main, autostart: false, () => {
+    taken_port = each(net.Port(4556), 8090)
+    simulate(only: [], () => fail_to_start(wardens.col, taken_port))
+    start(wardens.col.map(word => "{word}"))
+    expect ask("DOWNTIME 5h") == "ERR downtime"
+  })
+}
+
 // ## Calling
 
 fn with_calling_hut(scenario: fn()) {
