@@ -1374,6 +1374,38 @@ test "a hut whose first start couldn't listen has never been off" {
   })
 }
 
+type Start = desk_in_use | listen_in_use | killed_at_once
+type Starts = List<Start> where it.size <= 4
+
+// Only a start that listens on both ports ends a time off, and so adds an assumed hour.
+test "whatever starts are tried, just those that listen count" (starts: Starts) {
+  set_time_limit(120s)
+  settings: List<Str> = copy wardens.col[..] + ["--ignore-calendar"]
+  scenarios.run(main, settings: settings, () => {
+    expect ask("POST col 2d Soup\nPOST lake 2d Rope") == "OK\nOK"
+    scenarios.kill()
+    simulate(
+      only: [],
+      () => for it in starts {
+        match it {
+          :desk_in_use => fail_to_start(settings, 8090)
+          :listen_in_use => fail_to_start(settings, 4556)
+          :killed_at_once => {
+            start([])
+            scenarios.kill()
+          }
+        }
+      },
+    )
+
+    start([])
+    earlier = starts.count(it => it is :killed_at_once)
+    expect are_about(listed_ages(), [3600 * (earlier + 1)], earlier + 1)
+    expect ask("DOWNTIME 1m") == "OK"
+    expect are_about(listed_ages() + passed_ages("lake"), [3600 * earlier + 60; 2], earlier + 1)
+  })
+}
+
 // ## Calling
 
 fn with_calling_hut(scenario: fn()) {
