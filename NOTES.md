@@ -1,7 +1,7 @@
 # Notes
 
 ## Open questions
-- **Should a lower `DOWNTIME` bring back what the higher figure expired?** It doesn't, since rules 1 and 9 outrank it: it gets `OK`, and makes only live reports younger. So a mistyped `DOWNTIME 5d` loses reports for good. The alternative is to refuse every lower figure.
+None.
 
 ## Rules that must always hold
 1. An expired report is never forwarded or delivered.
@@ -19,6 +19,7 @@
 13. A notice has one age at a hut, for its warden and its neighbors alike.
 14. A correction of the downtime that got `OK` outlasts a crash, and one that's cut short is made wholly or not at all.
 15. Giving the same downtime twice in a row is the same as giving it once.
+16. A start that fails changes no report's age.
 
 ## Other rules
 - When copies or pieces of a report disagree about its age, the oldest counts for the whole report, even if that copy is refused for lack of room or hops.

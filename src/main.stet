@@ -13,6 +13,7 @@ import ./dialer
 import ./endpoint
 import ./hut { Hut }
 import ./hut_clock
+import ./opening { Listeners, Opening }
 import ./session
 import ./state { database }
 
@@ -41,7 +42,10 @@ fn serve_neighbors(here: Hut, address: net.Address, neighbors: [settings.Peer]) 
     address.host,
     address.port,
     session.options,
-    port => Console.line("listening on {address.line_with_port(port)}"),
+    port => {
+      opening.wait_for_both(here.clock)
+      Console.line("listening on {address.line_with_port(port)}")
+    },
     connection => session.run(edit connection, here, :passive),
     session.send_goodbye,
     background: () => dialer.keep_calling(here, neighbors),
@@ -54,7 +58,10 @@ fn serve_desk(here: Hut, port: net.Port) {
     "127.0.0.1",
     port,
     desk.options,
-    number => Console.line("the desk is on 127.0.0.1:{number}"),
+    number => {
+      opening.wait_for_both(here.clock)
+      Console.line("the desk is on 127.0.0.1:{number}")
+    },
     connection => desk.handle_connection(edit connection, here),
     desk.send_goodbye,
     background: () => here.keep_house(),
@@ -74,7 +81,7 @@ fn main() {
   some(id) = endpoint.parse(options.node) else fail bad_node_name()
   if not id.is_node() { fail bad_node_name() }
   data: Path = options.data?.path() else "data"
-  with saved_state.Store = database.open_in(data, store_options) {
+  with saved_state.Store = database.open_in(data, store_options), Listeners = Opening() {
     hut.upgrade_cargo()
     here = Hut {
       id,

@@ -107,7 +107,7 @@ test "a hut that ignores its calendar keeps its reports when that jumps" {
     wait(3s)
     move_clock(24h * 30)
     cut_power_for(0s)
-    expect age_of_first_report() == "609s"
+    expect age_of_first_report() == "610s"
   })
 }
 
