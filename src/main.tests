@@ -743,6 +743,68 @@ test "when an expired copy and a younger one come at once, the report ends up ex
   })
 }
 
+table Litter | to: Str {
+  held       | "glen"
+  delivered  | "lake"
+  listed     | "col"
+  notices    | "dtn://all/~huts"
+  held_parts | "glen"
+  gathering  | "col"
+}
+
+// There's more of each kind than three changes can clear away.
+const litter_count = 3200
+
+fn Litter.piece(self, number: Size) -> Bundle {
+  whole = match self {
+    :held_parts => fragment(report(@to, "x".repeat(litter_count + 1)), number, number + 1)
+    :gathering => fragment(report(@to, "xy", u64(number)), 0, 1)
+    :held | :delivered | :listed | :notices => report(@to, "x", u64(number))
+  }
+
+  aged(whole, 0s, 1m)
+}
+
+// Saves the data of a hut that has been given litter which lives for a minute.
+fn save_litter(litter: Litter) {
+  quota = Quota { bytes: 1 << 20 }
+  life = Life.on_arrival(60_000, 0, 0)
+  with saved_state.Store = database.open_in("data", store_options) {
+    database.change(rules.no_caller(), (state, _) => {
+      for number in 1..=litter_count {
+        piece = litter.piece(number)
+        expect :kept == match litter {
+          :notices => notices.admit(edit state, piece, :nowhere, life, 0, quota)
+          :listed | :gathering => state.inbox.admit(piece, life, 0, quota)
+          :held | :delivered | :held_parts => state.cargo.admit(piece, :nowhere, life, 0, quota)
+        }
+
+        if litter is :delivered {
+          state.cargo.hand_over(number, node("lake"), Span { start: 0, end: 1 })
+        }
+      }
+    })
+  }
+}
+
+fn main_after_litter(litter: Litter) -> u8 {
+  save_litter(litter) catch _ { panic("the disk works") }
+  main()
+}
+
+test "whatever has expired, all its room is free in ten seconds, and just what's alive is left" {
+  set_time_limit(120s)
+  litter = each(Litter.all)
+  settings: List<Str> = copy wardens.col[..] + ["--storage-mb", "1"]
+  scenarios.run(() => main_after_litter(litter), settings: settings, () => {
+    expect ask("POST all 1h Ice") == "OK" and upload("all", "Soup", lifetime: "1m") == "OK"
+    wait(70s)
+    expect ask("CARGO").starts_with("OK 1 ") and texts(collect("moor")) == ["Ice"]
+    for number in [1, litter_count] { expect is_unacceptable("moor", litter.piece(number)) }
+    expect upload("col", "Wind", (1 << 20) - 3) == "OK" and ask("INBOX").starts_with("OK 2\n")
+  })
+}
+
 // ## Notices
 
 fn texts(bundles: [Bundle]) -> List<Text> { bundles.map(it => it.payload.utf8_lossy()) }
