@@ -20,6 +20,7 @@ None.
 14. A correction of the downtime that got `OK` outlasts a crash, and one that's cut short is made wholly or not at all.
 15. Giving the same downtime twice in a row is the same as giving it once.
 16. A start that fails changes no report's age.
+17. Making room drops nothing that's alive, and lets no expired report back in.
 
 ## Other rules
 - When copies or pieces of a report disagree about its age, the oldest counts for the whole report, even if that copy is refused for lack of room or hops.

@@ -908,6 +908,15 @@ pub fn Cargo.remove_expired(edit self, now: HutTime) {
   }
 }
 
+// Whether `remove_expired` has nothing left to do.
+pub fn Cargo.is_clear_of_expired(self, now: HutTime) -> Bool {
+  claim result == every id: ReportId {
+    if @waybills.row(id) is some(waybill) { not waybill.life.has_expired(now) }
+  }
+
+  @waybills.all_by(it => it.deadline).before(now).limit(1).keys().is_empty()
+}
+
 // Whether every parcel that was alive is as it was.
 spec fn Cargo.has_live_reports_of(self, before: Cargo, now: HutTime) -> Bool {
   every number: Int {

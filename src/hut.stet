@@ -256,29 +256,40 @@ pub fn upgrade_cargo() {
 // Runs until it's canceled.
 pub fn Hut.keep_house(self) {
   loop {
-    @tidy() catch e {
+    next_round = Clock.monotonic() + hut_clock.save_interval
+    @tidy(next_round) catch e {
       if not tasks.is_canceled() {
         Log.line("can't save the time, clear expired reports or deliver notices: {e}")
       }
     }
 
-    if tasks.sleep(hut_clock.save_interval) is not :woke { return }
+    if tasks.sleep(max(next_round - Clock.monotonic(), 0s)) is not :woke { return }
   }
 }
 
-fn Hut.tidy(self) {
+fn Hut.tidy(self, next_round: MonotonicTime) {
+  @clock.save()
+  @clear_expired(next_round)
+  @deliver_waiting_notices()
+}
+
+// Clears a batch at a time, so that other changes can come between. It leaves the rest for the next
+// round if that's due, so that waiting notices still get their turn.
+fn Hut.clear_expired(self, next_round: MonotonicTime) {
   claim before Inbox.close_expired(_, now, _) { is_from_clock(now) }
   claim before Cargo.remove_expired(_, now) { is_from_clock(now) }
 
-  @clock.save()
   now = @clock.now()
-  database.change(rules.no_caller(), (state, tx) => {
-    tx.allow_when_full()
-    state.inbox.close_expired(now)
-    state.cargo.remove_expired(now)
-  })
+  loop {
+    is_clear = database.change(rules.no_caller(), (state, tx) => {
+      tx.allow_when_full()
+      state.inbox.close_expired(now)
+      state.cargo.remove_expired(now)
+      state.inbox.is_clear_of_expired(now) and state.cargo.is_clear_of_expired(now)
+    })
 
-  @deliver_waiting_notices()
+    if is_clear or Clock.monotonic() >= next_round { return }
+  }
 }
 
 fn Hut.deliver_waiting_notices(self) {

@@ -598,6 +598,15 @@ pub fn Inbox.close_expired(
   }
 }
 
+// Whether `close_expired` has nothing left to do.
+pub fn Inbox.is_clear_of_expired(self, now: HutTime) -> Bool {
+  claim result == every id: ReportId {
+    if @has_expired(id, now) { @receipts.row(id)?.stage == :closed }
+  }
+
+  @receipts.all_by(it => it.open_until).before(now).limit(1).keys().is_empty()
+}
+
 fn Inbox.close(edit self, id: ReportId) {
   claim if (old self).is_valid() { @is_valid() }
   claim every other: ReportId {
