@@ -115,13 +115,13 @@ def age_of(encoded):
 
 
 class Neighbor:
-    def __init__(self, hut, name):
+    def __init__(self, hut, name, transfer_mru=1 << 30):
         self.socket = connect(hut.port)
         self.input = self.socket.makefile("rb")
         self.socket.sendall(b"dtn!\4\0")
         assert self.input.read(6) == b"dtn!\4\0"
         node = f"dtn://{name}/".encode()
-        self.socket.sendall(struct.pack(">BHQQH", 7, 0, 1 << 20, 1 << 30, len(node)) + node + bytes(4))
+        self.socket.sendall(struct.pack(">BHQQH", 7, 0, 1 << 20, transfer_mru, len(node)) + node + bytes(4))
         kind, _, self.segment_mru, _, node_size = self.read(">BHQQH")
         assert kind == 7 and self.input.read(node_size + 4).endswith(b"/\0\0\0\0")
         self.transfer = 0
