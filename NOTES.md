@@ -21,6 +21,7 @@ None.
 15. Giving the same downtime twice in a row is the same as giving it once.
 16. A start that fails changes no report's age.
 17. Making room drops nothing that's alive, and lets no expired report back in.
+18. No neighbor is sent again a fragment that it acknowledged in the same contact, unless the hut couldn't save that acknowledgment.
 
 ## Other rules
 - When copies or pieces of a report disagree about its age, the oldest counts for the whole report, even if that copy is refused for lack of room or hops.

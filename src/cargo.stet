@@ -18,7 +18,7 @@ pub const max_parcels_at_once = 1000
 // A delivered bundle that's forgotten is just carried again, if a copy of it comes.
 const max_delivered = 100_000
 
-// A neighbor that's forgotten is just offered the bundle again.
+// A neighbor that's forgotten is just offered the bundle again, at its next contact.
 const max_holders = 64
 
 // A neighbor that has the first `taken` bytes of a payload.
@@ -702,47 +702,61 @@ pub data Offer { parcel: Int, kind: Kind, part: Span, bundle: Bundle, life: Life
 
 // A search for something to send to a neighbor, among the parcels that come after a number. Each
 // kind has its own number.
-pub data Search {
-  neighbor: Endpoint,
-  mru: u64,
-  reports_after: Int = 0,
-  notices_after: Int = 0,
-  declined: Set<Int> = Set(),
-}
+pub data Search { neighbor: Endpoint, mru: u64, reports_after: Int = 0, notices_after: Int = 0 }
 
 fn Search.after(self, kind: Kind) -> Int {
   if kind is :notice { @notices_after } else { @reports_after }
 }
 
-spec fn Parcel.is_wanted(self, number: Int, search: Search) -> Bool {
-  number > search.after(@kind())
-    and not search.declined.has(number)
-    and @taken_by(search.neighbor) != @payload_size()
+// Moves past every parcel of this kind up to and including this one.
+pub fn Search.pass(edit self, kind: Kind, parcel: Int) {
+  if kind is :notice { @notices_after = parcel } else { @reports_after = parcel }
+}
+
+// A parcel to offer, and how much of it the session knows that its neighbor has, if any.
+pub data Stop { parcel: Int, taken: Size? = none }
+
+// The further of the session's figure and the saved one.
+fn Parcel.taken_at(self, stop: Stop, neighbor: Endpoint) -> Size? {
+  saved = @taken_by(neighbor) else return stop.taken
+  max(saved, stop.taken else 0)
 }
 
 // Whether a bundle is stored and alive, and the neighbor lacks it and has room for it.
-spec fn Cargo.is_due(self, number: Int, search: Search, from: Endpoint, now: HutTime) -> Bool {
-  @parcels.row(number) is some(parcel)
-    and @bundles.row(number) is some(held)
-    and parcel.is_wanted(number, search)
-    and @life_of(number) is some(life)
+pub spec fn Cargo.can_send(self, stop: Stop, search: Search, from: Endpoint, now: HutTime) -> Bool {
+  @parcels.row(stop.parcel) is some(parcel)
+    and @bundles.row(stop.parcel) is some(held)
+    and parcel.taken_at(stop, search.neighbor) != parcel.payload_size()
+    and @life_of(stop.parcel) is some(life)
     and life.born <= now
     and not life.has_expired(now)
     and forwarding.has_room_for(held, Departure {
       from,
       now,
-      taken: parcel.taken_by(search.neighbor) else 0,
+      taken: parcel.taken_at(stop, search.neighbor) else 0,
       mru: search.mru,
     })
 }
 
-// Whether it's the next part of a stored bundle, with the age of its whole report.
-spec fn Cargo.may_offer(self, offer: Offer, search: Search, now: HutTime) -> Bool {
+// Whether it's of this kind, can be sent, and the search has yet to pass it.
+pub spec fn Cargo.is_due(
+  self,
+  number: Int,
+  kind: Kind,
+  search: Search,
+  from: Endpoint,
+  now: HutTime,
+) -> Bool {
+  @parcels.row(number)?.kind() == kind
+    and number > search.after(kind)
+    and @can_send(Stop { parcel: number }, search, from, now)
+}
+
+// Whether it's a true part of a stored bundle that's alive, with the age of its whole report.
+pub spec fn Cargo.may_offer(self, offer: Offer, now: HutTime) -> Bool {
   @parcels.row(offer.parcel) is some(parcel)
     and @bundles.row(offer.parcel) is some(held)
-    and parcel.is_wanted(offer.parcel, search)
     and offer.kind == parcel.kind()
-    and offer.part.start == (parcel.taken_by(search.neighbor) else 0)
     and offer.part.end == offer.part.start + offer.bundle.payload.size
     and (offer.bundle.payload.size > 0 or held.payload.size == 0)
     and forwarding.is_part(offer.bundle, held, offer.part.start)
@@ -751,63 +765,67 @@ spec fn Cargo.may_offer(self, offer: Offer, search: Search, now: HutTime) -> Boo
     and offer.bundle.age_ms is some(age)
     and age == now - life.born
     and offer.life == life
+    and if @is_valid() {
+      not @has_expired(admission.report_id(offer.bundle.primary), now)
+        and offer.kind == admission.kind(offer.bundle.primary)
+    }
 }
 
-pub fn Cargo.next_offer(self, search: Search, from: Endpoint, now: HutTime) -> Offer? {
-  // **Offers.** Each is a true part of a stored bundle, and never of one that has expired.
-  claim if result is some(offer) { @may_offer(offer, search, now) }
-  claim if @is_valid() and result is some(offer) {
-    not @has_expired(admission.report_id(offer.bundle.primary), now)
-      and offer.kind == admission.kind(offer.bundle.primary)
-  }
-
-  // **Notices go first.** No bundle that's due is passed over, except an ordinary one for a notice.
-  claim every number: Int {
-    if @is_due(number, search, from, now) {
-      result is some(offer)
-        and if @parcels.row(number)?.kind() == offer.kind {
-          offer.parcel <= number
-        } else {
-          offer.kind is :notice
-        }
-    }
-  }
-
-  @first_offer(:notice, search, from, now) else @first_offer(:ordinary, search, from, now)
+// Whether the neighbor lacks it, and it begins just where what the neighbor has ends.
+pub spec fn Cargo.goes_on_from(self, offer: Offer, stop: Stop, neighbor: Endpoint) -> Bool {
+  offer.parcel == stop.parcel
+    and @parcels.row(stop.parcel) is some(parcel)
+    and parcel.taken_at(stop, neighbor) != parcel.payload_size()
+    and offer.part.start == (parcel.taken_at(stop, neighbor) else 0)
 }
 
-fn Cargo.first_offer(self, kind: Kind, search: Search, from: Endpoint, now: HutTime) -> Offer? {
-  claim if result is some(offer) { @may_offer(offer, search, now) and offer.kind == kind }
+// Returns the first parcel of this kind that's due.
+pub fn Cargo.first_offer(self, kind: Kind, search: Search, from: Endpoint, now: HutTime) -> Offer? {
+  claim if result is some(offer) {
+    @may_offer(offer, now)
+      and @goes_on_from(offer, Stop { parcel: offer.parcel }, search.neighbor)
+      and offer.kind == kind
+      and offer.parcel > search.after(kind)
+  }
+
   claim every number: Int {
-    if @is_due(number, search, from, now) and @parcels.row(number)?.kind() == kind {
-      result is some(offer) and offer.parcel <= number
-    }
+    if @is_due(number, kind, search, from, now) { result is some(offer) and offer.parcel <= number }
   }
 
   for row in @parcels.all().after(search.after(kind)) {
     invariant every due: Int {
-      if @is_due(due, search, from, now) and @parcels.row(due)?.kind() == kind {
-        _rest.rows_left().has(due)
-      }
+      if @is_due(due, kind, search, from, now) { _rest.rows_left().has(due) }
     }
 
-    number = row.key()
     parcel = row.value()
-    if parcel.kind() != kind { continue }
-    if parcel.is_held_by(search.neighbor) or search.declined.has(number) { continue }
-    taken = parcel.taken_by(search.neighbor) else 0
-    departure = Departure { from, now, taken, mru: search.mru }
-    prepared = @bundles.read(number, held => {
-      forwarding.prepare(held, @waybill(parcel.report).life, departure)
-    })
-
-    if prepared is some(some(sent)) {
-      part = Span { start: taken, end: taken + sent.payload.size }
-      return Offer { parcel: number, kind, part, bundle: sent, life: @waybill(parcel.report).life }
-    }
+    if parcel.kind() != kind or parcel.is_held_by(search.neighbor) { continue }
+    if @offer_at(Stop { parcel: row.key() }, search, from, now) is some(offer) { return offer }
   }
 
   none
+}
+
+pub fn Cargo.offer_at(self, stop: Stop, search: Search, from: Endpoint, now: HutTime) -> Offer? {
+  // **Offers.** Each is a true part of a stored bundle, and never of one that has expired.
+  claim if result is some(offer) {
+    @may_offer(offer, now) and @goes_on_from(offer, stop, search.neighbor)
+  }
+
+  claim if @can_send(stop, search, from, now) { result is not none }
+
+  parcel = try @parcels.get(stop.parcel)
+  had = parcel.taken_at(stop, search.neighbor)
+  if had == parcel.payload_size() { return none }
+  taken = had else 0
+  departure = Departure { from, now, taken, mru: search.mru }
+  prepared = @bundles.read(stop.parcel, held => {
+    forwarding.prepare(held, @waybill(parcel.report).life, departure)
+  })
+
+  some(some(sent)) = prepared else return none
+  part = Span { start: taken, end: taken + sent.payload.size }
+  life = @waybill(parcel.report).life
+  Offer { parcel: stop.parcel, kind: parcel.kind(), part, bundle: sent, life }
 }
 
 // A copy can make a parcel older at any time, so ask this again after each wait.

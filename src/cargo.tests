@@ -7,7 +7,7 @@ fn Cargo.add(edit self, arrival: Bundle, age: u64 = 0, bytes: Size = 1 << 20) ->
 }
 
 fn Cargo.offer_to(self, name: Str, now: HutTime = 0, mru: u64 = 1 << 20) -> Offer? {
-  @next_offer(Search { neighbor: node(name), mru }, node("col"), now)
+  samples.first_offer(self, name, now, mru)
 }
 
 // Hands over the next offer, and returns its payload.

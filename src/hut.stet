@@ -5,11 +5,12 @@ import server/saved_state
 import ./admission { Quota, Verdict }
 import ./age { Copies, Downtime, HutTime, Life }
 import ./bundle { Bundle, Primary }
-import ./cargo { Cargo, Offer, Search }
+import ./cargo { Cargo, Offer }
 import ./downtime { Correction }
 import ./endpoint { Endpoint }
 import ./hut_clock { HutClock }
 import ./inbox { Inbox, Listing, Report }
+import ./itinerary { Itinerary }
 import ./notices
 import ./reassembly { Span }
 import ./state { database, State }
@@ -115,12 +116,12 @@ pub fn watch_for_parcels(after: Int) -> saved_state.Watch {
 }
 
 // The offer's age is right at this moment, so send it without waiting for anything else.
-pub fn Hut.next_offer(self, search: Search) -> Offer? {
-  claim before Cargo.next_offer(_, asked, _, now) { asked == search and is_from_clock(now) }
-  claim if succeeds { last Cargo.next_offer returned offer and offer == result }
+pub fn Hut.next_offer(self, edit itinerary: Itinerary) -> Offer? {
+  claim before Itinerary.next_offer(_, _, _, now, _) { is_from_clock(now) }
+  claim if succeeds { last Itinerary.next_offer returned offer and offer == result }
 
   now = @clock.now()
-  database.state().cargo.next_offer(search, @id, now)
+  itinerary.next_offer(database.state().cargo, @id, now, Clock.monotonic())
 }
 
 // This never waits for the disk. A time that isn't saved yet can only call a transfer off sooner.

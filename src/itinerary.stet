@@ -1,77 +1,115 @@
-// How far a session has got through the cargo, and when it will try again what was put off. It goes
-// through the notices and the ordinary reports separately.
+// What a session offers next, and when it will try again what was put off.
+//
+// It goes through the notices and the ordinary reports separately, and never goes back. So it needs
+// to remember only the parcels that it hasn't finished with, and doesn't rely on the cargo's record
+// of who has what, from which a crowd can push its neighbor.
 import ./admission { Kind }
-import ./cargo { Search }
+import ./age { HutTime }
+import ./cargo { Cargo, Offer, Search, Stop }
 import ./endpoint { Endpoint }
+import ./sender { Load }
 
 const retry_delay = 5m
 
+// The unfinished parcels of one kind.
+data Lane { due: Deque<Stop> = Deque(), put_off: List<Stop> = [], retry_at: MonotonicTime? = none }
+
 pub type Itinerary {
-  pub readonly search: Search,
-  retry_reports_at: MonotonicTime? = none,
-  retry_notices_at: MonotonicTime? = none,
-  cut_in_at: MonotonicTime? = none,  // when those notices may go ahead of reports again
+  search: Search,
+  notices: Lane = Lane {},
+  reports: Lane = Lane {},
+  cut_in_at: MonotonicTime? = none,  // when notices that were put off may go ahead of reports again
+
+  // There's nothing to offer until a parcel comes after this one, or until this time.
+  pub readonly last_seen: Int = 0,
+  pub readonly resume_at: MonotonicTime = MonotonicTime.distant_future(),
 }
 
 pub fn Itinerary.new(neighbor: Endpoint, mru: u64) -> Itinerary {
   Itinerary { search: Search { neighbor, mru } }
 }
 
-// It has passed every parcel of either kind up to and including this one.
-pub fn Itinerary.passed(self) -> Int { min(@search.reports_after, @search.notices_after) }
-
-pub fn Itinerary.retry_deadline(self) -> MonotonicTime {
-  distant = MonotonicTime.distant_future()
-  min(@retry_reports_at else distant, @retry_notices_at else distant)
+fn Itinerary.lane(self, kind: Kind) -> edit Lane {
+  if kind is :notice { @notices } else { @reports }
 }
 
-// Moves past every parcel of this kind up to and including this one.
-pub fn Itinerary.pass(edit self, kind: Kind, parcel: Int) {
-  if kind is :notice { @search.notices_after = parcel } else { @search.reports_after = parcel }
+// ## Picking
+
+pub fn Itinerary.has_more(self, last_parcel: Int, moment: MonotonicTime) -> Bool {
+  last_parcel > @last_seen or @resume_at <= moment
 }
 
-pub fn Itinerary.postpone(edit self, kind: Kind, parcel: Int, now: MonotonicTime) {
-  @pass(kind, parcel)
-  later = now + retry_delay
-  if kind is :ordinary {
-    @retry_reports_at = @retry_reports_at else later
-  } else {
-    @retry_notices_at = @retry_notices_at else later
-
-    // This runs from the latest refusal, or notices that are refused could take up a slow link.
-    @cut_in_at = later
-  }
-}
-
-pub fn Itinerary.decline(edit self, kind: Kind, parcel: Int) {
-  @pass(kind, parcel)
-  @search.declined.add(parcel)
-}
-
-// It goes back to the start only from the end, so that every parcel gets its turn.
-pub fn Itinerary.has_more(edit self, last_parcel: Int, now: MonotonicTime) -> Bool {
-  if @passed() >= last_parcel {
-    if has_come(@retry_notices_at, now) { @retry_notices() }
-    if has_come(@retry_reports_at, now) {
-      @search.reports_after = 0
-      @retry_reports_at = none
+// Tell it what became of an offer before asking for another, unless the neighbor declined it.
+pub fn Itinerary.next_offer(
+  edit self,
+  cargo: Cargo,
+  from: Endpoint,
+  now: HutTime,
+  moment: MonotonicTime,
+) -> Offer? {
+  @resume_at = moment
+  loop {
+    if @next_of(:notice, cargo, from, now) is some(offer) { return offer }
+    if has_come(@cut_in_at, moment) {
+      @retry(:notice)
+      continue
     }
+
+    if @next_of(:ordinary, cargo, from, now) is some(offer) { return offer }
+
+    // Otherwise it retries only from the end, so that every parcel gets its turn.
+    kinds = Kind.all.filter(kind => has_come(@lane(kind).retry_at, moment))
+    if kinds.is_empty() { break }
+    for kind in kinds { @retry(kind) }
   }
 
-  @passed() < last_parcel
+  distant = MonotonicTime.distant_future()
+  @last_seen = cargo.last_number
+  @resume_at = min(@notices.retry_at else distant, @reports.retry_at else distant)
+  none
 }
 
-// Call this when no notice is left. Returns true if it has gone back for those that were put off.
-pub fn Itinerary.end_notices(edit self, last_parcel: Int, now: MonotonicTime) -> Bool {
-  is_time = has_come(@cut_in_at, now)
-  if is_time { @retry_notices() } else { @pass(:notice, last_parcel) }
-  is_time
+fn Itinerary.next_of(edit self, kind: Kind, cargo: Cargo, from: Endpoint, now: HutTime) -> Offer? {
+  while @lane(kind).due.pop_front() is some(stop) {
+    if cargo.offer_at(stop, @search, from, now) is some(offer) { return offer }
+  }
+
+  found = cargo.first_offer(kind, @search, from, now)
+  @search.pass(kind, found?.parcel else cargo.last_number)
+  found
 }
 
-fn Itinerary.retry_notices(edit self) {
-  @search.notices_after = 0
-  @retry_notices_at = none
-  @cut_in_at = none
+fn Itinerary.retry(edit self, kind: Kind) {
+  if kind is :notice { @cut_in_at = none }
+  edit lane = @lane(kind)
+  lane.retry_at = none
+  for stop in replace(edit lane.put_off, []) { lane.due.push_back(stop) }
 }
 
-fn has_come(time: MonotonicTime?, now: MonotonicTime) -> Bool { time is some(it) and it <= now }
+fn has_come(time: MonotonicTime?, moment: MonotonicTime) -> Bool {
+  time is some(it) and it <= moment
+}
+
+// For when the cargo can't be looked through.
+pub fn Itinerary.pause(edit self, last_parcel: Int, moment: MonotonicTime) {
+  @last_seen = last_parcel
+  @resume_at = moment + retry_delay
+}
+
+// ## Answers
+
+// The neighbor has taken this part, and any more of its parcel is the next of that kind to go.
+pub fn Itinerary.go_on(edit self, load: Load) {
+  @lane(load.kind).due.push_front(Stop { parcel: load.parcel, taken: load.part.end })
+}
+
+pub fn Itinerary.postpone(edit self, load: Load, moment: MonotonicTime) {
+  later = moment + retry_delay
+
+  // This runs from the latest refusal, or notices that are refused could take up a slow link.
+  if load.kind is :notice { @cut_in_at = later }
+  edit lane = @lane(load.kind)
+  lane.retry_at = lane.retry_at else later
+  taken: Size? = if load.part.start > 0 { load.part.start } else { none }
+  lane.put_off.push(Stop { parcel: load.parcel, taken })
+}

@@ -1,4 +1,3 @@
-import ./cargo { Search }
 import ./samples { fragment, node, notice, report, with_hops }
 
 fn State.tidy(edit self, now: HutTime, quota: Quota) {
@@ -83,8 +82,7 @@ fn look_at_inbox(state: State, edit models: [Model], now: HutTime) {
 // A new neighbor has to get every acknowledged byte that could go on, once.
 fn link_up(edit state: State, models: [Model], name: Str, now: HutTime) {
   var got = [[false; 3]; 2]
-  search = Search { neighbor: node(name), mru: 1000 }
-  while state.cargo.next_offer(search, node("col"), now) is some(offer) {
+  while samples.first_offer(state.cargo, name, now, 1000) is some(offer) {
     sequence = Int(offer.bundle.primary.sequence)
     expect models[sequence].born == offer.bundle.age_ms.map(age => now - Int(age))
     start = offer.bundle.place().offset

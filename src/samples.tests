@@ -1,6 +1,9 @@
 // Bundles for the tests.
+import ./age { HutTime }
 import ./bundle { Bundle, Fragment, Hops, Primary }
+import ./cargo { Cargo, Offer }
 import ./endpoint { Endpoint }
+import ./itinerary { Itinerary }
 
 pub fn node(name: Str) -> Endpoint { endpoint.parse(name) else panic("not an endpoint") }
 
@@ -39,4 +42,10 @@ pub fn fragment(whole: Bundle, start: Size, end: Size) -> Bundle {
 // The same bundle after `count` of its three hops.
 pub fn with_hops(carried: Bundle, count: u64) -> Bundle {
   Bundle { ..carried, hops: Hops { limit: 3, count } }
+}
+
+// What a new session of col's would offer to this neighbor.
+pub fn first_offer(cargo: Cargo, neighbor: Str, now: HutTime, mru: u64) -> Offer? {
+  var itinerary = Itinerary(node(neighbor), mru)
+  itinerary.next_offer(cargo, node("col"), now, Clock.monotonic())
 }

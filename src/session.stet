@@ -3,7 +3,6 @@ import net
 import tasks
 import server/listener { Connection }
 import server/saved_state
-import ./admission { Kind }
 import ./age { HutTime, Life }
 import ./backlog { Backlog }
 import ./bundle
@@ -12,6 +11,7 @@ import ./hut { Hut }
 import ./hut_clock { HutClock }
 import ./itinerary { Itinerary }
 import ./messages { Ack, Message, RefuseReason, Segment }
+import ./reassembly { Span }
 import ./receiver { Receiver, Transfer }
 import ./sender { Outcome, Sender }
 import ./state { State }
@@ -132,8 +132,8 @@ fn Session.check_timers(edit self) {
 
 fn Session.wait(edit self, edit connection: Connection) {
   var deadline = min(@idle_deadline(), @keepalive_deadline())
-  if @can_offer() { deadline = min(deadline, @itinerary.retry_deadline()) }
-  after = if @can_offer() { @itinerary.passed() } else { Int.max_value() }
+  if @can_offer() { deadline = min(deadline, @itinerary.resume_at) }
+  after = if @can_offer() { @itinerary.last_seen } else { Int.max_value() }
   news = hut.watch_for_parcels(after) catch _ { fail listener.EndReason.aborted }
 
   connection.mark_idle()
@@ -258,22 +258,15 @@ fn Session.begin_transfer(edit self) {
   }
 
   last_parcel = hut.last_parcel()
-  while @can_offer() and @itinerary.has_more(last_parcel, Clock.monotonic()) {
-    found = @here.next_offer(@itinerary.search) catch e {
-      Log.line("can't forward while the hut's time can't be saved: {e}")
-      for kind in Kind.all { @itinerary.postpone(kind, last_parcel, Clock.monotonic()) }
-      return
-    }
-
-    if found?.kind != :notice and @itinerary.end_notices(last_parcel, Clock.monotonic()) {
-      continue
-    }
-
-    offer = found else return @itinerary.pass(:ordinary, last_parcel)
-    @itinerary.pass(offer.kind, offer.parcel - 1)  // This parcel may have more fragments to come.
-    @offered_life = offer.life
-    @sender.begin(offer)
+  if not @can_offer() or not @itinerary.has_more(last_parcel, Clock.monotonic()) { return }
+  found = @here.next_offer(edit @itinerary) catch e {
+    Log.line("can't forward while the hut's time can't be saved: {e}")
+    return @itinerary.pause(last_parcel, Clock.monotonic())
   }
+
+  offer = found else return
+  @offered_life = offer.life
+  @sender.begin(offer)
 }
 
 fn Session.send_segments(edit self) {
@@ -300,18 +293,22 @@ fn Session.settle(edit self, outcome: Outcome, answer: Message) {
   claim before Hut.hand_over(_, parcel, neighbor, part) {
     outcome is :taken(load)
       and parcel == load.parcel
-      and part == load.part
+      and part == Span { start: 0, end: load.part.end }
       and neighbor == old @terms.neighbor
   }
 
   match outcome {
-    :nothing_yet => {}
-    :taken(load) => @here.hand_over(load.parcel, @terms.neighbor, load.part) catch e {
-      Log.line("can't record a transfer to {@terms.neighbor}, so it will be sent again: {e}")
-      @itinerary.postpone(load.kind, load.parcel, Clock.monotonic())
+    :nothing_yet | :declined(_) => {}
+    :taken(load) => {
+      // An offer begins where what the neighbor has ends, though the cargo may have forgotten that.
+      @here.hand_over(load.parcel, @terms.neighbor, Span { start: 0, end: load.part.end }) catch e {
+        Log.line("can't record a transfer to {@terms.neighbor}, so it will be sent again: {e}")
+        return @itinerary.postpone(load, Clock.monotonic())
+      }
+
+      @itinerary.go_on(load)
     }
-    :postponed(load) => @itinerary.postpone(load.kind, load.parcel, Clock.monotonic())
-    :declined(load) => @itinerary.decline(load.kind, load.parcel)
+    :postponed(load) => @itinerary.postpone(load, Clock.monotonic())
     :unexpected => @say(:reject(:unexpected, answer.code()))
   }
 }

@@ -110,7 +110,6 @@ test "whatever comes and goes, a report expires by its oldest piece, and stays e
   steps: List<Step>,
 ) {
   quota = Quota { bytes: 1 << 20 }
-  search = cargo.Search { neighbor: node("lake"), mru: 1000 }
   var state = State {}, now: HutTime = 0, born = [Int.max_value(); 4]
   for step in steps {
     match step {
@@ -133,7 +132,7 @@ test "whatever comes and goes, a report expires by its oldest piece, and stays e
         state.cargo.remove_expired(now)
       }
       :link_up => {
-        while state.cargo.next_offer(search, node("col"), now) is some(offer) {
+        while samples.first_offer(state.cargo, "lake", now, 1000) is some(offer) {
           age_ms = now - born[Int(offer.bundle.primary.sequence)]
           expect age_ms <= 100 and offer.bundle.age_ms == u64(age_ms)
           state.cargo.hand_over(offer.parcel, node("lake"), offer.part)
