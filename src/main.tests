@@ -1143,6 +1143,44 @@ test "on an idle link, a refused notice comes again in five minutes, whatever is
   })
 }
 
+// ## Brief links
+
+fn hang_up(name: Str) {
+  scenarios.close(name)
+  wait(1s)
+}
+
+test "a report that's too large for a contact goes behind the others after two" {
+  to = each("lake", "all")
+  with_hut(() => {
+    expect upload(to, "Photo", 100_000) == "OK" and ask("POST lake 2d Send the doctor") == "OK"
+    for _ in 0..2 {
+      expect join("lake").first() is some(:segment(first)) and first.bytes.contains("Photo")
+      hang_up("lake")
+    }
+
+    heard = join("lake")
+    expect offered(heard).payload == "Send the doctor"
+    expect receive_large("lake", accept("lake", heard)).payload.size == 100_000
+  })
+}
+
+test "a notice that gets a fragment through at each contact stays ahead" {
+  with_hut(() => {
+    expect ask("POST lake 2d Rope") == "OK" and upload("all", "Photo", 20_000) == "OK"
+    var taken = 0
+    while taken < 20_000 {
+      heard = join_with("lake", init("lake", transfer_mru: 4000))
+      expect offered(heard).place() == Fragment { offset: taken, total: 20_000 }
+      taken += offered(heard).payload.size
+      expect (offered(accept("lake", heard)).payload == "Rope") == (taken == 20_000)
+      hang_up("lake")
+    }
+
+    expect texts(collect("lake")) == ["Rope"]
+  })
+}
+
 // ## Crowds
 
 // Lake's side of a session in which it has been offered at most one transfer of one segment.
