@@ -10,7 +10,7 @@ import server/scenarios {
 import ./age { Life, Mark }
 import ./bundle { Bundle, Fragment, Primary }
 import ./downtime { Correction }
-import ./messages { Ack, Extension, Init, Message, Segment }
+import ./messages { Ack, Extension, Init, Message, RefuseReason, Segment }
 import ./neighbors {
   accept, collect, offered, dial, hand_over, hear, init, is_unacceptable, join, join_with,
   parse_all, receive_large, send_large, tell, transfer,
@@ -1178,6 +1178,35 @@ test "a notice that gets a fragment through at each contact stays ahead" {
     }
 
     expect texts(collect("lake")) == ["Rope"]
+  })
+}
+
+// Lake answers two transfers and hangs up. It takes only D. Returns what it answered.
+fn answer_two(reason: RefuseReason) -> List<Text> {
+  var heard = join("lake"), answered = List<Bundle>()
+  for id in 0..2 {
+    answered.push(offered(heard))
+    is_wanted = offered(heard).payload == "D"
+    heard = if is_wanted { accept("lake", heard) } else { tell("lake", [:refuse(reason, u64(id))]) }
+  }
+
+  hang_up("lake")
+  texts(answered)
+}
+
+test "what a neighbor has refused goes last at later contacts, however late, and takes turns" {
+  to = each("all", "tarn")
+  (reason, gap) = each((RefuseReason.no_resources, 0s), (RefuseReason.not_acceptable, 6m))
+  with_hut(() => {
+    for post in ["{to} 2d A", "{to} 2d B", "{to} 2d C", "lake 2d D"] {
+      expect ask("POST {post}") == "OK"
+    }
+
+    expect answer_two(reason) == ["A", "B"]
+    wait(gap)
+    expect answer_two(reason) == ["C", "D"]
+    expect Set.of(answer_two(reason) + answer_two(reason)) == Set.of(["A", "B", "C"])
+    expect texts(collect("glen")) == ["A", "B", "C"]
   })
 }
 
