@@ -1210,6 +1210,78 @@ test "what a neighbor has refused goes last at later contacts, however late, and
   })
 }
 
+// What lake does when it's offered a bundle. It hangs up during one that's too large.
+type Fate = taken | taken_in_halves | refused_once | refused | declined | too_large
+
+// A bundle, and its standing with lake as README.md words the rule.
+data Tracked {
+  is_notice: Bool,
+  fate: Fate,
+  transfers_left: Int,
+  breaks: Int = 0,
+  has_failed: Bool = false,
+}
+
+type Posts = List<(Bool, Fate)> where it.size <= 5
+type Patience = Int where 1 <= it <= 3
+
+// Lake answers this many transfers, and checks that each is the right one to come next.
+fn have_contact(edit bundles: [Tracked], patience: Patience) {
+  var heard = join_with("lake", init("lake", transfer_mru: 200)), refused = Set<Int>()
+  for id in 0..=patience {
+    left = List
+      .filled_by(bundles.size, i => i)
+      .filter(i => bundles[i].transfers_left > 0 and not refused.has(i))
+    expect heard.is_empty() == left.is_empty()
+    if heard.is_empty() { break }
+    number = Int(offered(heard).payload[0] - '0')
+    sound = left.filter(i => not bundles[i].has_failed)
+    expect number == (sound.first_where(i => bundles[i].is_notice) else sound.first() else number)
+    expect left.has(number)
+
+    edit it = bundles[number]
+    if id == patience or it.fate is :too_large {
+      it.breaks += 1
+      if it.breaks >= 2 { it.has_failed = true }
+      break
+    }
+
+    if it.fate is :taken | :taken_in_halves {
+      it = Tracked { ..it, transfers_left: it.transfers_left - 1, breaks: 0, has_failed: false }
+      heard = accept("lake", heard)
+    } else {
+      reason: RefuseReason = if it.fate is :declined { :not_acceptable } else { :no_resources }
+      if it.fate is :refused_once { it.fate = :taken_in_halves }
+      it.has_failed = true
+      refused.add(number)
+      heard = tell("lake", [:refuse(reason, u64(id))])
+    }
+  }
+
+  hang_up("lake")
+}
+
+test "whatever a neighbor can't or won't take goes last, and it gets all the rest" (
+  posts: Posts,
+  patience: Patience,
+) {
+  set_time_limit(300s)
+  with_hut(() => {
+    var bundles = List<Tracked>()
+    for number, (is_notice, fate) in posts {
+      transfers_left = if fate is :taken_in_halves | :refused_once { 2 } else { 1 }
+      text = "{number}".repeat(if transfers_left == 2 { 150 } else { 1 })
+      expect ask("POST {if is_notice { "all" } else { "lake" }} 2d {text}") == "OK"
+      bundles.push(Tracked { is_notice, fate, transfers_left })
+    }
+
+    for _ in 0..4 * posts.size { have_contact(edit bundles, patience) }
+    for it in bundles {
+      expect (it.transfers_left == 0) == (it.fate is :taken | :taken_in_halves)
+    }
+  })
+}
+
 // ## Crowds
 
 // Lake's side of a session in which it has been offered at most one transfer of one segment.
