@@ -22,6 +22,7 @@ None.
 16. A start that fails changes no report's age.
 17. Making room drops nothing that's alive, and lets no expired report back in.
 18. No neighbor is sent again a fragment that it acknowledged in the same contact, unless the hut couldn't save that acknowledgment.
+19. What a neighbor can't or won't take never keeps from it, for good, a report that it can take.
 
 ## Other rules
 - When copies or pieces of a report disagree about its age, the oldest counts for the whole report, even if that copy is refused for lack of room or hops.
@@ -51,6 +52,8 @@ None.
 - The desk closes the connection after a line that it can't understand or that's over 64 KiB, and after `ERR disk`.
 - A notice's bundle that either the inbox or the cargo finds Not Acceptable enters neither. One with no hops left gets the inbox's answer alone, even if the cargo has a copy.
 - When the inbox has room again, waiting notices that are whole go in first, in the order that they came, and one that doesn't fit holds up no other. A notice that waits in pieces needs room for them as loose pieces.
-- Refused notices that are due again go ahead of reports only once that neighbor has refused no notice for five minutes, so that they can't take up a slow link.
+- Refused notices that are due again go ahead of reports only once that neighbor has refused no notice for five minutes, so that they can't take up a slow link. One that had failed at an earlier contact stays behind them.
+- A failed bundle goes to the back of the line when it's refused, or when it's the first failed one that a contact offers. One that's cut off later in a contact keeps its place.
+- A transfer that hasn't been answered when that neighbor's next contact begins counts as broken, even if its session is still open. Each piece that a hut holds of a report fails by itself.
 - A notice in an earlier build's cargo that the inbox finds Not Acceptable is carried until it expires, and never listed.
 - What an earlier build handed whole to a hut named `all`, or took into that hut's inbox, counts as an ordinary report, and a copy that comes as a notice is refused.

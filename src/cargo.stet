@@ -617,6 +617,8 @@ pub fn Cargo.stored_size(self) -> Size { @parcels.sum_by(it => it.stored, 0) }
 
 pub fn Cargo.bundle_count(self) -> Size { @bundles.size() }
 
+pub fn Cargo.has_bundle(self, number: Int) -> Bool { @bundles.has(number) }
+
 fn Cargo.delivered_count(self) -> Int { @parcels.size() - @bundles.size() }
 
 // ## Notices that wait for room in the inbox
@@ -701,8 +703,14 @@ pub fn Cargo.end_wait(edit self, number: Int) {
 pub data Offer { parcel: Int, kind: Kind, part: Span, bundle: Bundle, life: Life }
 
 // A search for something to send to a neighbor, among the parcels that come after a number. Each
-// kind has its own number.
-pub data Search { neighbor: Endpoint, mru: u64, reports_after: Int = 0, notices_after: Int = 0 }
+// kind has its own number. It leaves out the parcels that have failed with the neighbor.
+pub data Search {
+  neighbor: Endpoint,
+  mru: u64,
+  reports_after: Int = 0,
+  notices_after: Int = 0,
+  failed: Set<Int> = Set(),
+}
 
 fn Search.after(self, kind: Kind) -> Int {
   if kind is :notice { @notices_after } else { @reports_after }
@@ -738,7 +746,7 @@ pub spec fn Cargo.can_send(self, stop: Stop, search: Search, from: Endpoint, now
     })
 }
 
-// Whether it's of this kind, can be sent, and the search has yet to pass it.
+// Whether it's of this kind, can be sent, hasn't failed, and the search has yet to pass it.
 pub spec fn Cargo.is_due(
   self,
   number: Int,
@@ -749,6 +757,7 @@ pub spec fn Cargo.is_due(
 ) -> Bool {
   @parcels.row(number)?.kind() == kind
     and number > search.after(kind)
+    and not search.failed.has(number)
     and @can_send(Stop { parcel: number }, search, from, now)
 }
 
@@ -786,6 +795,7 @@ pub fn Cargo.first_offer(self, kind: Kind, search: Search, from: Endpoint, now: 
       and @goes_on_from(offer, Stop { parcel: offer.parcel }, search.neighbor)
       and offer.kind == kind
       and offer.parcel > search.after(kind)
+      and not search.failed.has(offer.parcel)
   }
 
   claim every number: Int {
@@ -797,9 +807,11 @@ pub fn Cargo.first_offer(self, kind: Kind, search: Search, from: Endpoint, now: 
       if @is_due(due, kind, search, from, now) { _rest.rows_left().has(due) }
     }
 
+    number = row.key()
     parcel = row.value()
-    if parcel.kind() != kind or parcel.is_held_by(search.neighbor) { continue }
-    if @offer_at(Stop { parcel: row.key() }, search, from, now) is some(offer) { return offer }
+    if parcel.kind() != kind { continue }
+    if parcel.is_held_by(search.neighbor) or search.failed.has(number) { continue }
+    if @offer_at(Stop { parcel: number }, search, from, now) is some(offer) { return offer }
   }
 
   none

@@ -8,6 +8,7 @@ import ./bundle { Bundle, Primary }
 import ./cargo { Cargo, Offer }
 import ./downtime { Correction }
 import ./endpoint { Endpoint }
+import ./failures { Failures }
 import ./hut_clock { HutClock }
 import ./inbox { Inbox, Listing, Report }
 import ./itinerary { Itinerary }
@@ -113,6 +114,11 @@ pub fn last_parcel() -> Int { database.state().cargo.last_number }
 // Lets a wait end when there's a parcel after this one.
 pub fn watch_for_parcels(after: Int) -> saved_state.Watch {
   database.watch(state => state.cargo.last_number > after)
+}
+
+// The parcels that have failed with a neighbor, in the order of their turns.
+pub fn failed_with(neighbor: Endpoint) -> List<Int> {
+  Failures.line_up(neighbor, database.state().cargo)
 }
 
 // The offer's age is right at this moment, so send it without waiting for anything else.
@@ -269,6 +275,7 @@ pub fn Hut.keep_house(self) {
 }
 
 fn Hut.tidy(self, next_round: MonotonicTime) {
+  Failures.trim(database.state().cargo, failures.Limits {})
   @clock.save()
   @clear_expired(next_round)
   @deliver_waiting_notices()

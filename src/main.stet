@@ -11,6 +11,7 @@ import ./age { Downtime }
 import ./desk
 import ./dialer
 import ./endpoint
+import ./failures { Failures, Ledger }
 import ./hut { Hut }
 import ./hut_clock
 import ./opening { Listeners, Opening }
@@ -81,7 +82,7 @@ fn main() {
   some(id) = endpoint.parse(options.node) else fail bad_node_name()
   if not id.is_node() { fail bad_node_name() }
   data: Path = options.data?.path() else "data"
-  with saved_state.Store = database.open_in(data, store_options), Listeners = Opening() {
+  with saved_state.Store = database.open_in(data, store_options) {
     hut.upgrade_cargo()
     here = Hut {
       id,
@@ -90,11 +91,13 @@ fn main() {
       clock: hut_clock.start(options.assumed_downtime, options.ignore_calendar),
     }
 
-    database.upkeep().run(() => {
-      _ = tasks.all(
-        () => serve_neighbors(here, options.listen, options.neighbor),
-        () => serve_desk(here, options.desk),
-      )
-    })
+    with Listeners = Opening(), Failures = Ledger() {
+      database.upkeep().run(() => {
+        _ = tasks.all(
+          () => serve_neighbors(here, options.listen, options.neighbor),
+          () => serve_desk(here, options.desk),
+        )
+      })
+    }
   }
 }

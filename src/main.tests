@@ -1210,6 +1210,64 @@ test "what a neighbor has refused goes last at later contacts, however late, and
   })
 }
 
+test "reports that are too large take turns, even if the hut hasn't seen the link drop" {
+  with_hut(() => {
+    for word in ["Ice", "Fog"] { expect upload("lake", word, 20_000) == "OK" }
+    for i, word in ["Ice", "Ice", "Fog", "Fog", "Ice", "Fog", "Ice"] {
+      expect join_with("lake {i}", init("lake")).first() is some(:segment(first))
+        and first.bytes.contains(word)
+    }
+  })
+}
+
+test "a failed bundle goes as any other once a fragment of it has got through" {
+  (to, next) = each(("all", "all"), ("all", "lake"), ("lake", "lake"))
+  with_hut(() => {
+    expect upload(to, "Photo", 150) == "OK"
+    _ = join("lake")
+    expect tell("lake", [:refuse(:no_resources, 0)]) == []
+    hang_up("lake")
+    heard = join_with("lake", init("lake", transfer_mru: 200))
+    expect ask("POST {next} 1h Rope") == "OK"
+    rest = accept("lake", heard)
+    expect offered(rest).place().offset > 0 and offered(accept("lake", rest)).payload == "Rope"
+  })
+}
+
+test "a failed notice that's refused again waits five minutes, and still follows the reports" {
+  with_hut(() => {
+    expect ask("POST all 1h A") == "OK"
+    for is_last in [false, true] {
+      expect offered(join("lake")).payload == "A"
+        and tell("lake", [:refuse(:no_resources, 0)]) == []
+      if not is_last { hang_up("lake") }
+    }
+
+    wait(290s)
+    expect hear("lake") == [] and ask("POST lake 1h a\nPOST lake 1h b") == "OK\nOK"
+    var heard = hear("lake")
+    wait(10s)
+    for text in ["a", "b", "A"] {
+      expect offered(heard).payload == text
+      heard = accept("lake", heard)
+    }
+  })
+}
+
+test "neighbors that refuse at once each have their own failures" {
+  with_hut(() => {
+    expect ask("POST all 1h A\nPOST all 1h B") == "OK\nOK"
+    first_offers = ["lake", "glen", "moor"].map(name => (name, join(name)))
+    _ = simulate(only: [], () => tasks.map(first_offers, ((name, heard)) => {
+      if name == "glen" { accept(name, heard) } else { tell(name, [:refuse(:no_resources, 0)]) }
+    }))
+
+    for name in ["lake", "glen", "moor"] { hang_up(name) }
+    expect ["lake", "glen", "moor", "tarn"].map(name => texts(collect(name)).join(""))
+      == ["BA", "B", "BA", "AB"]
+  })
+}
+
 // What lake does when it's offered a bundle. It hangs up during one that's too large.
 type Fate = taken | taken_in_halves | refused_once | refused | declined | too_large
 

@@ -6,6 +6,7 @@ import server/saved_state
 import ./age { HutTime, Life }
 import ./backlog { Backlog }
 import ./bundle
+import ./failures { Failures }
 import ./handshake { Role, Terms }
 import ./hut { Hut }
 import ./hut_clock { HutClock }
@@ -82,7 +83,7 @@ fn Session.new(here: Hut, terms: Terms) -> Session {
     terms,
     receiver: Receiver(here.transfer_mru),
     sender: Sender(terms.segment_mru),
-    itinerary: Itinerary(terms.neighbor, terms.transfer_mru),
+    itinerary: Itinerary(terms.neighbor, terms.transfer_mru, hut.failed_with(terms.neighbor)),
     last_heard: Clock.monotonic(),
     last_sent: Clock.monotonic(),
   }
@@ -265,6 +266,7 @@ fn Session.begin_transfer(edit self) {
   }
 
   offer = found else return
+  Failures.note_start(@terms.neighbor, offer.parcel, @itinerary.first_failed == offer.parcel)
   @offered_life = offer.life
   @sender.begin(offer)
 }
@@ -298,8 +300,10 @@ fn Session.settle(edit self, outcome: Outcome, answer: Message) {
   }
 
   match outcome {
-    :nothing_yet | :declined(_) => {}
+    :nothing_yet => {}
     :taken(load) => {
+      Failures.note_taken(@terms.neighbor, load.parcel)
+
       // An offer begins where what the neighbor has ends, though the cargo may have forgotten that.
       @here.hand_over(load.parcel, @terms.neighbor, Span { start: 0, end: load.part.end }) catch e {
         Log.line("can't record a transfer to {@terms.neighbor}, so it will be sent again: {e}")
@@ -308,7 +312,11 @@ fn Session.settle(edit self, outcome: Outcome, answer: Message) {
 
       @itinerary.go_on(load)
     }
-    :postponed(load) => @itinerary.postpone(load, Clock.monotonic())
+    :postponed(load) => {
+      Failures.note_refusal(@terms.neighbor, load.parcel)
+      @itinerary.postpone(load, Clock.monotonic())
+    }
+    :declined(load) => Failures.note_refusal(@terms.neighbor, load.parcel)
     :unexpected => @say(:reject(:unexpected, answer.code()))
   }
 }
