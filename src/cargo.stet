@@ -702,15 +702,16 @@ pub fn Cargo.end_wait(edit self, number: Int) {
 // One transfer's worth of a parcel. `part` is where that is in the parcel's payload.
 pub data Offer { parcel: Int, kind: Kind, part: Span, bundle: Bundle, life: Life }
 
+// Who a bundle would go between, the most that one transfer can hold, and when it would leave.
+pub data Trip { from: Endpoint, to: Endpoint, mru: u64, now: HutTime }
+
+fn Trip.departure(self, taken: Size) -> Departure {
+  Departure { from: @from, now: @now, taken, mru: @mru }
+}
+
 // A search for something to send to a neighbor, among the parcels that come after a number. Each
 // kind has its own number. It leaves out the parcels that have failed with the neighbor.
-pub data Search {
-  neighbor: Endpoint,
-  mru: u64,
-  reports_after: Int = 0,
-  notices_after: Int = 0,
-  failed: Set<Int> = Set(),
-}
+pub data Search { reports_after: Int = 0, notices_after: Int = 0, failed: Set<Int> = Set() }
 
 fn Search.after(self, kind: Kind) -> Int {
   if kind is :notice { @notices_after } else { @reports_after }
@@ -731,34 +732,22 @@ fn Parcel.taken_at(self, stop: Stop, neighbor: Endpoint) -> Size? {
 }
 
 // Whether a bundle is stored and alive, and the neighbor lacks it and has room for it.
-pub spec fn Cargo.can_send(self, stop: Stop, search: Search, from: Endpoint, now: HutTime) -> Bool {
+pub spec fn Cargo.can_send(self, stop: Stop, trip: Trip) -> Bool {
   @parcels.row(stop.parcel) is some(parcel)
     and @bundles.row(stop.parcel) is some(held)
-    and parcel.taken_at(stop, search.neighbor) != parcel.payload_size()
+    and parcel.taken_at(stop, trip.to) != parcel.payload_size()
     and @life_of(stop.parcel) is some(life)
-    and life.born <= now
-    and not life.has_expired(now)
-    and forwarding.has_room_for(held, Departure {
-      from,
-      now,
-      taken: parcel.taken_at(stop, search.neighbor) else 0,
-      mru: search.mru,
-    })
+    and life.born <= trip.now
+    and not life.has_expired(trip.now)
+    and forwarding.has_room_for(held, trip.departure(parcel.taken_at(stop, trip.to) else 0))
 }
 
 // Whether it's of this kind, can be sent, hasn't failed, and the search has yet to pass it.
-pub spec fn Cargo.is_due(
-  self,
-  number: Int,
-  kind: Kind,
-  search: Search,
-  from: Endpoint,
-  now: HutTime,
-) -> Bool {
+pub spec fn Cargo.is_due(self, number: Int, kind: Kind, search: Search, trip: Trip) -> Bool {
   @parcels.row(number)?.kind() == kind
     and number > search.after(kind)
     and not search.failed.has(number)
-    and @can_send(Stop { parcel: number }, search, from, now)
+    and @can_send(Stop { parcel: number }, trip)
 }
 
 // Whether it's a true part of a stored bundle that's alive, with the age of its whole report.
@@ -789,49 +778,48 @@ pub spec fn Cargo.goes_on_from(self, offer: Offer, stop: Stop, neighbor: Endpoin
 }
 
 // Returns the first parcel of this kind that's due.
-pub fn Cargo.first_offer(self, kind: Kind, search: Search, from: Endpoint, now: HutTime) -> Offer? {
+pub fn Cargo.first_offer(self, kind: Kind, search: Search, trip: Trip) -> Offer? {
   claim if result is some(offer) {
-    @may_offer(offer, now)
-      and @goes_on_from(offer, Stop { parcel: offer.parcel }, search.neighbor)
+    @may_offer(offer, trip.now)
+      and @goes_on_from(offer, Stop { parcel: offer.parcel }, trip.to)
       and offer.kind == kind
       and offer.parcel > search.after(kind)
       and not search.failed.has(offer.parcel)
   }
 
   claim every number: Int {
-    if @is_due(number, kind, search, from, now) { result is some(offer) and offer.parcel <= number }
+    if @is_due(number, kind, search, trip) { result is some(offer) and offer.parcel <= number }
   }
 
   for row in @parcels.all().after(search.after(kind)) {
     invariant every due: Int {
-      if @is_due(due, kind, search, from, now) { _rest.rows_left().has(due) }
+      if @is_due(due, kind, search, trip) { _rest.rows_left().has(due) }
     }
 
     number = row.key()
     parcel = row.value()
     if parcel.kind() != kind { continue }
-    if parcel.is_held_by(search.neighbor) or search.failed.has(number) { continue }
-    if @offer_at(Stop { parcel: number }, search, from, now) is some(offer) { return offer }
+    if parcel.is_held_by(trip.to) or search.failed.has(number) { continue }
+    if @offer_at(Stop { parcel: number }, trip) is some(offer) { return offer }
   }
 
   none
 }
 
-pub fn Cargo.offer_at(self, stop: Stop, search: Search, from: Endpoint, now: HutTime) -> Offer? {
+pub fn Cargo.offer_at(self, stop: Stop, trip: Trip) -> Offer? {
   // **Offers.** Each is a true part of a stored bundle, and never of one that has expired.
   claim if result is some(offer) {
-    @may_offer(offer, now) and @goes_on_from(offer, stop, search.neighbor)
+    @may_offer(offer, trip.now) and @goes_on_from(offer, stop, trip.to)
   }
 
-  claim if @can_send(stop, search, from, now) { result is not none }
+  claim if @can_send(stop, trip) { result is not none }
 
   parcel = try @parcels.get(stop.parcel)
-  had = parcel.taken_at(stop, search.neighbor)
+  had = parcel.taken_at(stop, trip.to)
   if had == parcel.payload_size() { return none }
   taken = had else 0
-  departure = Departure { from, now, taken, mru: search.mru }
   prepared = @bundles.read(stop.parcel, held => {
-    forwarding.prepare(held, @waybill(parcel.report).life, departure)
+    forwarding.prepare(held, @waybill(parcel.report).life, trip.departure(taken))
   })
 
   some(some(sent)) = prepared else return none

@@ -7,7 +7,7 @@
 // Parcels that failed at earlier contacts come last, whatever their kind.
 import ./admission { Kind }
 import ./age { HutTime }
-import ./cargo { Cargo, Offer, Search, Stop }
+import ./cargo { Cargo, Offer, Search, Stop, Trip }
 import ./endpoint { Endpoint }
 import ./sender { Load }
 
@@ -17,6 +17,8 @@ const retry_delay = 5m
 data Lane { due: Deque<Stop> = Deque(), put_off: List<Stop> = [], retry_at: MonotonicTime? = none }
 
 pub type Itinerary {
+  neighbor: Endpoint,
+  mru: u64,
   search: Search,
   notices: Lane = Lane {},
   reports: Lane = Lane {},
@@ -28,10 +30,12 @@ pub type Itinerary {
   pub readonly last_seen: Int = 0,
   pub readonly resume_at: MonotonicTime = MonotonicTime.distant_future(),
 }
+  claim (every stop in @notices.due { not @search.failed.has(stop.parcel) })
+    and every stop in @reports.due { not @search.failed.has(stop.parcel) }
 
 // `failed` has the parcels that have failed with this neighbor, in the order of their turns.
 pub fn Itinerary.new(neighbor: Endpoint, mru: u64, failed: [Int] = []) -> Itinerary {
-  var itinerary = Itinerary { search: Search { neighbor, mru, failed: Set.of(failed) } }
+  var itinerary = Itinerary { neighbor, mru, search: Search { failed: Set.of(failed) } }
   for parcel in failed { itinerary.failed.push_back(Stop { parcel }) }
   itinerary
 }
@@ -46,6 +50,24 @@ pub fn Itinerary.has_more(self, last_parcel: Int, moment: MonotonicTime) -> Bool
   last_parcel > @last_seen or @resume_at <= moment
 }
 
+// Whether something of this kind that hasn't failed can be sent, and isn't put off or declined.
+spec fn Itinerary.has_due(self, kind: Kind, cargo: Cargo, trip: Trip) -> Bool {
+  (any number: Int { cargo.is_due(number, kind, @search, trip) })
+    or can_send_any(@lane(kind).due, cargo, trip)
+}
+
+spec fn can_send_any(stops: Deque<Stop>, cargo: Cargo, trip: Trip) -> Bool {
+  any stop in stops { cargo.can_send(stop, trip) }
+}
+
+// Whether notices go before reports, both go before what has failed, and nothing is passed over.
+spec fn Itinerary.is_in_order(self, picked: Offer?, cargo: Cargo, trip: Trip) -> Bool {
+  has_not_failed = picked is some(offer) and not @search.failed.has(offer.parcel)
+  (if @has_due(:notice, cargo, trip) { has_not_failed and picked?.kind == :notice })
+    and (if @has_due(:ordinary, cargo, trip) { has_not_failed })
+    and if can_send_any(@failed, cargo, trip) { picked is not none }
+}
+
 // Tell it what became of an offer before asking for another, unless the neighbor declined it.
 pub fn Itinerary.next_offer(
   edit self,
@@ -54,56 +76,88 @@ pub fn Itinerary.next_offer(
   now: HutTime,
   moment: MonotonicTime,
 ) -> Offer? {
+  claim if result is some(offer) { cargo.may_offer(offer, now) }
+  claim (old self).is_in_order(result, cargo, Trip { from, to: old @neighbor, mru: old @mru, now })
+
+  trip = Trip { from, to: @neighbor, mru: @mru, now }
   @resume_at = moment
-  loop {
-    if @next_of(:notice, cargo, from, now) is some(offer) { return offer }
-    if has_come(@cut_in_at, moment) {
-      @retry(:notice)
-      continue
-    }
+  if @pick(cargo, trip, moment) is some(offer) { return offer }
 
-    if @next_of(:ordinary, cargo, from, now) is some(offer) { return offer }
-    if first_in(edit @failed, cargo, @search, from, now) is some(offer) {
-      @first_failed = @first_failed else offer.parcel
-      return offer
-    }
-
-    // Otherwise it retries only from the end, so that every parcel gets its turn.
-    kinds = Kind.all.filter(kind => has_come(@lane(kind).retry_at, moment))
-    if kinds.is_empty() { break }
-    for kind in kinds { @retry(kind) }
+  // It retries only from the end, so that every parcel gets its turn.
+  for kind in Kind.all {
+    if has_come(@lane(kind).retry_at, moment) { @retry(kind) }
   }
 
+  if @pick(cargo, trip, moment) is some(offer) { return offer }
   distant = MonotonicTime.distant_future()
   @last_seen = cargo.last_number
   @resume_at = min(@notices.retry_at else distant, @reports.retry_at else distant)
   none
 }
 
-fn Itinerary.next_of(edit self, kind: Kind, cargo: Cargo, from: Endpoint, now: HutTime) -> Offer? {
-  edit lane = if kind is :notice { @notices } else { @reports }
-  if first_in(edit lane.due, cargo, @search, from, now) is some(offer) { return offer }
-  found = cargo.first_offer(kind, @search, from, now)
+fn Itinerary.pick(edit self, cargo: Cargo, trip: Trip, moment: MonotonicTime) -> Offer? {
+  claim if result is some(offer) { cargo.may_offer(offer, trip.now) }
+  claim (old self).is_in_order(result, cargo, trip)
+
+  if @next_of(:notice, cargo, trip) is some(offer) { return offer }
+  if has_come(@cut_in_at, moment) {
+    @retry(:notice)
+    if @next_of(:notice, cargo, trip) is some(offer) { return offer }
+  }
+
+  if @next_of(:ordinary, cargo, trip) is some(offer) { return offer }
+  found = first_in(edit @failed, cargo, trip)
+  @first_failed = @first_failed else found?.parcel
+  found
+}
+
+// Whether it has moved on through nothing but the parcels of this kind.
+spec fn Itinerary.has_moved_only(self, kind: Kind, before: Itinerary) -> Bool {
+  @search.failed == before.search.failed
+    and (every stop in before.failed { @failed.has(stop) })
+    and if kind is :notice {
+      @reports.due == before.reports.due and @search.reports_after == before.search.reports_after
+    }
+}
+
+fn Itinerary.next_of(edit self, kind: Kind, cargo: Cargo, trip: Trip) -> Offer? {
+  claim if result is some(offer) {
+    cargo.may_offer(offer, trip.now) and offer.kind == kind and not @search.failed.has(offer.parcel)
+  }
+
+  claim if (old self).has_due(kind, cargo, trip) { result is not none }
+  claim @has_moved_only(kind, old self)
+
+  if first_in(edit @lane(kind).due, cargo, trip) is some(offer) {
+    if offer.kind != kind { panic("a parcel's kind never changes") }
+    return offer
+  }
+
+  found = cargo.first_offer(kind, @search, trip)
   @search.pass(kind, found?.parcel else cargo.last_number)
   found
 }
 
 // Removes stops until it finds one with something to offer.
-fn first_in(
-  edit stops: Deque<Stop>,
-  cargo: Cargo,
-  search: Search,
-  from: Endpoint,
-  now: HutTime,
-) -> Offer? {
+fn first_in(edit stops: Deque<Stop>, cargo: Cargo, trip: Trip) -> Offer? {
+  claim if result is some(offer) {
+    cargo.may_offer(offer, trip.now)
+      and any stop in old stops { cargo.goes_on_from(offer, stop, trip.to) }
+  }
+
+  claim if can_send_any(old stops, cargo, trip) { result is not none }
+  claim every stop in stops { (old stops).has(stop) }
+
   while stops.pop_front() is some(stop) {
-    if cargo.offer_at(stop, search, from, now) is some(offer) { return offer }
+    if cargo.offer_at(stop, trip) is some(offer) { return offer }
   }
 
   none
 }
 
 fn Itinerary.retry(edit self, kind: Kind) {
+  claim @has_moved_only(kind, old self)
+
   if kind is :notice { @cut_in_at = none }
   @lane(kind).retry_at = none
   put_off = replace(edit @lane(kind).put_off, [])
