@@ -798,8 +798,8 @@ pub fn Cargo.first_offer(self, kind: Kind, search: Search, trip: Trip) -> Offer?
 
     number = row.key()
     parcel = row.value()
-    if parcel.kind() != kind { continue }
-    if parcel.is_held_by(trip.to) or search.failed.has(number) { continue }
+    if parcel.kind() != kind or search.failed.has(number) { continue }
+    if parcel.is_held_by(trip.to) or not @bundles.has(number) { continue }
     if @offer_at(Stop { parcel: number }, trip) is some(offer) { return offer }
   }
 
