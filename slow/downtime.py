@@ -20,18 +20,18 @@ class Address:
         self.port = port
 
 
-def bring(port, to, sequences, lifetime):
+def bring(port, to, sequences, lifetime, payload):
     peak = Neighbor(Address(port), "peak")
     for sequence in sequences:
         endpoints = [[1, f"//{to}/"], [1, SOURCE], [1, 0]]
-        peak.send(bundle(with_crc16([7, 0, 1, *endpoints, [0, sequence], lifetime]), b"x"))
+        peak.send(bundle(with_crc16([7, 0, 1, *endpoints, [0, sequence], lifetime]), payload))
 
 
-def fill(hut, batch, to, lifetime):
+def fill(hut, batch, to, lifetime, payload=b"x"):
     sequences = range(batch * ROWS, (batch + 1) * ROWS)
     with ProcessPoolExecutor(SESSIONS) as pool:
         shares = [sequences[i::SESSIONS] for i in range(SESSIONS)]
-        for job in [pool.submit(bring, hut.port, to, share, lifetime) for share in shares]:
+        for job in [pool.submit(bring, hut.port, to, share, lifetime, payload) for share in shares]:
             job.result()
 
 
