@@ -1,7 +1,7 @@
 # Notes
 
 ## Open questions
-None.
+- **Should a hut remember more than 64 neighbors' progress between contacts?** It doesn't. If more than 64 keep coming and going, each may be sent the same notices at every contact, and on a brief link those could crowd out a report. The alternative is a saved record that grows with every name that connects.
 
 ## Rules that must always hold
 1. An expired report is never forwarded or delivered.
