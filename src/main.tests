@@ -12,17 +12,59 @@ import ./bundle { Bundle, Fragment, Primary }
 import ./downtime { Correction }
 import ./messages { Ack, Extension, Init, Message, RefuseReason, Segment }
 import ./neighbors {
-  accept, collect, offered, dial, hand_over, hear, init, is_unacceptable, join, join_with,
-  parse_all, receive_large, send_large, tell, transfer,
+  accept, bring, collect, dial, hang_up, hear, init, is_unacceptable, join, join_with, offered,
+  parse_all, passed_ages, receive_large, send_large, tell, transfer,
 }
 import ./notices
 import ./reassembly { Span }
-import ./samples { aged, fragment, node, notice, report, with_hops }
-import ./wardens { ask, cut_power_for, listed }
+import ./samples { age_in_seconds, aged, fragment, node, notice, report, texts, with_hops }
+import ./state { State }
+import ./wardens { age_of_first_report, are_about, ask, listed, listed_ages, seconds, upload }
 
 with scenarios
 
-fn with_hut(scenario: fn()) { scenarios.run(main, settings: wardens.col, scenario) }
+// ## Running a hut
+
+// Its inbox and its cargo each have room for one report of 600,000 bytes.
+pub const small = ["--storage-mb", "1"]
+
+pub const dateless = ["--ignore-calendar"]
+
+// Its desk is on the port that a scene calls by default.
+pub fn arguments(options: [Str] = [], name: Str = "col") -> List<Str> {
+  copy ["--node", name, "--desk", "8090", "--listen", "0.0.0.0:4556"][..] + options
+}
+
+pub fn with_hut(options: [Str] = [], name: Str = "col", autostart: Bool = true, scene: fn()) {
+  scenarios.run(main, autostart: autostart, settings: arguments(options, name), scene)
+}
+
+// The hut starts on the data that `fill` makes, which may be too much to give it in a scene.
+pub fn with_saved_hut(fill: concurrent fn(edit State), options: [Str] = [], scene: fn()) {
+  scenarios.run(() => main_after(fill), settings: arguments(options), scene)
+}
+
+fn main_after(fill: concurrent fn(edit State)) -> u8 {
+  save(fill) catch _ { panic("the disk works") }
+  main()
+}
+
+fn save(fill: concurrent fn(edit State)) {
+  with saved_state.Store = database.open_in("data", store_options) {
+    database.change(rules.no_caller(), (state, _) => fill(edit state))
+  }
+}
+
+pub fn restart() {
+  scenarios.kill()
+  start([])
+}
+
+pub fn cut_power_for(time: Duration) {
+  power_loss()
+  wait(time)
+  start([])
+}
 
 // ## Wardens
 
@@ -74,8 +116,6 @@ test "a report that can't be saved isn't confirmed" {
 
 // ## Time
 
-fn age_of_first_report() -> Text { ask("READ 1").words().get(3) else panic("it's not there") }
-
 test "a report ages and expires by the time that it's held, whatever the calendar says" {
   with_hut(() => {
     expect ask("POST col 64s x") == "OK"
@@ -101,8 +141,7 @@ test "time spent powered off counts, and a calendar that makes no sense counts a
 }
 
 test "a hut that ignores its calendar keeps its reports when that jumps" {
-  settings: List<Str> = copy wardens.col[..] + ["--ignore-calendar", "--assumed-downtime", "10m"]
-  scenarios.run(main, settings: settings, () => {
+  with_hut(["--ignore-calendar", "--assumed-downtime", "10m"], () => {
     expect ask("POST col 1d x") == "OK"
     wait(3s)
     move_clock(24h * 30)
@@ -278,7 +317,7 @@ test "a bundle that's expired, damaged, anonymous or a status report is refused"
     segment = Segment { is_start: true, is_end: true, transfer: 3, bytes: bad }
     expect tell("peak", [:segment(segment)]) == [:refuse(:not_acceptable, 3)]
     expect ask("INBOX") == "OK 0"
-    expect hand_over("peak", fine)
+    expect bring("peak", fine)
   })
 }
 
@@ -286,7 +325,7 @@ test "a bundle with a creation time and no age starts at zero" {
   fine = report("col", "x")
   with_hut(() => {
     _ = join("peak")
-    expect hand_over("peak", Bundle {
+    expect bring("peak", Bundle {
       ..fine,
       age_ms: none,
       primary: Primary { ..fine.primary, created: 1 },
@@ -306,7 +345,7 @@ test "reports that differ only in their source, creation time or sequence number
   )
   with_hut(() => {
     _ = join("peak")
-    expect hand_over("peak", first) and hand_over("peak", Bundle { ..first, primary })
+    expect bring("peak", first) and bring("peak", Bundle { ..first, primary })
     expect ask(if primary.destination == node("col") { "INBOX" } else { "CARGO" })
       .starts_with("OK 2")
   })
@@ -317,19 +356,19 @@ test "pieces and receipts outlast a power failure" {
   with_hut(() => {
     _ = join("peak")
     for (start, end) in [(5, 9), (0, 3), (5, 9), (1, 4)] {
-      expect hand_over("peak", fragment(whole, start, end))
+      expect bring("peak", fragment(whole, start, end))
     }
 
     expect ask("INBOX") == "OK 0"
     cut_power_for(0s)
     _ = join("lake")
-    expect hand_over("lake", fragment(whole, 2, 7))
+    expect bring("lake", fragment(whole, 2, 7))
     expect ask("READ 1").ends_with("\nAvalanche")
     expect ask("DELETE 1") == "OK"
 
     cut_power_for(0s)
     _ = join("pass")
-    expect hand_over("pass", whole)
+    expect bring("pass", whole)
     expect ask("INBOX") == "OK 0"
   })
 }
@@ -339,7 +378,7 @@ test "neighbors that bring the same report at once deliver it once" {
   pieces = [fragment(whole, 0, 6), fragment(whole, 3, 9), fragment(whole, 0, 9)]
   with_hut(() => {
     for i in 0..3 { _ = join("hut{i}") }
-    acks = simulate(only: [], () => tasks.map_index(3, i => hand_over("hut{i}", pieces[i])))
+    acks = simulate(only: [], () => tasks.map_index(3, i => bring("hut{i}", pieces[i])))
     expect acks == [true, true, true]
     expect ask("INBOX").starts_with("OK 1\n") and ask("READ 1").ends_with("\nAvalanche")
   })
@@ -349,9 +388,9 @@ test "a warden who deletes a report as copies of it arrive doesn't see it again"
   whole = report("col", "Avalanche")
   with_hut(() => {
     for i in 0..2 { _ = join("hut{i}") }
-    expect hand_over("hut0", whole)
+    expect bring("hut0", whole)
     results = simulate(only: [], () => tasks.map_index(3, i => {
-      if i == 2 { ask("DELETE 1") == "OK" } else { hand_over("hut{i}", fragment(whole, i, 9)) }
+      if i == 2 { ask("DELETE 1") == "OK" } else { bring("hut{i}", fragment(whole, i, 9)) }
     }))
 
     expect results == [true, true, true] and ask("INBOX") == "OK 0"
@@ -373,10 +412,10 @@ test "a report with the longest name and the largest numbers is kept through a r
   whole = Bundle { primary, age_ms: most - 60_000, payload: copy "Avalanche".bytes }
   with_hut(() => {
     _ = join("peak")
-    expect hand_over("peak", fragment(whole, 4, 9))
+    expect bring("peak", fragment(whole, 4, 9))
     cut_power_for(0s)
     _ = join_with("peak again", init("peak"))
-    expect hand_over("peak again", fragment(whole, 0, 4))
+    expect bring("peak again", fragment(whole, 0, 4))
     expect ask(listing).starts_with(if to == "col" { "OK 1\n" } else { "OK 2 " })
     wait(1m + hut_clock.save_interval)  // `CARGO` counts a bundle until it's cleared away.
     expect ask(listing).starts_with("OK 0")
@@ -393,16 +432,15 @@ test "a transfer that can't be saved is refused" {
 
 test "a full hut refuses more from wardens and neighbors, and drops nothing to make room" {
   (to, listing) = each(("col", "INBOX"), ("lake", "CARGO"))
-  settings: List<Str> = copy wardens.col[..] + ["--storage-mb", "1"]
   text = "x".repeat(2000)
-  scenarios.run(main, settings: settings, () => {
+  with_hut(small, () => {
     size = (1 << 20) - 1000
     expect ask("UPLOAD {to} 1h {size}\n{"x".repeat(size - 1)}") == "OK"
     expect ask("POST {to} 1h {text}") == "ERR no_room"
     _ = join_with("stranger", Init { ..init("peak"), node_id: [] })
     expect tell("stranger", [transfer(4, report(to, text))]) == [:refuse(:no_resources, 4)]
     expect ask(listing).starts_with("OK 1")
-    expect hand_over("stranger", report(to, "Ice", 2))
+    expect bring("stranger", report(to, "Ice", 2))
   })
 }
 
@@ -411,26 +449,24 @@ test "whatever fails, an acknowledged report is kept, and sending it again deliv
   whole = report("col", "Avalanche")
   with_hut(() => {
     _ = join("peak")
-    expect hand_over("peak", fragment(whole, 0, 5))
-    was_acknowledged = simulate(() => hand_over("peak", fragment(whole, 4, 9)))
+    expect bring("peak", fragment(whole, 0, 5))
+    was_acknowledged = simulate(() => bring("peak", fragment(whole, 4, 9)))
     cut_power_for(0s)
     if was_acknowledged { expect ask("READ 1").ends_with("\nAvalanche") }
 
     _ = join("lake")
-    expect hand_over("lake", fragment(whole, 4, 9))
+    expect bring("lake", fragment(whole, 4, 9))
     expect ask("INBOX").starts_with("OK 1\n") and ask("READ 1").ends_with("\nAvalanche")
   })
 }
 
 // ## Forwarding
 
-fn age_in_seconds(carried: Bundle) -> u64? { carried.age_ms.map(ms => ms / 1000) }
-
 test "a bundle is passed on with the time that it was held added to its age" {
   original = Bundle { ..report("lake", "Rockfall"), age_ms: 100_000 }
   with_hut(() => {
     _ = join("peak")
-    expect hand_over("peak", original)
+    expect bring("peak", original)
     wait(1m)
     cut_power_for(2m)
     heard = join("lake")
@@ -466,7 +502,7 @@ test "every piece of a report leaves with the age of the oldest, whichever came 
   with_hut(() => {
     _ = join("peak")
     for piece in pieces {
-      expect hand_over("peak", piece)
+      expect bring("peak", piece)
       wait(1m)
     }
 
@@ -514,9 +550,9 @@ test "a report that an older copy expires partway through its transfer isn't fin
   carried = report("lake", "Ice")
   with_hut(() => {
     _ = join("peak")
-    expect hand_over("peak", carried)
+    expect bring("peak", carried)
     expect join_with("lake", init("lake", segment_mru: 4)).size == 8
-    _ = hand_over("peak", Bundle { ..carried, age_ms: each(u64(86_399_000), 86_400_001) })
+    _ = bring("peak", Bundle { ..carried, age_ms: each(u64(86_399_000), 86_400_001) })
     wait(each(2s, 20s))  // After the longer wait, it has been cleared away.
     ack = Ack { is_start: true, is_end: false, transfer: 0, size: 4 }
     expect tell("lake", [:ack(ack)]) == [:term(:unknown, false)]
@@ -542,15 +578,15 @@ test "a report that comes back in fragments isn't carried a second time" {
   whole = report("lake", "Avalanche")
   with_hut(() => {
     _ = join("peak")
-    expect hand_over("peak", whole)
+    expect bring("peak", whole)
     load = ask("CARGO")
     for (start, end) in [(0, 5), (5, 9), (0, 4)] {
-      expect hand_over("peak", fragment(whole, start, end))
+      expect bring("peak", fragment(whole, start, end))
     }
 
     expect ask("CARGO") == load
     expect accept("lake", join("lake")) == []
-    expect hand_over("peak", fragment(whole, 4, 9))
+    expect bring("peak", fragment(whole, 4, 9))
     expect ask("CARGO") == "OK 0 0"
   })
 }
@@ -559,8 +595,8 @@ test "a whole report is accepted around many fragments, and each byte goes on on
   whole = report("glen", "abcdefghijkl")
   with_hut(() => {
     _ = join("peak")
-    for at in 1..10 by 2 { expect hand_over("peak", fragment(whole, at, at + 1)) }
-    expect hand_over("peak", whole)
+    for at in 1..10 by 2 { expect bring("peak", fragment(whole, at, at + 1)) }
+    expect bring("peak", whole)
     passed = collect("glen").sorted_by(piece => piece.place().offset)
     expect passed.flat_map(piece => piece.payload) == whole.payload
   })
@@ -570,45 +606,35 @@ test "copies of the reports that a hut has delivered aren't carried again" {
   reports = [u64(1), 2].map(sequence => report("lake", "Ice", sequence))
   with_hut(() => {
     _ = join("peak")
-    for it in reports { expect hand_over("peak", it) }
+    for it in reports { expect bring("peak", it) }
     expect collect("lake").size == 2
-    for it in reports { expect hand_over("peak", it) }
+    for it in reports { expect bring("peak", it) }
     expect ask("CARGO") == "OK 0 0" and join("glen") == []
   })
 }
 
-// Saves the data of a hut from which lake has taken 100,000 reports, of which the first expires
-// soonest.
-fn save_many_deliveries() {
-  with saved_state.Store = database.open_in("data", store_options) {
-    database.change(rules.no_caller(), (state, _) => {
-      for number in 1..=100_000 {
-        carried = report("lake", "x", u64(number))
-        life = Life.on_arrival(carried.primary.lifetime_ms, u64(100_001 - number), 0)
-        _ = state.cargo.admit(carried, :nowhere, life, 0, Quota { bytes: 1000 })
-        state.cargo.hand_over(number, node("lake"), Span { start: 0, end: 1 })
-      }
-    })
+// Lake has taken 100,000 reports, of which the first expires soonest.
+fn add_many_deliveries(edit state: State) {
+  for number in 1..=100_000 {
+    carried = report("lake", "x", u64(number))
+    life = Life.on_arrival(carried.primary.lifetime_ms, u64(100_001 - number), 0)
+    _ = state.cargo.admit(carried, :nowhere, life, 0, Quota { bytes: 1000 })
+    state.cargo.hand_over(number, node("lake"), Span { start: 0, end: 1 })
   }
-}
-
-fn main_after_many_deliveries() -> u8 {
-  save_many_deliveries() catch _ { panic("the disk works") }
-  main()
 }
 
 test "a hut remembers 100,000 deliveries, and forgets one only for the next" {
   set_time_limit(300s)
-  scenarios.run(main_after_many_deliveries, settings: wardens.col, () => {
+  with_saved_hut(add_many_deliveries, () => {
     _ = join("peak")
-    expect hand_over("peak", report("lake", "x", 100_001))
+    expect bring("peak", report("lake", "x", 100_001))
     expect collect("glen").size == 1 and join_with("glen again", init("glen")) == []
-    expect hand_over("peak", report("lake", "x", 1)) and hear("glen") == []
+    expect bring("peak", report("lake", "x", 1)) and hear("glen") == []
 
     expect collect("lake").size == 1
-    for sequence in [u64(2), 100_001] { expect hand_over("peak", report("lake", "x", sequence)) }
+    for sequence in [u64(2), 100_001] { expect bring("peak", report("lake", "x", sequence)) }
     expect ask("CARGO") == "OK 0 0"
-    expect hand_over("peak", report("lake", "x", 1))
+    expect bring("peak", report("lake", "x", 1))
     expect offered(hear("glen")).primary.sequence == 1
   })
 }
@@ -659,7 +685,7 @@ test "a copy isn't acknowledged while the first is still on its way to the disk"
   with_hut(() => {
     for name in ["peak", "pass"] { _ = join(name) }
     set_disk_fault(:slow(4s))
-    expect not hand_over("peak", carried) and not hand_over("pass", carried)
+    expect not bring("peak", carried) and not bring("pass", carried)
   })
 }
 
@@ -667,7 +693,7 @@ test "whatever fails, an acknowledged bundle is passed on, and is no younger" {
   original = Bundle { ..report("lake", "Rockfall"), age_ms: 100_000 }
   with_hut(() => {
     _ = join("peak")
-    was_acknowledged = simulate(() => hand_over("peak", original))
+    was_acknowledged = simulate(() => bring("peak", original))
     wait(4s)
     cut_power_for(0s)
     heard = join("lake")
@@ -684,12 +710,9 @@ test "a report that has expired in the cargo doesn't come back, even after a res
   brief = aged(report("glen", "Ice"), 0s, 2s)
   with_hut(() => {
     _ = join("peak")
-    expect hand_over("peak", brief)
+    expect bring("peak", brief)
     wait(12s)
-    if each(false, true) {
-      scenarios.kill()
-      start([])
-    }
+    if each(false, true) { restart() }
 
     _ = join_with("peak again", init("peak"))
     expect is_unacceptable("peak again", brief)
@@ -713,7 +736,7 @@ test "once a piece has expired, the rest of its report is refused" {
   whole = report(each("col", "glen"), "abcd")
   with_hut(() => {
     _ = join("peak")
-    expect hand_over("peak", aged(fragment(whole, 0, 2), 1h - 2s))
+    expect bring("peak", aged(fragment(whole, 0, 2), 1h - 2s))
     wait(each(3s, 12s))  // After the longer wait, it has been cleared away.
     expect is_unacceptable("peak", aged(fragment(whole, 2, 4), 0s))
     expect ask("INBOX") == "OK 0" and join("glen") == []
@@ -737,7 +760,7 @@ test "when an expired copy and a younger one come at once, the report ends up ex
       _ = join_with("hut{i}", Init { ..init("peak"), node_id: [] })
     }
 
-    acks = simulate(only: [], () => tasks.map_index(2, i => hand_over("hut{i}", copies[i])))
+    acks = simulate(only: [], () => tasks.map_index(2, i => bring("hut{i}", copies[i])))
     expect not acks[1] and is_unacceptable("hut0", fresh)
     expect ask("INBOX") == "OK 0" and join("glen") == []
   })
@@ -765,38 +788,28 @@ fn Litter.piece(self, number: Size) -> Bundle {
   aged(whole, 0s, 1m)
 }
 
-// Saves the data of a hut that has been given litter which lives for a minute.
-fn save_litter(litter: Litter) {
+// It lives for a minute.
+fn add_litter(edit state: State, litter: Litter) {
   quota = Quota { bytes: 1 << 20 }
   life = Life.on_arrival(60_000, 0, 0)
-  with saved_state.Store = database.open_in("data", store_options) {
-    database.change(rules.no_caller(), (state, _) => {
-      for number in 1..=litter_count {
-        piece = litter.piece(number)
-        expect :kept == match litter {
-          :notices => notices.admit(edit state, piece, :nowhere, life, 0, quota)
-          :listed | :gathering => state.inbox.admit(piece, life, 0, quota)
-          :held | :delivered | :held_parts => state.cargo.admit(piece, :nowhere, life, 0, quota)
-        }
+  for number in 1..=litter_count {
+    piece = litter.piece(number)
+    expect :kept == match litter {
+      :notices => notices.admit(edit state, piece, :nowhere, life, 0, quota)
+      :listed | :gathering => state.inbox.admit(piece, life, 0, quota)
+      :held | :delivered | :held_parts => state.cargo.admit(piece, :nowhere, life, 0, quota)
+    }
 
-        if litter is :delivered {
-          state.cargo.hand_over(number, node("lake"), Span { start: 0, end: 1 })
-        }
-      }
-    })
+    if litter is :delivered {
+      state.cargo.hand_over(number, node("lake"), Span { start: 0, end: 1 })
+    }
   }
-}
-
-fn main_after_litter(litter: Litter) -> u8 {
-  save_litter(litter) catch _ { panic("the disk works") }
-  main()
 }
 
 test "whatever has expired, all its room is free in ten seconds, and just what's alive is left" {
   set_time_limit(120s)
   litter = each(Litter.all)
-  settings: List<Str> = copy wardens.col[..] + ["--storage-mb", "1"]
-  scenarios.run(() => main_after_litter(litter), settings: settings, () => {
+  with_saved_hut((edit state) => add_litter(edit state, litter), small, () => {
     expect ask("POST all 1h Ice") == "OK" and upload("all", "Soup", lifetime: "1m") == "OK"
     wait(70s)
     expect ask("CARGO").starts_with("OK 1 ") and texts(collect("moor")) == ["Ice"]
@@ -807,13 +820,11 @@ test "whatever has expired, all its room is free in ten seconds, and just what's
 
 // ## Notices
 
-fn texts(bundles: [Bundle]) -> List<Text> { bundles.map(it => it.payload.utf8_lossy()) }
-
 test "a notice's pieces go on as they come, and it's listed once it's whole" {
   whole = notice("abcdef")
   with_hut(() => {
     _ = join("peak")
-    for start in [0, 4] { expect hand_over("peak", fragment(whole, start, start + 2)) }
+    for start in [0, 4] { expect bring("peak", fragment(whole, start, start + 2)) }
     expect ask("INBOX") == "OK 0" and texts(collect("glen")) == ["ab", "ef"]
     expect tell("peak", [transfer(0, fragment(whole, 1, 5))]) is [:ack(_)]
     expect ask("READ 1").ends_with("\nabcdef")
@@ -825,21 +836,17 @@ test "a notice's pieces go on as they come, and it's listed once it's whole" {
 }
 
 test "a hut named all carries notices like any other" {
-  scenarios.run(
-    main,
-    settings: ["--node", "all", "--desk", "8090", "--listen", "127.0.0.1:4556"],
-    () => {
-      expect ask("POST all 1h Ice\nPOST dtn://all/ 1h Soup") == "OK\nOK"
-      expect ask("INBOX").starts_with("OK 2\n") and texts(collect("glen")) == ["Ice"]
-    },
-  )
+  with_hut(name: "all", () => {
+    expect ask("POST all 1h Ice\nPOST dtn://all/ 1h Soup") == "OK\nOK"
+    expect ask("INBOX").starts_with("OK 2\n") and texts(collect("glen")) == ["Ice"]
+  })
 }
 
 test "an older copy ages a notice in the inbox and the cargo, and expires it from both" {
   fresh = notice("Ice")
   with_hut(() => {
     _ = join("peak")
-    expect hand_over("peak", fresh) and hand_over("peak", aged(fresh, 50m))
+    expect bring("peak", fresh) and bring("peak", aged(fresh, 50m))
     expect ask("INBOX") == "OK 1\n1 dtn://peak/ 3000s 3 Ice"
     expect collect("glen").map(age_in_seconds) == [3000]
     expect is_unacceptable("peak", each(aged(fresh, 2h), with_hops(aged(fresh, 2h), 3)))
@@ -854,9 +861,9 @@ test "a notice with no hops left is only listed, until a copy comes that can go 
   (first, second, age) = each((0s, 0s, u64(1)), (50m, 0s, u64(3001)), (0s, 50m, u64(3000)))
   with_hut(() => {
     _ = join("peak")
-    expect hand_over("peak", with_hops(aged(notice("Ice"), first), 3))
+    expect bring("peak", with_hops(aged(notice("Ice"), first), 3))
     expect ask("INBOX").starts_with("OK 1\n") and join("glen") == [] and hear("glen") == []
-    expect hand_over("peak", with_hops(aged(notice("Ice"), second), 1))
+    expect bring("peak", with_hops(aged(notice("Ice"), second), 1))
     passed = offered(hear("glen"))
     expect passed.hops?.count == 2 and age_in_seconds(passed) == age
     expect ask("INBOX") == "OK 1\n1 dtn://peak/ {age}s 3 Ice"
@@ -885,8 +892,8 @@ test "a bundle that contradicts a notice is refused, and neither ages nor finish
 
   with_hut(() => {
     _ = join("peak")
-    expect hand_over("peak", fragment(notice("abcd"), 0, 2)) and is_unacceptable("peak", bad)
-    expect ask("INBOX") == "OK 0" and hand_over("peak", notice("abcd"))
+    expect bring("peak", fragment(notice("abcd"), 0, 2)) and is_unacceptable("peak", bad)
+    expect ask("INBOX") == "OK 0" and bring("peak", notice("abcd"))
     expect age_of_first_report() == "0s" and collect("glen").map(age_in_seconds) == [0, 0]
   })
 }
@@ -897,13 +904,13 @@ test "a notice and an ordinary report can't share an ID, and the second changes 
   (first, second) = if each(false, true) { (ordinary, for_all) } else { (for_all, ordinary) }
   with_hut(() => {
     _ = join("peak")
-    expect hand_over("peak", fragment(first, 0, 2))
+    expect bring("peak", fragment(first, 0, 2))
     before = ask("INBOX\nCARGO")
     for age in [0s, 2h] {
       expect is_unacceptable("peak", aged(fragment(second, 2, 4), age))
     }
 
-    expect ask("INBOX\nCARGO") == before and hand_over("peak", fragment(first, 2, 4))
+    expect ask("INBOX\nCARGO") == before and bring("peak", fragment(first, 2, 4))
   })
 }
 
@@ -915,7 +922,7 @@ test "notices are listed by their inbox numbers, and one that's deleted is still
     expect ask("NOTICES x") == "ERR number" and ask("DELETE 2") == "OK"
     expect texts(collect("all")) == ["Ice", "Wind"]
     taken = collect("glen")
-    expect texts(taken) == ["Ice", "Wind"] and hand_over("glen", taken[0])
+    expect texts(taken) == ["Ice", "Wind"] and bring("glen", taken[0])
     for _ in 0..2 {
       expect listed("INBOX") == ["1 Soup", "3 Wind"] and ask("CARGO").starts_with("OK 2 ")
       wait(15s)
@@ -925,23 +932,13 @@ test "notices are listed by their inbox numbers, and one that's deleted is still
 
 // ## Room for notices
 
-// Its inbox and its cargo each have room for one report of 600,000 bytes.
-fn with_small_hut(scenario: fn()) {
-  settings: List<Str> = copy wardens.col[..] + ["--storage-mb", "1"]
-  scenarios.run(main, settings: settings, scenario)
-}
-
-fn upload(to: Str, word: Str, size: Size = 600_000, lifetime: Str = "1h") -> Text {
-  ask("UPLOAD {to} {lifetime} {size}\n{word.pad_end(size - 1)}")
-}
-
 fn large_notice(word: Str, sequence: u64 = 1) -> Bundle { notice(word.pad_end(600_000), sequence) }
 
 fn fill_inbox(lifetime: Str = "1h") { expect upload("col", "Soup", 1 << 20, lifetime) == "OK" }
 
 test "if the cargo has no room, a post leaves nothing, and a neighbor's notice is only listed" {
   photo = large_notice("Ice")
-  with_small_hut(() => {
+  with_hut(small, () => {
     expect upload("glen", "Soup") == "OK"
     expect upload("all", "Wind") == "ERR no_room" and ask("INBOX") == "OK 0"
     _ = join_with("peak", each(init("peak", transfer_mru: 1), Init { ..init("peak"), node_id: [] }))
@@ -956,7 +953,7 @@ test "if the cargo has no room, a post leaves nothing, and a neighbor's notice i
 
 test "a notice that only the inbox has no room for is carried, and enters once there's room" {
   photo = large_notice("Ice")
-  with_small_hut(() => {
+  with_hut(small, () => {
     expect upload("col", "Soup") == "OK"
     _ = join("peak")
     expect if each(false, true) {
@@ -966,8 +963,7 @@ test "a notice that only the inbox has no room for is carried, and enters once t
     }
 
     expect receive_large("glen", join("glen")).payload.size == 600_000 and ask("NOTICES") == "OK 0"
-    scenarios.kill()
-    start([])
+    restart()
     expect ask("DELETE 1") == "OK"
     wait(10s)
     expect listed("NOTICES") == ["2 Ice"] and ask("DELETE 2") == "OK"
@@ -979,11 +975,11 @@ test "a notice that only the inbox has no room for is carried, and enters once t
 
 test "a waiting notice is aged or expired by a copy, but not by one of another size" {
   (age, listing) = each((50m, "OK 1\n2 dtn://peak/ 3010s 3 Ice"), (2h, "OK 0"))
-  with_small_hut(() => {
+  with_hut(small, () => {
     fill_inbox()
     _ = join("peak")
-    expect hand_over("peak", notice("Ice")) and is_unacceptable("peak", aged(notice("Iced"), 2h))
-    _ = hand_over("peak", with_hops(aged(notice("Ice"), age), each(u64(0), 3)))
+    expect bring("peak", notice("Ice")) and is_unacceptable("peak", aged(notice("Iced"), 2h))
+    _ = bring("peak", with_hops(aged(notice("Ice"), age), each(u64(0), 3)))
     expect ask("DELETE 1") == "OK"
     wait(10s)
     expect ask("INBOX") == listing
@@ -991,7 +987,7 @@ test "a waiting notice is aged or expired by a copy, but not by one of another s
 }
 
 test "a notice with no hops left is refused if the inbox has no room" {
-  with_small_hut(() => {
+  with_hut(small, () => {
     fill_inbox()
     _ = join("peak")
     expect tell("peak", [transfer(0, with_hops(notice("Ice"), 3))]) == [:refuse(:no_resources, 0)]
@@ -999,22 +995,22 @@ test "a notice with no hops left is refused if the inbox has no room" {
 }
 
 test "a notice's last piece brings in those that were waiting, and their bytes win" {
-  with_small_hut(() => {
+  with_hut(small, () => {
     fill_inbox()
     _ = join("peak")
-    expect hand_over("peak", fragment(notice("abcd"), 0, 2)) and ask("DELETE 1") == "OK"
-    expect hand_over("peak", with_hops(fragment(notice("aXcd"), 1, 4), each(u64(0), 3)))
+    expect bring("peak", fragment(notice("abcd"), 0, 2)) and ask("DELETE 1") == "OK"
+    expect bring("peak", with_hops(fragment(notice("aXcd"), 1, 4), each(u64(0), 3)))
     expect listed("NOTICES") == ["2 abcd"]
   })
 }
 
 test "whole notices get the room first, in order, and one that doesn't fit holds up no other" {
-  with_small_hut(() => {
+  with_hut(small, () => {
     fill_inbox("1m")
     _ = join("peak")
-    expect hand_over("peak", fragment(large_notice("Half", 9), 0, 4))
+    expect bring("peak", fragment(large_notice("Half", 9), 0, 4))
     expect send_large("peak", large_notice("Ice", 8)) is :ack(_)
-    expect hand_over("peak", notice("Wind", 7))
+    expect bring("peak", notice("Wind", 7))
     wait(70s)
     expect listed("INBOX") == ["2 Ice", "3 Wind"]
 
@@ -1027,14 +1023,14 @@ test "whole notices get the room first, in order, and one that doesn't fit holds
 
 test "a notice enters once when its copies arrive as the warden makes room" {
   whole = notice("Snow")
-  with_small_hut(() => {
+  with_hut(small, () => {
     fill_inbox()
     for i in 0..2 {
       _ = join_with("hut{i}", Init { ..init("peak"), node_id: [] })
     }
 
     results = simulate(only: [], () => tasks.map_index(3, i => {
-      if i == 2 { ask("DELETE 1") == "OK" } else { hand_over("hut{i}", fragment(whole, i, 3 + i)) }
+      if i == 2 { ask("DELETE 1") == "OK" } else { bring("hut{i}", fragment(whole, i, 3 + i)) }
     }))
 
     wait(10s)
@@ -1044,11 +1040,11 @@ test "a notice enters once when its copies arrive as the warden makes room" {
 
 test "whatever fails, an acknowledged notice that had to wait is listed once, and is carried" {
   set_time_limit(120s)
-  with_small_hut(() => {
+  with_hut(small, () => {
     fill_inbox("3s")
     _ = join("peak")
     was_acknowledged = simulate(() => {
-      answer = hand_over("peak", notice("Ice"))
+      answer = bring("peak", notice("Ice"))
       wait(6s)
       answer
     })
@@ -1056,7 +1052,7 @@ test "whatever fails, an acknowledged notice that had to wait is listed once, an
     cut_power_for(0s)
     if not was_acknowledged {
       _ = join_with("peak again", init("peak"))
-      expect hand_over("peak again", notice("Ice"))
+      expect bring("peak again", notice("Ice"))
     }
 
     wait(10s)
@@ -1103,7 +1099,7 @@ test "a notice that's declined, or can't be made to fit, holds nothing up" {
   rigid.primary.flags = 4
   with_hut(() => {
     _ = join("peak")
-    expect hand_over("peak", rigid) and ask("POST glen 1h Soup\nPOST all 1h Ice") == "OK\nOK"
+    expect bring("peak", rigid) and ask("POST glen 1h Soup\nPOST all 1h Ice") == "OK\nOK"
     expect offered(join_with("lake", init("lake", transfer_mru: 1024))).payload == "Ice"
     heard = tell("lake", [:refuse(:not_acceptable, 0)])
     expect offered(heard).payload == "Soup" and accept("lake", heard) == []
@@ -1144,11 +1140,6 @@ test "on an idle link, a refused notice comes again in five minutes, whatever is
 }
 
 // ## Brief links
-
-fn hang_up(name: Str) {
-  scenarios.close(name)
-  wait(1s)
-}
 
 test "a report that's too large for a contact goes behind the others after two" {
   to = each("lake", "all")
@@ -1399,38 +1390,8 @@ test "whatever crowds come, a connected neighbor is sent each byte once" (steps:
 
 // ## Downtime
 
-fn with_dateless_hut(scenario: fn()) {
-  settings: List<Str> = copy wardens.col[..] + ["--ignore-calendar"]
-  scenarios.run(main, settings: settings, scenario)
-}
-
-fn restart() {
-  scenarios.kill()
-  start([])
-}
-
-fn seconds(word: Str?) -> Int { word?.trim_suffix("s").to_int() else panic("not an age") }
-
-fn listed_ages() -> List<Int> {
-  ask("INBOX").lines()[1..].map(line => seconds(line.words().get(2)))
-}
-
-fn passed_ages(neighbor: Str) -> List<Int> {
-  collect(neighbor).map(it => Int(age_in_seconds(it) else panic("it has no age")))
-}
-
-// An age may be ten seconds higher for each restart, and a scene here takes up to three more.
-fn are_about(ages: [Int], expected: [Int], restarts: Int = 1) -> Bool {
-  if ages.size != expected.size { return false }
-  for i, age in ages {
-    if not 0 <= age - expected[i] <= 10 * restarts + 3 { return false }
-  }
-
-  true
-}
-
 test "a corrected downtime counts for wardens and neighbors" {
-  with_dateless_hut(() => {
+  with_hut(dateless, () => {
     expect ask("POST col 2d Soup\nPOST lake 2d Rope") == "OK\nOK"
     restart()
     expect are_about(listed_ages(), [3600]) and ask("DOWNTIME 5h") == "OK"
@@ -1440,7 +1401,7 @@ test "a corrected downtime counts for wardens and neighbors" {
 }
 
 test "a downtime replaces the last figure, and leaves earlier times off as they were counted" {
-  with_dateless_hut(() => {
+  with_hut(dateless, () => {
     expect ask("POST col 2d Soup") == "OK"
     restart()
     for (time, age) in [("5h", 18_000), ("300m", 18_000), ("6h", 21_600)] {
@@ -1456,7 +1417,7 @@ test "a downtime replaces the last figure, and leaves earlier times off as they 
 }
 
 test "a notice that a correction expires is neither listed nor passed on" {
-  with_dateless_hut(() => {
+  with_hut(dateless, () => {
     expect ask("POST all 12h The pass is safe today\nPOST all 7d The bridge is out") == "OK\nOK"
     restart()
     expect ask("DOWNTIME 3d\nREAD 1") == "OK\nERR missing" and listed("NOTICES") == ["2 The"]
@@ -1467,13 +1428,13 @@ test "a notice that a correction expires is neither listed nor passed on" {
 
 test "a correction ages a report's pieces" {
   whole = aged(report("col", "abcd"), 0s, 12h)
-  with_dateless_hut(() => {
+  with_hut(dateless, () => {
     _ = join("peak")
-    expect hand_over("peak", aged(fragment(whole, 0, 2), 2h, 12h))
+    expect bring("peak", aged(fragment(whole, 0, 2), 2h, 12h))
     restart()
     _ = join_with("peak again", init("peak"))
     if each(false, true) {
-      expect ask("DOWNTIME 9h") == "OK" and hand_over("peak again", fragment(whole, 2, 4))
+      expect ask("DOWNTIME 9h") == "OK" and bring("peak again", fragment(whole, 2, 4))
       expect are_about(listed_ages(), [39_600])
     } else {
       expect ask("DOWNTIME 11h") == "OK" and is_unacceptable("peak again", fragment(whole, 2, 4))
@@ -1495,7 +1456,7 @@ test "a correction replaces the calendar's figure" {
 }
 
 test "a new hut has no downtime to correct, and a bad time closes the connection" {
-  with_dateless_hut(() => {
+  with_hut(dateless, () => {
     expect ask("DOWNTIME 5h\nINBOX") == "ERR downtime\nOK 0"
     restart()
     for line in ["DOWNTIME", "DOWNTIME 5", "DOWNTIME 3654d"] {
@@ -1509,7 +1470,7 @@ test "a new hut has no downtime to correct, and a bad time closes the connection
 
 test "a correction doesn't age what has come since the start, or is still coming" {
   wire = transfer(0, report("col", "Wind", 2)).encode()
-  with_dateless_hut(() => {
+  with_hut(dateless, () => {
     expect ask("POST col 2d Soup") == "OK"
     restart()
     _ = join("peak")
@@ -1522,12 +1483,12 @@ test "a correction doesn't age what has come since the start, or is still coming
 
 test "a copy that has come since the start counts only while it's the oldest" {
   fresh = aged(notice("Ice"), 0s, 48h)
-  with_dateless_hut(() => {
+  with_hut(dateless, () => {
     _ = join("peak")
-    expect hand_over("peak", with_hops(fresh, each(u64(0), 3)))
+    expect bring("peak", with_hops(fresh, each(u64(0), 3)))
     restart()
     _ = join_with("peak again", init("peak"))
-    expect hand_over("peak again", aged(fresh, 4h, 48h))
+    expect bring("peak again", aged(fresh, 4h, 48h))
     for (time, age) in [("3h", 14_400), ("5h", 18_000), ("1m", 14_400)] {
       expect ask("DOWNTIME {time}") == "OK"
       expect are_about(listed_ages() + passed_ages("hut{time}"), [age; 2])
@@ -1537,9 +1498,9 @@ test "a copy that has come since the start counts only while it's the oldest" {
 
 test "a lower figure makes live reports younger, and brings back none that has expired" {
   brief = aged(report(each("col", "glen", "dtn://all/~huts"), "Ice"), 0s, each(30m, 12h))
-  with_dateless_hut(() => {
+  with_hut(dateless, () => {
     _ = join("peak")
-    expect hand_over("peak", brief) and ask("POST col 7d Soup") == "OK"
+    expect bring("peak", brief) and ask("POST col 7d Soup") == "OK"
     restart()
     expect ask("DOWNTIME 3d\nDOWNTIME 10m") == "OK\nOK"
     expect are_about(listed_ages(), [600]) and join("glen") == []
@@ -1549,7 +1510,7 @@ test "a lower figure makes live reports younger, and brings back none that has e
 }
 
 test "a report that expires while a lower figure is on its way to the disk doesn't come back" {
-  with_dateless_hut(() => {
+  with_hut(dateless, () => {
     expect ask("POST col 3612s Soup") == "OK"
     restart()
     expect listed("INBOX") == ["1 Soup"]
@@ -1564,7 +1525,7 @@ const first_ack = Ack { is_start: true, is_end: false, transfer: 0, size: 4 }
 
 test "a transfer whose age is corrected isn't finished, and goes again unless it has expired" {
   (time, ages): (Str, List<Int>) = each(("10m", [600]), ("5h", [18_000]), ("3d", []))
-  with_dateless_hut(() => {
+  with_hut(dateless, () => {
     expect ask("POST lake 2d Rope") == "OK"
     restart()
     expect join_with("slow", init("lake", segment_mru: 4)).size == 8
@@ -1576,17 +1537,17 @@ test "a transfer whose age is corrected isn't finished, and goes again unless it
 
 test "a transfer goes on if a correction leaves its age alone, or only a copy changes it" {
   carried = report("lake", "Rope")
-  with_dateless_hut(() => {
+  with_hut(dateless, () => {
     _ = join("peak")
-    if each(false, true) { expect hand_over("peak", carried) }
+    if each(false, true) { expect bring("peak", carried) }
     restart()
     _ = join_with("peak again", init("peak"))
-    expect hand_over("peak again", aged(carried, 6h, 24h))
+    expect bring("peak again", aged(carried, 6h, 24h))
     expect join_with("slow", init("lake", segment_mru: 4)).size == 8
     expect if each(false, true) {
       ask("DOWNTIME 5h") == "OK"
     } else {
-      hand_over("peak again", aged(carried, 7h, 24h))
+      bring("peak again", aged(carried, 7h, 24h))
     }
 
     expect tell("slow", [:ack(first_ack)]) is [:segment(_)]
@@ -1594,7 +1555,7 @@ test "a transfer goes on if a correction leaves its age alone, or only a copy ch
 }
 
 test "a correction that can't be saved isn't confirmed, and can be given again" {
-  with_dateless_hut(() => {
+  with_hut(dateless, () => {
     expect ask("POST col 2d Soup") == "OK"
     restart()
     expect are_about(listed_ages(), [3600])
@@ -1608,16 +1569,16 @@ test "a correction that can't be saved isn't confirmed, and can be given again" 
 test "wardens who give figures as a copy and a new report arrive leave one of the figures" {
   set_time_limit(120s)
   arrivals = [aged(notice("Ice"), 4h, 48h), report("col", "Wind", 2)]
-  with_dateless_hut(() => {
+  with_hut(dateless, () => {
     _ = join("peak")
-    expect hand_over("peak", aged(notice("Ice"), 0s, 48h))
+    expect bring("peak", aged(notice("Ice"), 0s, 48h))
     restart()
     for i in 0..2 {
       _ = join_with("hut{i}", Init { ..init("peak"), node_id: [] })
     }
 
     results = simulate(only: [], () => tasks.map_index(4, i => {
-      if i < 2 { return hand_over("hut{i}", arrivals[i]) }
+      if i < 2 { return bring("hut{i}", arrivals[i]) }
       ask("DOWNTIME {i * 3}h", "warden {i}") == "OK"
     }))
 
@@ -1629,7 +1590,7 @@ test "wardens who give figures as a copy and a new report arrive leave one of th
 // Each start adds an hour, which is little beside the correction.
 test "whatever fails, a correction is made wholly or not at all, and stays if it got OK" {
   set_time_limit(120s)
-  with_dateless_hut(() => {
+  with_hut(dateless, () => {
     expect ask("POST col 9d Soup\nPOST all 9d Ice\nPOST lake 9d Rope") == "OK\nOK\nOK"
     restart()
     reply = simulate(() => ask("DOWNTIME 5d"))
@@ -1639,31 +1600,22 @@ test "whatever fails, a correction is made wholly or not at all, and stays if it
   })
 }
 
-fn main_after_half_a_correction() -> u8 {
-  save_half_a_correction() catch _ { panic("the disk works") }
-  main()
-}
-
-// Saves the data of a hut that has 1,100 notices, and stopped partway through adding five hours.
-fn save_half_a_correction() {
-  with saved_state.Store = database.open_in("data", store_options) {
-    database.change(rules.no_caller(), (state, _) => {
-      for sequence in 0..1100 {
-        posted = aged(notice("Ice", u64(sequence)), 0s, 48h)
-        life = Life.on_arrival(posted.primary.lifetime_ms, 0, 0)
-        _ = notices.admit(edit state, posted, :nowhere, life, 0, Quota { bytes: 1 << 20 })
-      }
-
-      state.advance_to(Mark { time: 10_000, date: Clock.now() })
-      expect state.begin_correction(Correction { run: 10_000, added_ms: 5h.ms() })
-      state.correct_some(500)
-    })
+// The hut has 1,100 notices, and stopped partway through adding five hours.
+fn add_half_a_correction(edit state: State) {
+  for sequence in 0..1100 {
+    posted = aged(notice("Ice", u64(sequence)), 0s, 48h)
+    life = Life.on_arrival(posted.primary.lifetime_ms, 0, 0)
+    _ = notices.admit(edit state, posted, :nowhere, life, 0, Quota { bytes: 1 << 20 })
   }
+
+  state.advance_to(Mark { time: 10_000, date: Clock.now() })
+  expect state.begin_correction(Correction { run: 10_000, added_ms: 5h.ms() })
+  state.correct_some(500)
 }
 
 test "a correction that was cut short is finished before any age is given" {
   set_time_limit(120s)
-  scenarios.run(main_after_half_a_correction, settings: wardens.col, () => {
+  with_saved_hut(add_half_a_correction, () => {
     for number in [1100, 501, 500, 1] {
       expect are_about([seconds(ask("READ {number}").words().get(3))], [18_010])
     }
@@ -1673,19 +1625,19 @@ test "a correction that was cut short is finished before any age is given" {
 // ## Starts that fail
 
 // Tries to start a hut that's stopped, while something else has one of its ports.
-fn fail_to_start(settings: [Str], taken_port: net.Port) {
+fn fail_to_start(options: [Str], taken_port: net.Port) {
   listen_at("squatter", taken_port)
   wait(10ms)
-  expect scenarios.run_command(settings.join(" ")).exit_code == 1
+  expect scenarios.run_command(arguments(options).join(" ")).exit_code == 1
   scenarios.close("squatter")
   wait(10ms)
 }
 
 test "a hut whose first start couldn't listen has never been off" {
-  scenarios.run(main, autostart: false, () => {
+  with_hut(autostart: false, () => {
     taken_port = each(net.Port(4556), 8090)
-    simulate(only: [], () => fail_to_start(wardens.col, taken_port))
-    start(wardens.col.map(word => "{word}"))
+    simulate(only: [], () => fail_to_start([], taken_port))
+    start(arguments().map(word => "{word}"))
     expect ask("DOWNTIME 5h") == "ERR downtime"
   })
 }
@@ -1696,16 +1648,15 @@ type Starts = List<Start> where it.size <= 4
 // Only a start that listens on both ports ends a time off, and so adds an assumed hour.
 test "whatever starts are tried, just those that listen count" (starts: Starts) {
   set_time_limit(120s)
-  settings: List<Str> = copy wardens.col[..] + ["--ignore-calendar"]
-  scenarios.run(main, settings: settings, () => {
+  with_hut(dateless, () => {
     expect ask("POST col 2d Soup\nPOST lake 2d Rope") == "OK\nOK"
     scenarios.kill()
     simulate(
       only: [],
       () => for it in starts {
         match it {
-          :desk_in_use => fail_to_start(settings, 8090)
-          :listen_in_use => fail_to_start(settings, 4556)
+          :desk_in_use => fail_to_start(dateless, 8090)
+          :listen_in_use => fail_to_start(dateless, 4556)
           :killed_at_once => {
             start([])
             scenarios.kill()
@@ -1724,13 +1675,8 @@ test "whatever starts are tried, just those that listen count" (starts: Starts) 
 
 // ## Calling
 
-fn with_calling_hut(scenario: fn()) {
-  settings: List<Str> = copy wardens.col[..] + ["--neighbor", "127.0.0.1:9000"]
-  scenarios.run(main, settings: settings, scenario)
-}
-
 test "a hut calls until its neighbor answers, speaks first, and says goodbye at a shutdown" {
-  with_calling_hut(() => {
+  with_hut(["--neighbor", "127.0.0.1:9000"], () => {
     expect ask("POST lake 1h Ice") == "OK"
     wait(5m)
     listen_at("lake", 9000)
@@ -1738,7 +1684,7 @@ test "a hut calls until its neighbor answers, speaks first, and says goodbye at 
     expect parse_all(write_bytes("lake", messages.contact_header, 1s).bytes()) is [:init(_)]
     heard = tell("lake", [:init(init("lake"))])
     expect offered(heard).payload == "Ice" and accept("lake", heard) == []
-    expect hand_over("lake", report("col", "Thanks"))
+    expect bring("lake", report("col", "Thanks"))
 
     since = checkpoint()
     send_sigterm()
@@ -1764,8 +1710,7 @@ fn ask_at(machine: TestHost, command: Str, lines: Size = 1) -> Text {
 test "whatever fails, a report crosses two links in fragments and is delivered once" {
   set_time_limit(120s)
   text = "0123456789".repeat(150)
-  settings = ["--node", "col", "--desk", "8090", "--listen", "0.0.0.0:4556"]
-  scenarios.run(main, settings: settings, () => {
+  with_hut(() => {
     lake = host("lake")
     lake.start_service("--node lake --listen 0.0.0.0:4556")
     calls = "--neighbor {lake.address()}:4556 --neighbor {main_host().address()}:4556"
@@ -1789,8 +1734,7 @@ test "whatever fails, a report crosses two links in fragments and is delivered o
 }
 
 test "a notice goes round a ring once, outlasts restarts, and reaches a hut that comes later" {
-  settings = ["--node", "col", "--desk", "8090", "--listen", "0.0.0.0:4556"]
-  scenarios.run(main, settings: settings, () => {
+  with_hut(() => {
     expect ask("POST all 2d The bridge is out") == "OK"
     for command in ["INBOX", "NOTICES"] {
       expect ask(command) == "OK 1\n1 dtn://col/ 0s 17 The bridge is out"
@@ -1803,8 +1747,7 @@ test "a notice goes round a ring once, outlasts restarts, and reaches a hut that
     for restarts in [false, true] {
       if restarts {
         for machine in [lake, glen] { machine.kill() }
-        scenarios.kill()
-        start([])
+        restart()
         for machine in [lake, glen] { machine.start() }
       }
 

@@ -1,7 +1,8 @@
 // Plays a neighboring hut in a scene. Its connection has the same name as it does.
-import server/scenarios { connect_to, write_bytes }
+import server/scenarios { close, connect_to, wait, write_bytes }
 import ./bundle { Bundle }
 import ./messages { Ack, Init, Message, Segment }
+import ./samples { age_in_seconds }
 
 pub fn init(name: Str, segment_mru: u64 = 1 << 20, transfer_mru: u64 = 1 << 30) -> Init {
   Init { keepalive_seconds: 0, segment_mru, transfer_mru, node_id: "dtn://{name}/".into_bytes() }
@@ -37,13 +38,18 @@ pub fn join_with(name: Str, offer: Init) -> List<Message> {
 
 pub fn join(name: Str) -> List<Message> { join_with(name, init(name)) }
 
+pub fn hang_up(name: Str) {
+  close(name)
+  wait(1s)
+}
+
 // A transfer in one segment.
 pub fn transfer(id: u64, carried: Bundle) -> Message {
   :segment(Segment { is_start: true, is_end: true, transfer: id, bytes: carried.encode() })
 }
 
-// Returns whether the hut gave the transfer its final acknowledgment.
-pub fn hand_over(name: Str, carried: Bundle) -> Bool {
+// Sends a bundle to the hut, and returns whether it got its final acknowledgment.
+pub fn bring(name: Str, carried: Bundle) -> Bool {
   ack = Ack { is_start: true, is_end: true, transfer: 0, size: u64(carried.encode().size) }
   tell(name, [transfer(0, carried)]).has(:ack(ack))
 }
@@ -75,6 +81,11 @@ pub fn collect(name: Str) -> List<Bundle> {
   }
 
   taken
+}
+
+// The same, but returns their ages in seconds.
+pub fn passed_ages(neighbor: Str) -> List<Int> {
+  collect(neighbor).map(it => Int(age_in_seconds(it) else panic("it has no age")))
 }
 
 // Sends a bundle that needs many segments, and returns the hut's answer to the last.

@@ -44,6 +44,10 @@ pub fn with_hops(carried: Bundle, count: u64) -> Bundle {
   Bundle { ..carried, hops: Hops { limit: 3, count } }
 }
 
+pub fn age_in_seconds(carried: Bundle) -> u64? { carried.age_ms.map(ms => ms / 1000) }
+
+pub fn texts(bundles: [Bundle]) -> List<Text> { bundles.map(it => it.payload.utf8_lossy()) }
+
 // What a new session of col's would offer to this neighbor.
 pub fn first_offer(cargo: Cargo, neighbor: Str, now: HutTime, mru: u64) -> Offer? {
   var itinerary = Itinerary(node(neighbor), mru)
