@@ -1,8 +1,8 @@
 // What has failed with a neighbor goes last.
 import tasks
-import server/scenarios { wait }
+import server/scenarios { set_disk_fault, wait }
 import ../bundle { Bundle, Fragment }
-import ../main { with_hut }
+import ../main { restart, with_hut }
 import ../messages { RefuseReason }
 import ../neighbors {
   accept, collect, hang_up, hear, init, join, join_with, offered, receive_large, tell,
@@ -69,6 +69,40 @@ test "what a neighbor has refused goes last at later contacts, however late, and
     expect answer_two(reason) == ["C", "D"]
     expect Set.of(answer_two(reason) + answer_two(reason)) == Set.of(["A", "B", "C"])
     expect texts(collect("glen")) == ["A", "B", "C"]
+  })
+}
+
+test "a restart forgets what a neighbor has refused" {
+  restarts = each(false, true)
+  with_hut(() => {
+    expect ask("POST lake 2d A") == "OK" and offered(join("lake")).payload == "A"
+    expect tell("lake", [:refuse(:no_resources, 0)]) == []
+    hang_up("lake")
+    expect ask("POST lake 2d B") == "OK"
+    if restarts { restart() }
+    expect texts(collect("lake")) == if restarts { ["A", "B"] } else { ["B", "A"] }
+  })
+}
+
+test "a failed bundle whose acknowledgment can't be saved stays last, but just for that contact" {
+  comes_back = each(false, true)
+  with_hut(() => {
+    expect ask("POST all 1h A") == "OK" and offered(join("lake")).payload == "A"
+    expect tell("lake", [:refuse(:no_resources, 0)]) == []
+    hang_up("lake")
+    var heard = join("lake")
+    set_disk_fault(:full)
+    expect accept("lake", heard) == []
+    set_disk_fault(:ok)
+    wait(290s)
+    expect ask("POST lake 1h a\nPOST lake 1h b") == "OK\nOK"
+    if comes_back { hang_up("lake") }
+    heard = if comes_back { join("lake") } else { hear("lake") }
+    wait(10s)
+    for text in if comes_back { ["A", "a", "b"] } else { ["a", "b", "A"] } {
+      expect offered(heard).payload == text
+      heard = accept("lake", heard)
+    }
   })
 }
 

@@ -3,10 +3,23 @@ import server/scenarios { wait }
 import ../bundle { Bundle }
 import ../main { with_hut }
 import ../messages { Message }
-import ../neighbors { accept, collect, init, join_with, offered, tell }
+import ../neighbors { accept, collect, hang_up, init, join, join_with, offered, tell }
+import ../samples { texts }
 import ../wardens { ask }
 
 with scenarios
+
+test "between contacts, a hut remembers what the latest 64 neighbors have" {
+  with_hut(() => {
+    expect ask("POST all 1d Ice") == "OK"
+    for i in 1..=65 {
+      expect texts(collect("hut{i}")) == ["Ice"]
+      hang_up("hut{i}")
+    }
+
+    expect join("hut2") == [] and texts(collect("hut1")) == ["Ice"]
+  })
+}
 
 // Lake's side of a session in which it has been offered at most one transfer of one segment.
 data Contact { heard: List<Message>, taken: List<Bundle> = [] }

@@ -1,8 +1,8 @@
 // What wardens can do at the desk.
 import tasks
-import server/scenarios { set_disk_fault, wait }
+import server/scenarios { set_disk_fault, wait, write_bytes }
 import ../main { cut_power_for, with_hut }
-import ../wardens { ask }
+import ../wardens { ask, listed }
 
 with scenarios
 
@@ -48,6 +48,34 @@ test "a report that can't be saved isn't confirmed" {
     set_disk_fault(:full)
     expect ask("POST col 1h x") == "ERR disk"
     set_disk_fault(:ok)
+    expect ask("INBOX") == "OK 0"
+  })
+}
+
+test "a list has up to 1,000 reports, and the next page has the rest" {
+  set_time_limit(120s)
+  with_hut(() => {
+    for _ in 0..1001 { expect ask("POST all 1d x") == "OK" }
+    for command in ["INBOX", "NOTICES"] {
+      expect listed(command) == List.filled_by(1000, i => "{i + 1} x")
+      expect listed("{command} 1000") == ["1001 x"]
+    }
+  })
+}
+
+test "a preview leaves out a character that it would cut in two" {
+  start = "x".repeat(79)
+  with_hut(() => {
+    expect ask("POST col 1h {start}é!") == "OK"
+    expect ask("INBOX") == "OK 1\n1 dtn://col/ 0s 82 {start}"
+    expect ask("READ 1") == "OK 1 dtn://col/ 0s 82\n{start}é!"
+  })
+}
+
+test "a line that's too long closes the connection, and the next isn't run" {
+  with_hut(() => {
+    reply = write_bytes("wordy", "POST col 1h {"x".repeat(70_000)}\nPOST col 1h Ice\n", 10s)
+    expect reply.bytes() == "ERR too_long\n" and reply.is_closed()
     expect ask("INBOX") == "OK 0"
   })
 }

@@ -4,7 +4,7 @@ import ../admission { Quota }
 import ../age { Life }
 import ../bundle { Bundle }
 import ../main { cut_power_for, with_hut, with_saved_hut }
-import ../messages { Ack, Message, Segment }
+import ../messages { Ack, Init, Message, Segment }
 import ../neighbors {
   accept, bring, collect, hear, init, join, join_with, offered, parse_all, tell,
 }
@@ -77,6 +77,16 @@ test "a new report goes out at once to the neighbors that are connected" {
     cut_power_for(0s)
     expect join_with("pass again", init("pass")) == []
     expect offered(join("lake")).payload == "Ice"
+  })
+}
+
+test "a report for any service of an ipn node goes to that node" {
+  with_hut(name: "ipn:7.0", () => {
+    expect ask("POST ipn:7.3 1h Ice\nPOST ipn:8.5 1h Rope") == "OK\nOK"
+    expect ask("INBOX") == "OK 1\n1 ipn:7.0 0s 3 Ice"
+    heard = join_with("eight", Init { ..init("eight"), node_id: copy "ipn:8.0".bytes })
+    expect offered(heard).payload == "Rope" and accept("eight", heard) == []
+    expect ask("CARGO") == "OK 0 0"
   })
 }
 

@@ -3,7 +3,7 @@ import net
 import server/scenarios { listen_at, start, wait }
 import ../main { arguments, dateless, with_hut }
 import ../neighbors { passed_ages }
-import ../wardens { are_about, ask, listed_ages }
+import ../wardens { are_about, ask, listed, listed_ages }
 
 with scenarios
 
@@ -53,5 +53,18 @@ test "whatever starts are tried, just those that listen count" (starts: Starts) 
     expect are_about(listed_ages(), [3600 * (earlier + 1)], earlier + 1)
     expect ask("DOWNTIME 1m") == "OK"
     expect are_about(listed_ages() + passed_ages("lake"), [3600 * earlier + 60; 2], earlier + 1)
+  })
+}
+
+test "a second hut exits with 3 if its data is in use, and with 2 for a bad option" {
+  (options, exit_code) = each(
+    ("--node lake --data data", 3),
+    ("--node dtn://col/snow --data other", 2),
+    ("--node lake --data other --transfer-mru 1023", 2),
+  )
+  with_hut(() => {
+    expect ask("POST col 1h Ice") == "OK"
+    second = scenarios.run_command("{options} --desk 8091 --listen 127.0.0.1:4566")
+    expect second.exit_code == exit_code and listed("INBOX") == ["1 Ice"]
   })
 }
