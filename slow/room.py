@@ -8,9 +8,9 @@ import sys
 import time
 from concurrent.futures import ProcessPoolExecutor
 
-sys.path.append(str(pathlib.Path(__file__).parent.parent / "test"))
-from downtime import ROWS, SESSIONS, SOURCE, Address, fill
-from run import DAY, Hut, Neighbor, bundle, processes, wait_until, with_crc16
+sys.path.append(str(pathlib.Path(__file__).parent.parent / "test"))  # for rig.py
+from full_hut import ROWS, SESSIONS, SOURCE, Address, fill, fill_with_expired_and_delivered
+from rig import DAY, Hut, Neighbor, bundle, run, wait_until, with_crc16
 
 STORAGE = 256 << 20
 PIECES = ROWS + STORAGE // 512
@@ -29,13 +29,7 @@ def bring_pieces(port, numbers):
 
 def main():
     col = Hut("col", 0, "--ignore-calendar")
-    fill(col, 0, "moor", 2000)
-    wait_until(lambda: col.ask("CARGO")[0][1] == "0")
-    fill(col, 1, "lake", 9 * DAY)
-    lake = Neighbor(col, "lake")
-    for _ in range(ROWS):
-        lake.receive()
-    wait_until(lambda: col.ask("CARGO")[0][1] == "0")
+    fill_with_expired_and_delivered(col)
     fill(col, 2, "glen", 9 * DAY, bytes(REPORT_SIZE - 600))
     with ProcessPoolExecutor(SESSIONS) as pool:
         shares = [range(i, PIECES, SESSIONS) for i in range(SESSIONS)]
@@ -54,8 +48,4 @@ def main():
 
 
 if __name__ == "__main__":
-    try:
-        main()
-    finally:
-        for process in processes:
-            process.kill()
+    run(main)

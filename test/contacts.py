@@ -3,8 +3,7 @@
 import struct
 from concurrent.futures import ThreadPoolExecutor
 
-from room import post_many
-from run import Hut, Neighbor, processes
+from rig import Hut, Neighbor, run
 
 ROWS = 100_000
 NO_RESOURCES = 2
@@ -21,8 +20,8 @@ def refuse(neighbor):
 def a_full_cargo_of_refusals_holds_up_no_report():
     col = Hut("col", 0)
     with ThreadPoolExecutor(50) as pool:
-        list(pool.map(lambda _: post_many(col, b"POST tarn 1d x\n", ROWS // 50 - 1), range(50)))
-    post_many(col, b"POST all 1d x\n", 49)
+        list(pool.map(lambda _: col.post_many(b"POST tarn 1d x\n", ROWS // 50 - 1), range(50)))
+    col.post_many(b"POST all 1d x\n", 49)
     lake = Neighbor(col, "lake")
     for _ in range(ROWS - 1):
         refuse(lake)
@@ -32,8 +31,4 @@ def a_full_cargo_of_refusals_holds_up_no_report():
 
 
 if __name__ == "__main__":
-    try:
-        a_full_cargo_of_refusals_holds_up_no_report()
-    finally:
-        for process in processes:
-            process.kill()
+    run(a_full_cargo_of_refusals_holds_up_no_report)

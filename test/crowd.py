@@ -4,7 +4,7 @@ import io
 import random
 import time
 
-from run import Hut, Neighbor, processes, uncbor
+from rig import Hut, Neighbor, run, uncbor
 
 
 def a_hundred_neighbors_each_get_every_fragment_once():
@@ -22,8 +22,4 @@ def a_hundred_neighbors_each_get_every_fragment_once():
 
 
 if __name__ == "__main__":
-    try:
-        a_hundred_neighbors_each_get_every_fragment_once()
-    finally:
-        for process in processes:
-            process.kill()
+    run(a_hundred_neighbors_each_get_every_fragment_once)

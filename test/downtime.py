@@ -1,15 +1,9 @@
 #!/usr/bin/env python3
-"""Runs the built program on DOWNTIME, with the huts and neighbors of run.py."""
-import tarfile
+"""Runs the built program on DOWNTIME."""
 import time
 from concurrent.futures import ThreadPoolExecutor
 
-from notices import OLD_DATA
-from run import DAY, HOUR, Hut, Neighbor, age_of, bundle, connect, primary_block, processes
-
-
-def listed_age(hut, number):
-    return int(hut.ask(f"READ {number}")[0][3].removesuffix("s"))
+from rig import DAY, HOUR, Hut, Neighbor, age_of, bundle, connect, primary_block, run, unpack_old_data
 
 
 def an_earlier_builds_reports_are_corrected():
@@ -17,10 +11,10 @@ def an_earlier_builds_reports_are_corrected():
     col = Hut("col", 0, "--ignore-calendar")
     assert col.wait_for_report(1, seconds=10) == b"Ice"
     assert col.ask("POST col 1h Soup")[0] == ["OK"]
-    before = listed_age(col, 1) - 3600
+    before = col.listed_age(1) - 3600
     for hours in (30, 5):
         assert col.ask(f"DOWNTIME {hours}h")[0] == ["OK"]
-        assert 0 <= listed_age(col, 1) - before - hours * 3600 < 30 and listed_age(col, 2) < 30
+        assert 0 <= col.listed_age(1) - before - hours * 3600 < 30 and col.listed_age(2) < 30
     col.kill()
     col.start()
     glen = Neighbor(col, "glen")
@@ -37,7 +31,7 @@ def a_kill_never_leaves_a_correction_half_made():
             peak.send(bundle(primary_block("lake", sequence, lifetime=99 * DAY), b"Ice"))
 
     def days_old():
-        [days] = {listed_age(lake, number) // 86_400 for number in range(1, 6001, 250)}
+        [days] = {lake.listed_age(number) // 86_400 for number in range(1, 6001, 250)}
         return days
 
     with ThreadPoolExecutor(20) as pool:
@@ -57,15 +51,10 @@ def a_kill_never_leaves_a_correction_half_made():
 
 
 def main():
-    with tarfile.open(OLD_DATA) as archive:
-        archive.extractall()
+    unpack_old_data()
     an_earlier_builds_reports_are_corrected()
     a_kill_never_leaves_a_correction_half_made()
 
 
 if __name__ == "__main__":
-    try:
-        main()
-    finally:
-        for process in processes:
-            process.kill()
+    run(main)

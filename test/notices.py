@@ -1,13 +1,8 @@
 #!/usr/bin/env python3
-"""Runs the built program on notices, with the huts and neighbors of run.py."""
-import pathlib
+"""Runs the built program on notices."""
 import random
-import tarfile
 
-from run import DAY, LARGEST_REPORT, Hut, Neighbor, bundle, primary_block, processes, wait_until
-
-# The folders col and tarn, as the last build that knew nothing of notices left them.
-OLD_DATA = pathlib.Path(__file__).parent / "data" / "before-notices.tar.gz"
+from rig import DAY, LARGEST_REPORT, Hut, Neighbor, bundle, primary_block, run, unpack_old_data, wait_until
 
 
 def notice(sequence, payload, place=()):
@@ -70,8 +65,7 @@ def a_thousand_waiting_notices_enter_within_ten_seconds():
 
 
 def main():
-    with tarfile.open(OLD_DATA) as archive:
-        archive.extractall()
+    unpack_old_data()
     an_earlier_builds_notice_is_listed()
     an_earlier_builds_odd_notices_hold_up_no_other()
     the_largest_notice_passes_a_full_inbox_and_enters_it_later()
@@ -79,8 +73,4 @@ def main():
 
 
 if __name__ == "__main__":
-    try:
-        main()
-    finally:
-        for process in processes:
-            process.kill()
+    run(main)

@@ -3,20 +3,13 @@
 import time
 from concurrent.futures import ThreadPoolExecutor
 
-from run import Hut, Neighbor, connect, processes, wait_until
-
-
-def post_many(hut, line, count):
-    with connect(hut.port + 1) as desk:
-        desk.sendall(line * count)
-        replies = desk.makefile("rb")
-        assert all(replies.readline() == b"OK\n" for _ in range(count))
+from rig import Hut, Neighbor, run, wait_until
 
 
 def expired_reports_give_up_their_room(name, small_to, large_to):
     hut = Hut(name, 0, "--ignore-calendar", "--storage-mb", "8")
     with ThreadPoolExecutor(20) as pool:
-        list(pool.map(lambda _: post_many(hut, f"POST {small_to} 1d x\n".encode(), 1000), range(20)))
+        list(pool.map(lambda _: hut.post_many(f"POST {small_to} 1d x\n".encode(), 1000), range(20)))
     if small_to != name:
         neighbor = Neighbor(hut, small_to)
         for _ in range(20_000):
@@ -41,8 +34,4 @@ def main():
 
 
 if __name__ == "__main__":
-    try:
-        main()
-    finally:
-        for process in processes:
-            process.kill()
+    run(main)

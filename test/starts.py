@@ -1,11 +1,10 @@
 #!/usr/bin/env python3
-"""Starts the built program when it can't listen, with the huts of run.py."""
+"""Starts the built program when it can't listen."""
 import socket
 import subprocess
 import time
 
-from downtime import listed_age
-from run import Hut, processes
+from rig import Hut, run
 
 
 def fail_to_start(hut, taken_port):
@@ -17,7 +16,7 @@ def failed_starts_age_nothing(name, port_offset, options, downtime):
     began = time.monotonic()
 
     def are_about(age):
-        ages = [listed_age(hut, number) for number in (1, 2)]
+        ages = [hut.listed_age(number) for number in (1, 2)]
         return all(0 <= it - age <= 10 + time.monotonic() - began for it in ages)
 
     hut = Hut(name, 0, *options)
@@ -39,8 +38,4 @@ def main():
 
 
 if __name__ == "__main__":
-    try:
-        main()
-    finally:
-        for process in processes:
-            process.kill()
+    run(main)
