@@ -1,0 +1,191 @@
+// What a neighbor can be offered, and what its acknowledgment does.
+part of cargo
+
+// One transfer's worth of a parcel. `part` is where that is in the parcel's payload.
+pub data Offer { parcel: Int, kind: Kind, part: Span, bundle: Bundle, life: Life }
+
+// Who a bundle would go between, the most that one transfer can hold, and when it would leave.
+pub data Trip { from: Endpoint, to: Endpoint, mru: u64, now: HutTime }
+
+fn Trip.departure(self, taken: Size) -> Departure {
+  Departure { from: @from, now: @now, taken, mru: @mru }
+}
+
+// A search for something to send to a neighbor, among the parcels that come after a number. Each
+// kind has its own number. It leaves out the parcels that have failed with the neighbor.
+pub data Search { reports_after: Int = 0, notices_after: Int = 0, failed: Set<Int> = Set() }
+
+fn Search.after(self, kind: Kind) -> Int {
+  if kind is :notice { @notices_after } else { @reports_after }
+}
+
+// Moves past every parcel of this kind up to and including this one.
+pub fn Search.pass(edit self, kind: Kind, parcel: Int) {
+  if kind is :notice { @notices_after = parcel } else { @reports_after = parcel }
+}
+
+// A parcel to offer, and how much of it the session knows that its neighbor has, if any.
+pub data Stop { parcel: Int, taken: Size? = none }
+
+// The further of the session's figure and the saved one.
+fn Parcel.taken_at(self, stop: Stop, neighbor: Endpoint) -> Size? {
+  saved = @taken_by(neighbor) else return stop.taken
+  max(saved, stop.taken else 0)
+}
+
+// Whether a bundle is stored and alive, and the neighbor lacks it and has room for it.
+pub spec fn Cargo.can_send(self, stop: Stop, trip: Trip) -> Bool {
+  @parcels.row(stop.parcel) is some(parcel)
+    and @bundles.row(stop.parcel) is some(held)
+    and parcel.taken_at(stop, trip.to) != parcel.payload_size()
+    and @life_of(stop.parcel) is some(life)
+    and life.born <= trip.now
+    and not life.has_expired(trip.now)
+    and forwarding.has_room_for(held, trip.departure(parcel.taken_at(stop, trip.to) else 0))
+}
+
+// Whether it's of this kind, can be sent, hasn't failed, and the search has yet to pass it.
+pub spec fn Cargo.is_due(self, number: Int, kind: Kind, search: Search, trip: Trip) -> Bool {
+  @parcels.row(number)?.kind() == kind
+    and number > search.after(kind)
+    and not search.failed.has(number)
+    and @can_send(Stop { parcel: number }, trip)
+}
+
+// Whether it's a true part of a stored bundle that's alive, with the age of its whole report.
+pub spec fn Cargo.may_offer(self, offer: Offer, now: HutTime) -> Bool {
+  @parcels.row(offer.parcel) is some(parcel)
+    and @bundles.row(offer.parcel) is some(held)
+    and offer.kind == parcel.kind()
+    and offer.part.end == offer.part.start + offer.bundle.payload.size
+    and (offer.bundle.payload.size > 0 or held.payload.size == 0)
+    and forwarding.is_part(offer.bundle, held, offer.part.start)
+    and @life_of(offer.parcel) is some(life)
+    and not life.has_expired(now)
+    and offer.bundle.age_ms is some(age)
+    and age == now - life.born
+    and offer.life == life
+    and if @is_valid() {
+      not @has_expired(admission.report_id(offer.bundle.primary), now)
+        and offer.kind == admission.kind(offer.bundle.primary)
+    }
+}
+
+// Whether the neighbor lacks it, and it begins just where what the neighbor has ends.
+pub spec fn Cargo.goes_on_from(self, offer: Offer, stop: Stop, neighbor: Endpoint) -> Bool {
+  offer.parcel == stop.parcel
+    and @parcels.row(stop.parcel) is some(parcel)
+    and parcel.taken_at(stop, neighbor) != parcel.payload_size()
+    and offer.part.start == (parcel.taken_at(stop, neighbor) else 0)
+}
+
+// Returns the first parcel of this kind that's due.
+pub fn Cargo.first_offer(self, kind: Kind, search: Search, trip: Trip) -> Offer? {
+  claim if result is some(offer) {
+    @may_offer(offer, trip.now)
+      and @goes_on_from(offer, Stop { parcel: offer.parcel }, trip.to)
+      and offer.kind == kind
+      and offer.parcel > search.after(kind)
+      and not search.failed.has(offer.parcel)
+  }
+
+  claim every number: Int {
+    if @is_due(number, kind, search, trip) { result is some(offer) and offer.parcel <= number }
+  }
+
+  for row in @parcels.all().after(search.after(kind)) {
+    invariant every due: Int {
+      if @is_due(due, kind, search, trip) { _rest.rows_left().has(due) }
+    }
+
+    number = row.key()
+    parcel = row.value()
+    if parcel.kind() != kind or search.failed.has(number) { continue }
+    if parcel.is_held_by(trip.to) or not @bundles.has(number) { continue }
+    if @offer_at(Stop { parcel: number }, trip) is some(offer) { return offer }
+  }
+
+  none
+}
+
+pub fn Cargo.offer_at(self, stop: Stop, trip: Trip) -> Offer? {
+  // **Offers.** Each is a true part of a stored bundle, and never of one that has expired.
+  claim if result is some(offer) {
+    @may_offer(offer, trip.now) and @goes_on_from(offer, stop, trip.to)
+  }
+
+  claim if @can_send(stop, trip) { result is not none }
+
+  parcel = try @parcels.get(stop.parcel)
+  had = parcel.taken_at(stop, trip.to)
+  if had == parcel.payload_size() { return none }
+  taken = had else 0
+  prepared = @bundles.read(stop.parcel, held => {
+    forwarding.prepare(held, @waybill(parcel.report).life, trip.departure(taken))
+  })
+
+  some(some(sent)) = prepared else return none
+  part = Span { start: taken, end: taken + sent.payload.size }
+  life = @waybill(parcel.report).life
+  Offer { parcel: stop.parcel, kind: parcel.kind(), part, bundle: sent, life }
+}
+
+// A copy can make a parcel older at any time, so ask this again after each wait.
+pub fn Cargo.is_alive(self, number: Int, now: HutTime) -> Bool {
+  claim if result {
+    @life_of(number) is some(life) and now - life.born <= life.lifetime_ms
+  }
+
+  @parcels.get(number) is some(parcel) and not @waybill(parcel.report).life.has_expired(now)
+}
+
+// Records that a neighbor has acknowledged a part. The parcel may have expired meanwhile.
+pub fn Cargo.hand_over(edit self, number: Int, neighbor: Endpoint, part: Span) {
+  claim if (old self).is_valid() { @is_valid() }
+
+  // **Custody.** A bundle is let go only when its destination acknowledges all that it lacked.
+  claim if (old self).is_valid() and not @has_all_of(old self) {
+    (old self).parcels.row(number) is some(was)
+      and was.kind() is :ordinary
+      and neighbor == was.destination
+      and part.start <= (was.taken_by(neighbor) else 0)
+      and part.end >= was.payload_size()
+  }
+
+  // The next offer to this neighbor goes on from the end of the part.
+  claim if (old @parcels).row(number) is some(was)
+      and part.start == (was.taken_by(neighbor) else 0) {
+    @parcels.row(number)?.taken_by(neighbor) == part.end
+  }
+
+  // No age changes, and nothing is put down to another neighbor or another parcel.
+  claim every id: ReportId { @waybills.row(id)?.life == (old @waybills).row(id)?.life }
+  claim if (old @parcels).row(number) is some(was) {
+    @parcels.row(number) is some(parcel)
+      and every holder in parcel.holders { holder.neighbor == neighbor or was.holders.has(holder) }
+  }
+
+  claim every other: Int {
+    if other != number {
+      @bundles.row(other) == (old @bundles).row(other)
+        and @parcels.row(other) == (old @parcels).row(other)
+    }
+  }
+
+  var parcel = @parcels.get(number) else return
+  parcel.note_holder(neighbor, part)
+  if parcel.is_delivered() {
+    @bundles.remove(number)
+    parcel.stored_size = 0
+    @waybills.put(parcel.report, Waybill { ..@waybill(parcel.report), has_delivered: true })
+  }
+
+  @parcels.put(number, parcel)
+}
+
+// Whether this acknowledgment would deliver a bundle that's still held.
+pub fn Cargo.is_delivery(self, number: Int, neighbor: Endpoint, part: Span) -> Bool {
+  var parcel = @parcels.get(number) else return false
+  parcel.note_holder(neighbor, part)
+  parcel.stored_size > 0 and parcel.is_delivered()
+}
