@@ -53,7 +53,7 @@ data Parcel {
   stored_size: Size,      // 0 once the bundle itself is gone
   holders: List<Holder> = [],
   is_waiting: Bool = false,   // whether it's of a notice, and has yet to be copied to the inbox
-  legacy_life: Life? = none,  // only in data from before waybills, until `upgrade` moves it
+  legacy_life: Life? = none,  // only in data from before waybills, until it's upgraded
 }
 
 Parcel is store.Row { legacy_life as "life" }

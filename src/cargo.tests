@@ -327,6 +327,11 @@ test "a report with too many pieces to clear away at once stays expired througho
   }
 }
 
+fn Cargo.upgrade_all(edit self, upgrade: Upgrade) {
+  for number in @outdated_parcels(upgrade) { @upgrade_parcel(number, upgrade) }
+  expect @outdated_parcels(upgrade) == []
+}
+
 test "an upgrade gives each report the oldest age and shortest lifetime of its parcels" {
   whole = report("lake", "abc")
   var cargo = Cargo()
@@ -338,7 +343,7 @@ test "an upgrade gives each report the oldest age and shortest lifetime of its p
     expect cargo.parcels.update(i + 1, parcel => { parcel.legacy_life = life })
   }
 
-  while cargo.needs_upgrade() { cargo.upgrade() }
+  cargo.upgrade_all(:from_before_waybills)
   expect cargo.waybills.all().values() == [
     Waybill { life: Life.on_arrival(90, 60, 0), has_delivered: true },
     Waybill { life: Life.on_arrival(100, 5, 0) },
@@ -358,12 +363,11 @@ test "an upgrade makes the notices wait, and takes back what was let go to a hut
   var before = Cargo()
   for at in 0..3 { before.add_legacy(fragment(whole, at, at + 1)) }
   expect before.add(report("all", "Old", 2)) == :kept and before.pass_to("all") == ['a']
-  expect before.legacy_notices() == [2, 3]
+  expect before.outdated_parcels(:from_before_notices) == [2, 3]
 
   var cargo = copy before
-  for number in [2, 3] { cargo.upgrade_notice(number) }
+  cargo.upgrade_all(:from_before_notices)
   expect cargo.remembers_deliveries_since(before, 0) and cargo.has_lost_nothing_since(before, 0)
-  expect cargo.legacy_notices() == []
   expect cargo.waiting_notices() == [admission.report_id(whole.primary)]
   expect cargo.add(whole) == :kept
   for text in ["b", "c", "a", "Old"] { expect cargo.pass_to("all") == copy text.bytes }

@@ -5,7 +5,7 @@ import server/saved_state
 import ./admission { Quota, Verdict }
 import ./age { Copies, Downtime, HutTime, Life }
 import ./bundle { Bundle, Primary }
-import ./cargo { Cargo, Offer }
+import ./cargo { Cargo, Offer, Upgrade }
 import ./downtime { Correction }
 import ./endpoint { Endpoint }
 import ./failures { Failures }
@@ -244,19 +244,14 @@ pub fn delete(number: Int) -> Bool {
 
 // Call this before anything else uses the cargo. If it's cut short, the next start goes on with it.
 pub fn upgrade_cargo() {
-  while database.state().cargo.needs_upgrade() {
-    database.change(rules.no_caller(), (state, tx) => {
-      tx.allow_when_full()
-      state.cargo.upgrade()
-    })
-  }
-
-  numbers = database.state().cargo.legacy_notices()
-  for batch in numbers.chunks(cargo.max_parcels_at_once) {
-    database.change(rules.no_caller(), (state, tx) => {
-      tx.allow_when_full()
-      for number in batch { state.cargo.upgrade_notice(number) }
-    })
+  for upgrade in Upgrade.all {
+    numbers = database.state().cargo.outdated_parcels(upgrade)
+    for batch in numbers.chunks(cargo.max_parcels_at_once) {
+      database.change(rules.no_caller(), (state, tx) => {
+        tx.allow_when_full()
+        for number in batch { state.cargo.upgrade_parcel(number, upgrade) }
+      })
+    }
   }
 }
 
