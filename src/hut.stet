@@ -14,7 +14,7 @@ import ./inbox { Inbox, Listing, Report }
 import ./itinerary { Itinerary }
 import ./notices
 import ./reassembly { Span }
-import ./state { database, State }
+import ./state { change_even_if_full, database, State }
 
 // The largest report, and room for its other blocks.
 pub const max_bundle_size = admission.max_report_size + (64 << 10)
@@ -144,8 +144,7 @@ pub fn Hut.hand_over(self, parcel: Int, neighbor: Endpoint, part: Span) {
   claim before Cargo.forget_delivered(_, now, _) { is_from_clock(now) }
 
   now = @clock.now()
-  database.change(rules.no_caller(), (state, tx) => {
-    tx.allow_when_full()
+  change_even_if_full(state => {
     if state.cargo.is_delivery(parcel, neighbor, part) { state.cargo.forget_delivered(now) }
     state.cargo.hand_over(parcel, neighbor, part)
   })
@@ -219,10 +218,7 @@ pub fn Hut.correct_downtime(self, time: Downtime) -> Bool {
   loop {
     _ = @clock.now()
     if has_begun { return true }
-    has_begun = database.change(rules.no_caller(), (state, tx) => {
-      tx.allow_when_full()
-      state.begin_correction(correction)
-    })
+    has_begun = change_even_if_full(state => state.begin_correction(correction))
   }
 }
 
@@ -233,12 +229,7 @@ pub fn load() -> (Size, Size) {
 }
 
 // Returns false if there's no such report.
-pub fn delete(number: Int) -> Bool {
-  database.change(rules.no_caller(), (state, tx) => {
-    tx.allow_when_full()
-    state.inbox.delete(number)
-  })
-}
+pub fn delete(number: Int) -> Bool { change_even_if_full(state => state.inbox.delete(number)) }
 
 // ## Upkeep
 
@@ -247,8 +238,7 @@ pub fn upgrade_cargo() {
   for upgrade in Upgrade.all {
     numbers = database.state().cargo.outdated_parcels(upgrade)
     for batch in numbers.chunks(cargo.max_parcels_at_once) {
-      database.change(rules.no_caller(), (state, tx) => {
-        tx.allow_when_full()
+      change_even_if_full(state => {
         for number in batch { state.cargo.upgrade_parcel(number, upgrade) }
       })
     }
@@ -284,8 +274,7 @@ fn Hut.clear_expired(self, next_round: MonotonicTime) {
 
   now = @clock.now()
   loop {
-    is_clear = database.change(rules.no_caller(), (state, tx) => {
-      tx.allow_when_full()
+    is_clear = change_even_if_full(state => {
       state.inbox.close_expired(now)
       state.cargo.remove_expired(now)
       state.inbox.is_clear_of_expired(now) and state.cargo.is_clear_of_expired(now)

@@ -1,9 +1,8 @@
 // Keeps the hut's time, and saves it often enough that a restart never turns it back.
 import unix
-import server/rules
 import server/saved_state
 import ./age { Downtime, HutTime, Mark, Run }
-import ./state { database, State }
+import ./state { change_even_if_full, database, State }
 
 // Saving this often means that `now` seldom has to wait for the disk.
 pub const save_interval = Duration.from_ms(age.lead_ms / 2)
@@ -93,17 +92,9 @@ pub fn HutClock.now(self) -> HutTime {
   }
 }
 
-fn correct_some() {
-  database.change(rules.no_caller(), (state, tx) => {
-    tx.allow_when_full()
-    state.correct_some()
-  })
-}
+fn correct_some() { change_even_if_full(state => state.correct_some()) }
 
 pub fn HutClock.save(self) {
   mark = Mark { time: @unsaved_time(), date: Clock.now() }
-  database.change(rules.no_caller(), (state, tx) => {
-    tx.allow_when_full()
-    state.advance_to(mark)
-  })
+  change_even_if_full(state => state.advance_to(mark))
 }

@@ -1,4 +1,5 @@
 // The stored data, and the rules that every change to it has to follow.
+import server/rules
 import server/saved_state
 import server/store
 import ./admission { ReportId }
@@ -29,6 +30,16 @@ pub State is store.Tables
 pub fn State.new() -> State { State {} }
 
 pub const database = saved_state.Database<State>.new()
+
+// When the disk is full or memory is short, the store refuses changes that add data. This is for
+// those that add next to nothing, and that a full hut can't do without: it has to start, keep its
+// time and its ages right, and let reports go, or it would never have room again.
+pub inline fn change_even_if_full<T: Copy + Owned>(change: fn(edit State) -> T) -> T {
+  database.change(rules.no_caller(), (state, tx) => {
+    tx.allow_when_full()
+    change(edit state)
+  })
+}
 
 pub State is saved_state.Stored {
   // This runs after every change, and nothing is saved if a rule is broken.
