@@ -18,6 +18,9 @@ pub const first_birth: Birth = -(1 << 64)
 // during it. They're kept apart because only the first has been through that run's downtime.
 pub data Copies { run: Run = 0, earlier: Birth? = none, during: Birth? = none }
 
+// Ages are judged by `born` alone. `copies` is only for correcting the downtime, and can't stand in
+// for it: it's empty in data from before `DOWNTIME`, and it goes stale at the next start, when
+// every copy becomes an earlier one. So read it through `copies_in`.
 pub data Life { born: Birth, lifetime_ms: u64, copies: Copies = Copies {} }
 
 pub fn Life.on_arrival(lifetime_ms: u64, age_ms: u64, arrived: HutTime, run: Run = 0) -> Life {

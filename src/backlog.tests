@@ -16,10 +16,10 @@ test "a message dates from its first byte, however the input is split" (steps: L
       :join => if arrivals.first() is some(began) {
         backlog.join()
         arrivals = List.filled(arrivals.size, began)
-        expect backlog.batches.size == 1
+        expect backlog.chunks.size == 1
       }
     }
 
-    expect backlog.batches.is_empty() == arrivals.is_empty()
+    expect backlog.chunks.is_empty() == arrivals.is_empty()
   }
 }

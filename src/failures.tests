@@ -37,8 +37,8 @@ test "a failed parcel goes to the back when it's refused, or has led a contact's
 
 test "past a limit, bundles that are gone are forgotten first, and then the stalest neighbor" {
   (limits, glen_is_kept) = each(
-    (Limits { marks: 3, neighbors: 2 }, true),
-    (Limits { marks: 2 }, false),
+    (Limits { standings: 3, neighbors: 2 }, true),
+    (Limits { standings: 2 }, false),
     (Limits { neighbors: 1 }, false),
   )
   var ledger = Ledger()
@@ -47,6 +47,6 @@ test "past a limit, bundles that are gone are forgotten first, and then the stal
   }
 
   ledger.trim(three_parcels(), limits)
-  expect ledger.mark_count() == if glen_is_kept { 3 } else { 2 }
+  expect ledger.standing_count() == if glen_is_kept { 3 } else { 2 }
   expect ledger.line("lake") == [1, 2] and ledger.line("glen").has(1) == glen_is_kept
 }

@@ -213,13 +213,13 @@ pub fn Hut.correct_downtime(self, time: Downtime) -> Bool {
   counted_ms = @clock.downtime_ms else return false
   correction = Correction { run: @clock.run, added_ms: time.ms() - counted_ms }
 
-  // Reading the time finishes a correction: first any other warden's, and then this one.
-  var has_begun = false
-  loop {
-    _ = @clock.now()
-    if has_begun { return true }
-    has_begun = change_even_if_full(state => state.begin_correction(correction))
-  }
+  // Another warden's correction may be under way, and has to be finished before this one can begin.
+  @clock.catch_up()
+  while not change_even_if_full(state => state.begin_correction(correction)) { @clock.catch_up() }
+
+  // Beginning only notes the figure. This is what corrects the reports.
+  @clock.catch_up()
+  true
 }
 
 // How many bundles the hut holds for others, and their size in bytes.

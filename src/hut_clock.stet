@@ -56,15 +56,16 @@ pub fn start(assumed_downtime: Downtime, ignores_calendar: Bool) -> HutClock {
   HutClock { offset_ms: time - ms_since_boot(), run: time, downtime_ms }
 }
 
-// The time, which a restart may yet turn back. It's only for noting when something arrived.
+// The time, which a restart may yet turn back. So it's only for uses that can't wait for the disk,
+// and that give out no age: noting when something arrived, calling off a transfer that has expired,
+// and saving the time itself.
 pub fn HutClock.unsaved_time(self) -> HutTime {
   claim last ms_since_boot returned uptime and result == @time_at(uptime)
 
   @offset_ms + ms_since_boot()
 }
 
-// The time to judge ages by. It fails if the disk can't keep up with it. It first finishes any
-// correction of the downtime, also after a crash, so that nobody sees one half made.
+// The time to judge ages by. It catches up first, and fails if the disk won't let it.
 pub fn HutClock.now(self) -> HutTime {
   // It's never past the point from which a restart would resume, and no correction is half made.
   claim if succeeds {
@@ -80,19 +81,30 @@ pub fn HutClock.now(self) -> HutTime {
 
   loop {
     time = @unsaved_time()
-    saved = database.state()
-    if saved.is_correcting() {
-      correct_some()
-      continue
-    }
-
-    // The mark has to be this run's own, or the next run could start at the same time as this one.
-    if saved.mark is some(mark) and @run <= mark.time and time <= mark.ceiling() { return time }
-    @save()
+    if @is_caught_up(time) { return time }
+    @catch_up()
   }
 }
 
-fn correct_some() { change_even_if_full(state => state.correct_some()) }
+fn HutClock.is_caught_up(self, time: HutTime) -> Bool {
+  saved = database.state()
+  mark = saved.mark else return false
+
+  // The mark has to be this run's own, or the next run could start at the same time as this one.
+  not saved.is_correcting() and @run <= mark.time and time <= mark.ceiling()
+}
+
+// Finishes any correction of the downtime, also after a crash, so that nobody sees one half made.
+// Then it saves the time, if that has run too far ahead of what's on disk.
+pub fn HutClock.catch_up(self) {
+  while not @is_caught_up(@unsaved_time()) {
+    if database.state().is_correcting() {
+      change_even_if_full(state => state.correct_some())
+    } else {
+      @save()
+    }
+  }
+}
 
 pub fn HutClock.save(self) {
   mark = Mark { time: @unsaved_time(), date: Clock.now() }

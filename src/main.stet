@@ -44,7 +44,7 @@ fn serve_neighbors(here: Hut, address: net.Address, neighbors: [settings.Peer]) 
     address.port,
     session.options,
     port => {
-      opening.wait_for_both(here.clock)
+      opening.count_start_once_both_listen(here.clock)
       Console.line("listening on {address.line_with_port(port)}")
     },
     connection => session.run(edit connection, here, :passive),
@@ -60,7 +60,7 @@ fn serve_desk(here: Hut, port: net.Port) {
     port,
     desk.options,
     number => {
-      opening.wait_for_both(here.clock)
+      opening.count_start_once_both_listen(here.clock)
       Console.line("the desk is on 127.0.0.1:{number}")
     },
     connection => desk.handle_connection(edit connection, here),

@@ -22,8 +22,10 @@ pub fn Opening.add(edit self) {
 pub fn Opening.are_all_ready(self) -> Bool { @ready == listener_count }
 
 // Each listener calls this once it has its port, and before it says so or serves anyone.
-pub fn wait_for_both(clock: HutClock) {
+pub fn count_start_once_both_listen(clock: HutClock) {
   Listeners.add()
   if not has_listened.wait_until(forever, () => Listeners.are_all_ready()) { return }
+
+  // This is what makes the start count, however soon the hut stops again.
   clock.save() catch e { Log.line("can't save the time: {e}") }
 }
