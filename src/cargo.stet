@@ -15,7 +15,7 @@ import ./bundle { Bundle }
 import ./downtime { Batch, Shift }
 import ./endpoint { Endpoint }
 import ./expired { Expired }
-import ./forwarding { Departure }
+import ./forwarding { Load, Offer, Trip }
 import ./reassembly { Span }
 
 pub const max_parcels_at_once = 1000

@@ -13,7 +13,7 @@ fn Cargo.offer_to(self, name: Str, now: HutTime = 0, mru: u64 = 1 << 20) -> Offe
 // Hands over the next offer, and returns its payload.
 fn Cargo.pass_to(edit self, name: Str, mru: u64 = 1 << 20) -> List<u8>? {
   offer = try @offer_to(name, mru: mru)
-  @hand_over(offer.parcel, node(name), offer.part)
+  @hand_over(offer.load.parcel, node(name), offer.load.part)
   offer.bundle.payload
 }
 
@@ -178,7 +178,7 @@ test "however a report is cut, each byte of it is passed on exactly once" (
     for at in min(a, b)..max(a, b) { came[at] = 1 }
     if not is_link_up { continue }
     while cargo.offer_to("lake") is some(offer) {
-      cargo.hand_over(offer.parcel, node("lake"), offer.part)
+      cargo.hand_over(offer.load.parcel, node("lake"), offer.load.part)
       expect offer.bundle.place().total == 8
       for i, byte in offer.bundle.payload {
         at = offer.bundle.place().offset + i
@@ -226,7 +226,7 @@ test "however a report is cut, each piece leaves with the oldest age that any ha
     oldest[sequence] = max(oldest[sequence], age)
     while is_link_up and cargo.offer_to("lake") is some(offer) {
       expect offer.bundle.age_ms == oldest[Int(offer.bundle.primary.sequence)]
-      cargo.hand_over(offer.parcel, node("lake"), offer.part)
+      cargo.hand_over(offer.load.parcel, node("lake"), offer.load.part)
     }
   }
 }

@@ -1,12 +1,19 @@
 // Makes the bundle that leaves a hut from the one that it holds (RFC 9171, sections 5.4 and 5.8).
+import ./admission { Kind }
 import ./age { HutTime, Life }
 import ./bundle { Bundle, Fragment, Hops, Primary }
 import ./cbor
 import ./endpoint { Endpoint }
 import ./reassembly { Span }
 
-// `taken` is how much of the payload the neighbor already has, and `mru` its limit on a transfer.
-pub data Departure { from: Endpoint, now: HutTime, taken: Size, mru: u64 }
+// Who a bundle would go between, the most that one transfer can hold, and when it would leave.
+pub data Trip { from: Endpoint, to: Endpoint, mru: u64, now: HutTime }
+
+// What one transfer carries. `part` is where that is in the parcel's payload.
+pub data Load { parcel: Int, kind: Kind, part: Span }
+
+// A load that's ready to leave, and the life that its bundle's age was taken from.
+pub data Offer { load: Load, bundle: Bundle, life: Life }
 
 pub fn has_hops_left(held: Bundle) -> Bool {
   if held.hops is some(hops) { hops.count < hops.limit } else { true }
@@ -56,30 +63,29 @@ pub fn cut(whole: Bundle, part: Span) -> Bundle {
 }
 
 // Whether a transfer is sure to have room for the bundle, or for another byte of it.
-pub spec fn has_room_for(held: Bundle, departure: Departure) -> Bool {
-  room = departure.mru - held.allowance(departure.from)
-  (departure.taken == 0 and room >= held.payload.size)
-    or (held.primary.may_fragment() and departure.taken < held.payload.size and room > 0)
+pub spec fn has_room_for(held: Bundle, taken: Size, trip: Trip) -> Bool {
+  room = trip.mru - held.allowance(trip.from)
+  (taken == 0 and room >= held.payload.size)
+    or (held.primary.may_fragment() and taken < held.payload.size and room > 0)
 }
 
-// Returns the bundle, or its next fragment. Returns none if it has expired or can't be made to fit.
-pub fn prepare(held: Bundle, life: Life, departure: Departure) -> Bundle? {
-  require departure.taken <= held.payload.size and has_hops_left(held)
+// Returns the bundle, or its next fragment if the neighbor has `taken` bytes of its payload.
+// Returns none if it has expired or can't be made to fit.
+pub fn prepare(held: Bundle, life: Life, taken: Size, trip: Trip) -> Bundle? {
+  require taken <= held.payload.size and has_hops_left(held)
 
   // **Forwarding.** Nothing leaves once it has expired, and what leaves carries its present age.
   claim if result is some(sent) {
-    not life.has_expired(departure.now)
-      and sent.age_ms is some(age)
-      and age == departure.now - life.born
+    not life.has_expired(trip.now) and sent.age_ms is some(age) and age == trip.now - life.born
   }
 
   // What leaves is the next part of the same report, and says where it belongs.
-  claim if result is some(sent) { is_part(sent, held, departure.taken) }
+  claim if result is some(sent) { is_part(sent, held, taken) }
 
   // **Progress.** A live bundle that there's room for does leave, and each transfer moves it on.
-  claim if life.born <= departure.now
-      and not life.has_expired(departure.now)
-      and has_room_for(held, departure) {
+  claim if life.born <= trip.now
+      and not life.has_expired(trip.now)
+      and has_room_for(held, taken, trip) {
     result is not none
   }
 
@@ -87,27 +93,27 @@ pub fn prepare(held: Bundle, life: Life, departure: Departure) -> Bundle? {
 
   var sent = Bundle {
     primary: held.primary,
-    age_ms: try life.age_at(departure.now),
-    previous_node: departure.from,
+    age_ms: try life.age_at(trip.now),
+    previous_node: trip.from,
     hops: held.hops.map(hops => Hops { ..hops, count: hops.count + 1 }),
     unknown_blocks: held.unknown_blocks,
     payload: [],
   }
 
-  rest = held.payload[departure.taken..]
-  if departure.taken == 0 and room_in(sent, rest.size, departure.mru) == rest.size {
+  rest = held.payload[taken..]
+  if taken == 0 and room_in(sent, rest.size, trip.mru) == rest.size {
     sent.payload = rest
     return sent
   }
 
   if not held.primary.may_fragment() { return none }
   place = held.place()
-  sent.primary.fragment = Fragment { offset: place.offset + departure.taken, total: place.total }
-  if departure.taken > 0 {
+  sent.primary.fragment = Fragment { offset: place.offset + taken, total: place.total }
+  if taken > 0 {
     sent.unknown_blocks.retain(block => block.is_in_every_fragment())
   }
 
-  size = try room_in(sent, rest.size, departure.mru)
+  size = try room_in(sent, rest.size, trip.mru)
   if size == 0 { return none }
   sent.payload = rest[..size]
   sent

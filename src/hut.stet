@@ -5,10 +5,11 @@ import server/saved_state
 import ./admission { Quota, Verdict }
 import ./age { Copies, Downtime, HutTime, Life }
 import ./bundle { Bundle, Primary }
-import ./cargo { Cargo, Offer, Upgrade }
+import ./cargo { Cargo, Upgrade }
 import ./downtime { Correction }
 import ./endpoint { Endpoint }
 import ./failures { Failures }
+import ./forwarding { Offer }
 import ./hut_clock { HutClock }
 import ./inbox { Inbox, Listing, Report }
 import ./itinerary { Itinerary }

@@ -7,9 +7,9 @@
 // Parcels that failed at earlier contacts come last, whatever their kind.
 import ./admission { Kind }
 import ./age { HutTime }
-import ./cargo { Cargo, Offer, Search, Stop, Trip }
+import ./cargo { Cargo, Search, Stop }
 import ./endpoint { Endpoint }
-import ./sender { Load }
+import ./forwarding { Load, Offer, Trip }
 
 const retry_delay = 5m
 
@@ -62,8 +62,8 @@ spec fn can_send_any(stops: Deque<Stop>, cargo: Cargo, trip: Trip) -> Bool {
 
 // Whether notices go before reports, both go before what has failed, and nothing is passed over.
 spec fn Itinerary.is_in_order(self, picked: Offer?, cargo: Cargo, trip: Trip) -> Bool {
-  has_not_failed = picked is some(offer) and not @search.failed.has(offer.parcel)
-  (if @has_due(:notice, cargo, trip) { has_not_failed and picked?.kind == :notice })
+  has_not_failed = picked is some(offer) and not @search.failed.has(offer.load.parcel)
+  (if @has_due(:notice, cargo, trip) { has_not_failed and picked?.load.kind == :notice })
     and (if @has_due(:ordinary, cargo, trip) { has_not_failed })
     and if can_send_any(@failed, cargo, trip) { picked is not none }
 }
@@ -107,7 +107,7 @@ fn Itinerary.pick(edit self, cargo: Cargo, trip: Trip, moment: MonotonicTime) ->
 
   if @next_of(:ordinary, cargo, trip) is some(offer) { return offer }
   found = first_in(edit @failed, cargo, trip)
-  @first_failed = @first_failed else found?.parcel
+  @first_failed = @first_failed else found?.load.parcel
   found
 }
 
@@ -122,19 +122,21 @@ spec fn Itinerary.has_moved_only(self, kind: Kind, before: Itinerary) -> Bool {
 
 fn Itinerary.next_of(edit self, kind: Kind, cargo: Cargo, trip: Trip) -> Offer? {
   claim if result is some(offer) {
-    cargo.may_offer(offer, trip.now) and offer.kind == kind and not @search.failed.has(offer.parcel)
+    cargo.may_offer(offer, trip.now)
+      and offer.load.kind == kind
+      and not @search.failed.has(offer.load.parcel)
   }
 
   claim if (old self).has_due(kind, cargo, trip) { result is not none }
   claim @has_moved_only(kind, old self)
 
   if first_in(edit @lane(kind).due, cargo, trip) is some(offer) {
-    if offer.kind != kind { panic("a parcel's kind never changes") }
+    if offer.load.kind != kind { panic("a parcel's kind never changes") }
     return offer
   }
 
   found = cargo.first_offer(kind, @search, trip)
-  @search.pass(kind, found?.parcel else cargo.last_number)
+  @search.pass(kind, found?.load.parcel else cargo.last_number)
   found
 }
 

@@ -90,7 +90,7 @@ fn link_up(edit state: State, models: [Model], name: Str, now: HutTime) {
       expect not replace(edit got[sequence][at], true)
     }
 
-    state.cargo.hand_over(offer.parcel, node(name), offer.part)
+    state.cargo.hand_over(offer.load.parcel, node(name), offer.load.part)
   }
 
   for sequence, model in models {

@@ -1,8 +1,9 @@
 // Bundles for the tests.
 import ./age { HutTime }
 import ./bundle { Bundle, Fragment, Hops, Primary }
-import ./cargo { Cargo, Offer }
+import ./cargo { Cargo }
 import ./endpoint { Endpoint }
+import ./forwarding { Offer }
 import ./itinerary { Itinerary }
 
 pub fn node(name: Str) -> Endpoint { endpoint.parse(name) else panic("not an endpoint") }

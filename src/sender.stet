@@ -1,15 +1,10 @@
 // Sends a session's outgoing transfers, one at a time (RFC 9174, section 5.2).
-import ./admission { Kind }
-import ./cargo { Offer }
+import ./forwarding { Load, Offer }
 import ./messages { Ack, Extension, RefuseReason, Segment }
-import ./reassembly { Span }
 
 // Small segments let acknowledgments and keepalives through on a slow link.
 const max_segment_size = 16 << 10
 const max_unacknowledged_segments = 8
-
-// What a transfer carries.
-pub data Load { parcel: Int, kind: Kind, part: Span }
 
 data Transfer { id: u64, load: Load, bytes: List<u8>, sent: Size = 0, acknowledged: Size = 0 }
 
@@ -33,10 +28,9 @@ pub fn Sender.begin(edit self, offer: Offer) {
   require not @is_busy()
   claim @transfer is some(transfer)
     and transfer.bytes == offer.bundle.encode()
-    and transfer.load == Load { parcel: offer.parcel, kind: offer.kind, part: offer.part }
+    and transfer.load == offer.load
 
-  load = Load { parcel: offer.parcel, kind: offer.kind, part: offer.part }
-  @transfer = Transfer { id: @next_id, load, bytes: offer.bundle.encode() }
+  @transfer = Transfer { id: @next_id, load: offer.load, bytes: offer.bundle.encode() }
   @next_id += 1
 }
 

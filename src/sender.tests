@@ -1,18 +1,12 @@
 import ./age { Life }
+import ./reassembly { Span }
 import ./samples { report }
 
 const load = Load { parcel: 3, kind: :ordinary, part: Span { start: 0, end: 1 } }
 
 fn sending(segment_mru: u64) -> Sender {
   var sender = Sender(segment_mru)
-  sender.begin(Offer {
-    parcel: load.parcel,
-    kind: load.kind,
-    part: load.part,
-    bundle: report("lake", "x"),
-    life: Life.on_arrival(1000, 0, 0),
-  })
-
+  sender.begin(Offer { load, bundle: report("lake", "x"), life: Life.on_arrival(1000, 0, 0) })
   sender
 }
 

@@ -266,7 +266,11 @@ fn Session.begin_transfer(edit self) {
   }
 
   offer = found else return
-  Failures.note_start(@terms.neighbor, offer.parcel, @itinerary.first_failed == offer.parcel)
+  Failures.note_start(
+    @terms.neighbor,
+    offer.load.parcel,
+    @itinerary.first_failed == offer.load.parcel,
+  )
   @offered_life = offer.life
   @sender.begin(offer)
 }

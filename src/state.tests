@@ -135,7 +135,7 @@ test "whatever comes and goes, a report expires by its oldest piece, and stays e
         while samples.first_offer(state.cargo, "lake", now, 1000) is some(offer) {
           age_ms = now - born[Int(offer.bundle.primary.sequence)]
           expect age_ms <= 100 and offer.bundle.age_ms == u64(age_ms)
-          state.cargo.hand_over(offer.parcel, node("lake"), offer.part)
+          state.cargo.hand_over(offer.load.parcel, node("lake"), offer.load.part)
         }
       }
     }

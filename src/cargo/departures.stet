@@ -1,16 +1,6 @@
 // What a neighbor can be offered, and what its acknowledgment does.
 part of cargo
 
-// One transfer's worth of a parcel. `part` is where that is in the parcel's payload.
-pub data Offer { parcel: Int, kind: Kind, part: Span, bundle: Bundle, life: Life }
-
-// Who a bundle would go between, the most that one transfer can hold, and when it would leave.
-pub data Trip { from: Endpoint, to: Endpoint, mru: u64, now: HutTime }
-
-fn Trip.departure(self, taken: Size) -> Departure {
-  Departure { from: @from, now: @now, taken, mru: @mru }
-}
-
 // A search for something to send to a neighbor, among the parcels that come after a number. Each
 // kind has its own number. It leaves out the parcels that have failed with the neighbor.
 pub data Search { reports_after: Int = 0, notices_after: Int = 0, failed: Set<Int> = Set() }
@@ -41,7 +31,7 @@ pub spec fn Cargo.can_send(self, stop: Stop, trip: Trip) -> Bool {
     and @life_of(stop.parcel) is some(life)
     and life.born <= trip.now
     and not life.has_expired(trip.now)
-    and forwarding.has_room_for(held, trip.departure(parcel.taken_at(stop, trip.to) else 0))
+    and forwarding.has_room_for(held, parcel.taken_at(stop, trip.to) else 0, trip)
 }
 
 // Whether it's of this kind, can be sent, hasn't failed, and the search has yet to pass it.
@@ -54,43 +44,43 @@ pub spec fn Cargo.is_due(self, number: Int, kind: Kind, search: Search, trip: Tr
 
 // Whether it's a true part of a stored bundle that's alive, with the age of its whole report.
 pub spec fn Cargo.may_offer(self, offer: Offer, now: HutTime) -> Bool {
-  @parcels.row(offer.parcel) is some(parcel)
-    and @bundles.row(offer.parcel) is some(held)
-    and offer.kind == parcel.kind()
-    and offer.part.end == offer.part.start + offer.bundle.payload.size
+  @parcels.row(offer.load.parcel) is some(parcel)
+    and @bundles.row(offer.load.parcel) is some(held)
+    and offer.load.kind == parcel.kind()
+    and offer.load.part.end == offer.load.part.start + offer.bundle.payload.size
     and (offer.bundle.payload.size > 0 or held.payload.size == 0)
-    and forwarding.is_part(offer.bundle, held, offer.part.start)
-    and @life_of(offer.parcel) is some(life)
+    and forwarding.is_part(offer.bundle, held, offer.load.part.start)
+    and @life_of(offer.load.parcel) is some(life)
     and not life.has_expired(now)
     and offer.bundle.age_ms is some(age)
     and age == now - life.born
     and offer.life == life
     and if @is_valid() {
       not @has_expired(admission.report_id(offer.bundle.primary), now)
-        and offer.kind == admission.kind(offer.bundle.primary)
+        and offer.load.kind == admission.kind(offer.bundle.primary)
     }
 }
 
 // Whether the neighbor lacks it, and it begins just where what the neighbor has ends.
 pub spec fn Cargo.goes_on_from(self, offer: Offer, stop: Stop, neighbor: Endpoint) -> Bool {
-  offer.parcel == stop.parcel
+  offer.load.parcel == stop.parcel
     and @parcels.row(stop.parcel) is some(parcel)
     and parcel.taken_at(stop, neighbor) != parcel.payload_size()
-    and offer.part.start == (parcel.taken_at(stop, neighbor) else 0)
+    and offer.load.part.start == (parcel.taken_at(stop, neighbor) else 0)
 }
 
 // Returns the first parcel of this kind that's due.
 pub fn Cargo.first_offer(self, kind: Kind, search: Search, trip: Trip) -> Offer? {
   claim if result is some(offer) {
     @may_offer(offer, trip.now)
-      and @goes_on_from(offer, Stop { parcel: offer.parcel }, trip.to)
-      and offer.kind == kind
-      and offer.parcel > search.after(kind)
-      and not search.failed.has(offer.parcel)
+      and @goes_on_from(offer, Stop { parcel: offer.load.parcel }, trip.to)
+      and offer.load.kind == kind
+      and offer.load.parcel > search.after(kind)
+      and not search.failed.has(offer.load.parcel)
   }
 
   claim every number: Int {
-    if @is_due(number, kind, search, trip) { result is some(offer) and offer.parcel <= number }
+    if @is_due(number, kind, search, trip) { result is some(offer) and offer.load.parcel <= number }
   }
 
   for row in @parcels.all().after(search.after(kind)) {
@@ -121,13 +111,13 @@ pub fn Cargo.offer_at(self, stop: Stop, trip: Trip) -> Offer? {
   if had == parcel.payload_size() { return none }
   taken = had else 0
   prepared = @bundles.read(stop.parcel, held => {
-    forwarding.prepare(held, @waybill(parcel.report).life, trip.departure(taken))
+    forwarding.prepare(held, @waybill(parcel.report).life, taken, trip)
   })
 
   some(some(sent)) = prepared else return none
   part = Span { start: taken, end: taken + sent.payload.size }
   life = @waybill(parcel.report).life
-  Offer { parcel: stop.parcel, kind: parcel.kind(), part, bundle: sent, life }
+  Offer { load: Load { parcel: stop.parcel, kind: parcel.kind(), part }, bundle: sent, life }
 }
 
 // A copy can make a parcel older at any time, so ask this again after each wait.
