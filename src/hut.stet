@@ -117,18 +117,17 @@ pub fn watch_for_parcels(after: Int) -> saved_state.Watch {
   database.watch(state => state.cargo.last_number > after)
 }
 
-// The parcels that have failed with a neighbor, in the order of their turns.
-pub fn failed_with(neighbor: Endpoint) -> List<Int> {
-  Failures.line_up(neighbor, database.state().cargo)
+pub fn new_itinerary(neighbor: Endpoint, mru: u64) -> Itinerary {
+  Itinerary(neighbor, mru, database.state().cargo)
 }
 
 // The offer's age is right at this moment, so send it without waiting for anything else.
 pub fn Hut.next_offer(self, edit itinerary: Itinerary) -> Offer? {
-  claim before Itinerary.next_offer(_, _, _, now, _) { is_from_clock(now) }
+  claim before Itinerary.next_offer(_, _, _, now) { is_from_clock(now) }
   claim if succeeds { last Itinerary.next_offer returned offer and offer == result }
 
   now = @clock.now()
-  itinerary.next_offer(database.state().cargo, @id, now, Clock.monotonic())
+  itinerary.next_offer(database.state().cargo, @id, now)
 }
 
 // This never waits for the disk. A time that isn't saved yet can only call a transfer off sooner.

@@ -4,40 +4,49 @@
 // to remember only the parcels that it hasn't finished with, and doesn't rely on the cargo's record
 // of who has what, from which a crowd can push its neighbor.
 //
-// Parcels that failed at earlier contacts come last, whatever their kind.
+// Parcels that failed at earlier contacts come last, whatever their kind. This is the only module
+// that tells the ledger of failures what a session has offered, and what came of it.
 import ./admission { Kind }
 import ./age { HutTime }
-import ./cargo { Cargo, Search, Stop }
+import ./cargo { Cargo, Stop }
 import ./endpoint { Endpoint }
+import ./failures { Failures }
 import ./forwarding { Load, Offer, Trip }
 
 const retry_delay = 5m
 
-// The unfinished parcels of one kind.
-data Lane { due: Deque<Stop> = Deque(), put_off: List<Stop> = [], retry_at: MonotonicTime? = none }
+// The session's place among the parcels of one kind.
+data Lane {
+  after: Int = 0,  // it has come to every parcel up to this one, and is done with all but these:
+  due: Deque<Stop> = Deque(),
+  put_off: List<Stop> = [],
+  retry_at: MonotonicTime? = none,
+}
+
+// The parcels that had failed when this contact began. One leaves when the neighbor takes some of
+// it, but none joins, since a new failure only counts at later contacts.
+data Failed { parcels: Set<Int>, due: Deque<Stop> = Deque(), first_offered: Int? = none }
 
 pub type Itinerary {
   neighbor: Endpoint,
   mru: u64,
-  search: Search,
   notices: Lane = Lane {},
   reports: Lane = Lane {},
-  failed: Deque<Stop> = Deque(),  // those of `search.failed` that are due
-  pub readonly first_failed: Int? = none,  // the first of them that it offered
+  failed: Failed,
   cut_in_at: MonotonicTime? = none,  // when notices that were put off may go ahead of reports again
 
   // There's nothing to offer until a parcel comes after this one, or until this time.
   pub readonly last_seen: Int = 0,
   pub readonly resume_at: MonotonicTime = MonotonicTime.distant_future(),
 }
-  claim (every stop in @notices.due { not @search.failed.has(stop.parcel) })
-    and every stop in @reports.due { not @search.failed.has(stop.parcel) }
+  claim (every stop in @notices.due { not @failed.parcels.has(stop.parcel) })
+    and every stop in @reports.due { not @failed.parcels.has(stop.parcel) }
 
-// `failed` has the parcels that have failed with this neighbor, in the order of their turns.
-pub fn Itinerary.new(neighbor: Endpoint, mru: u64, failed: [Int] = []) -> Itinerary {
-  var itinerary = Itinerary { neighbor, mru, search: Search { failed: Set.of(failed) } }
-  for parcel in failed { itinerary.failed.push_back(Stop { parcel }) }
-  itinerary
+pub fn Itinerary.new(neighbor: Endpoint, mru: u64, cargo: Cargo) -> Itinerary {
+  line = Failures.line_up(neighbor, cargo)
+  var failed = Failed { parcels: Set.of(line) }
+  for parcel in line { failed.due.push_back(Stop { parcel }) }
+  Itinerary { neighbor, mru, failed }
 }
 
 fn Itinerary.lane(self, kind: Kind) -> edit Lane {
@@ -46,14 +55,15 @@ fn Itinerary.lane(self, kind: Kind) -> edit Lane {
 
 // ## Picking
 
-pub fn Itinerary.has_more(self, last_parcel: Int, moment: MonotonicTime) -> Bool {
-  last_parcel > @last_seen or @resume_at <= moment
+pub fn Itinerary.has_more(self, last_parcel: Int) -> Bool {
+  last_parcel > @last_seen or @resume_at <= Clock.monotonic()
 }
 
 // Whether something of this kind that hasn't failed can be sent, and isn't put off or declined.
 spec fn Itinerary.has_due(self, kind: Kind, cargo: Cargo, trip: Trip) -> Bool {
-  (any number: Int { cargo.is_due(number, kind, @search, trip) })
-    or can_send_any(@lane(kind).due, cargo, trip)
+  (any number: Int {
+    cargo.is_due(number, kind, @lane(kind).after, @failed.parcels, trip)
+  }) or can_send_any(@lane(kind).due, cargo, trip)
 }
 
 spec fn can_send_any(stops: Deque<Stop>, cargo: Cargo, trip: Trip) -> Bool {
@@ -62,37 +72,47 @@ spec fn can_send_any(stops: Deque<Stop>, cargo: Cargo, trip: Trip) -> Bool {
 
 // Whether notices go before reports, both go before what has failed, and nothing is passed over.
 spec fn Itinerary.is_in_order(self, picked: Offer?, cargo: Cargo, trip: Trip) -> Bool {
-  has_not_failed = picked is some(offer) and not @search.failed.has(offer.load.parcel)
+  has_not_failed = picked is some(offer) and not @failed.parcels.has(offer.load.parcel)
   (if @has_due(:notice, cargo, trip) { has_not_failed and picked?.load.kind == :notice })
     and (if @has_due(:ordinary, cargo, trip) { has_not_failed })
-    and if can_send_any(@failed, cargo, trip) { picked is not none }
+    and if can_send_any(@failed.due, cargo, trip) { picked is not none }
 }
 
-// Tell it what became of an offer before asking for another, unless the neighbor declined it.
-pub fn Itinerary.next_offer(
-  edit self,
-  cargo: Cargo,
-  from: Endpoint,
-  now: HutTime,
-  moment: MonotonicTime,
-) -> Offer? {
+// Tell it what became of an offer before asking for another.
+pub fn Itinerary.next_offer(edit self, cargo: Cargo, from: Endpoint, now: HutTime) -> Offer? {
   claim if result is some(offer) { cargo.may_offer(offer, now) }
   claim (old self).is_in_order(result, cargo, Trip { from, to: old @neighbor, mru: old @mru, now })
 
   trip = Trip { from, to: @neighbor, mru: @mru, now }
+  moment = Clock.monotonic()
   @resume_at = moment
-  if @pick(cargo, trip, moment) is some(offer) { return offer }
+  var found = @pick(cargo, trip, moment)
 
   // It retries only from the end, so that every parcel gets its turn.
-  for kind in Kind.all {
-    if has_come(@lane(kind).retry_at, moment) { @retry(kind) }
+  if found is none {
+    for kind in Kind.all {
+      if has_come(@lane(kind).retry_at, moment) { @retry(kind) }
+    }
+
+    found = @pick(cargo, trip, moment)
   }
 
-  if @pick(cargo, trip, moment) is some(offer) { return offer }
+  if found is some(offer) { @note_start(offer.load) } else { @rest(cargo.last_number) }
+  found
+}
+
+fn Itinerary.note_start(edit self, load: Load) {
+  if @failed.parcels.has(load.parcel) {
+    @failed.first_offered = @failed.first_offered else load.parcel
+  }
+
+  Failures.note_start(@neighbor, load.parcel, @failed.first_offered == load.parcel)
+}
+
+fn Itinerary.rest(edit self, last_parcel: Int) {
   distant = MonotonicTime.distant_future()
-  @last_seen = cargo.last_number
+  @last_seen = last_parcel
   @resume_at = min(@notices.retry_at else distant, @reports.retry_at else distant)
-  none
 }
 
 fn Itinerary.pick(edit self, cargo: Cargo, trip: Trip, moment: MonotonicTime) -> Offer? {
@@ -105,18 +125,15 @@ fn Itinerary.pick(edit self, cargo: Cargo, trip: Trip, moment: MonotonicTime) ->
     if @next_of(:notice, cargo, trip) is some(offer) { return offer }
   }
 
-  if @next_of(:ordinary, cargo, trip) is some(offer) { return offer }
-  found = first_in(edit @failed, cargo, trip)
-  @first_failed = @first_failed else found?.load.parcel
-  found
+  @next_of(:ordinary, cargo, trip) else first_in(edit @failed.due, cargo, trip)
 }
 
 // Whether it has moved on through nothing but the parcels of this kind.
 spec fn Itinerary.has_moved_only(self, kind: Kind, before: Itinerary) -> Bool {
-  @search.failed == before.search.failed
-    and (every stop in before.failed { @failed.has(stop) })
+  @failed.parcels == before.failed.parcels
+    and (every stop in before.failed.due { @failed.due.has(stop) })
     and if kind is :notice {
-      @reports.due == before.reports.due and @search.reports_after == before.search.reports_after
+      @reports.due == before.reports.due and @reports.after == before.reports.after
     }
 }
 
@@ -124,7 +141,7 @@ fn Itinerary.next_of(edit self, kind: Kind, cargo: Cargo, trip: Trip) -> Offer? 
   claim if result is some(offer) {
     cargo.may_offer(offer, trip.now)
       and offer.load.kind == kind
-      and not @search.failed.has(offer.load.parcel)
+      and not @failed.parcels.has(offer.load.parcel)
   }
 
   claim if (old self).has_due(kind, cargo, trip) { result is not none }
@@ -135,8 +152,8 @@ fn Itinerary.next_of(edit self, kind: Kind, cargo: Cargo, trip: Trip) -> Offer? 
     return offer
   }
 
-  found = cargo.first_offer(kind, @search, trip)
-  @search.pass(kind, found?.load.parcel else cargo.last_number)
+  found = cargo.first_offer(kind, @lane(kind).after, @failed.parcels, trip)
+  @lane(kind).after = found?.load.parcel else cargo.last_number
   found
 }
 
@@ -164,7 +181,7 @@ fn Itinerary.retry(edit self, kind: Kind) {
   @lane(kind).retry_at = none
   put_off = replace(edit @lane(kind).put_off, [])
   for stop in put_off {
-    edit due = if @search.failed.has(stop.parcel) { @failed } else { @lane(kind).due }
+    edit due = if @failed.parcels.has(stop.parcel) { @failed.due } else { @lane(kind).due }
     due.push_back(stop)
   }
 }
@@ -174,21 +191,38 @@ fn has_come(time: MonotonicTime?, moment: MonotonicTime) -> Bool {
 }
 
 // For when the cargo can't be looked through.
-pub fn Itinerary.pause(edit self, last_parcel: Int, moment: MonotonicTime) {
+pub fn Itinerary.pause(edit self, last_parcel: Int) {
   @last_seen = last_parcel
-  @resume_at = moment + retry_delay
+  @resume_at = Clock.monotonic() + retry_delay
 }
 
 // ## Answers
 
 // The neighbor has taken this part, and any more of its parcel is the next of that kind to go.
-pub fn Itinerary.go_on(edit self, load: Load) {
-  @search.failed.swap_remove(load.parcel)
+// `save` records that in the cargo. If it fails, the part is put off and sent again.
+pub fn Itinerary.note_taken<E>(edit self, load: Load, save: fn() fails E) {
+  // The neighbor's next contact may begin while this one waits for the disk.
+  Failures.note_taken(@neighbor, load.parcel)
+  save() catch e {
+    @put_off(load)
+    fail e
+  }
+
+  @failed.parcels.swap_remove(load.parcel)
   @lane(load.kind).due.push_front(Stop { parcel: load.parcel, taken: load.part.end })
 }
 
-pub fn Itinerary.postpone(edit self, load: Load, moment: MonotonicTime) {
-  later = moment + retry_delay
+// The neighbor has refused this part, but may want it later.
+pub fn Itinerary.note_postponed(edit self, load: Load) {
+  Failures.note_refusal(@neighbor, load.parcel)
+  @put_off(load)
+}
+
+// The neighbor won't be offered this parcel again before its next contact.
+pub fn Itinerary.note_declined(self, load: Load) { Failures.note_refusal(@neighbor, load.parcel) }
+
+fn Itinerary.put_off(edit self, load: Load) {
+  later = Clock.monotonic() + retry_delay
 
   // This runs from the latest refusal, or notices that are refused could take up a slow link.
   if load.kind is :notice { @cut_in_at = later }

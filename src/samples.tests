@@ -3,6 +3,7 @@ import ./age { HutTime }
 import ./bundle { Bundle, Fragment, Hops, Primary }
 import ./cargo { Cargo }
 import ./endpoint { Endpoint }
+import ./failures { Failures, Ledger }
 import ./forwarding { Offer }
 import ./itinerary { Itinerary }
 
@@ -51,6 +52,8 @@ pub fn texts(bundles: [Bundle]) -> List<Text> { bundles.map(it => it.payload.utf
 
 // What a new session of col's would offer to this neighbor.
 pub fn first_offer(cargo: Cargo, neighbor: Str, now: HutTime, mru: u64) -> Offer? {
-  var itinerary = Itinerary(node(neighbor), mru)
-  itinerary.next_offer(cargo, node("col"), now, Clock.monotonic())
+  with Failures = Ledger() {
+    var itinerary = Itinerary(node(neighbor), mru, cargo)
+    itinerary.next_offer(cargo, node("col"), now)
+  }
 }

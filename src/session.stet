@@ -6,7 +6,6 @@ import server/saved_state
 import ./age { HutTime, Life }
 import ./backlog { Backlog }
 import ./bundle
-import ./failures { Failures }
 import ./handshake { Role, Terms }
 import ./hut { Hut }
 import ./hut_clock { HutClock }
@@ -83,7 +82,7 @@ fn Session.new(here: Hut, terms: Terms) -> Session {
     terms,
     receiver: Receiver(here.transfer_mru),
     sender: Sender(terms.segment_mru),
-    itinerary: Itinerary(terms.neighbor, terms.transfer_mru, hut.failed_with(terms.neighbor)),
+    itinerary: hut.new_itinerary(terms.neighbor, terms.transfer_mru),
     last_heard: Clock.monotonic(),
     last_sent: Clock.monotonic(),
   }
@@ -259,18 +258,13 @@ fn Session.begin_transfer(edit self) {
   }
 
   last_parcel = hut.last_parcel()
-  if not @can_offer() or not @itinerary.has_more(last_parcel, Clock.monotonic()) { return }
+  if not @can_offer() or not @itinerary.has_more(last_parcel) { return }
   found = @here.next_offer(edit @itinerary) catch e {
     Log.line("can't forward while the hut's time can't be saved: {e}")
-    return @itinerary.pause(last_parcel, Clock.monotonic())
+    return @itinerary.pause(last_parcel)
   }
 
   offer = found else return
-  Failures.note_start(
-    @terms.neighbor,
-    offer.load.parcel,
-    @itinerary.first_failed == offer.load.parcel,
-  )
   @offered_life = offer.life
   @sender.begin(offer)
 }
@@ -306,21 +300,17 @@ fn Session.settle(edit self, outcome: Outcome, answer: Message) {
   match outcome {
     :nothing_yet => {}
     :taken(load) => {
-      Failures.note_taken(@terms.neighbor, load.parcel)
-
       // An offer begins where what the neighbor has ends, though the cargo may have forgotten that.
-      @here.hand_over(load.parcel, @terms.neighbor, Span { start: 0, end: load.part.end }) catch e {
+      part = Span { start: 0, end: load.part.end }
+      @itinerary.note_taken(
+        load,
+        () => @here.hand_over(load.parcel, @terms.neighbor, part),
+      ) catch e {
         Log.line("can't record a transfer to {@terms.neighbor}, so it will be sent again: {e}")
-        return @itinerary.postpone(load, Clock.monotonic())
       }
-
-      @itinerary.go_on(load)
     }
-    :postponed(load) => {
-      Failures.note_refusal(@terms.neighbor, load.parcel)
-      @itinerary.postpone(load, Clock.monotonic())
-    }
-    :declined(load) => Failures.note_refusal(@terms.neighbor, load.parcel)
+    :postponed(load) => @itinerary.note_postponed(load)
+    :declined(load) => @itinerary.note_declined(load)
     :unexpected => @say(:reject(:unexpected, answer.code()))
   }
 }

@@ -1,19 +1,6 @@
 // What a neighbor can be offered, and what its acknowledgment does.
 part of cargo
 
-// A search for something to send to a neighbor, among the parcels that come after a number. Each
-// kind has its own number. It leaves out the parcels that have failed with the neighbor.
-pub data Search { reports_after: Int = 0, notices_after: Int = 0, failed: Set<Int> = Set() }
-
-fn Search.after(self, kind: Kind) -> Int {
-  if kind is :notice { @notices_after } else { @reports_after }
-}
-
-// Moves past every parcel of this kind up to and including this one.
-pub fn Search.pass(edit self, kind: Kind, parcel: Int) {
-  if kind is :notice { @notices_after = parcel } else { @reports_after = parcel }
-}
-
 // A parcel to offer, and how much of it the session knows that its neighbor has, if any.
 pub data Stop { parcel: Int, taken: Size? = none }
 
@@ -34,11 +21,18 @@ pub spec fn Cargo.can_send(self, stop: Stop, trip: Trip) -> Bool {
     and forwarding.has_room_for(held, parcel.taken_at(stop, trip.to) else 0, trip)
 }
 
-// Whether it's of this kind, can be sent, hasn't failed, and the search has yet to pass it.
-pub spec fn Cargo.is_due(self, number: Int, kind: Kind, search: Search, trip: Trip) -> Bool {
+// Whether it's of this kind, can be sent, and comes after a number without being skipped.
+pub spec fn Cargo.is_due(
+  self,
+  number: Int,
+  kind: Kind,
+  after: Int,
+  skipped: Set<Int>,
+  trip: Trip,
+) -> Bool {
   @parcels.row(number)?.kind() == kind
-    and number > search.after(kind)
-    and not search.failed.has(number)
+    and number > after
+    and not skipped.has(number)
     and @can_send(Stop { parcel: number }, trip)
 }
 
@@ -70,27 +64,29 @@ pub spec fn Cargo.goes_on_from(self, offer: Offer, stop: Stop, neighbor: Endpoin
 }
 
 // Returns the first parcel of this kind that's due.
-pub fn Cargo.first_offer(self, kind: Kind, search: Search, trip: Trip) -> Offer? {
+pub fn Cargo.first_offer(self, kind: Kind, after: Int, skipped: Set<Int>, trip: Trip) -> Offer? {
   claim if result is some(offer) {
     @may_offer(offer, trip.now)
       and @goes_on_from(offer, Stop { parcel: offer.load.parcel }, trip.to)
       and offer.load.kind == kind
-      and offer.load.parcel > search.after(kind)
-      and not search.failed.has(offer.load.parcel)
+      and offer.load.parcel > after
+      and not skipped.has(offer.load.parcel)
   }
 
   claim every number: Int {
-    if @is_due(number, kind, search, trip) { result is some(offer) and offer.load.parcel <= number }
+    if @is_due(number, kind, after, skipped, trip) {
+      result is some(offer) and offer.load.parcel <= number
+    }
   }
 
-  for row in @parcels.all().after(search.after(kind)) {
+  for row in @parcels.all().after(after) {
     invariant every due: Int {
-      if @is_due(due, kind, search, trip) { _rest.rows_left().has(due) }
+      if @is_due(due, kind, after, skipped, trip) { _rest.rows_left().has(due) }
     }
 
     number = row.key()
     parcel = row.value()
-    if parcel.kind() != kind or search.failed.has(number) { continue }
+    if parcel.kind() != kind or skipped.has(number) { continue }
     if parcel.is_held_by(trip.to) or not @bundles.has(number) { continue }
     if @offer_at(Stop { parcel: number }, trip) is some(offer) { return offer }
   }
