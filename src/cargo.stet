@@ -15,7 +15,7 @@ import ./bundle { Bundle }
 import ./downtime { Batch, Shift }
 import ./endpoint { Endpoint }
 import ./expired { Expired }
-import ./forwarding { Load, Offer, Trip }
+import ./forwarding { Load, Offer, Taken, Trip }
 import ./reassembly { Span }
 
 pub const max_parcels_at_once = 1000
@@ -27,7 +27,7 @@ const max_delivered = 100_000
 const max_holders = 64
 
 // A neighbor that has the first `taken` bytes of a payload.
-data Holder { neighbor: Endpoint, taken: Size }
+pub data Holder { neighbor: Endpoint, taken: Size }
 
 // What a report's parcels have in common. It lasts for as long as any of them does.
 data Waybill {
@@ -139,20 +139,18 @@ fn notice_size(carried: Bundle) -> Size? {
   if admission.kind(carried.primary) is :notice { carried.place().total } else { none }
 }
 
-// Notes that a neighbor has `part` of the payload, unless that would leave a gap.
-fn Parcel.note_holder(edit self, neighbor: Endpoint, part: Span) {
-  spec had = (old @taken_by(neighbor)) else 0
+fn Parcel.note_holder(edit self, holder: Holder) {
+  spec most = max((old @taken_by(holder.neighbor)) else 0, holder.taken)
   claim self == Parcel { ..old self, holders: @holders }
-  claim if part.start <= had { @taken_by(neighbor) == max(had, part.end) } else { self == old self }
-  claim every holder in @holders {
-    (old @holders).has(holder) or holder == Holder { neighbor, taken: max(had, part.end) }
+  claim @taken_by(holder.neighbor) == most
+  claim every it in @holders {
+    (old @holders).has(it) or it == Holder { ..holder, taken: most }
   }
 
-  taken = @taken_by(neighbor) else 0
-  if part.start > taken { return }
-  @holders.retain(holder => holder.neighbor != neighbor)
+  taken = max(@taken_by(holder.neighbor) else 0, holder.taken)
+  @holders.retain(it => it.neighbor != holder.neighbor)
   if @holders.size == max_holders { _ = @holders.remove(0) }
-  @holders.push(Holder { neighbor, taken: max(taken, part.end) })
+  @holders.push(Holder { ..holder, taken })
 }
 
 // ## What every change keeps true

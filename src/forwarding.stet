@@ -9,6 +9,9 @@ import ./reassembly { Span }
 // Who a bundle would go between, the most that one transfer can hold, and when it would leave.
 pub data Trip { from: Endpoint, to: Endpoint, mru: u64, now: HutTime }
 
+// How much of some parcels' payloads a neighbor has, by their numbers.
+pub type Taken = Map<Int, Size>
+
 // What one transfer carries. `part` is where that is in the parcel's payload.
 pub data Load { parcel: Int, kind: Kind, part: Span }
 

@@ -5,7 +5,7 @@ import server/saved_state
 import ./admission { Quota, Verdict }
 import ./age { Copies, Downtime, HutTime, Life }
 import ./bundle { Bundle, Primary }
-import ./cargo { Cargo, Upgrade }
+import ./cargo { Cargo, Holder, Upgrade }
 import ./downtime { Correction }
 import ./endpoint { Endpoint }
 import ./failures { Failures }
@@ -14,7 +14,6 @@ import ./hut_clock { HutClock }
 import ./inbox { Inbox, Listing, Report }
 import ./itinerary { Itinerary }
 import ./notices
-import ./reassembly { Span }
 import ./state { change_even_if_full, database, State }
 
 // The largest report, and room for its other blocks.
@@ -140,13 +139,13 @@ pub fn Hut.was_corrected(self, parcel: Int, offered: Life) -> Bool {
   database.state().cargo.was_corrected(parcel, offered, @clock.run)
 }
 
-pub fn Hut.hand_over(self, parcel: Int, neighbor: Endpoint, part: Span) {
+pub fn Hut.hand_over(self, parcel: Int, holder: Holder) {
   claim before Cargo.forget_delivered(_, now, _) { is_from_clock(now) }
 
   now = @clock.now()
   change_even_if_full(state => {
-    if state.cargo.is_delivery(parcel, neighbor, part) { state.cargo.forget_delivered(now) }
-    state.cargo.hand_over(parcel, neighbor, part)
+    if state.cargo.is_delivery(parcel, holder) { state.cargo.forget_delivered(now) }
+    state.cargo.hand_over(parcel, holder)
   })
 }
 

@@ -8,28 +8,30 @@
 // that tells the ledger of failures what a session has offered, and what came of it.
 import ./admission { Kind }
 import ./age { HutTime }
-import ./cargo { Cargo, Stop }
+import ./cargo { Cargo }
 import ./endpoint { Endpoint }
 import ./failures { Failures }
-import ./forwarding { Load, Offer, Trip }
+import ./forwarding { Load, Offer, Taken, Trip }
 
 const retry_delay = 5m
 
-// The session's place among the parcels of one kind.
+// The session's place among the parcels of one kind. It has come to all of them up to `after`, and
+// has finished with those that aren't due or put off.
 data Lane {
-  after: Int = 0,  // it has come to every parcel up to this one, and is done with all but these:
-  due: Deque<Stop> = Deque(),
-  put_off: List<Stop> = [],
+  after: Int = 0,
+  due: Deque<Int> = Deque(),
+  put_off: List<Int> = [],
   retry_at: MonotonicTime? = none,
 }
 
 // The parcels that had failed when this contact began. One leaves when the neighbor takes some of
 // it, but none joins, since a new failure only counts at later contacts.
-data Failed { parcels: Set<Int>, due: Deque<Stop> = Deque(), first_offered: Int? = none }
+data Failed { parcels: Set<Int>, due: Deque<Int> = Deque(), first_offered: Int? = none }
 
 pub type Itinerary {
   neighbor: Endpoint,
   mru: u64,
+  taken: Taken = Map(),  // only of the parcels that it hasn't finished with
   notices: Lane = Lane {},
   reports: Lane = Lane {},
   failed: Failed,
@@ -39,13 +41,13 @@ pub type Itinerary {
   pub readonly last_seen: Int = 0,
   pub readonly resume_at: MonotonicTime = MonotonicTime.distant_future(),
 }
-  claim (every stop in @notices.due { not @failed.parcels.has(stop.parcel) })
-    and every stop in @reports.due { not @failed.parcels.has(stop.parcel) }
+  claim (every parcel in @notices.due { not @failed.parcels.has(parcel) })
+    and every parcel in @reports.due { not @failed.parcels.has(parcel) }
 
 pub fn Itinerary.new(neighbor: Endpoint, mru: u64, cargo: Cargo) -> Itinerary {
   line = Failures.line_up(neighbor, cargo)
   var failed = Failed { parcels: Set.of(line) }
-  for parcel in line { failed.due.push_back(Stop { parcel }) }
+  for parcel in line { failed.due.push_back(parcel) }
   Itinerary { neighbor, mru, failed }
 }
 
@@ -61,13 +63,14 @@ pub fn Itinerary.has_more(self, last_parcel: Int) -> Bool {
 
 // Whether something of this kind that hasn't failed can be sent, and isn't put off or declined.
 spec fn Itinerary.has_due(self, kind: Kind, cargo: Cargo, trip: Trip) -> Bool {
-  (any number: Int {
-    cargo.is_due(number, kind, @lane(kind).after, @failed.parcels, trip)
-  }) or can_send_any(@lane(kind).due, cargo, trip)
+  can_send_any(@lane(kind).due, @taken, cargo, trip) or any number: Int {
+    cargo.is_ahead(number, kind, @lane(kind).after, @failed.parcels)
+      and cargo.can_send(number, @taken, trip)
+  }
 }
 
-spec fn can_send_any(stops: Deque<Stop>, cargo: Cargo, trip: Trip) -> Bool {
-  any stop in stops { cargo.can_send(stop, trip) }
+spec fn can_send_any(parcels: Deque<Int>, taken: Taken, cargo: Cargo, trip: Trip) -> Bool {
+  any parcel in parcels { cargo.can_send(parcel, taken, trip) }
 }
 
 // Whether notices go before reports, both go before what has failed, and nothing is passed over.
@@ -75,7 +78,7 @@ spec fn Itinerary.is_in_order(self, picked: Offer?, cargo: Cargo, trip: Trip) ->
   has_not_failed = picked is some(offer) and not @failed.parcels.has(offer.load.parcel)
   (if @has_due(:notice, cargo, trip) { has_not_failed and picked?.load.kind == :notice })
     and (if @has_due(:ordinary, cargo, trip) { has_not_failed })
-    and if can_send_any(@failed.due, cargo, trip) { picked is not none }
+    and if can_send_any(@failed.due, @taken, cargo, trip) { picked is not none }
 }
 
 // Tell it what became of an offer before asking for another.
@@ -86,7 +89,8 @@ pub fn Itinerary.next_offer(edit self, cargo: Cargo, from: Endpoint, now: HutTim
   trip = Trip { from, to: @neighbor, mru: @mru, now }
   moment = Clock.monotonic()
   @resume_at = moment
-  var found = @pick(cargo, trip, moment)
+  var finished = List<Int>()
+  var found = @pick(cargo, trip, moment, edit finished)
 
   // It retries only from the end, so that every parcel gets its turn.
   if found is none {
@@ -94,14 +98,17 @@ pub fn Itinerary.next_offer(edit self, cargo: Cargo, from: Endpoint, now: HutTim
       if has_come(@lane(kind).retry_at, moment) { @retry(kind) }
     }
 
-    found = @pick(cargo, trip, moment)
+    found = @pick(cargo, trip, moment, edit finished)
   }
 
+  for parcel in finished { @taken.swap_remove(parcel) }
   if found is some(offer) { @note_start(offer.load) } else { @rest(cargo.last_number) }
   found
 }
 
 fn Itinerary.note_start(edit self, load: Load) {
+  // The figure may have come from the cargo, which could forget it before the neighbor answers.
+  if load.part.start > 0 { @taken[load.parcel] = load.part.start }
   if @failed.parcels.has(load.parcel) {
     @failed.first_offered = @failed.first_offered else load.parcel
   }
@@ -115,29 +122,43 @@ fn Itinerary.rest(edit self, last_parcel: Int) {
   @resume_at = min(@notices.retry_at else distant, @reports.retry_at else distant)
 }
 
-fn Itinerary.pick(edit self, cargo: Cargo, trip: Trip, moment: MonotonicTime) -> Offer? {
+// Adds to `finished` each parcel that was due, and turns out to have nothing more to offer.
+fn Itinerary.pick(
+  edit self,
+  cargo: Cargo,
+  trip: Trip,
+  moment: MonotonicTime,
+  edit finished: List<Int>,
+) -> Offer? {
   claim if result is some(offer) { cargo.may_offer(offer, trip.now) }
   claim (old self).is_in_order(result, cargo, trip)
 
-  if @next_of(:notice, cargo, trip) is some(offer) { return offer }
+  if @next_of(:notice, cargo, trip, edit finished) is some(offer) { return offer }
   if has_come(@cut_in_at, moment) {
     @retry(:notice)
-    if @next_of(:notice, cargo, trip) is some(offer) { return offer }
+    if @next_of(:notice, cargo, trip, edit finished) is some(offer) { return offer }
   }
 
-  @next_of(:ordinary, cargo, trip) else first_in(edit @failed.due, cargo, trip)
+  if @next_of(:ordinary, cargo, trip, edit finished) is some(offer) { return offer }
+  first_in(edit @failed.due, @taken, cargo, trip, edit finished)
 }
 
 // Whether it has moved on through nothing but the parcels of this kind.
 spec fn Itinerary.has_moved_only(self, kind: Kind, before: Itinerary) -> Bool {
   @failed.parcels == before.failed.parcels
-    and (every stop in before.failed.due { @failed.due.has(stop) })
+    and (every parcel in before.failed.due { @failed.due.has(parcel) })
     and if kind is :notice {
       @reports.due == before.reports.due and @reports.after == before.reports.after
     }
 }
 
-fn Itinerary.next_of(edit self, kind: Kind, cargo: Cargo, trip: Trip) -> Offer? {
+fn Itinerary.next_of(
+  edit self,
+  kind: Kind,
+  cargo: Cargo,
+  trip: Trip,
+  edit finished: List<Int>,
+) -> Offer? {
   claim if result is some(offer) {
     cargo.may_offer(offer, trip.now)
       and offer.load.kind == kind
@@ -147,28 +168,36 @@ fn Itinerary.next_of(edit self, kind: Kind, cargo: Cargo, trip: Trip) -> Offer? 
   claim if (old self).has_due(kind, cargo, trip) { result is not none }
   claim @has_moved_only(kind, old self)
 
-  if first_in(edit @lane(kind).due, cargo, trip) is some(offer) {
+  if first_in(edit @lane(kind).due, @taken, cargo, trip, edit finished) is some(offer) {
     if offer.load.kind != kind { panic("a parcel's kind never changes") }
     return offer
   }
 
-  found = cargo.first_offer(kind, @lane(kind).after, @failed.parcels, trip)
+  found = cargo.first_offer(kind, @lane(kind).after, @failed.parcels, @taken, trip)
   @lane(kind).after = found?.load.parcel else cargo.last_number
   found
 }
 
-// Removes stops until it finds one with something to offer.
-fn first_in(edit stops: Deque<Stop>, cargo: Cargo, trip: Trip) -> Offer? {
+// Removes parcels from the front until it finds one with something to offer.
+fn first_in(
+  edit due: Deque<Int>,
+  taken: Taken,
+  cargo: Cargo,
+  trip: Trip,
+  edit finished: List<Int>,
+) -> Offer? {
   claim if result is some(offer) {
     cargo.may_offer(offer, trip.now)
-      and any stop in old stops { cargo.goes_on_from(offer, stop, trip.to) }
+      and cargo.goes_on_from(offer.load, taken, trip.to)
+      and (old due).has(offer.load.parcel)
   }
 
-  claim if can_send_any(old stops, cargo, trip) { result is not none }
-  claim every stop in stops { (old stops).has(stop) }
+  claim if can_send_any(old due, taken, cargo, trip) { result is not none }
+  claim every parcel in due { (old due).has(parcel) }
 
-  while stops.pop_front() is some(stop) {
-    if cargo.offer_at(stop, trip) is some(offer) { return offer }
+  while due.pop_front() is some(parcel) {
+    if cargo.offer_at(parcel, taken, trip) is some(offer) { return offer }
+    finished.push(parcel)
   }
 
   none
@@ -180,9 +209,9 @@ fn Itinerary.retry(edit self, kind: Kind) {
   if kind is :notice { @cut_in_at = none }
   @lane(kind).retry_at = none
   put_off = replace(edit @lane(kind).put_off, [])
-  for stop in put_off {
-    edit due = if @failed.parcels.has(stop.parcel) { @failed.due } else { @lane(kind).due }
-    due.push_back(stop)
+  for parcel in put_off {
+    edit due = if @failed.parcels.has(parcel) { @failed.due } else { @lane(kind).due }
+    due.push_back(parcel)
   }
 }
 
@@ -209,7 +238,8 @@ pub fn Itinerary.note_taken<E>(edit self, load: Load, save: fn() fails E) {
   }
 
   @failed.parcels.swap_remove(load.parcel)
-  @lane(load.kind).due.push_front(Stop { parcel: load.parcel, taken: load.part.end })
+  @taken[load.parcel] = load.part.end
+  @lane(load.kind).due.push_front(load.parcel)
 }
 
 // The neighbor has refused this part, but may want it later.
@@ -219,7 +249,10 @@ pub fn Itinerary.note_postponed(edit self, load: Load) {
 }
 
 // The neighbor won't be offered this parcel again before its next contact.
-pub fn Itinerary.note_declined(self, load: Load) { Failures.note_refusal(@neighbor, load.parcel) }
+pub fn Itinerary.note_declined(edit self, load: Load) {
+  Failures.note_refusal(@neighbor, load.parcel)
+  @taken.swap_remove(load.parcel)
+}
 
 fn Itinerary.put_off(edit self, load: Load) {
   later = Clock.monotonic() + retry_delay
@@ -228,6 +261,5 @@ fn Itinerary.put_off(edit self, load: Load) {
   if load.kind is :notice { @cut_in_at = later }
   edit lane = @lane(load.kind)
   lane.retry_at = lane.retry_at else later
-  taken: Size? = if load.part.start > 0 { load.part.start } else { none }
-  lane.put_off.push(Stop { parcel: load.parcel, taken })
+  lane.put_off.push(load.parcel)
 }

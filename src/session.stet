@@ -6,12 +6,12 @@ import server/saved_state
 import ./age { HutTime, Life }
 import ./backlog { Backlog }
 import ./bundle
+import ./cargo { Holder }
 import ./handshake { Role, Terms }
 import ./hut { Hut }
 import ./hut_clock { HutClock }
 import ./itinerary { Itinerary }
 import ./messages { Ack, Message, RefuseReason, Segment }
-import ./reassembly { Span }
 import ./receiver { Receiver, Transfer }
 import ./sender { Outcome, Sender }
 import ./state { State }
@@ -290,22 +290,17 @@ fn Session.send_segments(edit self) {
 }
 
 fn Session.settle(edit self, outcome: Outcome, answer: Message) {
-  claim before Hut.hand_over(_, parcel, neighbor, part) {
+  claim before Hut.hand_over(_, parcel, holder) {
     outcome is :taken(load)
       and parcel == load.parcel
-      and part == Span { start: 0, end: load.part.end }
-      and neighbor == old @terms.neighbor
+      and holder == Holder { neighbor: old @terms.neighbor, taken: load.part.end }
   }
 
   match outcome {
     :nothing_yet => {}
     :taken(load) => {
-      // An offer begins where what the neighbor has ends, though the cargo may have forgotten that.
-      part = Span { start: 0, end: load.part.end }
-      @itinerary.note_taken(
-        load,
-        () => @here.hand_over(load.parcel, @terms.neighbor, part),
-      ) catch e {
+      holder = Holder { neighbor: @terms.neighbor, taken: load.part.end }
+      @itinerary.note_taken(load, () => @here.hand_over(load.parcel, holder)) catch e {
         Log.line("can't record a transfer to {@terms.neighbor}, so it will be sent again: {e}")
       }
     }

@@ -275,7 +275,7 @@ fn Parcel.agrees_with(self, arrival: Bundle) -> Bool {
 fn Parcel.note_sender(edit self, sender: Endpoint, span: Span) {
   if sender is :nowhere or sender == @destination { return }
   if span.start <= @span.start and @span.end <= span.end {
-    @note_holder(sender, Span { start: 0, end: @payload_size() })
+    @note_holder(Holder { neighbor: sender, taken: @payload_size() })
   }
 }
 

@@ -1,39 +1,35 @@
 // What a neighbor can be offered, and what its acknowledgment does.
+//
+// A crowd can push a neighbor out of a parcel's holders, so each function that makes an offer is
+// also given what the session knows that its neighbor has.
 part of cargo
 
-// A parcel to offer, and how much of it the session knows that its neighbor has, if any.
-pub data Stop { parcel: Int, taken: Size? = none }
+// ## Offers
 
 // The further of the session's figure and the saved one.
-fn Parcel.taken_at(self, stop: Stop, neighbor: Endpoint) -> Size? {
-  saved = @taken_by(neighbor) else return stop.taken
-  max(saved, stop.taken else 0)
+fn Parcel.furthest(self, neighbor: Endpoint, known: Size?) -> Size? {
+  claim (result is none) == (@taken_by(neighbor) is none and known is none)
+  claim (result else 0) == max(@taken_by(neighbor) else 0, known else 0)
+
+  saved = @taken_by(neighbor) else return known
+  max(saved, known else 0)
 }
 
 // Whether a bundle is stored and alive, and the neighbor lacks it and has room for it.
-pub spec fn Cargo.can_send(self, stop: Stop, trip: Trip) -> Bool {
-  @parcels.row(stop.parcel) is some(parcel)
-    and @bundles.row(stop.parcel) is some(held)
-    and parcel.taken_at(stop, trip.to) != parcel.payload_size()
-    and @life_of(stop.parcel) is some(life)
+pub spec fn Cargo.can_send(self, number: Int, known: Taken, trip: Trip) -> Bool {
+  parcel = @parcels.row(number) else return false
+  had = parcel.furthest(trip.to, known.get(number))
+  had != parcel.payload_size()
+    and @bundles.row(number) is some(held)
+    and @life_of(number) is some(life)
     and life.born <= trip.now
     and not life.has_expired(trip.now)
-    and forwarding.has_room_for(held, parcel.taken_at(stop, trip.to) else 0, trip)
+    and forwarding.has_room_for(held, had else 0, trip)
 }
 
-// Whether it's of this kind, can be sent, and comes after a number without being skipped.
-pub spec fn Cargo.is_due(
-  self,
-  number: Int,
-  kind: Kind,
-  after: Int,
-  skipped: Set<Int>,
-  trip: Trip,
-) -> Bool {
-  @parcels.row(number)?.kind() == kind
-    and number > after
-    and not skipped.has(number)
-    and @can_send(Stop { parcel: number }, trip)
+// Whether it's of this kind, and comes after a number without being skipped.
+pub spec fn Cargo.is_ahead(self, number: Int, kind: Kind, after: Int, skipped: Set<Int>) -> Bool {
+  @parcels.row(number)?.kind() == kind and number > after and not skipped.has(number)
 }
 
 // Whether it's a true part of a stored bundle that's alive, with the age of its whole report.
@@ -56,64 +52,72 @@ pub spec fn Cargo.may_offer(self, offer: Offer, now: HutTime) -> Bool {
 }
 
 // Whether the neighbor lacks it, and it begins just where what the neighbor has ends.
-pub spec fn Cargo.goes_on_from(self, offer: Offer, stop: Stop, neighbor: Endpoint) -> Bool {
-  offer.load.parcel == stop.parcel
-    and @parcels.row(stop.parcel) is some(parcel)
-    and parcel.taken_at(stop, neighbor) != parcel.payload_size()
-    and offer.load.part.start == (parcel.taken_at(stop, neighbor) else 0)
+pub spec fn Cargo.goes_on_from(self, load: Load, known: Taken, neighbor: Endpoint) -> Bool {
+  parcel = @parcels.row(load.parcel) else return false
+  had = parcel.furthest(neighbor, known.get(load.parcel))
+  had != parcel.payload_size() and load.part.start == (had else 0)
 }
 
-// Returns the first parcel of this kind that's due.
-pub fn Cargo.first_offer(self, kind: Kind, after: Int, skipped: Set<Int>, trip: Trip) -> Offer? {
+// Offers the first parcel that's ahead and can be sent.
+pub fn Cargo.first_offer(
+  self,
+  kind: Kind,
+  after: Int,
+  skipped: Set<Int>,
+  known: Taken,
+  trip: Trip,
+) -> Offer? {
   claim if result is some(offer) {
     @may_offer(offer, trip.now)
-      and @goes_on_from(offer, Stop { parcel: offer.load.parcel }, trip.to)
-      and offer.load.kind == kind
-      and offer.load.parcel > after
-      and not skipped.has(offer.load.parcel)
+      and @goes_on_from(offer.load, known, trip.to)
+      and @is_ahead(offer.load.parcel, kind, after, skipped)
   }
 
   claim every number: Int {
-    if @is_due(number, kind, after, skipped, trip) {
+    if @is_ahead(number, kind, after, skipped) and @can_send(number, known, trip) {
       result is some(offer) and offer.load.parcel <= number
     }
   }
 
   for row in @parcels.all().after(after) {
     invariant every due: Int {
-      if @is_due(due, kind, after, skipped, trip) { _rest.rows_left().has(due) }
+      if @is_ahead(due, kind, after, skipped) and @can_send(due, known, trip) {
+        _rest.rows_left().has(due)
+      }
     }
 
     number = row.key()
     parcel = row.value()
     if parcel.kind() != kind or skipped.has(number) { continue }
     if parcel.is_held_by(trip.to) or not @bundles.has(number) { continue }
-    if @offer_at(Stop { parcel: number }, trip) is some(offer) { return offer }
+    if @offer_at(number, known, trip) is some(offer) { return offer }
   }
 
   none
 }
 
-pub fn Cargo.offer_at(self, stop: Stop, trip: Trip) -> Offer? {
+pub fn Cargo.offer_at(self, number: Int, known: Taken, trip: Trip) -> Offer? {
   // **Offers.** Each is a true part of a stored bundle, and never of one that has expired.
   claim if result is some(offer) {
-    @may_offer(offer, trip.now) and @goes_on_from(offer, stop, trip.to)
+    offer.load.parcel == number
+      and @may_offer(offer, trip.now)
+      and @goes_on_from(offer.load, known, trip.to)
   }
 
-  claim if @can_send(stop, trip) { result is not none }
+  claim if @can_send(number, known, trip) { result is not none }
 
-  parcel = try @parcels.get(stop.parcel)
-  had = parcel.taken_at(stop, trip.to)
+  parcel = try @parcels.get(number)
+  had = parcel.furthest(trip.to, known.get(number))
   if had == parcel.payload_size() { return none }
   taken = had else 0
-  prepared = @bundles.read(stop.parcel, held => {
+  prepared = @bundles.read(number, held => {
     forwarding.prepare(held, @waybill(parcel.report).life, taken, trip)
   })
 
   some(some(sent)) = prepared else return none
   part = Span { start: taken, end: taken + sent.payload.size }
   life = @waybill(parcel.report).life
-  Offer { load: Load { parcel: stop.parcel, kind: parcel.kind(), part }, bundle: sent, life }
+  Offer { load: Load { parcel: number, kind: parcel.kind(), part }, bundle: sent, life }
 }
 
 // A copy can make a parcel older at any time, so ask this again after each wait.
@@ -125,30 +129,31 @@ pub fn Cargo.is_alive(self, number: Int, now: HutTime) -> Bool {
   @parcels.get(number) is some(parcel) and not @waybill(parcel.report).life.has_expired(now)
 }
 
-// Records that a neighbor has acknowledged a part. The parcel may have expired meanwhile.
-pub fn Cargo.hand_over(edit self, number: Int, neighbor: Endpoint, part: Span) {
+// ## Acknowledgments
+
+// Records how much of a parcel a neighbor has. The parcel may have expired meanwhile.
+pub fn Cargo.hand_over(edit self, number: Int, holder: Holder) {
   claim if (old self).is_valid() { @is_valid() }
 
-  // **Custody.** A bundle is let go only when its destination acknowledges all that it lacked.
+  // **Custody.** A bundle is let go only when its destination has all of it.
   claim if (old self).is_valid() and not @has_all_of(old self) {
     (old self).parcels.row(number) is some(was)
       and was.kind() is :ordinary
-      and neighbor == was.destination
-      and part.start <= (was.taken_by(neighbor) else 0)
-      and part.end >= was.payload_size()
+      and holder.neighbor == was.destination
+      and holder.taken >= was.payload_size()
   }
 
-  // The next offer to this neighbor goes on from the end of the part.
-  claim if (old @parcels).row(number) is some(was)
-      and part.start == (was.taken_by(neighbor) else 0) {
-    @parcels.row(number)?.taken_by(neighbor) == part.end
+  // The next offer to this neighbor goes on from there.
+  claim if (old @parcels).row(number) is some(was) {
+    @parcels.row(number)?.taken_by(holder.neighbor)
+      == max(was.taken_by(holder.neighbor) else 0, holder.taken)
   }
 
   // No age changes, and nothing is put down to another neighbor or another parcel.
   claim every id: ReportId { @waybills.row(id)?.life == (old @waybills).row(id)?.life }
   claim if (old @parcels).row(number) is some(was) {
     @parcels.row(number) is some(parcel)
-      and every holder in parcel.holders { holder.neighbor == neighbor or was.holders.has(holder) }
+      and every it in parcel.holders { it.neighbor == holder.neighbor or was.holders.has(it) }
   }
 
   claim every other: Int {
@@ -159,7 +164,7 @@ pub fn Cargo.hand_over(edit self, number: Int, neighbor: Endpoint, part: Span) {
   }
 
   var parcel = @parcels.get(number) else return
-  parcel.note_holder(neighbor, part)
+  parcel.note_holder(holder)
   if parcel.is_delivered() {
     @bundles.remove(number)
     parcel.stored_size = 0
@@ -170,8 +175,8 @@ pub fn Cargo.hand_over(edit self, number: Int, neighbor: Endpoint, part: Span) {
 }
 
 // Whether this acknowledgment would deliver a bundle that's still held.
-pub fn Cargo.is_delivery(self, number: Int, neighbor: Endpoint, part: Span) -> Bool {
+pub fn Cargo.is_delivery(self, number: Int, holder: Holder) -> Bool {
   var parcel = @parcels.get(number) else return false
-  parcel.note_holder(neighbor, part)
+  parcel.note_holder(holder)
   parcel.stored_size > 0 and parcel.is_delivered()
 }
