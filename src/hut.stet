@@ -122,7 +122,11 @@ pub fn new_itinerary(neighbor: Endpoint, mru: u64) -> Itinerary {
 
 // The offer's age is right at this moment, so send it without waiting for anything else.
 pub fn Hut.next_offer(self, edit itinerary: Itinerary) -> Offer? {
-  claim before Itinerary.next_offer(_, _, _, now) { is_from_clock(now) }
+  claim before Itinerary.next_offer(_, cargo, _, now) {
+    is_from_clock(now)
+      and any saved_state.Database<State>.state(_) returned saved { identical(cargo, saved.cargo) }
+  }
+
   claim if succeeds { last Itinerary.next_offer returned offer and offer == result }
 
   now = @clock.now()

@@ -29,7 +29,7 @@ data Lane {
 data Failed { parcels: Set<Int>, due: Deque<Int> = Deque(), first_offered: Int? = none }
 
 pub type Itinerary {
-  neighbor: Endpoint,
+  pub readonly neighbor: Endpoint,
   mru: u64,
   taken: Taken = Map(),  // only of the parcels that it hasn't finished with
   notices: Lane = Lane {},
@@ -44,7 +44,24 @@ pub type Itinerary {
   claim (every parcel in @notices.due { not @failed.parcels.has(parcel) })
     and every parcel in @reports.due { not @failed.parcels.has(parcel) }
 
+  // Only the cargo's record and the neighbor's acknowledgments show that it has more.
+  claim every method except [lane, next_offer, note_start, note_taken] {
+    @credits_no_more_than(old self, but_for: none)
+  }
+
+// How many of a parcel's first bytes the session knows that its neighbor has.
+pub spec fn Itinerary.known(self, parcel: Int) -> Int { @taken.get(parcel) else 0 }
+
+// Whether a load begins just where those bytes end.
+pub spec fn Itinerary.reaches(self, load: Load) -> Bool { @known(load.parcel) == load.part.start }
+
+spec fn Itinerary.credits_no_more_than(self, before: Itinerary, but_for: Int?) -> Bool {
+  every parcel: Int { parcel == but_for or @known(parcel) <= before.known(parcel) }
+}
+
 pub fn Itinerary.new(neighbor: Endpoint, mru: u64, cargo: Cargo) -> Itinerary {
+  claim result.neighbor == neighbor and every parcel: Int { result.known(parcel) == 0 }
+
   line = Failures.line_up(neighbor, cargo)
   var failed = Failed { parcels: Set.of(line) }
   for parcel in line { failed.due.push_back(parcel) }
@@ -86,6 +103,14 @@ pub fn Itinerary.next_offer(edit self, cargo: Cargo, from: Endpoint, now: HutTim
   claim if result is some(offer) { cargo.may_offer(offer, now) }
   claim (old self).is_in_order(result, cargo, Trip { from, to: old @neighbor, mru: old @mru, now })
 
+  // **No gaps.** An offer begins just where the neighbor's bytes end, by the cargo's record or by
+  // what the session already knew. That's all that the session learns here.
+  claim if result is some(offer) {
+    cargo.goes_on_from(offer.load, old @taken, @neighbor) and @reaches(offer.load)
+  }
+
+  claim @credits_no_more_than(old self, but_for: result?.load.parcel)
+
   trip = Trip { from, to: @neighbor, mru: @mru, now }
   moment = Clock.monotonic()
   @resume_at = moment
@@ -95,13 +120,20 @@ pub fn Itinerary.next_offer(edit self, cargo: Cargo, from: Endpoint, now: HutTim
   // It retries only from the end, so that every parcel gets its turn.
   if found is none {
     for kind in Kind.all {
+      invariant identical(@taken, old @taken)
+
       if has_come(@lane(kind).retry_at, moment) { @retry(kind) }
     }
 
     found = @pick(cargo, trip, moment, edit finished)
   }
 
-  for parcel in finished { @taken.swap_remove(parcel) }
+  for parcel in finished {
+    invariant @credits_no_more_than(old self, but_for: none)
+
+    @taken.swap_remove(parcel)
+  }
+
   if found is some(offer) { @note_start(offer.load) } else { @rest(cargo.last_number) }
   found
 }
@@ -122,6 +154,10 @@ fn Itinerary.rest(edit self, last_parcel: Int) {
   @resume_at = min(@notices.retry_at else distant, @reports.retry_at else distant)
 }
 
+spec fn is_next_part(offer: Offer, taken: Taken, cargo: Cargo, trip: Trip) -> Bool {
+  cargo.may_offer(offer, trip.now) and cargo.goes_on_from(offer.load, taken, trip.to)
+}
+
 // Adds to `finished` each parcel that was due, and turns out to have nothing more to offer.
 fn Itinerary.pick(
   edit self,
@@ -130,7 +166,7 @@ fn Itinerary.pick(
   moment: MonotonicTime,
   edit finished: List<Int>,
 ) -> Offer? {
-  claim if result is some(offer) { cargo.may_offer(offer, trip.now) }
+  claim if result is some(offer) { is_next_part(offer, @taken, cargo, trip) }
   claim (old self).is_in_order(result, cargo, trip)
 
   if @next_of(:notice, cargo, trip, edit finished) is some(offer) { return offer }
@@ -160,7 +196,7 @@ fn Itinerary.next_of(
   edit finished: List<Int>,
 ) -> Offer? {
   claim if result is some(offer) {
-    cargo.may_offer(offer, trip.now)
+    is_next_part(offer, @taken, cargo, trip)
       and offer.load.kind == kind
       and not @failed.parcels.has(offer.load.parcel)
   }
@@ -187,9 +223,7 @@ fn first_in(
   edit finished: List<Int>,
 ) -> Offer? {
   claim if result is some(offer) {
-    cargo.may_offer(offer, trip.now)
-      and cargo.goes_on_from(offer.load, taken, trip.to)
-      and (old due).has(offer.load.parcel)
+    is_next_part(offer, taken, cargo, trip) and (old due).has(offer.load.parcel)
   }
 
   claim if can_send_any(old due, taken, cargo, trip) { result is not none }
@@ -230,6 +264,11 @@ pub fn Itinerary.pause(edit self, last_parcel: Int) {
 // The neighbor has taken this part, and any more of its parcel is the next of that kind to go.
 // `save` records that in the cargo. If it fails, the part is put off and sent again.
 pub fn Itinerary.note_taken<E>(edit self, load: Load, save: fn() fails E) {
+  // The session's figure grows by just the part that was acknowledged.
+  proved require @reaches(load)
+  claim @known(load.parcel) == if succeeds { load.part.end } else { load.part.start }
+  claim @credits_no_more_than(old self, but_for: load.parcel)
+
   // The neighbor's next contact may begin while this one waits for the disk.
   Failures.note_taken(@neighbor, load.parcel)
   save() catch e {

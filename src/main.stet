@@ -8,12 +8,14 @@ import server/listener
 import server/saved_state
 import ./admission { Quota }
 import ./age { Downtime }
+import ./cargo
 import ./desk
 import ./dialer
 import ./endpoint
 import ./failures { Failures, Ledger }
 import ./hut { Hut }
 import ./hut_clock
+import ./itinerary
 import ./opening { Listeners, Opening }
 import ./session
 import ./state { database }
@@ -37,6 +39,11 @@ data Options is cli.Cli {
   assumed_downtime: Downtime = 1h,  // how long the hut was off, if its calendar can't say
   ignore_calendar: Bool,  // always use the assumed downtime
 }
+
+// There's no way round the claims that these make about acknowledgments.
+claim never uses session.Session.settle except [session.Session.handle]
+claim never uses cargo.Cargo.hand_over except [session.Session.settle]
+claim never uses itinerary.Itinerary.note_taken except [session.Session.settle]
 
 fn serve_neighbors(here: Hut, address: net.Address, neighbors: [settings.Peer]) {
   has_listened = listener.serve(

@@ -24,6 +24,8 @@ pub fn Sender.new(segment_mru: u64) -> Sender {
 
 pub fn Sender.is_busy(self) -> Bool { @transfer is not none }
 
+pub spec fn Sender.load(self) -> Load? { @transfer?.load }
+
 pub fn Sender.begin(edit self, offer: Offer) {
   require not @is_busy()
   claim @transfer is some(transfer)

@@ -6,7 +6,7 @@ import server/saved_state
 import ./age { HutTime, Life }
 import ./backlog { Backlog }
 import ./bundle
-import ./cargo { Holder }
+import ./cargo { Cargo, Holder }
 import ./handshake { Role, Terms }
 import ./hut { Hut }
 import ./hut_clock { HutClock }
@@ -46,6 +46,9 @@ type Session {
   last_heard: MonotonicTime,
   last_sent: MonotonicTime,
 }
+  // What's being sent begins just where the bytes that this neighbor is known to have end.
+  claim @itinerary.neighbor == @terms.neighbor
+  claim if @sender.load() is some(load) { @itinerary.reaches(load) }
 
 pub fn run(edit connection: Connection, here: Hut, role: Role) {
   terms = handshake.open(edit connection, here, role) else return
@@ -176,6 +179,14 @@ fn Session.handle_next_message(edit self, edit connection: Connection) -> Bool {
 }
 
 fn Session.handle(edit self, message: Message, arrived: HutTime) {
+  // Only the neighbor's answer to a transfer counts as taking it.
+  claim before Session.settle(_, outcome, _) {
+    (last Sender.acknowledge(_, ack) returned given and given == outcome and message == :ack(ack))
+      or (last Sender.refuse(_, reason, id) returned answer
+        and answer == outcome
+        and message == :refuse(reason, id))
+  }
+
   match message {
     :segment(segment) => @say(@answer(segment, arrived))
     :ack(ack) => @settle(@sender.acknowledge(ack), message)
@@ -290,11 +301,19 @@ fn Session.send_segments(edit self) {
 }
 
 fn Session.settle(edit self, outcome: Outcome, answer: Message) {
-  claim before Hut.hand_over(_, parcel, holder) {
+  proved require if outcome is :taken(load) { @itinerary.reaches(load) }
+  proved require outcome is :nothing_yet | :unexpected or not @sender.is_busy()
+
+  // **Custody.** The cargo is told that the neighbor has a byte only if it was already known to, or
+  // has just acknowledged it. So a bundle is released only if that covers all that it lacked.
+  claim before Cargo.hand_over(_, parcel, holder) {
     outcome is :taken(load)
       and parcel == load.parcel
       and holder == Holder { neighbor: old @terms.neighbor, taken: load.part.end }
+      and load.part.start <= (old @itinerary).known(parcel)
   }
+
+  claim before Itinerary.note_taken(_, load, _) { outcome == :taken(load) }
 
   match outcome {
     :nothing_yet => {}

@@ -19,7 +19,7 @@ fn Parcel.furthest(self, neighbor: Endpoint, known: Size?) -> Size? {
 pub spec fn Cargo.can_send(self, number: Int, known: Taken, trip: Trip) -> Bool {
   parcel = @parcels.row(number) else return false
   had = parcel.furthest(trip.to, known.get(number))
-  had != parcel.payload_size()
+  (had is none or (had else 0) < parcel.payload_size())
     and @bundles.row(number) is some(held)
     and @life_of(number) is some(life)
     and life.born <= trip.now
