@@ -27,7 +27,7 @@ const max_delivered = 100_000
 const max_holders = 64
 
 // A neighbor that has the first `taken` bytes of a payload.
-pub data Holder { neighbor: Endpoint, taken: Size }
+data Holder { neighbor: Endpoint, taken: Size }
 
 // What a report's parcels have in common. It lasts for as long as any of them does.
 data Waybill {
@@ -139,18 +139,19 @@ fn notice_size(carried: Bundle) -> Size? {
   if admission.kind(carried.primary) is :notice { carried.place().total } else { none }
 }
 
-fn Parcel.note_holder(edit self, holder: Holder) {
-  spec most = max((old @taken_by(holder.neighbor)) else 0, holder.taken)
+// Notes that a neighbor has at least the first `taken` bytes of the payload.
+fn Parcel.note_holder(edit self, neighbor: Endpoint, taken: Size) {
+  spec most = max((old @taken_by(neighbor)) else 0, taken)
   claim self == Parcel { ..old self, holders: @holders }
-  claim @taken_by(holder.neighbor) == most
-  claim every it in @holders {
-    (old @holders).has(it) or it == Holder { ..holder, taken: most }
+  claim @taken_by(neighbor) == most
+  claim every holder in @holders {
+    (old @holders).has(holder) or holder == Holder { neighbor, taken: most }
   }
 
-  taken = max(@taken_by(holder.neighbor) else 0, holder.taken)
-  @holders.retain(it => it.neighbor != holder.neighbor)
+  had = @taken_by(neighbor) else 0
+  @holders.retain(holder => holder.neighbor != neighbor)
   if @holders.size == max_holders { _ = @holders.remove(0) }
-  @holders.push(Holder { ..holder, taken })
+  @holders.push(Holder { neighbor, taken: max(had, taken) })
 }
 
 // ## What every change keeps true

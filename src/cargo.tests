@@ -1,5 +1,5 @@
 import ./bundle { Hops, Primary }
-import ./samples { fragment, holder, node, notice, report }
+import ./samples { fragment, node, notice, report }
 
 // Each bundle here lives for 100 ms, and comes from the hut called peak.
 fn Cargo.add(edit self, arrival: Bundle, age: u64 = 0, bytes: Size = 1 << 20) -> Verdict {
@@ -13,7 +13,7 @@ fn Cargo.offer_to(self, name: Str, now: HutTime = 0, mru: u64 = 1 << 20) -> Offe
 // Hands over the next offer, and returns its payload.
 fn Cargo.pass_to(edit self, name: Str, mru: u64 = 1 << 20) -> List<u8>? {
   offer = try @offer_to(name, mru: mru)
-  @hand_over(offer.load.parcel, holder(name, offer.load.part.end))
+  @hand_over(offer.load.parcel, node(name), offer.load.part.end)
   offer.bundle.payload
 }
 
@@ -171,7 +171,7 @@ test "however a report is cut, each byte of it is passed on exactly once" (
     for at in min(a, b)..max(a, b) { came[at] = 1 }
     if not is_link_up { continue }
     while cargo.offer_to("lake") is some(offer) {
-      cargo.hand_over(offer.load.parcel, holder("lake", offer.load.part.end))
+      cargo.hand_over(offer.load.parcel, node("lake"), offer.load.part.end)
       expect offer.bundle.place().total == 8
       for i, byte in offer.bundle.payload {
         at = offer.bundle.place().offset + i
@@ -219,7 +219,7 @@ test "however a report is cut, each piece leaves with the oldest age that any ha
     oldest[sequence] = max(oldest[sequence], age)
     while is_link_up and cargo.offer_to("lake") is some(offer) {
       expect offer.bundle.age_ms == oldest[Int(offer.bundle.primary.sequence)]
-      cargo.hand_over(offer.load.parcel, holder("lake", offer.load.part.end))
+      cargo.hand_over(offer.load.parcel, node("lake"), offer.load.part.end)
     }
   }
 }
@@ -250,7 +250,7 @@ test "a bundle that has been delivered leaves room for another" {
 test "only a delivered bundle is forgotten, once there are too many, and the oldest goes first" {
   var before = Cargo()
   expect before.add(report("glen", "x", 1), 90) == :kept
-  before.hand_over(1, holder("lake", 1))
+  before.hand_over(1, node("lake"), 1)
   for (sequence, age) in [(u64(2), u64(10)), (3, 20)] {
     expect before.add(report("lake", "x", sequence), age) == :kept
     expect before.pass_to("lake") is not none
@@ -264,12 +264,12 @@ test "only a delivered bundle is forgotten, once there are too many, and the old
 }
 
 test "only the destination's first acknowledgment of a whole bundle is a delivery" {
-  all = holder("lake", 2)
+  lake = node("lake")
   var cargo = Cargo()
-  expect cargo.add(report("lake", "ab")) == :kept and cargo.is_delivery(1, all)
-  expect not cargo.is_delivery(1, holder("glen", 2)) and not cargo.is_delivery(2, all)
-  expect not cargo.is_delivery(1, holder("lake", 1))
-  expect cargo.pass_to("lake") is not none and not cargo.is_delivery(1, all)
+  expect cargo.add(report("lake", "ab")) == :kept and cargo.is_delivery(1, lake, 2)
+  expect not cargo.is_delivery(1, node("glen"), 2) and not cargo.is_delivery(2, lake, 2)
+  expect not cargo.is_delivery(1, node("lake"), 1)
+  expect cargo.pass_to("lake") is not none and not cargo.is_delivery(1, lake, 2)
 }
 
 test "deliveries are forgotten in the order that their whole reports will expire" {

@@ -5,7 +5,7 @@ import server/saved_state
 import ./admission { Quota, Verdict }
 import ./age { Copies, Downtime, HutTime, Life }
 import ./bundle { Bundle, Primary }
-import ./cargo { Cargo, Holder, Upgrade }
+import ./cargo { Cargo, Upgrade }
 import ./downtime { Correction }
 import ./endpoint { Endpoint }
 import ./failures { Failures }
@@ -143,13 +143,13 @@ pub fn Hut.was_corrected(self, parcel: Int, offered: Life) -> Bool {
   database.state().cargo.was_corrected(parcel, offered, @clock.run)
 }
 
-pub fn Hut.hand_over(self, parcel: Int, holder: Holder) {
+pub fn Hut.hand_over(self, parcel: Int, neighbor: Endpoint, taken: Size) {
   claim before Cargo.forget_delivered(_, now, _) { is_from_clock(now) }
 
   now = @clock.now()
   change_even_if_full(state => {
-    if state.cargo.is_delivery(parcel, holder) { state.cargo.forget_delivered(now) }
-    state.cargo.hand_over(parcel, holder)
+    if state.cargo.is_delivery(parcel, neighbor, taken) { state.cargo.forget_delivered(now) }
+    state.cargo.hand_over(parcel, neighbor, taken)
   })
 }
 

@@ -2,7 +2,7 @@ import tasks
 import ./admission { Quota }
 import ./age { Life }
 import ./failures { Ledger }
-import ./samples { holder, node, report }
+import ./samples { node, report }
 
 with Failures = Ledger()
 
@@ -25,13 +25,13 @@ test "whatever the cargo forgets, offers leave no gap, and only the last byte re
     expect load.part.start == expected_start <= has
     expect offer.bundle.payload == text[load.part.start..load.part.end]
     if has_crowd {
-      for i in 0..64 { cargo.hand_over(1, holder("hut{i}", 1)) }
+      for i in 0..64 { cargo.hand_over(1, node("hut{i}"), 1) }
       is_saved = false
     }
 
     match answer {
       :takes => {
-        itinerary.note_taken(load, () => cargo.hand_over(1, holder("lake", load.part.end)))
+        itinerary.note_taken(load, () => cargo.hand_over(1, node("lake"), load.part.end))
         (has, expected_start, is_saved) = (max(has, load.part.end), load.part.end, true)
       }
       :refuses => {

@@ -1,4 +1,4 @@
-import ./samples { fragment, holder, node, notice, report, with_hops }
+import ./samples { fragment, node, notice, report, with_hops }
 
 fn State.tidy(edit self, now: HutTime, quota: Quota) {
   @inbox.close_expired(now)
@@ -90,7 +90,7 @@ fn link_up(edit state: State, models: [Model], name: Str, now: HutTime) {
       expect not replace(edit got[sequence][at], true)
     }
 
-    state.cargo.hand_over(offer.load.parcel, holder(name, offer.load.part.end))
+    state.cargo.hand_over(offer.load.parcel, node(name), offer.load.part.end)
   }
 
   for sequence, model in models {

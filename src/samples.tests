@@ -1,7 +1,7 @@
 // Bundles for the tests.
 import ./age { HutTime }
 import ./bundle { Bundle, Fragment, Hops, Primary }
-import ./cargo { Cargo, Holder }
+import ./cargo { Cargo }
 import ./endpoint { Endpoint }
 import ./failures { Failures, Ledger }
 import ./forwarding { Offer }
@@ -49,9 +49,6 @@ pub fn with_hops(carried: Bundle, count: u64) -> Bundle {
 pub fn age_in_seconds(carried: Bundle) -> u64? { carried.age_ms.map(ms => ms / 1000) }
 
 pub fn texts(bundles: [Bundle]) -> List<Text> { bundles.map(it => it.payload.utf8_lossy()) }
-
-// A neighbor that has the first `taken` bytes of a payload.
-pub fn holder(name: Str, taken: Size) -> Holder { Holder { neighbor: node(name), taken } }
 
 // What a new session of col's would offer to this neighbor.
 pub fn first_offer(cargo: Cargo, neighbor: Str, now: HutTime, mru: u64) -> Offer? {

@@ -6,7 +6,7 @@ import server/saved_state
 import ./age { HutTime, Life }
 import ./backlog { Backlog }
 import ./bundle
-import ./cargo { Cargo, Holder }
+import ./cargo { Cargo }
 import ./handshake { Role, Terms }
 import ./hut { Hut }
 import ./hut_clock { HutClock }
@@ -306,22 +306,22 @@ fn Session.settle(edit self, outcome: Outcome, answer: Message) {
 
   // **Custody.** The cargo is told that the neighbor has a byte only if it was already known to, or
   // has just acknowledged it. So a bundle is released only if that covers all that it lacked.
-  claim before Cargo.hand_over(_, parcel, holder) {
+  claim before Cargo.hand_over(_, parcel, neighbor, taken) {
     outcome is :taken(load)
       and parcel == load.parcel
-      and holder == Holder { neighbor: old @terms.neighbor, taken: load.part.end }
+      and neighbor == old @terms.neighbor
       and load.part.start <= (old @itinerary).known(parcel)
+      and taken == load.part.end
   }
 
   claim before Itinerary.note_taken(_, load, _) { outcome == :taken(load) }
 
   match outcome {
     :nothing_yet => {}
-    :taken(load) => {
-      holder = Holder { neighbor: @terms.neighbor, taken: load.part.end }
-      @itinerary.note_taken(load, () => @here.hand_over(load.parcel, holder)) catch e {
-        Log.line("can't record a transfer to {@terms.neighbor}, so it will be sent again: {e}")
-      }
+    :taken(load) => @itinerary.note_taken(load, () => {
+      @here.hand_over(load.parcel, @terms.neighbor, load.part.end)
+    }) catch e {
+      Log.line("can't record a transfer to {@terms.neighbor}, so it will be sent again: {e}")
     }
     :postponed(load) => @itinerary.note_postponed(load)
     :declined(load) => @itinerary.note_declined(load)

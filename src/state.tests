@@ -1,7 +1,7 @@
 import ./admission { Quota }
 import ./age { HutTime, Life }
 import ./notices
-import ./samples { fragment, holder, node, notice, report, with_hops }
+import ./samples { fragment, node, notice, report, with_hops }
 
 const one_row = Quota { bytes: 1000, rows: 1 }
 
@@ -55,7 +55,7 @@ test "a change can't forget a live delivery below the limit" {
   var before = started()
   life = Life.on_arrival(10_000, 0, 0)
   expect before.cargo.admit(report("lake", "x"), node("peak"), life, 0, one_row) == :kept
-  before.cargo.hand_over(1, holder("lake", 1))
+  before.cargo.hand_over(1, node("lake"), 1)
 
   var after = copy before
   after.cargo.forget_delivered(0, 1)
@@ -134,7 +134,7 @@ test "whatever comes and goes, a report expires by its oldest piece, and stays e
         while samples.first_offer(state.cargo, "lake", now, 1000) is some(offer) {
           age_ms = now - born[Int(offer.bundle.primary.sequence)]
           expect age_ms <= 100 and offer.bundle.age_ms == u64(age_ms)
-          state.cargo.hand_over(offer.load.parcel, holder("lake", offer.load.part.end))
+          state.cargo.hand_over(offer.load.parcel, node("lake"), offer.load.part.end)
         }
       }
     }

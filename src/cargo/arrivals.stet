@@ -274,9 +274,7 @@ fn Parcel.agrees_with(self, arrival: Bundle) -> Bool {
 // Notes that `sender` has this part of the report, if that's all of the parcel.
 fn Parcel.note_sender(edit self, sender: Endpoint, span: Span) {
   if sender is :nowhere or sender == @destination { return }
-  if span.start <= @span.start and @span.end <= span.end {
-    @note_holder(Holder { neighbor: sender, taken: @payload_size() })
-  }
+  if span.start <= @span.start and @span.end <= span.end { @note_holder(sender, @payload_size()) }
 }
 
 fn Cargo.note_copies(edit self, copies: [Numbered], sender: Endpoint, span: Span) {

@@ -131,29 +131,30 @@ pub fn Cargo.is_alive(self, number: Int, now: HutTime) -> Bool {
 
 // ## Acknowledgments
 
-// Records how much of a parcel a neighbor has. The parcel may have expired meanwhile.
-pub fn Cargo.hand_over(edit self, number: Int, holder: Holder) {
+// Records that a neighbor has the first `taken` bytes of a parcel, which may have expired
+// meanwhile.
+pub fn Cargo.hand_over(edit self, number: Int, neighbor: Endpoint, taken: Size) {
   claim if (old self).is_valid() { @is_valid() }
 
-  // **Custody.** A bundle is let go only when its destination has all of it.
+  // **Custody.** A bundle is let go only when its destination has all of it. `Session.settle`,
+  // which is the only way here, claims that the neighbor does have what it's credited with.
   claim if (old self).is_valid() and not @has_all_of(old self) {
     (old self).parcels.row(number) is some(was)
       and was.kind() is :ordinary
-      and holder.neighbor == was.destination
-      and holder.taken >= was.payload_size()
+      and neighbor == was.destination
+      and taken >= was.payload_size()
   }
 
   // The next offer to this neighbor goes on from there.
   claim if (old @parcels).row(number) is some(was) {
-    @parcels.row(number)?.taken_by(holder.neighbor)
-      == max(was.taken_by(holder.neighbor) else 0, holder.taken)
+    @parcels.row(number)?.taken_by(neighbor) == max(was.taken_by(neighbor) else 0, taken)
   }
 
   // No age changes, and nothing is put down to another neighbor or another parcel.
   claim every id: ReportId { @waybills.row(id)?.life == (old @waybills).row(id)?.life }
   claim if (old @parcels).row(number) is some(was) {
     @parcels.row(number) is some(parcel)
-      and every it in parcel.holders { it.neighbor == holder.neighbor or was.holders.has(it) }
+      and every holder in parcel.holders { holder.neighbor == neighbor or was.holders.has(holder) }
   }
 
   claim every other: Int {
@@ -164,7 +165,7 @@ pub fn Cargo.hand_over(edit self, number: Int, holder: Holder) {
   }
 
   var parcel = @parcels.get(number) else return
-  parcel.note_holder(holder)
+  parcel.note_holder(neighbor, taken)
   if parcel.is_delivered() {
     @bundles.remove(number)
     parcel.stored_size = 0
@@ -175,8 +176,8 @@ pub fn Cargo.hand_over(edit self, number: Int, holder: Holder) {
 }
 
 // Whether this acknowledgment would deliver a bundle that's still held.
-pub fn Cargo.is_delivery(self, number: Int, holder: Holder) -> Bool {
+pub fn Cargo.is_delivery(self, number: Int, neighbor: Endpoint, taken: Size) -> Bool {
   var parcel = @parcels.get(number) else return false
-  parcel.note_holder(holder)
+  parcel.note_holder(neighbor, taken)
   parcel.stored_size > 0 and parcel.is_delivered()
 }

@@ -8,7 +8,7 @@ import ../main { cut_power_for, restart, small, with_hut, with_saved_hut }
 import ../messages { Init }
 import ../neighbors { bring, collect, init, is_unacceptable, join, join_with }
 import ../notices
-import ../samples { aged, fragment, holder, node, report, texts }
+import ../samples { aged, fragment, node, report, texts }
 import ../state { State }
 import ../wardens { ask, upload }
 
@@ -108,7 +108,7 @@ fn add_litter(edit state: State, litter: Litter) {
       :held | :delivered | :held_parts => state.cargo.admit(piece, :nowhere, life, 0, quota)
     }
 
-    if litter is :delivered { state.cargo.hand_over(number, holder("lake", 1)) }
+    if litter is :delivered { state.cargo.hand_over(number, node("lake"), 1) }
   }
 }
 

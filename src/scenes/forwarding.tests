@@ -8,7 +8,7 @@ import ../messages { Ack, Init, Message, Segment }
 import ../neighbors {
   accept, bring, collect, hear, init, join, join_with, offered, parse_all, tell,
 }
-import ../samples { age_in_seconds, aged, fragment, holder, node, report }
+import ../samples { age_in_seconds, aged, fragment, node, report }
 import ../state { State }
 import ../wardens { ask }
 
@@ -181,7 +181,7 @@ fn add_many_deliveries(edit state: State) {
     carried = report("lake", "x", u64(number))
     life = Life.on_arrival(carried.primary.lifetime_ms, u64(100_001 - number), 0)
     _ = state.cargo.admit(carried, :nowhere, life, 0, Quota { bytes: 1000 })
-    state.cargo.hand_over(number, holder("lake", 1))
+    state.cargo.hand_over(number, node("lake"), 1)
   }
 }
 
