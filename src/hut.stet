@@ -48,15 +48,13 @@ fn Hut.admit(
   claim if (old state).is_valid() { notices.is_sound_change(state, old state) }
 
   // **Expiry is final,** whichever destination a later copy gives.
-  spec report = admission.report_id(arrival.primary)
-  claim if (old state).inbox.has_expired(report, now)
-      or (old state).cargo.has_expired(report, now) {
+  spec id = admission.report_id(arrival.primary)
+  claim if (old state).inbox.has_expired(id, now) or (old state).cargo.has_expired(id, now) {
     result is :expired | :unacceptable
   }
 
   // A notice and an ordinary report are never taken for copies of each other.
-  claim if ((old state).inbox.remembered_kind(report)
-          else (old state).cargo.remembered_kind(report))
+  claim if ((old state).inbox.remembered_kind(id) else (old state).cargo.remembered_kind(id))
         is some(was)
       and was != admission.kind(arrival.primary) {
     result is :unacceptable and identical(state, old state)

@@ -180,30 +180,24 @@ pub spec fn Inbox.has_kept(self, before: Inbox, arrival: Bundle, life: Life, now
     }
 }
 
-// Whether there's a reason for this verdict, if it's a refusal.
-spec fn Inbox.justifies(
-  self,
-  verdict: Verdict,
-  arrival: Bundle,
-  life: Life,
-  now: HutTime,
-  quota: Quota,
-) -> Bool {
+// Whether it's too large, is a status report, or contradicts its report's receipt.
+spec fn Inbox.is_unfit(self, arrival: Bundle, life: Life) -> Bool {
+  size = arrival.place().total
+  size > admission.max_report_size
+    or arrival.primary.is_admin_record()
+    or (@receipts.row(admission.report_id(arrival.primary)) is some(known)
+      and (known.size != size
+        or known.kind != admission.kind(arrival.primary)
+        or known.life.lifetime_ms != life.lifetime_ms))
+}
+
+// Whether there's no room for its loose pieces, or it's of a new report that there's no room for.
+spec fn Inbox.lacks_room(self, arrival: Bundle, now: HutTime, quota: Quota) -> Bool {
   id = admission.report_id(arrival.primary)
   size = arrival.place().total
-  match verdict {
-    :kept => true
-    :expired => life.has_expired(now) or @has_expired(id, now)
-    :unacceptable => size > admission.max_report_size
-      or arrival.primary.is_admin_record()
-      or (@receipts.row(id) is some(known)
-        and (known.size != size
-          or known.kind != admission.kind(arrival.primary)
-          or known.life.lifetime_ms != life.lifetime_ms))
-    :no_room => not (@is_finished_by(id, arrival, size) or @has_room_for_pieces(id, arrival, quota))
-      or (@receipts.row(id) is none
-        and (@reserved_size() + size > quota.bytes or @has_no_row(now, quota)))
-  }
+  not (@is_finished_by(id, arrival, size) or @has_room_for_pieces(id, arrival, quota))
+    or (@receipts.row(id) is none
+      and (@reserved_size() + size > quota.bytes or @has_no_row(now, quota)))
 }
 
 // There's room for a loose piece for each report, and another for each 512 bytes.
@@ -222,6 +216,8 @@ spec fn Inbox.is_finished_by(self, id: ReportId, arrival: Bundle, size: Size) ->
 
 // Whether it's fit for a warden, and agrees with what's known of its report.
 pub fn Inbox.is_acceptable(self, arrival: Bundle, life: Life) -> Bool {
+  claim result == not @is_unfit(arrival, life)
+
   // Status reports aren't supported, and mean nothing to a warden.
   size = arrival.place().total
   if size > admission.max_report_size or arrival.primary.is_admin_record() { return false }
@@ -234,62 +230,55 @@ pub fn Inbox.is_acceptable(self, arrival: Bundle, life: Life) -> Bool {
 pub fn Inbox.admit(edit self, arrival: Bundle, life: Life, now: HutTime, quota: Quota) -> Verdict {
   require arrival.place().offset + arrival.payload.size <= arrival.place().total
 
-  claim if (old self).is_valid() { @is_valid() }
-  claim if life.has_expired(now) { result is not :kept and @last_number == old @last_number }
+  spec was_valid = (old self).is_valid()
+  spec id = admission.report_id(arrival.primary)
+  claim if was_valid { @is_valid() }
 
-  // **Keeping.** The verdict is to keep a bundle only if its bytes are here, or have been before.
-  claim if (old self).is_valid() and result is :kept { @has_kept(old self, arrival, life, now) }
-  claim if (old self).is_valid() and result is :kept { @has_had(arrival) }
-  claim if (old self).is_valid() { (old self).justifies(result, arrival, life, now, quota) }
+  // **The verdict.** A bundle is refused if it's unfit or its report has expired, and otherwise
+  // only for lack of room.
+  spec is_too_late = life.has_expired(now) or (old self).has_expired(id, now)
+  claim (result is :unacceptable) == (old self).is_unfit(arrival, life)
+  claim (result is :expired) == (is_too_late and result is not :unacceptable)
+  claim if was_valid and result is :no_room { (old self).lacks_room(arrival, now, quota) }
 
-  // Nothing is delivered by a bundle that's refused, and no other report is touched.
+  // **Keeping.** A bundle is kept only if its bytes are here, or have been before.
+  claim if was_valid and result is :kept {
+    @has_kept(old self, arrival, life, now) and @has_had(arrival)
+  }
+
+  // **Refusing** stores no byte, delivers nothing and sets no room aside.
   claim if result is not :kept {
-    identical(@pieces, old @pieces) and identical(@reports, old @reports)
+    identical(self, Inbox { ..old self, receipts: @receipts })
+      and if (old @receipts).row(id) is none and @receipts.row(id) is some(new) {
+        new.stage is :closed and new.life.has_expired(now)
+      }
   }
 
-  claim every id: ReportId {
-    age.is_no_younger(@receipts.row(id)?.life, (old @receipts).row(id)?.life)
+  // **The oldest age counts,** even from a bundle that's refused. But an unfit one changes nothing.
+  claim if result is :unacceptable {
+    identical(self, old self)
+  } else if (old self).remembered_life(id) is some(was) {
+    @remembered_life(id) is some(it)
+      and it == was.joined(life)
+      and it.born == min(life.born, was.born)
+      and it.lifetime_ms == life.lifetime_ms
+  } else {
+    @remembered_life(id) is none or @remembered_life(id) == life
   }
 
-  // Room is set aside only for a report that has had a piece kept.
-  claim every id: ReportId {
-    if result is not :kept and (old @receipts).row(id) is none and @receipts.row(id) is some(new) {
-      new.stage is :closed and new.life.has_expired(now)
-    }
+  // **Expiry is remembered,** if there's a row for it.
+  claim if result is :expired {
+    @has_expired(id, now) or ((old @receipts).row(id) is none and (old self).has_no_row(now, quota))
   }
 
-  // **Expiry is final.** A report that has expired is refused, and is remembered if there's a row.
-  spec report = admission.report_id(arrival.primary)
-  claim if (old self).has_expired(report, now) or life.has_expired(now) {
-    result is :expired | :unacceptable
-  }
-
-  // **The oldest age counts,** even from a bundle that's refused for lack of room.
-  claim (result is :unacceptable) == not (old self).is_acceptable(arrival, life)
-  claim if result is :unacceptable { identical(self, old self) }
-  claim if result is not :unacceptable {
-    match (old self).remembered_life(report) {
-      some(was) => @remembered_life(report) is some(it)
-        and it == was.joined(life)
-        and it.born == min(life.born, was.born)
-        and it.lifetime_ms == life.lifetime_ms
-      none => @remembered_life(report) is none or @remembered_life(report) == life
-    }
-  }
-
+  // **Nothing goes back,** and no other report is begun, or is touched unless it has expired.
   claim @has_only_gathered_since(old self)
   claim every other: ReportId {
-    if other != report and (old @receipts).row(other) is none { @receipts.row(other) is none }
-  }
-
-  claim if result is :expired or (old self).has_expired(report, now) {
-    @has_expired(report, now)
-      or ((old @receipts).row(report) is none and (old self).has_no_row(now, quota))
-  }
-
-  claim every other: ReportId {
-    if (old self).is_valid() and other != admission.report_id(arrival.primary) {
-      @is_unchanged(old self, other) or (old self).has_expired(other, now)
+    if other != id {
+      (if (old @receipts).row(other) is none { @receipts.row(other) is none })
+        and if was_valid {
+          @is_unchanged(old self, other) or (old self).has_expired(other, now)
+        }
     }
   }
 

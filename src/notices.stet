@@ -43,12 +43,10 @@ pub fn admit(
   quota: Quota,
 ) -> Verdict {
   spec was_valid = (old state).is_valid()
-  spec report = admission.report_id(arrival.primary)
+  spec id = admission.report_id(arrival.primary)
   claim if was_valid { is_sound_change(state, old state) }
   claim state.cargo.has_all_of(old state.cargo)
-  claim if (old state).has_expired(report, now) {
-    result is :expired and identical(state, old state)
-  }
+  claim if (old state).has_expired(id, now) { result is :expired and identical(state, old state) }
 
   // **Keeping.** A notice that's kept is carried, or with no hops left is in the inbox.
   claim if was_valid and result is :kept and admission.kind(arrival.primary) is :notice {
@@ -56,7 +54,7 @@ pub fn admit(
   }
 
   // **One age,** whichever of the two had the notice before, and whichever has room for it now.
-  claim if was_valid and (old state).has_one_age(report) { state.has_one_age(report) }
+  claim if was_valid and (old state).has_one_age(id) { state.has_one_age(id) }
 
   // What the inbox can't accept isn't carried.
   claim if not (old state).inbox.is_acceptable(arrival, life) {

@@ -63,6 +63,16 @@ pub spec fn Cargo.has_all_of(self, before: Cargo) -> Bool {
   }
 }
 
+// Whether every parcel is as it was, but for the holders of those that overlap `arrival`.
+spec fn Cargo.has_touched_only(self, arrival: Bundle, before: Cargo) -> Bool {
+  every number: Int {
+    if before.parcels.row(number) is some(was) {
+      @parcels.row(number) is some(parcel)
+        and (parcel == was or (was.has_some_of(arrival) and parcel.is_updated_from(was)))
+    }
+  }
+}
+
 // Whether no neighbor but `sender` is newly thought to have a bundle, and never its destination.
 spec fn Cargo.credits_only(self, sender: Endpoint, before: Cargo) -> Bool {
   every number: Int {
@@ -131,71 +141,60 @@ pub fn Cargo.admit(
   spec parts = new_parts(span_of(arrival), (old self).overlapping(id, span_of(arrival)))
   claim if was_valid { @is_valid() }
 
-  // **Keeping.** The verdict is to keep a bundle only if it's in the cargo, or was there before.
-  claim if was_valid and result is :kept { @has_kept(old self, arrival, life, now) }
-  claim @has_all_of(old self)
-  claim every number: Int {
-    if was_valid and (old @parcels).row(number) is some(was) {
-      @parcels.row(number) is some(parcel)
-        and (parcel == was or (was.has_some_of(arrival) and parcel.is_updated_from(was)))
-    }
-  }
-
-  // **The oldest age counts,** even from a bundle that's refused, unless its lifetime is wrong.
-  claim if (old @waybills).row(id) is not none and (old self).agrees_with(arrival, life) {
-    @has_counted(old self, id, life)
-  }
-
-  claim if (old @waybills).row(id) is some(was) and was.life.lifetime_ms != life.lifetime_ms {
-    result is not :kept and identical(self, old self)
-  }
-
-  claim if result is not :unacceptable and @waybills.row(id) is not none {
-    @has_counted(old self, id, life)
-      and @remembered_life(id) == ((old self).remembered_life(id)?.joined(life) else life)
-  }
-
-  claim if result is :unacceptable and forwarding.has_hops_left(arrival) {
-    identical(self, old self)
-  }
-
-  claim @has_ages_of(old self)
-  claim every other: ReportId {
-    if other != id { @waybills.row(other) == (old @waybills).row(other) }
-  }
-
-  // **Expiry is final.** A report that has expired is refused, and a bundle can show that it has.
-  claim if (old self).has_expired(id, now) or life.has_expired(now) {
-    result is :expired | :unacceptable and identical(@bundles, old @bundles)
-  }
-
-  claim if life.has_expired(now) and (old self).agrees_with(arrival, life) {
-    @has_expired(id, now) or @expired.is_full()
-  }
-
-  claim @remembers_expired(old self, now)
-
   // **Accepting.** However it overlaps, a live bundle that can go on is kept if its new parts fit.
   claim if (old self).can_carry(arrival, life, now)
       and (old self).has_room_for(arrival, parts, quota) {
     result is :kept
   }
 
-  // An arrival only shows that its sender has the bundle, and never counts as its delivery.
-  claim if was_valid { @credits_only(sender, old self) }
+  // **Keeping.** A bundle is kept only if it's in the cargo, or was there before.
+  claim if was_valid and result is :kept { @has_kept(old self, arrival, life, now) }
 
-  if arrival.primary.destination is :nowhere or @contradicts(arrival, life) { return :unacceptable }
-  report = admission.report_id(arrival.primary)
-  span = span_of(arrival)
-  copies = @overlapping(report, span)
-  if not copies.all(it => it.parcel.agrees_with(arrival)) { return :unacceptable }
-  if @waybills.has(report) {
-    @learn_age(report, life)
-  } else if life.has_expired(now) and not @expired.has(report) {
-    @expired.add(report, life)
+  // **A contradiction** changes nothing. Another lifetime is one, and a lack of hops isn't.
+  claim if ((old @waybills).row(id) is some(was) and was.life.lifetime_ms != life.lifetime_ms)
+      or (result is :unacceptable and forwarding.has_hops_left(arrival)) {
+    result is :unacceptable and identical(self, old self)
   }
 
-  if life.has_expired(now) or @has_expired(report, now) { return :expired }
+  // **The oldest age counts,** even from a bundle that's refused for any other reason.
+  claim if @waybills.row(id) is not none
+      and (result is not :unacceptable or (old self).agrees_with(arrival, life)) {
+    @has_counted(old self, id, life)
+      and @remembered_life(id) == ((old self).remembered_life(id)?.joined(life) else life)
+  }
+
+  // **Expiry is final.** A report that has expired is refused, and is remembered if there's room.
+  claim if (old self).has_expired(id, now) or life.has_expired(now) {
+    result is :expired | :unacceptable
+      and identical(@bundles, old @bundles)
+      and if (old self).agrees_with(arrival, life) { @has_expired(id, now) or @expired.is_full() }
+  }
+
+  // **Nothing is lost,** forgotten or made younger.
+  claim @has_all_of(old self) and @remembers_expired(old self, now) and @has_ages_of(old self)
+
+  // **Nothing else changes,** except that the sender is known to have its copies of the bundle.
+  // That never counts as a delivery.
+  claim every other: ReportId {
+    if other != id { @waybills.row(other) == (old @waybills).row(other) }
+  }
+
+  claim if was_valid {
+    @has_touched_only(arrival, old self) and @credits_only(sender, old self)
+  }
+
+  if arrival.primary.destination is :nowhere or @contradicts(arrival, life) { return :unacceptable }
+  id = admission.report_id(arrival.primary)
+  span = span_of(arrival)
+  copies = @overlapping(id, span)
+  if not copies.all(it => it.parcel.agrees_with(arrival)) { return :unacceptable }
+  if @waybills.has(id) {
+    @learn_age(id, life)
+  } else if life.has_expired(now) and not @expired.has(id) {
+    @expired.add(id, life)
+  }
+
+  if life.has_expired(now) or @has_expired(id, now) { return :expired }
   if not forwarding.has_hops_left(arrival) { return :unacceptable }
 
   room = Room { bytes: quota.bytes - @stored_size(), rows: quota.rows - @bundles.size() }
