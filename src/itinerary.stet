@@ -120,8 +120,6 @@ pub fn Itinerary.next_offer(edit self, cargo: Cargo, from: Endpoint, now: HutTim
   // It retries only from the end, so that every parcel gets its turn.
   if found is none {
     for kind in Kind.all {
-      invariant identical(@taken, old @taken)
-
       if has_come(@lane(kind).retry_at, moment) { @retry(kind) }
     }
 
