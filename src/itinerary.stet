@@ -126,6 +126,7 @@ pub fn Itinerary.next_offer(edit self, cargo: Cargo, from: Endpoint, now: HutTim
     found = @pick(cargo, trip, moment, edit finished)
   }
 
+  // Figures are dropped only now, so that the whole search goes by the same ones.
   for parcel in finished {
     invariant @credits_no_more_than(old self, but_for: none)
 

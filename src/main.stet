@@ -40,7 +40,8 @@ data Options is cli.Cli {
   ignore_calendar: Bool,  // always use the assumed downtime
 }
 
-// There's no way round the claims that these make about acknowledgments.
+// A neighbor is credited with an acknowledgment only by way of `Session.handle` and
+// `Session.settle`, so their claims cover every bundle that's released.
 claim never uses session.Session.settle except [session.Session.handle]
 claim never uses cargo.Cargo.hand_over except [session.Session.settle]
 claim never uses itinerary.Itinerary.note_taken except [session.Session.settle]
